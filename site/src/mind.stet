@@ -1,0 +1,129 @@
+// How your companion reads your gestures, and chooses their own.
+import ./gestures { Gesture, Scene, meaning, says }
+
+// `eagerness` is the percentage of shots in which they try to tell you something.
+pub table Feeling | starting_warmth: Int | eagerness: Int {
+  friendly        | 1                    | 0
+  curious         | 5                    | 45
+  smitten         | 10                   | 60
+}
+
+pub const curious_from = 4
+pub const smitten_from = 9
+
+pub fn feeling_at(warmth: Int) -> Feeling {
+  if warmth >= smitten_from {
+    :smitten
+  } else if warmth >= curious_from {
+    :curious
+  } else {
+    :friendly
+  }
+}
+
+claim every feeling: Feeling { feeling_at(feeling.starting_warmth) == feeling }
+
+// How sure they are that you like them, which is a different thing from how they feel about you.
+pub type Sureness = Int where 0 <= it <= 100
+
+pub const wondering = 15
+pub const sure = 50
+
+pub data Mind { feeling: Feeling, sureness: Sureness }
+
+pub data Signal { gesture: Gesture, is_meant: Bool }
+
+pub type Reaction = excused | noticed | returned | took_hand | drew_away | let_go | relieved
+
+// How sure they are after a gesture of yours.
+pub fn weigh(sureness: Sureness, gesture: Gesture, scene: Scene) -> Sureness {
+  // However many excused gestures you make, they never do more than wonder.
+  claim if says(gesture, scene) == :little { result <= max(sureness, wondering) }
+  claim if scene == :fright { result - sureness <= 5 }
+  claim if scene == :silence and gesture != :sit_back { result >= min(sureness + 10, 100) }
+
+  weight = meaning(gesture, scene)
+  if gesture == :sit_back { return max(sureness - weight, 0) }
+  ceiling = if says(gesture, scene) == :little { max(sureness, wondering) } else { 100 }
+  min(sureness + weight, ceiling)
+}
+
+// The most meaning that they can take without drawing away. Being surer of you steadies someone who
+// likes you, but a friend only gets uneasy.
+fn Mind.comfort(self) -> Int {
+  match @feeling {
+    :friendly => if @sureness < 30 { 9 } else { 5 }
+    :curious => 9 + @sureness / 5
+    :smitten => 10 + @sureness / 3
+  }
+}
+
+// The most meaning that they'll risk in a gesture of their own.
+fn Mind.daring(self) -> Int {
+  match @feeling {
+    :friendly => 0
+    :curious => 5 + @sureness / 7
+    :smitten => 6 + @sureness / 4
+  }
+}
+
+fn Mind.would_hold_hands(self) -> Bool { @feeling == :smitten and @sureness >= sure }
+
+// Going second is this much easier than going first.
+const safety_in_numbers = 4
+
+// `theirs` is the gesture that they made themselves in this shot, if any.
+pub fn Mind.react(self, gesture: Gesture, scene: Scene, theirs: Gesture?) -> Reaction {
+  claim if scene == :fright or theirs == some(gesture) { result != :drew_away }
+  claim if result == :took_hand {
+    gesture == :offer and (theirs == some(:offer) or (@feeling == :smitten and @sureness >= sure))
+  }
+
+  claim if @feeling == :friendly { result != :returned }
+
+  if gesture == :sit_back { return :let_go }
+  is_in_kind = theirs == some(gesture)
+  if gesture == :offer and is_in_kind { return :took_hand }
+  if says(gesture, scene) == :little { return :excused }
+  weight = meaning(gesture, scene)
+  if weight > @comfort() and not is_in_kind { return :drew_away }
+  if gesture == :offer {
+    return if @would_hold_hands() { :took_hand } else { :noticed }
+  }
+
+  if weight <= @daring() + safety_in_numbers { :returned } else { :noticed }
+}
+
+// A better excuse never makes a gesture riskier, or more telling.
+pub proof fn excuses_only_ever_cover(
+  mind: Mind,
+  gesture: Gesture,
+  covered: Scene,
+  bare: Scene,
+  theirs: Gesture?,
+) {
+  require gestures.excuse(gesture, covered).exposure <= gestures.excuse(gesture, bare).exposure
+  claim if mind.react(gesture, covered, theirs) == :drew_away {
+    mind.react(gesture, bare, theirs) == :drew_away
+  }
+
+  claim (weigh(mind.sureness, gesture, covered) - mind.sureness).abs()
+    <= (weigh(mind.sureness, gesture, bare) - mind.sureness).abs()
+}
+
+// The most telling of these gestures that they dare to make, if there is one.
+pub fn Mind.boldest(self, choices: [Gesture], scene: Scene) -> Gesture? {
+  claim if @feeling == :friendly { result is none }
+  claim if result is some(gesture) { gesture != :sit_back and choices.has(gesture) }
+
+  choices.filter(gesture => @dares(gesture, scene)).max_by(gesture => meaning(gesture, scene))
+}
+
+fn Mind.dares(self, gesture: Gesture, scene: Scene) -> Bool {
+  match gesture {
+    :sit_back => false
+    // Someone who opens their hand wants it to be noticed, so they don't hide that in a fright.
+    :offer => @would_hold_hands() and scene != :fright and meaning(gesture, scene) <= @daring()
+    else => meaning(gesture, scene) <= @daring()
+  }
+}

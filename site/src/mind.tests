@@ -1,0 +1,39 @@
+fn mind(feeling: Feeling, sureness: Sureness) -> Mind { Mind { feeling, sureness } }
+
+test "a lean is put down to a fright, but not to silence" {
+  expect mind(:smitten, 20).react(:lean, :fright, none) == :excused
+  expect mind(:smitten, 20).react(:lean, :silence, none) == :returned
+  expect weigh(0, :lean, :fright) == 3 and weigh(0, :lean, :silence) == 15
+}
+
+test "even someone who's smitten draws away from too much, too soon" {
+  expect mind(:smitten, 0).react(:linger, :silence, none) == :drew_away
+  expect mind(:smitten, 30).react(:linger, :silence, none) == :noticed
+  expect mind(:smitten, 40).react(:linger, :silence, none) == :returned
+}
+
+test "a friend puts up with hints until they see what you mean" {
+  expect mind(:friendly, 29).react(:lean, :dull, none) == :noticed
+  expect mind(:friendly, 30).react(:lean, :dull, none) == :drew_away
+  expect mind(:friendly, 30).react(:lean, :dull, :lean) == :noticed
+}
+
+test "only someone who's smitten and sure takes an open hand" {
+  expect mind(:smitten, 50).react(:offer, :silence, none) == :took_hand
+  expect mind(:smitten, 49).react(:offer, :silence, none) == :noticed
+  expect mind(:curious, 100).react(:offer, :silence, none) == :noticed
+  expect mind(:smitten, 100).react(:offer, :fright, none) == :excused
+}
+
+test "excused gestures add up to no more than wondering, and sitting back is weighed too" {
+  expect weigh(14, :lean, :fright) == 15 and weigh(40, :lean, :fright) == 40
+  expect weigh(40, :sit_back, :fright) == 38 and weigh(40, :sit_back, :silence) == 30
+}
+
+test "they hide behind the film until they're surer of you" {
+  choices: List<Gesture> = [:glance, :lean, :linger]
+  expect mind(:smitten, 0).boldest(choices, :fright) == some(:linger)
+  expect mind(:smitten, 0).boldest(choices, :silence) is none
+  expect mind(:smitten, 16).boldest(choices, :silence) == some(:glance)
+  expect mind(:smitten, 60).boldest(choices, :silence) == some(:linger)
+}
