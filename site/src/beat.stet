@@ -1,0 +1,70 @@
+// What passed between the two of you during one shot, and the events that can come of it.
+import ./gestures { Gesture, Scene, says }
+import ./mind { Feeling, Reaction, Signal, Sureness }
+
+// These are the only things that change how your companion feels.
+pub table Event    | shift: Int | story: Str {
+  laughed_together | 1          | "You shared a laugh"
+  huddled          | 1          | "You were frightened together"
+  brushed_fingers  | 1          | "Your fingers met in the popcorn"
+  answered         | 1          | "You answered when they took a risk"
+  gave_room        | 1          | "You gave them room"
+  left_hanging     | -1         | "They took a risk, and you let it drop"
+  crowded          | -2         | "It was too much, too soon"
+}
+
+pub type Presence = near | away | just_back
+
+pub data Move { gesture: Gesture, reaction: Reaction }
+
+// `feeling` is theirs as the shot began, and `sureness` is theirs after all that's in the beat.
+pub data Beat {
+  scene: Scene,
+  feeling: Feeling,
+  sureness: Sureness,
+  presence: Presence = :near,
+  signal: Signal? = none,
+  move: Move? = none,
+  event: Event? = none,
+}
+
+pub fn Beat.shift(self) -> Int { @event?.shift else 0 }
+
+pub fn Beat.their_gesture(self) -> Gesture? { @signal?.gesture }
+
+pub fn Beat.your_gesture(self) -> Gesture? { @move?.gesture }
+
+// Whether they meant something, with too little excuse to hide behind.
+pub fn Beat.they_took_a_risk(self) -> Bool {
+  @signal is some(signal) and signal.is_meant and says(signal.gesture, @scene) != :little
+}
+
+// The event that this beat amounts to, if any. It's asked once your move is made, or the shot is
+// over.
+pub fn Beat.find_event(self) -> Event? {
+  // Nothing happens to their feelings unless one of you does something.
+  claim if @move is none and @signal is none { result is none }
+
+  // They only cool if you overstep, or if you ignore something that they really risked.
+  claim if result is some(event) and event.shift < 0 {
+    @move?.reaction == some(:drew_away)
+      or (@they_took_a_risk() and (@move is none or @your_gesture() == some(:sit_back)))
+  }
+
+  move = @move else return @event_if_unanswered()
+  if move.reaction == :drew_away { return :crowded }
+  if move.reaction == :relieved { return :gave_room }
+  if move.gesture == :sit_back { return @event_if_unanswered() }
+  if @they_took_a_risk() and move.reaction != :excused { return :answered }
+  match (@scene, move.gesture, @their_gesture()) {
+    (_, :popcorn, some(:popcorn)) => :brushed_fingers
+    (:joke, :glance | :lean, _) => :laughed_together
+    (:fright, :lean | :rest | :linger | :offer, some(_)) => :huddled
+    else => none
+  }
+}
+
+fn Beat.event_if_unanswered(self) -> Event? {
+  signal = try @signal
+  if signal.is_meant and says(signal.gesture, @scene) == :great_deal { :left_hanging } else { none }
+}

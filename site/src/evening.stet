@@ -1,0 +1,230 @@
+// One evening at the cinema, from the first shot to the last. Only `act` and `advance` change it.
+import random
+import ./beat { Beat, Event, Move, Presence }
+import ./companion { Companion }
+import ./film { Film, Shot }
+import ./gestures { Gesture, nerve_needed }
+import ./mind { Feeling, Mind, Reaction }
+import ./pose { Pose, are_holding_hands, at_rest, withdrawn }
+
+pub const most_nerve = 4
+const starting_nerve = 2
+
+pub type Nerve = Int where 0 <= it <= most_nerve
+
+// Why a gesture can't be made just now.
+pub type Obstacle = already_moved | they_drew_away | out_of_place | not_enough_nerve
+
+// `past` has a beat for each shot before the one on the screen. `away_for` counts the changes of
+// shot until they come back.
+pub type Evening {
+  pub readonly film: Film,
+  pub readonly companion: Companion,
+  pub readonly past: List<Beat> = [],
+  pub readonly now: Beat,
+  pub readonly yours: Pose = at_rest,
+  pub readonly theirs: Pose = at_rest,
+  pub readonly nerve: Nerve = starting_nerve,
+  pub readonly is_over: Bool = false,
+  away_for: Int = 0,
+}
+  claim @past.size < @film.shots.size and @now.scene == @film.shots[@past.size].scene()
+  claim @away_for >= 0 and (@away_for > 0) == (@theirs.posture == :away)
+  claim if @away_for > 0 { @theirs == withdrawn }
+  claim @yours.posture != :away
+  claim if @now.move is none and not @is_over { @now.event is none }
+
+pub fn for_ticket(ticket: Int) -> Evening {
+  var rng = random.new(ticket)
+  feature = film.generate(edit rng)
+  guest = companion.generate(feature.shots.size, edit rng)
+  Evening(feature, guest)
+}
+
+// The first shot is left quiet, so that you can find your seat.
+pub fn Evening.new(take feature: Film, take guest: Companion) -> Evening {
+  claim result.feeling() == guest.arrived and result.warmth() == guest.arrived.starting_warmth
+
+  now = Beat { scene: feature.shots[0].scene(), feeling: guest.arrived, sureness: 0 }
+  Evening { film: feature, companion: guest, now }
+}
+
+pub fn Evening.shot(self) -> Shot { @film.shots[@past.size] }
+
+pub fn Evening.beats(self) -> List<Beat> { @past + [@now] }
+
+// Their warmth isn't stored. It's what they arrived with, plus the events of the story so far.
+pub fn Evening.warmth(self) -> Int {
+  @companion.arrived.starting_warmth + @past.sum(beat => beat.shift()) + @now.shift()
+}
+
+pub fn Evening.feeling(self) -> Feeling { mind.feeling_at(@warmth()) }
+
+pub fn Evening.state_of_mind(self) -> Mind { Mind { feeling: @feeling(), sureness: @now.sureness } }
+
+pub fn Evening.gap(self) -> Int { @yours.distance() + @theirs.distance() }
+
+pub fn Evening.is_away(self) -> Bool { @theirs.posture == :away }
+
+pub fn Evening.is_holding_hands(self) -> Bool { are_holding_hands(@yours, @theirs) }
+
+// Taking a hand that's held out to you takes no nerve.
+pub fn Evening.nerve_for(self, gesture: Gesture) -> Int {
+  if gesture == :offer and @theirs.hand == :open { 0 } else { nerve_needed(gesture, @now.scene) }
+}
+
+pub fn Evening.obstacle(self, gesture: Gesture) -> Obstacle? {
+  if @is_over or @now.move is not none { return :already_moved }
+  if @is_away() {
+    return if gesture == :sit_back { none } else { :they_drew_away }
+  }
+
+  if not @yours.allows(gesture, @theirs) { return :out_of_place }
+  if gesture == :sit_back and @yours == at_rest and @theirs == at_rest { return :out_of_place }
+  if @nerve_for(gesture) > @nerve { return :not_enough_nerve }
+  none
+}
+
+// Makes your one gesture for this shot. If something's in its way, nothing happens.
+pub fn Evening.act(edit self, gesture: Gesture) {
+  spec before = old self
+  spec is_made = before.obstacle(gesture) is none
+  claim if is_made { @now.your_gesture() == some(gesture) } else { identical(self, before) }
+
+  // Once they've drawn away, nothing that you do moves them, narrows the gap or hurries them back.
+  claim if before.is_away() {
+    @theirs == before.theirs and @gap() >= before.gap() and @away_for == before.away_for
+  }
+
+  // They weigh the gesture against the scene that's on the screen at that moment.
+  claim if is_made and not before.is_away() {
+    @now.sureness == mind.weigh(before.now.sureness, gesture, before.shot().scene())
+  }
+
+  // A fright is safe.
+  claim if before.shot().scene() == :fright {
+    @is_away() == before.is_away() and @warmth() >= before.warmth() and @nerve >= before.nerve
+  }
+
+  // Who they are and what has happened stay as they were, and only an event moves their feelings.
+  claim @companion == before.companion and @film == before.film and @past == before.past
+  claim @warmth() == before.warmth() or (@now.event is not none and @now.event == @now.find_event())
+
+  if @obstacle(gesture) is not none { return }
+  scene = @now.scene
+  reaction = @reaction_to(gesture)
+  var beat = Beat { ..@now, move: Move { gesture, reaction } }
+  if reaction != :relieved { beat.sureness = mind.weigh(beat.sureness, gesture, scene) }
+  beat.event = fresh_event(beat, @past)
+
+  courage = if reaction is :returned | :took_hand { 1 } else { 0 }
+  @nerve = min(@nerve - @nerve_for(gesture) + courage, most_nerve)
+  @yours = @yours.after(gesture)
+  @theirs = pose_after(@theirs, gesture, reaction)
+  if reaction == :drew_away { @away_for = time_away(beat.feeling, @past) }
+  @now = beat
+}
+
+fn Evening.reaction_to(self, gesture: Gesture) -> Reaction {
+  if @is_away() { return :relieved }
+  @state_of_mind().react(gesture, @now.scene, @now.their_gesture())
+}
+
+fn pose_after(theirs: Pose, gesture: Gesture, reaction: Reaction) -> Pose {
+  match reaction {
+    :excused | :noticed | :relieved => theirs
+    :returned | :took_hand => theirs.after(gesture)
+    :let_go => at_rest
+    :drew_away => withdrawn
+  }
+}
+
+// Each event counts once in an evening, so a trick can't be repeated. Overstepping always counts.
+fn fresh_event(beat: Beat, past: [Beat]) -> Event? {
+  event = try beat.find_event()
+  if event != :crowded and past.any(earlier => earlier.event == some(event)) { none } else { event }
+}
+
+// They stay away for longer each time.
+fn time_away(feeling: Feeling, past: [Beat]) -> Int {
+  times_before = past.count(beat => beat.event == some(:crowded))
+  (if feeling == :smitten { 2 } else { 3 }) + 2 * times_before
+}
+
+// Ends this shot, and begins the next if there is one.
+pub fn Evening.advance(edit self) {
+  spec before = old self
+  claim @companion == before.companion and @film == before.film
+  claim @past[..before.past.size] == before.past
+  claim if before.is_over { identical(self, before) }
+  claim if not before.is_over { @is_over or @past.size == before.past.size + 1 }
+
+  // Time alone changes no feelings. Only leaving a risk of theirs unanswered does.
+  claim @warmth() == before.warmth()
+    or (before.now.move is none
+      and before.now.they_took_a_risk()
+      and @warmth() == before.warmth() - 1)
+
+  // They come back when their own time is up, and until then the gap doesn't narrow.
+  claim if before.is_away() and not @is_over { @away_for == before.away_for - 1 }
+  claim if @is_away() { before.is_away() and @gap() >= before.gap() }
+
+  if @is_over { return }
+  closed = if @now.move is none { unanswered(@now, @past) } else { @now }
+  if @past.size + 1 == @film.shots.size {
+    @is_over = true
+    @now = closed
+  } else {
+    @cut_to_next_shot(closed)
+    @let_them_signal()
+  }
+}
+
+// A risk that gets no answer leaves them this much less sure.
+const doubt = 5
+
+fn unanswered(beat: Beat, past: [Beat]) -> Beat {
+  sureness = if beat.they_took_a_risk() { max(beat.sureness - doubt, 0) } else { beat.sureness }
+  Beat { ..beat, sureness, event: fresh_event(beat, past) }
+}
+
+fn Evening.cut_to_next_shot(edit self, closed: Beat) {
+  require @past.size + 1 < @film.shots.size
+
+  is_holding = @is_holding_hands()
+  feeling = mind.feeling_at(@warmth() - @now.shift() + closed.shift())
+  presence: Presence = match @away_for {
+    0 => :near
+    1 => :just_back
+    else => :away
+  }
+
+  // Sitting a shot out is how you get your nerve back.
+  if closed.move is none { @nerve = min(@nerve + 1, most_nerve) }
+  @yours = @yours.carried_over(closed.move is not none, is_holding)
+  @theirs = if presence == :away {
+    withdrawn
+  } else {
+    @theirs.carried_over(presence == :near, is_holding)
+  }
+
+  @away_for = max(@away_for - 1, 0)
+  @past.push(closed)
+  @now = Beat {
+    scene: @film.shots[@past.size].scene(),
+    feeling,
+    sureness: closed.sureness,
+    presence,
+  }
+}
+
+fn Evening.let_them_signal(edit self) {
+  if @is_away() { return }
+  choices = Gesture.all.filter(gesture => @theirs.allows(gesture, @yours))
+  signal = @companion.signal(@state_of_mind(), @past.size, @now.scene, choices)
+
+  // They only stay as close as they were if they mean to.
+  settled = @theirs.carried_over(signal?.is_meant else false, @is_holding_hands())
+  @theirs = if signal is some(made) { settled.after(made.gesture) } else { settled }
+  @now.signal = signal
+}

@@ -1,0 +1,96 @@
+import ./gestures { Scene }
+import ./helpers { eager, play, played_out, shy, staged }
+
+test "a hand that a fright threw onto the armrest creeps home unless you leave it there" {
+  var date = staged(:smitten, [:fright, :suspense, :silence, :silence])
+  play(edit date, [:rest, :linger])
+  expect date.yours.hand == :armrest and date.now.sureness == 3 + 8 and date.nerve == 2
+  play(edit date, [none])
+  expect date.yours.hand == :lap and date.nerve == 3
+  expect date.obstacle(:linger) == some(:out_of_place)
+}
+
+test "there's one gesture to a shot, and a bare one takes nerve" {
+  var date = staged(:curious, [:romance, :silence, :silence])
+  date.act(:lean)
+  expect date.obstacle(:glance) == some(:already_moved)
+  expect date.now.move?.reaction == some(:returned) and date.nerve == 2
+  date.advance()
+  date.act(:glance)
+  expect date.now.move?.reaction == some(:returned) and date.nerve == 1
+  date.advance()
+  expect date.obstacle(:glance) == some(:not_enough_nerve)
+}
+
+test "when they draw away you can only give them room, and they come back in their own time" {
+  for reply in [some(Gesture.sit_back), some(:lean), none] {
+    var date = staged(:curious, [:silence, :fright, :fright, :romance, :romance])
+    play(edit date, [:lean])
+    expect date.is_away() and date.warmth() == 3
+    expect Gesture.all.filter(gesture => date.obstacle(gesture) is none) == [:sit_back]
+    play(edit date, [reply])
+    expect date.is_away() and date.warmth() == (if reply == some(:sit_back) { 4 } else { 3 })
+    play(edit date, [reply])
+    expect not date.is_away() and date.now.presence == :just_back
+  }
+}
+
+test "they stay away for longer the second time" {
+  var date = staged(:smitten, List.filled(9, Scene.silence))
+  play(edit date, [:lean, none, none, :rest, none, none, none, none])
+  expect date.beats().map(beat => beat.presence)
+    == [:near, :away, :just_back, :near, :away, :away, :away, :away, :just_back]
+}
+
+test "four small events turn curiosity into more, but the same one twice does nothing" {
+  var date = staged(:curious, [:joke, :joke, :fright, :dull, :romance, :silence], whims: [
+    shy,
+    shy,
+    shy,
+    shy,
+    eager,
+  ])
+  play(edit date, [:glance, :glance, :lean, :popcorn, :glance])
+  expect date.past.map(beat => beat.event)
+    == [:laughed_together, none, :huddled, :brushed_fingers, :answered]
+  expect date.feeling() == :smitten and date.companion.arrived == :curious
+}
+
+test "ignoring a real risk cools them, and makes them doubt" {
+  var date = staged(:smitten, [:silence, :romance, :silence], whims: [eager])
+  play(edit date, [:glance, :lean, none])
+  expect date.is_over and date.now.event == some(:left_hanging)
+  expect date.warmth() == 10 and date.now.sureness == 10 + 9 - 5
+}
+
+test "held hands stay held until you let go" {
+  var date = staged(:smitten, List.filled(9, Scene.romance))
+  play(edit date, [:lean, :lean, :lean, :lean, :lean, :rest, :offer, none])
+  expect date.is_holding_hands() and date.obstacle(:popcorn) == some(:out_of_place)
+  date.act(:sit_back)
+  expect date.yours == at_rest and date.theirs == at_rest
+}
+
+test "a hand that's held out takes no nerve to take" {
+  whims = List.filled(8, shy) + [eager]
+  var date = staged(:smitten, List.filled(7, Scene.romance) + [:fright, :romance], whims: whims)
+  play(edit date, [:lean, :lean, :lean, :lean, :lean, :lean, :lean, :rest])
+  expect date.now.their_gesture() == some(:offer) and date.nerve_for(:offer) == 0
+  date.act(:offer)
+  expect date.is_holding_hands()
+}
+
+test "each beat starts from the feelings that the earlier events add up to" (
+  ticket: Int,
+  moves: List<Gesture?>,
+) {
+  date = played_out(ticket, moves)
+  var warmth = date.companion.arrived.starting_warmth
+  for beat in date.beats() {
+    expect beat.feeling == mind.feeling_at(warmth)
+    if beat.event is some(event) { warmth += event.shift }
+  }
+
+  expect date.beats().size == 20 and date.warmth() == warmth
+  expect date.companion.arrived != :friendly or date.feeling() != :smitten
+}

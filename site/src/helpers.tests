@@ -1,0 +1,38 @@
+import ./companion { Companion, Whim }
+import ./evening { Evening }
+import ./film { Film, Shot }
+import ./gestures { Gesture, Scene }
+import ./mind { Feeling }
+import ./script { Staging }
+
+// With this whim they mean nothing, and only a fright or a dull stretch moves them.
+pub const shy: Whim = 97
+
+// With this one they make the boldest gesture that they dare.
+pub const eager: Whim = 1
+
+// An evening with a film of just these scenes.
+pub fn staged(arrived: Feeling, scenes: List<Scene>, whims: List<Whim> = [shy]) -> Evening {
+  shots = scenes.map(scene => Shot {
+    staging: Staging.all.first_where(staging => staging.scene == scene) else panic("no staging"),
+    subtitle: scene.label,
+  })
+
+  guest = Companion { name: "Kit", arrived, habit: :hungry, whims }
+  Evening(Film { title: "A Test", genre: :manor, shots }, guest)
+}
+
+// Tries one gesture in each shot, or sits it out.
+pub fn play(edit date: Evening, moves: List<Gesture?>) {
+  for move in moves {
+    if move is some(gesture) { date.act(gesture) }
+    date.advance()
+  }
+}
+
+// Plays a ticket's whole film, going round the moves as often as it takes.
+pub fn played_out(ticket: Int, moves: List<Gesture?>) -> Evening {
+  var date = evening.for_ticket(ticket)
+  while not date.is_over { play(edit date, moves + [none]) }
+  date
+}
