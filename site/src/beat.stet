@@ -10,7 +10,7 @@ pub table Event    | shift: Int | story: Str {
   answered         | 1          | "You answered when they took a risk"
   gave_room        | 1          | "You gave them room"
   left_hanging     | -1         | "They took a risk, and you let it drop"
-  crowded          | -2         | "It was too much, too soon"
+  crowded          | -3         | "It was too much, too soon"
 }
 
 pub type Presence = near | away | just_back

@@ -60,7 +60,10 @@ pub fn Evening.warmth(self) -> Int {
 
 pub fn Evening.feeling(self) -> Feeling { mind.feeling_at(@warmth()) }
 
-pub fn Evening.state_of_mind(self) -> Mind { Mind { feeling: @feeling(), sureness: @now.sureness } }
+fn Evening.state_of_mind(self) -> Mind {
+  upsets = @past.count(beat => beat.event == some(:crowded))
+  Mind { feeling: @feeling(), sureness: @now.sureness, upsets }
+}
 
 pub fn Evening.gap(self) -> Int { @yours.distance() + @theirs.distance() }
 
@@ -117,11 +120,12 @@ pub fn Evening.act(edit self, gesture: Gesture) {
   if reaction != :relieved { beat.sureness = mind.weigh(beat.sureness, gesture, scene) }
   beat.event = fresh_event(beat, @past)
 
+  away_for = if reaction == :drew_away { time_away(@state_of_mind()) } else { @away_for }
   courage = if reaction is :returned | :took_hand { 1 } else { 0 }
   @nerve = min(@nerve - @nerve_for(gesture) + courage, most_nerve)
   @yours = @yours.after(gesture)
   @theirs = pose_after(@theirs, gesture, reaction)
-  if reaction == :drew_away { @away_for = time_away(beat.feeling, @past) }
+  @away_for = away_for
   @now = beat
 }
 
@@ -146,9 +150,8 @@ fn fresh_event(beat: Beat, past: [Beat]) -> Event? {
 }
 
 // They stay away for longer each time.
-fn time_away(feeling: Feeling, past: [Beat]) -> Int {
-  times_before = past.count(beat => beat.event == some(:crowded))
-  (if feeling == :smitten { 2 } else { 3 }) + 2 * times_before
+fn time_away(state: Mind) -> Int {
+  (if state.feeling == :smitten { 2 } else { 3 }) + 2 * state.upsets
 }
 
 // Ends this shot, and begins the next if there is one.

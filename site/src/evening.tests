@@ -11,13 +11,13 @@ test "a hand that a fright threw onto the armrest creeps home unless you leave i
 }
 
 test "there's one gesture to a shot, and a bare one takes nerve" {
-  var date = staged(:curious, [:romance, :silence, :silence])
-  date.act(:lean)
-  expect date.obstacle(:glance) == some(:already_moved)
+  var date = staged(:smitten, [:romance, :silence, :silence])
+  date.act(:glance)
+  expect date.obstacle(:lean) == some(:already_moved)
   expect date.now.move?.reaction == some(:returned) and date.nerve == 2
   date.advance()
-  date.act(:glance)
-  expect date.now.move?.reaction == some(:returned) and date.nerve == 1
+  date.act(:popcorn)
+  expect date.now.move?.reaction == some(:noticed) and date.nerve == 0
   date.advance()
   expect date.obstacle(:glance) == some(:not_enough_nerve)
 }
@@ -42,7 +42,7 @@ test "they stay away for longer the second time" {
     == [:near, :away, :just_back, :near, :away, :away, :away, :away, :just_back]
 }
 
-test "four small events turn curiosity into more, but the same one twice does nothing" {
+test "small events turn curiosity into more, but the same one twice does nothing" {
   var date = staged(:curious, [:joke, :joke, :fright, :dull, :romance, :silence], whims: [
     shy,
     shy,
@@ -57,15 +57,16 @@ test "four small events turn curiosity into more, but the same one twice does no
 }
 
 test "ignoring a real risk cools them, and makes them doubt" {
-  var date = staged(:smitten, [:silence, :romance, :silence], whims: [eager])
-  play(edit date, [:glance, :lean, none])
+  var date =
+    staged(:smitten, [:romance, :romance, :romance, :silence], whims: [shy, shy, shy, eager])
+  play(edit date, [:glance, :lean, :lean, none])
   expect date.is_over and date.now.event == some(:left_hanging)
-  expect date.warmth() == 10 and date.now.sureness == 10 + 9 - 5
+  expect date.warmth() == 9 and date.now.sureness == 6 + 9 + 9 - 5
 }
 
 test "held hands stay held until you let go" {
-  var date = staged(:smitten, List.filled(9, Scene.romance))
-  play(edit date, [:lean, :lean, :lean, :lean, :lean, :rest, :offer, none])
+  var date = staged(:smitten, List.filled(12, Scene.romance))
+  play(edit date, List.filled(6, some(Gesture.lean)) + [none, :rest, :offer, none])
   expect date.is_holding_hands() and date.obstacle(:popcorn) == some(:out_of_place)
   date.act(:sit_back)
   expect date.yours == at_rest and date.theirs == at_rest

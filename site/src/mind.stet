@@ -4,7 +4,7 @@ import ./gestures { Gesture, Scene, meaning, says }
 // `eagerness` is the percentage of shots in which they try to tell you something.
 pub table Feeling | starting_warmth: Int | eagerness: Int {
   friendly        | 1                    | 0
-  curious         | 5                    | 45
+  curious         | 6                    | 45
   smitten         | 10                   | 60
 }
 
@@ -27,9 +27,10 @@ claim every feeling: Feeling { feeling_at(feeling.starting_warmth) == feeling }
 pub type Sureness = Int where 0 <= it <= 100
 
 pub const wondering = 15
-pub const sure = 50
+pub const sure = 60
 
-pub data Mind { feeling: Feeling, sureness: Sureness }
+// `upsets` counts the times that they've had to draw away.
+pub data Mind { feeling: Feeling, sureness: Sureness, upsets: Size = 0 }
 
 pub data Signal { gesture: Gesture, is_meant: Bool }
 
@@ -48,13 +49,16 @@ pub fn weigh(sureness: Sureness, gesture: Gesture, scene: Scene) -> Sureness {
   min(sureness + weight, ceiling)
 }
 
+// Barging in makes your feelings plain, but it doesn't put them at ease.
+fn Mind.ease(self) -> Int { max(@sureness - 30 * @upsets, 0) }
+
 // The most meaning that they can take without drawing away. Being surer of you steadies someone who
 // likes you, but a friend only gets uneasy.
 fn Mind.comfort(self) -> Int {
   match @feeling {
     :friendly => if @sureness < 30 { 9 } else { 5 }
-    :curious => 9 + @sureness / 5
-    :smitten => 10 + @sureness / 3
+    :curious => 9 + @ease() / 9
+    :smitten => 9 + @ease() / 6
   }
 }
 
@@ -62,15 +66,15 @@ fn Mind.comfort(self) -> Int {
 fn Mind.daring(self) -> Int {
   match @feeling {
     :friendly => 0
-    :curious => 5 + @sureness / 7
-    :smitten => 6 + @sureness / 4
+    :curious => 5 + @ease() / 10
+    :smitten => 6 + @ease() / 6
   }
 }
 
-fn Mind.would_hold_hands(self) -> Bool { @feeling == :smitten and @sureness >= sure }
+fn Mind.would_hold_hands(self) -> Bool { @feeling == :smitten and @ease() >= sure }
 
 // Going second is this much easier than going first.
-const safety_in_numbers = 4
+const safety_in_numbers = 2
 
 // `theirs` is the gesture that they made themselves in this shot, if any.
 pub fn Mind.react(self, gesture: Gesture, scene: Scene, theirs: Gesture?) -> Reaction {
@@ -86,12 +90,9 @@ pub fn Mind.react(self, gesture: Gesture, scene: Scene, theirs: Gesture?) -> Rea
   if gesture == :offer and is_in_kind { return :took_hand }
   if says(gesture, scene) == :little { return :excused }
   weight = meaning(gesture, scene)
+  if gesture == :offer and @would_hold_hands() { return :took_hand }
   if weight > @comfort() and not is_in_kind { return :drew_away }
-  if gesture == :offer {
-    return if @would_hold_hands() { :took_hand } else { :noticed }
-  }
-
-  if weight <= @daring() + safety_in_numbers { :returned } else { :noticed }
+  if gesture != :offer and weight <= @daring() + safety_in_numbers { :returned } else { :noticed }
 }
 
 // A better excuse never makes a gesture riskier, or more telling.

@@ -1,15 +1,20 @@
 fn mind(feeling: Feeling, sureness: Sureness) -> Mind { Mind { feeling, sureness } }
 
 test "a lean is put down to a fright, but not to silence" {
-  expect mind(:smitten, 20).react(:lean, :fright, none) == :excused
-  expect mind(:smitten, 20).react(:lean, :silence, none) == :returned
+  expect mind(:smitten, 42).react(:lean, :fright, none) == :excused
+  expect mind(:smitten, 42).react(:lean, :silence, none) == :returned
   expect weigh(0, :lean, :fright) == 3 and weigh(0, :lean, :silence) == 15
 }
 
 test "even someone who's smitten draws away from too much, too soon" {
-  expect mind(:smitten, 0).react(:linger, :silence, none) == :drew_away
-  expect mind(:smitten, 30).react(:linger, :silence, none) == :noticed
-  expect mind(:smitten, 40).react(:linger, :silence, none) == :returned
+  expect mind(:smitten, 65).react(:linger, :silence, none) == :drew_away
+  expect mind(:smitten, 66).react(:linger, :silence, none) == :noticed
+  expect mind(:smitten, 72).react(:linger, :silence, none) == :returned
+}
+
+test "someone who has had to draw away takes longer to be at ease" {
+  wary = Mind { feeling: :smitten, sureness: 72, upsets: 1 }
+  expect wary.react(:linger, :silence, none) == :drew_away
 }
 
 test "a friend puts up with hints until they see what you mean" {
@@ -19,9 +24,9 @@ test "a friend puts up with hints until they see what you mean" {
 }
 
 test "only someone who's smitten and sure takes an open hand" {
-  expect mind(:smitten, 50).react(:offer, :silence, none) == :took_hand
-  expect mind(:smitten, 49).react(:offer, :silence, none) == :noticed
-  expect mind(:curious, 100).react(:offer, :silence, none) == :noticed
+  expect mind(:smitten, 60).react(:offer, :silence, none) == :took_hand
+  expect mind(:smitten, 59).react(:offer, :romance, none) == :noticed
+  expect mind(:curious, 100).react(:offer, :romance, none) == :noticed
   expect mind(:smitten, 100).react(:offer, :fright, none) == :excused
 }
 
@@ -34,6 +39,6 @@ test "they hide behind the film until they're surer of you" {
   choices: List<Gesture> = [:glance, :lean, :linger]
   expect mind(:smitten, 0).boldest(choices, :fright) == some(:linger)
   expect mind(:smitten, 0).boldest(choices, :silence) is none
-  expect mind(:smitten, 16).boldest(choices, :silence) == some(:glance)
-  expect mind(:smitten, 60).boldest(choices, :silence) == some(:linger)
+  expect mind(:smitten, 24).boldest(choices, :silence) == some(:glance)
+  expect mind(:smitten, 84).boldest(choices, :silence) == some(:linger)
 }

@@ -1,0 +1,75 @@
+// How the evening ends, given what you say at the corner.
+import ./evening { Evening }
+import ./mind { Feeling }
+
+pub table Parting | label: Str              | words: Str {
+  ask             | "Ask for a second date" | "“I'd like to do this again. As a date, I mean.”"
+  friends         | "Offer to be friends"   | "“That was fun. We make good film buddies.”"
+  goodnight       | "Just say goodnight"    | "“Well. This is my corner.”"
+}
+
+pub table Ending     | title: Str              | is_romance: Bool {
+  long_way_home      | "The Long Way Home"     | true
+  second_date        | "A Second Date"         | true
+  they_ask_first     | "They Ask First"        | true
+  out_of_the_blue    | "Out of the Blue"       | true
+  definite_maybe     | "A Definite Maybe"      | false
+  to_be_continued    | "To Be Continued"       | false
+  ships_in_the_night | "Ships in the Night"    | false
+  one_that_got_away  | "The One That Got Away" | false
+  film_club          | "A Film Club of Two"    | false
+  kind_no            | "A Kind No"             | false
+  just_a_film        | "Just a Film"           | false
+  room_to_breathe    | "Room to Breathe"       | false
+}
+
+// Where things stood between you when the lights came up.
+type Standing = apart | unsure | sure | hand_in_hand
+
+fn standing(date: Evening) -> Standing {
+  if date.is_away() { return :apart }
+  if date.is_holding_hands() { return :hand_in_hand }
+  if date.now.sureness >= mind.sure { :sure } else { :unsure }
+}
+
+table outcome(where_things_stood: Standing, feeling: Feeling, parting: Parting) -> Ending {
+  :apart        | _         | _          => :room_to_breathe
+  _             | :friendly | :ask       => :kind_no
+  _             | :friendly | :goodnight => :just_a_film
+  _             | :smitten  | :friends   => :one_that_got_away
+  _             | _         | :friends   => :film_club
+  :hand_in_hand | _         | _          => :long_way_home
+  _             | :curious  | :ask       => :definite_maybe
+  _             | :curious  | :goodnight => :to_be_continued
+  :sure         | :smitten  | :ask       => :second_date
+  :sure         | :smitten  | :goodnight => :they_ask_first
+  :unsure       | :smitten  | :ask       => :out_of_the_blue
+  :unsure       | :smitten  | :goodnight => :ships_in_the_night
+}
+
+pub fn of(date: Evening, parting: Parting) -> Ending {
+  // No choice of words makes a romance with someone who has drawn away, or who only wants a friend.
+  claim if date.is_away() or date.feeling() == :friendly { not result.is_romance }
+
+  // Someone who's smitten and still beside you never turns you down.
+  claim if parting == :ask and date.feeling() == :smitten and not date.is_away() {
+    result.is_romance
+  }
+
+  outcome(standing(date), date.feeling(), parting)
+}
+
+pub table story(ending: Ending) -> Str {
+  :long_way_home      => "Neither of you has let go since the credits. You pass your corner, and then theirs, and nobody mentions it."
+  :second_date        => "“Yes,” they say, before you have quite finished. They have had it ready since about the middle of the film."
+  :they_ask_first     => "You get four steps. “Wait,” they say. “There's a sequel on Thursday. It's meant to be even worse.”"
+  :out_of_the_blue    => "They had no idea. They say “What?”, and walk into a bollard. The yes arrives by text at ten past two."
+  :definite_maybe     => "They think about it properly, which you find you like. “Coffee,” they say. “Somewhere with the lights on. Then we'll see.”"
+  :to_be_continued    => "They nod, and wait a moment longer than they need to. Nothing has been decided, in either direction."
+  :ships_in_the_night => "“Goodnight,” they say. You each look back once, about three seconds apart."
+  :one_that_got_away  => "“Buddies!” they say, very brightly. They keep the ticket stub for years."
+  :film_club          => "Their shoulders come down an inch. By the next lamp post you have a list of eleven more terrible films."
+  :kind_no            => "“I'm really glad you asked,” they say, “and it's a no.” It stings, and then it's all right. They still want to know what you made of the ending."
+  :just_a_film        => "They wave, already humming the theme. They have had a lovely time at the pictures with a friend."
+  :room_to_breathe    => "They are still a step away, and you leave the step where it is. “Thanks for the film,” they say, and take the early bus."
+}

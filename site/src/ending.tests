@@ -1,0 +1,70 @@
+import ./gestures { Gesture, Scene, meaning, says }
+import ./helpers { play, staged }
+
+fn endings_of(date: Evening) -> List<Ending> { Parting.all.map(parting => of(date, parting)) }
+
+test "an evening of sitting still ends by how they arrived" {
+  expect endings_of(staged(:friendly, [:dull])) == [:kind_no, :film_club, :just_a_film]
+  expect endings_of(staged(:curious, [:dull])) == [:definite_maybe, :film_club, :to_be_continued]
+  expect endings_of(staged(:smitten, [:dull]))
+    == [:out_of_the_blue, :one_that_got_away, :ships_in_the_night]
+}
+
+test "making yourself clear changes the ending, and so does holding hands" {
+  var date = staged(:smitten, List.filled(10, Scene.romance))
+  play(edit date, List.filled(6, some(Gesture.lean)) + [none, :rest])
+  expect endings_of(date) == [:second_date, :one_that_got_away, :they_ask_first]
+  play(edit date, [:offer])
+  expect endings_of(date) == [:long_way_home, :one_that_got_away, :long_way_home]
+}
+
+test "if they're away when the lights come up, no words change that" {
+  var date = staged(:smitten, [:silence])
+  play(edit date, [:lean])
+  expect endings_of(date) == List.filled(3, Ending.room_to_breathe)
+}
+
+// These players go only by what the page shows.
+type Style = hiding | patient | reckless
+
+fn choose(date: Evening, style: Style) -> Gesture? {
+  scene = date.now.scene
+  if date.is_away() { return :sit_back }
+  open = Gesture.all.filter(gesture => gesture != :sit_back and date.obstacle(gesture) is none)
+  if style != :reckless and date.now.their_gesture() is some(theirs) and open.has(theirs) {
+    if style == :patient or says(theirs, scene) == :little { return theirs }
+  }
+
+  // A patient player goes only a little further than the most that has been returned.
+  returned = date.past.filter_map(beat => match beat.move {
+    some(move) if move.reaction == :returned => meaning(move.gesture, beat.scene)
+    else => none
+  })
+
+  limit = match style {
+    :hiding => 5
+    :patient => (returned.max() else 6) + 3
+    :reckless => 25
+  }
+
+  open
+    .filter(gesture => meaning(gesture, scene) <= limit)
+    .max_by(gesture => meaning(gesture, scene))
+}
+
+// How many of 100 evenings with someone who arrived like this end hand in hand.
+fn hands_held(style: Style, arrived: Feeling) -> Int {
+  dates = List.filled_by(700, evening.for_ticket).filter(date => date.companion.arrived == arrived)
+  dates[..100].count(fresh => {
+    var date = fresh
+    while not date.is_over { play(edit date, [choose(date, style)]) }
+    date.is_holding_hands()
+  })
+}
+
+test "patience does better than hiding or barging in, and a friend can't be won" {
+  expect hands_held(:patient, :smitten) >= 60 and hands_held(:patient, :curious) >= 5
+  expect 2 * hands_held(:reckless, :smitten) <= hands_held(:patient, :smitten)
+  expect hands_held(:hiding, :smitten) == 0
+  expect Style.all.all(style => hands_held(style, :friendly) == 0)
+}
