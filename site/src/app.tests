@@ -1,6 +1,6 @@
 import test_tabs { css, open_tab }
 
-test "every shot of the film is drawn" with test_tabs {
+test "two people sit upright beneath the film's first shot" with test_tabs {
   tab = open_tab("/")
-  expect tab.count(css("figure svg")) == 20
+  expect tab.count(css(".picture")) == 1 and tab.count(css(".posture-upright.hand-lap")) == 2
 }
