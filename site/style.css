@@ -5,6 +5,7 @@
 :root {
   color-scheme: dark;
   --font-heading: "Iowan Old Style", "Palatino Linotype", Palatino, Georgia, "Liberation Serif", serif;
+  --font-size: 15px;
   --radius: 10px;
 
   --dark: #120a16;
@@ -22,7 +23,16 @@
 }
 
 body { background: var(--dark); color: var(--ink) }
+h1, h2, h3 { font-family: var(--font-heading) }
+
+.tone-fright { --tone: #ff7a70 }
+.tone-suspense { --tone: #8fd0a8 }
+.tone-chase { --tone: #ffab5c }
+.tone-joke { --tone: #ffe070 }
+.tone-dull { --tone: #b4b0b8 }
+.tone-romance { --tone: #ffa3cd }
+.tone-silence { --tone: #9fb0ff }
 
 @media (prefers-reduced-motion: reduce) {
-  svg, svg * { animation: none !important; transition: none !important }
+  * { animation: none !important; transition: none !important }
 }

@@ -1,19 +1,26 @@
-import ./art/look
-import ./art/picture { Picture }
-import ./art/seats { Seats, Sitter }
-import ./rules/evening
-
-const date = evening.for_ticket(1)
+// A game about a first date at the cinema. README.md says how the files fit together.
+import ./cinema
+import ./views/choices { Choices }
+import ./views/lobby { Lobby }
+import ./views/stage { Stage }
 
 view Page() {
-  <main class="dark">
-    <h1>{date.film.title}</h1>
-    <Picture genre={date.film.genre} shot={date.shot()}/>
-    <Seats
-      you={Sitter { look: look.generate(0), pose: date.yours }}
-      them={Sitter { look: look.generate(1), pose: date.theirs }}
-      scene={date.now.scene}
-      description="Two people in their seats"
-    />
+  <div class="dark page">
+    <header><h1>"The Shared Armrest"</h1></header>
+    match cinema.phase {
+      :lobby | :film => <Auditorium/>
+      :corner => <main><h2>"The lights come up"</h2></main>
+    }
+  </div>
+}
+
+view Auditorium() {
+  <main class="auditorium">
+    <Stage/>
+    if cinema.phase == :lobby {
+      <Lobby name={cinema.date.companion.name}/>
+    } else {
+      <Choices date={cinema.date}/>
+    }
   </main>
 }

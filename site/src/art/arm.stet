@@ -28,6 +28,8 @@ pub fn bend(pose: Pose) -> Bend {
   if pose.posture == :away { return Bend { upper: 94.0, elbow: 104.0 } }
   match pose.hand {
     :lap => Bend { upper: 78.0, elbow: 58.0 }
+    // From this close, an exact reach would put the elbow on the other person's side.
+    :popcorn if pose.posture == :leaning => Bend { upper: 85.0, elbow: -160.0 }
     :popcorn => reach(Point { x: -18.0, y: 246.0 }, pose.posture)
     :armrest => reach(Point { x: -34.0, y: 352.0 }, pose.posture)
     :open => reach(Point { x: -10.0, y: 350.0 }, pose.posture)

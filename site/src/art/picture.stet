@@ -7,7 +7,7 @@ import ./cast { Hero, Monster, Sidekick }
 pub view Picture(genre: Genre, shot: Shot) {
   <svg
     class="picture genre-{genre.name} staging-{shot.staging.name}"
-    viewBox="0 0 960 400"
+    viewBox="0 16 960 400"
     preserveAspectRatio="xMidYMid slice"
     aria-hidden="true"
   >

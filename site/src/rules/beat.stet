@@ -13,7 +13,8 @@ pub table Event    | shift: Int | story: Str {
   crowded          | -3         | "It was too much, too soon"
 }
 
-pub type Presence = near | away | just_back
+// Where they were as a shot began.
+pub type Presence = near | hand_in_hand | away | just_back
 
 pub data Move { gesture: Gesture, reaction: Reaction }
 

@@ -197,7 +197,7 @@ fn Evening.cut_to_next_shot(edit self, closed: Beat) {
   is_holding = @is_holding_hands()
   feeling = mind.feeling_at(@warmth() - @now.shift() + closed.shift())
   presence: Presence = match @away_for {
-    0 => :near
+    0 => if is_holding { :hand_in_hand } else { :near }
     1 => :just_back
     else => :away
   }
@@ -208,7 +208,7 @@ fn Evening.cut_to_next_shot(edit self, closed: Beat) {
   @theirs = if presence == :away {
     withdrawn
   } else {
-    @theirs.carried_over(presence == :near, is_holding)
+    @theirs.carried_over(presence != :just_back, is_holding)
   }
 
   @away_for = max(@away_for - 1, 0)

@@ -49,10 +49,10 @@ pub fn meaning(gesture: Gesture, scene: Scene) -> Int {
   gesture.boldness * excuse(gesture, scene).exposure
 }
 
-pub table Says | label: Str          | nerve: Int {
-  little       | "proves little"     | 0
-  hint         | "drops a hint"      | 1
-  great_deal   | "says a great deal" | 2
+pub table Says | nerve: Int {
+  little       | 0
+  hint         | 1
+  great_deal   | 2
 }
 
 pub fn says(gesture: Gesture, scene: Scene) -> Says {

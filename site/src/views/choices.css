@@ -1,0 +1,36 @@
+.choices { display: grid; grid-template-rows: auto repeat(6, minmax(0, 1fr)) auto; gap: 8px; min-height: 0 }
+
+.nerve { display: flex; align-items: center; gap: 8px; padding: 2px 4px }
+.nerve small { margin-left: auto; color: var(--faint) }
+.hearts, .cost { display: flex; gap: 2px }
+.hearts { font-size: 1.2rem }
+.full { color: #ff6b8b; fill: currentColor }
+.spent { color: #75607e }
+
+.choice { position: relative; display: grid; grid-template-columns: 1fr; align-content: center; gap: 2px; overflow: hidden; padding: 4px 14px 8px; border: 1px solid var(--edge); border-radius: var(--radius); background: var(--panel); text-align: left; opacity: 1; transition: background 0.15s, border-color 0.15s }
+.choice:enabled:hover { border-color: var(--you); background: #2a1b33 }
+.choice strong { font-size: 1.05rem }
+.choice:disabled { background: none; color: #8d7c92 }
+.choice:disabled:not(.made) { --says: #6c5b73 }
+.choice:disabled:not(.made) .cost { filter: grayscale(1); opacity: 0.5 }
+.choice.made { border-color: var(--you); background: #16302f; color: var(--ink) }
+
+.says-little { --says: #9db8d9 }
+.says-hint { --says: var(--gold) }
+.says-great_deal { --says: #ff7f9c }
+.about { display: flex; justify-content: space-between; gap: 0 8px; font-size: 0.85rem }
+.alibi { font-style: italic; opacity: 0.8 }
+.says { color: var(--says); font-weight: 600; white-space: nowrap }
+.gauge { position: absolute; bottom: 0; left: 0; height: 4px; background: var(--says); transition: width 0.4s }
+.cost { position: absolute; top: calc(50% - 1.25rem); right: 14px; font-size: 0.85rem }
+
+.next { min-height: 2.9rem }
+
+@media (max-width: 860px) {
+  .choices { grid-template: auto repeat(3, minmax(4.4rem, auto)) auto / 1fr 1fr; gap: 6px }
+  .nerve, .next { grid-column: 1 / -1 }
+  .choice { gap: 0; padding-inline: 10px }
+  .choice strong { font-size: 0.92rem }
+  .about { flex-direction: column; font-size: 0.76rem }
+  .cost { top: auto; bottom: 12px; right: 8px; font-size: 0.75rem }
+}

@@ -1,0 +1,68 @@
+// The gestures that you could make in this shot, and what each would give away.
+import icons { Icon }
+import ../cinema
+import ../rules/evening { Evening, most_nerve }
+import ../rules/gestures { Gesture, meaning, says }
+import ../words/narration
+
+// One button puts your hand on the armrest, and then keeps it there.
+pub fn offered(date: Evening) -> List<Gesture> {
+  armrest: Gesture = if date.yours.is_on_armrest() { :linger } else { :rest }
+  [:glance, :popcorn, :lean, armrest, :offer, :sit_back]
+}
+
+pub view Choices(date: Evening) {
+  <section class="choices" aria-label="Your move">
+    <div class="nerve">
+      <strong>"Nerve"</strong>
+      <span class="hearts" role="img" aria-label="{date.nerve} of {most_nerve}">
+        for heart in 0..most_nerve {
+          <Icon name={icons.heart} class={if heart < date.nerve { "full" } else { "spent" }}/>
+        }
+      </span>
+      <small>"Sit out a shot to get one back."</small>
+    </div>
+    for slot, gesture in offered(cinema.as_shot_began) key slot {
+      <Choice date={cinema.as_shot_began} gesture={gesture} made={date.now.your_gesture()}/>
+    }
+    <button id="next" class="next" on.click={cinema.next_shot()}>
+      if date.now.move is none { "Just watch" } else { "Next shot" }
+    </button>
+  </section>
+}
+
+view Choice(date: Evening, gesture: Gesture, made: Gesture?) {
+  live scene = date.now.scene
+  live obstacle = date.obstacle(gesture)
+  live cost = date.nerve_for(gesture)
+
+  <button
+    class="plain choice says-{says(gesture, @scene).name}"
+    class.made={made == some(gesture)}
+    aria-label={narration.label(gesture, date)}
+    aria-describedby="about-{gesture.name}"
+    disabled={@obstacle is not none or made is not none}
+    on.click={
+      cinema.make(gesture)
+      Window.focus("next")
+    }
+  >
+    <strong>{narration.label(gesture, date)}</strong>
+    <span class="about" id="about-{gesture.name}">
+      if @obstacle is some(obstacle) {
+        <span class="alibi">{narration.explain(obstacle, gesture, date)}</span>
+      } else if date.is_away() and gesture == :sit_back {
+        <span class="alibi">"Let them be."</span>
+      } else {
+        <span class="alibi">{narration.alibi(gesture, @scene)}</span>
+        <span class="says">{narration.message(gesture, says(gesture, @scene))}</span>
+        <span class="gauge" style.width="{meaning(gesture, @scene) * 4}%"></span>
+        if @cost > 0 {
+          <span class="cost" role="img" aria-label="Takes {@cost} nerve">
+            for _ in 0..@cost { <Icon name={icons.heart} class="full"/> }
+          </span>
+        }
+      }
+    </span>
+  </button>
+}

@@ -1,0 +1,13 @@
+.lobby { display: flex; flex-direction: column; justify-content: center; gap: 16px; padding: 4px 10px }
+.lobby > * { margin: 0 }
+h2 { font-size: 2rem; line-height: 1.12 }
+.them { color: var(--them) }
+ul { display: grid; gap: 12px; padding: 0; list-style: none }
+li { margin: 0; padding-left: 12px; border-left: 3px solid var(--tone); color: var(--faint) }
+li strong { color: var(--ink) }
+.primary { min-height: 3.1rem; font-size: 1.1rem }
+
+@media (max-width: 860px) {
+  .lobby { gap: 12px }
+  h2 { font-size: 1.35rem }
+}

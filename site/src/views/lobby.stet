@@ -1,0 +1,33 @@
+// What's said before the lights go down.
+import ../cinema
+
+pub view Lobby(name: Str) {
+  <section class="lobby">
+    <h2>"A first date. Two shy people. One armrest."</h2>
+    <p>
+      "You like " <strong class="them">{name}</strong>
+      ". How they feel about you is already decided, and neither of you would dream of asking."
+    </p>
+    <ul>
+      <li class="tone-fright">
+        <strong>"Lean over in a fright,"</strong>" and it's safe. It also proves very little."
+      </li>
+      <li class="tone-silence">
+        <strong>"Do the same in silence,"</strong>" and it says a great deal."
+      </li>
+      <li class="tone-romance">
+        <strong>"Watch what they do,"</strong>
+        " and what excuse they had. On the walk home you'll hear what you were both thinking."
+      </li>
+    </ul>
+    <button
+      class="primary"
+      on.click={
+        cinema.dim_the_lights()
+        Window.focus("next")
+      }
+    >
+      "Dim the lights"
+    </button>
+  </section>
+}

@@ -1,0 +1,38 @@
+.stage { display: grid; grid-template-rows: minmax(0, 9fr) minmax(0, 10fr) auto; min-height: 0; overflow: hidden; border-radius: 14px; background: #0d0710; border: 1px solid var(--edge) }
+p { margin: 0 }
+
+.screen, .audience { position: relative; overflow: hidden; container-type: size }
+.screen { border-bottom: 6px solid #0d0710 }
+
+.curtain { position: absolute; inset-block: 0; width: 16%; background: linear-gradient(#0006, transparent 30%, #0007), repeating-linear-gradient(90deg, #6d1226 0, #b52a43 18px, #6d1226 34px); box-shadow: 0 0 30px #000; transition: translate 1.6s ease-in-out }
+.curtain.left { left: 0 }
+.curtain.right { right: 0 }
+.curtain.left.open { translate: -84% 0 }
+.curtain.right.open { translate: 84% 0 }
+
+.title-card { position: absolute; inset: 0 18% 18%; display: grid; place-content: center; text-align: center; text-shadow: 0 2px 14px #000 }
+.title-card p { color: var(--gold); font-size: 0.75rem; letter-spacing: 0.25em; text-transform: uppercase }
+.title-card h2 { margin: 0; font-size: clamp(1.2rem, 5.2cqw, 3.2rem); font-style: italic; line-height: 1.1; text-wrap: balance }
+
+.scene { position: absolute; top: 10px; left: calc(2.6% + 10px); padding: 3px 12px; border-radius: 99px; background: var(--tone); color: #170b1b; font-size: clamp(0.75rem, 1.8cqw, 1rem); font-weight: 700 }
+.subtitle { position: absolute; inset: auto 5% 2.5%; color: #fff6c9; font-size: clamp(0.8rem, 2.2cqw, 1.35rem); line-height: 1.2; text-align: center; text-shadow: 0 1px 3px #000, 0 0 8px #000, 0 0 8px #000 }
+
+.name { position: absolute; top: 56%; translate: -50% 0; padding: 1px 10px; border-radius: 99px; background: #0d0710d9; font-size: 0.8rem; font-weight: 700 }
+/* The picture is scaled to cover its box, so the labels' places depend on both sides of it. */
+.name.you { left: calc(50% - max(72cqh, 27.7cqw)); color: var(--you) }
+.name.them { left: calc(50% + max(72cqh, 27.7cqw)); color: var(--them) }
+
+.caption { display: grid; place-content: center; gap: 2px; min-height: 5rem; padding: 6px 16px; font: 1.2rem/1.3 var(--font-heading); text-align: center }
+.tip strong, .opening { color: var(--them) }
+.aside, .excuse { color: var(--faint); font: 0.85rem/1.3 var(--font-sans) }
+.excuse { display: inline-block; padding: 1px 9px; border: 1px solid var(--edge); border-radius: 99px; vertical-align: 2px }
+.outcome { font-style: italic; animation: fade-in 0.6s }
+.outcome.returned, .outcome.took_hand { color: var(--gold) }
+
+@keyframes fade-in { from { opacity: 0 } }
+
+@media (max-width: 860px) {
+  .stage { grid-template-rows: 38vw 42vw auto }
+  .caption { min-height: 4.9rem; padding-inline: 8px; font-size: 1rem }
+  .aside, .excuse { font-size: 0.78rem }
+}

@@ -1,0 +1,102 @@
+// The screen, the seats beneath it, and a caption that says what you can see.
+import ../art/head { Expression }
+import ../art/look
+import ../art/picture { Picture }
+import ../art/seats { Seats, Sitter }
+import ../cinema
+import ../rules/evening { Evening }
+import ../rules/film
+import ../rules/gestures { Scene, excuse }
+import ../words/narration
+
+pub view Stage() {
+  live is_running = cinema.phase == :film
+
+  <section class="stage" aria-label="The cinema">
+    <div class="screen">
+      if @is_running { <Shot date={cinema.date}/> } else { <TitleCard date={cinema.date}/> }
+      <div class="curtain left" class.open={@is_running}></div>
+      <div class="curtain right" class.open={@is_running}></div>
+    </div>
+    <div class="audience">
+      <Couple date={cinema.date} scene={if @is_running { cinema.date.now.scene } else { none }}/>
+      <span class="name you">"You"</span>
+      <span class="name them">{cinema.date.companion.name}</span>
+    </div>
+    <div class="caption" role="status">
+      if @is_running { <Caption date={cinema.date}/> } else { <Tip date={cinema.date}/> }
+    </div>
+  </section>
+}
+
+view Shot(date: Evening) {
+  <Picture key={date.past.size} genre={date.film.genre} shot={date.shot()}/>
+  <div aria-live="polite" aria-atomic="true">
+    <p class="scene tone-{date.now.scene.name}">{date.now.scene.label}</p>
+    <p class="subtitle">{date.shot().subtitle}</p>
+  </div>
+}
+
+view TitleCard(date: Evening) {
+  <Picture genre={date.film.genre} shot={film.Shot { staging: :stillness, subtitle: "" }}/>
+  <hgroup class="title-card"><p>"Tonight's feature"</p><h2>{date.film.title}</h2></hgroup>
+}
+
+view Couple(date: Evening, scene: Scene?) {
+  <Seats
+    you={Sitter { look: look.generate(0), pose: date.yours, expression: your_face(date, scene) }}
+    them={Sitter {
+      look: look.generate(cinema.ticket),
+      pose: date.theirs,
+      expression: their_face(date, scene),
+    }}
+    scene={scene}
+    description="You and {date.companion.name}, with an armrest between you"
+  />
+}
+
+fn their_face(date: Evening, scene: Scene?) -> Expression {
+  if date.is_away() { return :uneasy }
+  match date.now.move?.reaction {
+    some(:returned | :took_hand) => :glad
+    some(:noticed) => :flustered
+    else => watching(scene, date.is_holding_hands())
+  }
+}
+
+fn your_face(date: Evening, scene: Scene?) -> Expression {
+  match date.now.move?.reaction {
+    some(:returned | :took_hand) => :glad
+    some(:noticed) => :flustered
+    some(:drew_away) => :uneasy
+    else => watching(scene, date.is_holding_hands())
+  }
+}
+
+table watching(scene: Scene?, is_holding_hands: Bool) -> Expression {
+  some(:fright)                   | _    => :scared
+  some(:joke)                     | _    => :laughing
+  _                               | true => :glad
+  some(:suspense) or some(:chase) | _    => :tense
+  some(:dull)                     | _    => :bored
+  _                               | _    => :calm
+}
+
+view Tip(date: Evening) {
+  <p class="tip"><strong>{date.companion.name}</strong>" {date.companion.habit.tip}."</p>
+  <p class="aside">"So when you see that, it may mean nothing."</p>
+}
+
+view Caption(date: Evening) {
+  <p class="opening">
+    <span>{narration.opening(date)}</span>
+    if date.now.their_gesture() is some(gesture) {
+      " "
+      <small class="excuse">{excuse(gesture, date.now.scene).label}</small>
+      if gesture == date.companion.habit.gesture { " " <small class="excuse">"their habit"</small> }
+    }
+  </p>
+  if date.now.move is some(move) {
+    <p class="outcome {move.reaction.name}">{narration.outcome(date, move)}</p>
+  }
+}
