@@ -1,13 +1,9 @@
 /* The page is never much wider than it's tall, so that the pictures aren't cropped too far. */
 .page { max-width: min(1500px, max(180dvh, 900px)); margin: auto; padding: 0 16px 16px; background: none; color: var(--ink) }
-header { display: flex; align-items: center; gap: 6px 20px; height: 56px }
-h1 { margin: 0; color: var(--gold); font-size: 1.35rem; font-style: italic; white-space: nowrap }
 
 .auditorium { display: grid; grid-template-columns: minmax(0, 1fr) 23rem; gap: 16px; height: clamp(530px, 100dvh - 72px, 62vw) }
 
 @media (max-width: 860px) {
   .page { padding: 0 8px 12px }
-  header { flex-wrap: wrap; gap: 0; height: auto; padding: 6px 0 }
-  h1 { font-size: 1.15rem }
   .auditorium { grid-template-columns: minmax(0, 1fr); gap: 8px; height: auto }
 }

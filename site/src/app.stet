@@ -1,12 +1,16 @@
 // A game about a first date at the cinema. README.md says how the files fit together.
 import ./cinema
+import ./keys
 import ./views/choices { Choices }
+import ./views/help { Help }
 import ./views/lobby { Lobby }
 import ./views/stage { Stage }
+import ./views/top_bar { TopBar }
 
 view Page() {
-  <div class="dark page">
-    <header><h1>"The Shared Armrest"</h1></header>
+  <div class="dark page" on.keydown={keys.press(event)}>
+    <TopBar/>
+    if cinema.shows_help { <Help/> }
     match cinema.phase {
       :lobby | :film => <Auditorium/>
       :corner => <main><h2>"The lights come up"</h2></main>

@@ -1,4 +1,4 @@
-import test_tabs { BrowserTab, css, open_tab }
+import test_tabs { BrowserTab, css, open_tab, role, wait }
 
 with test_tabs
 
@@ -75,4 +75,84 @@ test "when they draw away, the only thing you can do is give them room" {
   watch(tab, 2)
   expect tab.has_text(css(".opening"), "Jules settles back to the middle.")
   expect tab.count(css(".them .posture-away")) == 0
+}
+
+fn scene(tab: BrowserTab) -> List<Text> { tab.texts(css(".scene")) }
+
+test "the first shot waits, and the rest last eight seconds each" {
+  tab = begin(2)
+  tab.set_frame_rate(10)
+  wait(30s)
+  expect scene(tab) == ["A dull stretch"] and tab.is_visible("The clock starts with the next shot")
+  tab.click("Just watch")
+  wait(7.5s)
+  expect scene(tab) == ["A joke"]
+  wait(1s)
+  expect scene(tab) == ["Suspense"] and tab.is_visible("Shot 3 of 20")
+  expect tab.count(css(".reel .seen")) == 3 and tab.count(css(".reel .seen.tone-joke")) == 1
+}
+
+test "a gesture at the last moment leaves time to see how it was taken" {
+  tab = begin(2)
+  tab.set_frame_rate(10)
+  tab.click("Just watch")
+  wait(7.5s)
+  tab.click("Steal a glance")
+  wait(3s)
+  expect scene(tab) == ["A joke"]
+
+  // A second try does nothing, and buys no more time.
+  tab.press("1")
+  wait(1s)
+  expect scene(tab) == ["Suspense"]
+}
+
+test "a paused film waits, and can still be played" {
+  tab = open_tab("/?ticket=2")
+  tab.set_frame_rate(10)
+  tab.click("No hurry: the film waits for me")
+  tab.click("Dim the lights")
+  tab.click("Just watch")
+  wait(30s)
+  tab.click("Steal a glance")
+  expect scene(tab) == ["A joke"] and tab.count(css(".you .looking")) == 1
+  tab.click("Let the film roll")
+  wait(9s)
+  expect scene(tab) == ["Suspense"]
+}
+
+test "the film waits while you read the help, or look at another tab" {
+  tab = begin(2)
+  tab.set_frame_rate(10)
+  tab.click("Just watch")
+  tab.click("How to play")
+  expect tab.has_text(role(:dialog), "A chase: covers popcorn, the armrest")
+  tab.press("3")
+  wait(30s)
+  tab.press("escape")
+  tab.hide()
+  wait(30s)
+  tab.show()
+  wait(1s)
+  expect scene(tab) == ["A joke"] and tab.count(css(".made")) == 0
+}
+
+test "keys make gestures, but not in the lobby and not toward someone who has drawn away" {
+  tab = open_tab("/?ticket=4")
+  tab.press("3")
+  tab.click("Dim the lights")
+  expect tab.count(css(".made")) == 0
+  for key in ["right", "right", "right", "3", "right"] { tab.press(key) }
+  expect tab.count(css(".them .posture-away")) == 1
+  for key in ["1", "2", "3", "4", "5"] { tab.press(key) }
+  expect tab.count(css(".made")) == 0
+  tab.press("6")
+  expect tab.texts(css(".made strong")) == ["Give them room"]
+}
+
+test "holding a key down doesn't run through the film" {
+  tab = begin(2)
+  tab.key_down("right")
+  for _ in 0..5 { tab.key_repeat("right") }
+  expect tab.is_visible("Shot 2 of 20")
 }

@@ -4,6 +4,10 @@ import ./rules/evening
 import ./rules/gestures { Gesture }
 
 const highest_ticket = 99_999
+const shot_seconds = 8.0
+
+// After a gesture there's at least this long to see how it was taken.
+const reaction_seconds = 3.5
 
 pub type Phase = lobby | film | corner
 
@@ -14,12 +18,38 @@ var has_begun = false
 // The buttons are drawn from this, so that they don't change their words under your finger.
 pub var as_shot_began = @date
 
+var seconds_left = shot_seconds
+
+// A paused film waits at each shot for as long as you like, and you can still make your move.
+pub var is_paused = false
+pub var shows_help = false
+
 pub live phase: Phase = if not @has_begun {
   :lobby
 } else if @date.is_over {
   :corner
 } else {
   :film
+}
+
+// The first shot always waits, so that there's time to read the buttons.
+pub live is_rolling =
+  @phase == :film and not @is_paused and not @shows_help and not @date.past.is_empty()
+
+pub live share_of_shot_left = @seconds_left / shot_seconds
+
+task run_projector {
+  run while @is_rolling
+
+  var last_frame = await Window.next_frame()
+  loop {
+    now = await Window.next_frame()
+
+    // A hidden tab gets no frames, so a long gap counts as a short one.
+    @seconds_left -= min(now - last_frame, 250.0) / 1000.0
+    last_frame = now
+    if @seconds_left <= 0.0 { next_shot() }
+  }
 }
 
 fn ticket_in_address() -> Int? {
@@ -31,9 +61,18 @@ fn any_ticket() -> Int { 1 + Random.below(highest_ticket) }
 
 pub fn dim_the_lights() { @has_begun = true }
 
-pub fn make(gesture: Gesture) { @date.act(gesture) }
+pub fn set_paused(is_paused: Bool) { @is_paused = is_paused }
+
+pub fn set_help(is_shown: Bool) { @shows_help = is_shown }
+
+pub fn make(gesture: Gesture) {
+  if @date.obstacle(gesture) is not none { return }
+  @date.act(gesture)
+  @seconds_left = max(@seconds_left, reaction_seconds)
+}
 
 pub fn next_shot() {
   @date.advance()
   @as_shot_began = @date
+  @seconds_left = shot_seconds
 }

@@ -7,9 +7,10 @@
 .full { color: #ff6b8b; fill: currentColor }
 .spent { color: #75607e }
 
-.choice { position: relative; display: grid; grid-template-columns: 1fr; align-content: center; gap: 2px; overflow: hidden; padding: 4px 14px 8px; border: 1px solid var(--edge); border-radius: var(--radius); background: var(--panel); text-align: left; opacity: 1; transition: background 0.15s, border-color 0.15s }
+.choice { position: relative; display: grid; grid-template-columns: 1fr; align-content: center; gap: 2px; overflow: hidden; padding: 4px 14px 8px 46px; border: 1px solid var(--edge); border-radius: var(--radius); background: var(--panel); text-align: left; opacity: 1; transition: background 0.15s, border-color 0.15s }
 .choice:enabled:hover { border-color: var(--you); background: #2a1b33 }
 .choice strong { font-size: 1.05rem }
+.choice kbd { position: absolute; top: 50%; left: 13px; translate: 0 -55% }
 .choice:disabled { background: none; color: #8d7c92 }
 .choice:disabled:not(.made) { --says: #6c5b73 }
 .choice:disabled:not(.made) .cost { filter: grayscale(1); opacity: 0.5 }
@@ -30,6 +31,7 @@
   .choices { grid-template: auto repeat(3, minmax(4.4rem, auto)) auto / 1fr 1fr; gap: 6px }
   .nerve, .next { grid-column: 1 / -1 }
   .choice { gap: 0; padding-inline: 10px }
+  .choice kbd { display: none }
   .choice strong { font-size: 0.92rem }
   .about { flex-direction: column; font-size: 0.76rem }
   .cost { top: auto; bottom: 12px; right: 8px; font-size: 0.75rem }

@@ -23,7 +23,12 @@ pub view Choices(date: Evening) {
       <small>"Sit out a shot to get one back."</small>
     </div>
     for slot, gesture in offered(cinema.as_shot_began) key slot {
-      <Choice date={cinema.as_shot_began} gesture={gesture} made={date.now.your_gesture()}/>
+      <Choice
+        date={cinema.as_shot_began}
+        gesture={gesture}
+        number={slot + 1}
+        made={date.now.your_gesture()}
+      />
     }
     <button id="next" class="next" on.click={cinema.next_shot()}>
       if date.now.move is none { "Just watch" } else { "Next shot" }
@@ -31,7 +36,7 @@ pub view Choices(date: Evening) {
   </section>
 }
 
-view Choice(date: Evening, gesture: Gesture, made: Gesture?) {
+view Choice(date: Evening, gesture: Gesture, number: Int, made: Gesture?) {
   live scene = date.now.scene
   live obstacle = date.obstacle(gesture)
   live cost = date.nerve_for(gesture)
@@ -47,6 +52,7 @@ view Choice(date: Evening, gesture: Gesture, made: Gesture?) {
       Window.focus("next")
     }
   >
+    <kbd>{number}</kbd>
     <strong>{narration.label(gesture, date)}</strong>
     <span class="about" id="about-{gesture.name}">
       if @obstacle is some(obstacle) {

@@ -29,5 +29,9 @@ pub view Lobby(name: Str) {
     >
       "Dim the lights"
     </button>
+    <label>
+      <input type="checkbox" checked={cinema.is_paused} on.change={cinema.set_paused(checked)}/>
+      "No hurry: the film waits for me"
+    </label>
   </section>
 }

@@ -15,6 +15,7 @@ pub view Stage() {
   <section class="stage" aria-label="The cinema">
     <div class="screen">
       if @is_running { <Shot date={cinema.date}/> } else { <TitleCard date={cinema.date}/> }
+      if @is_running { <Timer/> }
       <div class="curtain left" class.open={@is_running}></div>
       <div class="curtain right" class.open={@is_running}></div>
     </div>
@@ -35,6 +36,18 @@ view Shot(date: Evening) {
     <p class="scene tone-{date.now.scene.name}">{date.now.scene.label}</p>
     <p class="subtitle">{date.shot().subtitle}</p>
   </div>
+}
+
+view Timer() {
+  <div
+    class="timer tone-{cinema.date.now.scene.name}"
+    style.scale="{cinema.share_of_shot_left} 1"
+  ></div>
+  if cinema.is_paused {
+    <p class="waiting">"The film waits for you"</p>
+  } else if cinema.date.past.is_empty() {
+    <p class="waiting">"The clock starts with the next shot"</p>
+  }
 }
 
 view TitleCard(date: Evening) {

@@ -1,0 +1,56 @@
+import widgets/dialog { Dialog }
+import widgets/shortcuts
+import ../cinema
+import ../keys
+import ../rules/gestures { Gesture, Scene, says }
+
+pub view Help() {
+  <Dialog class="help" aria-label="How to play" on.close={cinema.set_help(false)}>
+    <h2 tabindex="-1" autofocus>"How to play"</h2>
+    <p>
+      "You get one gesture in each shot. The weaker your excuse, the more it says, and the more nerve it takes. Sit a shot out, and your nerve comes back while your hand creeps home."
+    </p>
+    <h3>"Reading them"</h3>
+    <ul>
+      <li>"If they return a gesture, you can go a little further. If they go still, don't."</li>
+      <li>"They never draw away from a gesture that they have just made themselves."</li>
+      <li>"If neither the film nor their habit explains what they did, they meant it."</li>
+      <li>"If they draw away, give them room. Only they can come back."</li>
+      <li>
+        "Small things can warm them: a laugh, a fright or the popcorn, shared. But some people only want a friend, and reading that right is a good ending too."
+      </li>
+    </ul>
+    <h3>"What the film covers"</h3>
+    <ul class="scenes">
+      for scene in Scene.all {
+        <li class="tone-{scene.name}"><strong>"{scene.label}:"</strong>" covers {cover(scene)}"</li>
+      }
+    </ul>
+    <div class="wide-only">
+      <h3>"Keys"</h3>
+      <shortcuts.Sheet class="keys" commands={keys.commands}/>
+    </div>
+    <button class="primary" on.click={cinema.set_help(false)}>"Back to my seat"</button>
+  </Dialog>
+}
+
+// The gestures that prove little in this scene.
+fn cover(scene: Scene) -> Text {
+  covered = Gesture.all.filter(gesture => says(gesture, scene) == :little)
+  if covered.size == Gesture.all.size { return "everything" }
+  if covered.is_empty() {
+    return if scene == :silence { "nothing at all" } else { "nothing fully" }
+  }
+
+  covered.map(noun).join(", ")
+}
+
+table noun(gesture: Gesture) -> Text {
+  :glance   => "a glance"
+  :popcorn  => "popcorn"
+  :lean     => "a lean"
+  :rest     => "the armrest"
+  :linger   => "staying put"
+  :offer    => "an open hand"
+  :sit_back => "sitting back"
+}

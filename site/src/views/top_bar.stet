@@ -1,0 +1,37 @@
+// The page's title, how far the film has got, and the projectionist's buttons.
+import icons { Icon }
+import ../cinema
+import ../rules/evening { Evening }
+
+pub view TopBar() {
+  <header>
+    <h1>"The Shared Armrest"</h1>
+    if cinema.phase == :film { <Reel date={cinema.date}/> }
+    <div class="tools">
+      if cinema.phase == :film {
+        <Tool
+          label={if cinema.is_paused { "Let the film roll" } else { "Pause" }}
+          icon={if cinema.is_paused { icons.play } else { icons.pause }}
+          on.press={cinema.set_paused(not cinema.is_paused)}
+        />
+      }
+      <Tool label="How to play" icon={icons.circle_question_mark} on.press={cinema.set_help(true)}/>
+    </div>
+  </header>
+}
+
+view Tool(label: Str, icon: icons.Drawing, on.press) {
+  <button class="ghost icon" aria-label={label} title={label} on.click={on.press()}>
+    <Icon name={icon}/>
+  </button>
+}
+
+// The shots that are still to come stay blank.
+view Reel(date: Evening) {
+  <div class="reel">
+    for at, shot in date.film.shots key at {
+      if at <= date.past.size { <i class="seen tone-{shot.scene().name}"></i> } else { <i></i> }
+    }
+    <small>"Shot {date.past.size + 1} of {date.film.shots.size}"</small>
+  </div>
+}
