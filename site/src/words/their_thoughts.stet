@@ -1,0 +1,278 @@
+// Lines for your companion's monologue. Each function gives some to choose from.
+import ../rules/companion { Habit }
+import ../rules/gestures { Gesture, Says, Scene }
+import ../rules/mind { Feeling, Reaction }
+
+pub fn meaning_it(gesture: Gesture, says: Says) -> List<Text> {
+  match (gesture, says) {
+    (:glance, :little) => [
+      "I've missed the joke. I wanted to see you get it.",
+      "A look, while looks are free.",
+    ]
+    (:glance, _) => [
+      "I'm going to look at you, and not have a reason.",
+      "One look. All right, a long one.",
+      "You're better than the film.",
+    ]
+    (:popcorn, :little) => [
+      "I'm not hungry. The tub is just near your hand.",
+      "If I reach slowly, we might collide.",
+    ]
+    (:popcorn, _) => [
+      "I'll leave my hand in the popcorn, as bait.",
+      "That's my third go at one kernel. Take the hint.",
+    ]
+    (:lean, :little) => [
+      "I saw that scare coming a mile off. Eek, and so on.",
+      "I'm not scared. Don't tell anyone.",
+    ]
+    (:lean, _) => [
+      "I'm leaning, and it isn't the film.",
+      "An inch your way. It's all I've got.",
+      "If you ask, I dropped something.",
+      "My shoulder has gone on ahead without me.",
+    ]
+    (:rest, :little) => [
+      "Armrest, quick, while it looks like panic.",
+      "I've been planning this reflex for ten minutes.",
+    ]
+    (:rest, _) => [
+      "I'll leave my hand here, where you could find it.",
+      "One hand, armrest, apparently by accident.",
+      "There's room on here for two. I've measured.",
+    ]
+    (:linger, :little) => [
+      "I'm keeping my hand here, and blaming the monster.",
+      "Paralyzed with fear. Conveniently.",
+    ]
+    (:linger, _) => [
+      "I could move my hand now. I'm not going to.",
+      "Please notice that I haven't moved.",
+      "Staying. This is me, staying.",
+    ]
+    else => ["Palm up. Oh help. Palm up.", "Here's my hand. I can't be any clearer without a sign."]
+  }
+}
+
+pub fn by_habit(habit: Habit) -> List<Text> {
+  match habit {
+    :hungry => [
+      "So hungry. I'd eat the tub.",
+      "Is there any left? There's some left.",
+      "I should have had dinner.",
+      "Salt. Wonderful salt.",
+    ]
+    :lopsided => [
+      "That man's head is a listed building.",
+      "If I lean, I can see nearly half the screen.",
+      "Did he just get taller?",
+      "Lean. Ah, there's the film.",
+    ]
+    :sprawling => [
+      "Armrest's free. Mine.",
+      "Never leave an armrest undefended.",
+      "My arm lives here now.",
+      "My brothers would be proud.",
+    ]
+    :anxious_host => [
+      "Are you hating it? You're hating it.",
+      "The reviews were good. Check their face.",
+      "Please don't be asleep.",
+      "I'm never choosing the film again.",
+    ]
+  }
+}
+
+// The film really did make them do it.
+pub fn by_reflex(scene: Scene) -> List<Text> {
+  match scene {
+    :fright => ["AAAH.", "No no no no no.", "I have left my body.", "WHY would you open that?"]
+    :joke => ["Ha! Did you see that?", "Oh, that's so stupid. I love it.", "Tell me you saw that."]
+    :chase => ["Go, go, GO!", "Faster, you fools!"]
+    else => [
+      "Bored. Popcorn.",
+      "I'll eat until something happens.",
+      "Chewing is at least an event.",
+    ]
+  }
+}
+
+pub fn reading(reaction: Reaction, feeling: Feeling) -> List<Text> {
+  match (reaction, feeling) {
+    (:excused, :friendly) => [
+      "You're really into this film.",
+      "Nice that you're enjoying it.",
+      "You're good company at these things.",
+      "Same, honestly.",
+    ]
+    (:excused, :curious) => [
+      "You moved, but so did the whole row.",
+      "That was the film. Probably.",
+      "Can't count that one.",
+      "No evidence either way.",
+    ]
+    (:excused, :smitten) => [
+      "I wish you'd meant that.",
+      "That was only the film. I'm keeping it anyway.",
+      "Don't get excited. Anyone would have done that.",
+      "Do that again when there's no reason to.",
+    ]
+    (:noticed, :friendly) => [
+      "Hang on. Is this a DATE date?",
+      "Oh dear. I think that was for me.",
+      "I hope I'm imagining that.",
+      "How do you say “as friends” with an elbow?",
+    ]
+    (:noticed, :curious) => [
+      "That wasn't the film. Do I mind? I don't think I mind.",
+      "Oh. Give me a minute with that.",
+      "Interesting. Not too fast, though.",
+      "You meant that. Let me catch up.",
+    ]
+    (:noticed, :smitten) => [
+      "That was on purpose! I've forgotten how to move.",
+      "I want to answer, and my body has resigned.",
+      "You meant that. Breathe. Breathe.",
+      "Yes, but slowly, or I'll bolt.",
+    ]
+    (:returned, :smitten) => [
+      "You meant that. So do I.",
+      "Yes. That. Me too.",
+      "If this is a mistake, we're both making it.",
+      "I'm going to remember this bit.",
+      "Oh, thank goodness.",
+    ]
+    (:returned, _) => [
+      "All right. Let's see what happens if I do this.",
+      "Huh. I liked that.",
+      "I seem to be answering.",
+      "Go on, then.",
+    ]
+    (:took_hand, _) => ["There you are."]
+    (:drew_away, :friendly) => [
+      "Oh. No. I like you, but not like that.",
+      "I need to be clear, and this is the only way I can.",
+      "Please stop. I'd like to just watch.",
+    ]
+    (:drew_away, :curious) => ["Too fast. I hadn't decided.", "That's more than I'm ready for."]
+    (:drew_away, :smitten) => [
+      "Too much, too soon. I like you, and I still need room.",
+      "I can't. Not that fast.",
+    ]
+    (:let_go, :friendly) => ["Good. Elbow room.", "That's comfortable."]
+    (:let_go, _) => ["Oh. You've gone.", "Was it something I didn't say?"]
+    (:relieved, _) => [
+      "You backed off without being asked. Thank you.",
+      "You're letting me be. That helps.",
+      "No sulking, either. I noticed.",
+    ]
+  }
+}
+
+// They meant something, and you did nothing.
+pub fn unanswered(says: Says) -> List<Text> {
+  match says {
+    :little => [
+      "And of course you think it was the film.",
+      "Too well disguised.",
+      "You'll never know.",
+    ]
+    :hint => ["Nothing. Maybe you missed it.", "No? Never mind.", "Hello? Anyone?"]
+    :great_deal => [
+      "And nothing. I'd like the seat to fold up with me in it.",
+      "You can't have missed that. So that's a no.",
+    ]
+  }
+}
+
+pub fn idling(feeling: Feeling, scene: Scene) -> List<Text> {
+  match (feeling, scene) {
+    (:friendly, :silence) => [
+      "Lovely bit of cinematography.",
+      "Did I leave the oven on?",
+      "It's nice, having someone to be quiet with.",
+      "I need to cough. I'll wait.",
+    ]
+    (:friendly, :romance) => [
+      "Ugh. Bring back the monster.",
+      "Those two would be better as friends.",
+    ]
+    (:friendly, :suspense) => ["Don't go in there.", "It's behind the door. It's always the door."]
+    (:friendly, :joke) => [
+      "Ha! I'm telling everyone at work that one.",
+      "This is a very good bad film.",
+      "I'd watch a whole film of that.",
+    ]
+    (:friendly, _) => [
+      "I know that actor from something.",
+      "We should make this a regular thing. Bring the others.",
+      "I bet the monster's just misunderstood.",
+      "Chips after, I think.",
+    ]
+    (:curious, :silence) => [
+      "This would be the moment, if there were a moment.",
+      "It isn't an awkward silence. That's something.",
+      "What are you thinking over there?",
+      "I wonder what I'd do if you moved.",
+    ]
+    (:curious, :romance) => [
+      "Could that be us? Without the hat.",
+      "I'm trying the idea on. It nearly fits.",
+    ]
+    (:curious, _) => [
+      "Is this a date? I ironed something.",
+      "You have a nice way of sitting.",
+      "I can't tell if I like you or the popcorn.",
+      "I'd have thought about you anyway, I think.",
+      "Jury's still out. Jury's having a nice time.",
+      "You held the door for nine people earlier.",
+    ]
+    (:smitten, :silence) => [
+      "You must be able to hear my heart. Row F can.",
+      "Now. No. Now. No.",
+      "If I move, you'll know everything.",
+      "Four inches. I've crossed smaller oceans.",
+    ]
+    (:smitten, :romance) => [
+      "Don't look. Don't look. Don't look.",
+      "I've rehearsed that speech, but to you.",
+    ]
+    (:smitten, _) => [
+      "I have no idea what this film is about.",
+      "I changed my sweater four times.",
+      "Your sleeve is very near my sleeve.",
+      "Act normal. What would normal do?",
+      "You probably think I'm watching this.",
+      "I'd sit through it twice.",
+    ]
+  }
+}
+
+pub fn keeping_away(feeling: Feeling) -> List<Text> {
+  match feeling {
+    :friendly => [
+      "I'll stay over here for now.",
+      "I hope we can still be friends after this.",
+      "Film. Think about the film.",
+      "This side of the seat is fine.",
+    ]
+    else => [
+      "I need a minute. It has to be my minute.",
+      "Not yet.",
+      "I'll come back if I want to.",
+      "Just let me breathe.",
+    ]
+  }
+}
+
+pub const coming_back: List<Text> = [
+  "All right. Back to the middle.",
+  "I'm ready to sit normally now.",
+]
+
+pub const holding_hands: List<Text> = [
+  "Is my hand sweaty? Is that yours? Who cares.",
+  "My nose itches, and it can go on itching.",
+  "So this is what the armrest was for.",
+  "Best film I've never seen.",
+]
