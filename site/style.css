@@ -22,7 +22,7 @@
   --them-shade: #dd7e5e;
 }
 
-body { background: var(--dark); color: var(--ink) }
+html, body { background: var(--dark); color: var(--ink) }
 h1, h2, h3 { font-family: var(--font-heading) }
 
 .tone-fright { --tone: #ff7a70 }

@@ -2,6 +2,8 @@
 import ./cinema
 import ./keys
 import ./views/choices { Choices }
+import ./views/corner { Corner }
+import ./views/walk_home { WalkHome }
 import ./views/help { Help }
 import ./views/lobby { Lobby }
 import ./views/stage { Stage }
@@ -13,7 +15,8 @@ view Page() {
     if cinema.shows_help { <Help/> }
     match cinema.phase {
       :lobby | :film => <Auditorium/>
-      :corner => <main><h2>"The lights come up"</h2></main>
+      :corner => <Corner date={cinema.date}/>
+      :walk_home(parting) => <WalkHome date={cinema.date} parting={parting}/>
     }
   </div>
 }

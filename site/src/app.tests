@@ -1,19 +1,7 @@
 import test_tabs { BrowserTab, css, open_tab, role, wait }
+import ./visitor { begin, watch }
 
 with test_tabs
-
-// Ticket 2 is Indy, who is hungry and smitten. Its film begins with a dull stretch, a joke,
-// suspense, a fright and silence. Ticket 4 is Jules, who is only a friend. Its film begins with a
-// dull stretch, suspense, a fright, silence and a joke.
-fn begin(ticket: Int) -> BrowserTab {
-  tab = open_tab("/?ticket={ticket}")
-  tab.click("Dim the lights")
-  tab
-}
-
-fn watch(tab: BrowserTab, shots: Int) {
-  for _ in 0..shots { tab.click(css("#next")) }
-}
 
 fn nerve(tab: BrowserTab) -> Text? { tab.attribute(css(".hearts"), "aria-label") }
 

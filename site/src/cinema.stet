@@ -1,5 +1,7 @@
 // The page's state: tonight's evening, and how far it has got.
 import router
+import ./art/look
+import ./rules/ending { Parting }
 import ./rules/evening
 import ./rules/gestures { Gesture }
 
@@ -9,11 +11,15 @@ const shot_seconds = 8.0
 // After a gesture there's at least this long to see how it was taken.
 const reaction_seconds = 3.5
 
-pub type Phase = lobby | film | corner
+pub type Phase = lobby | film | corner | walk_home(Parting)
 
 pub var ticket = ticket_in_address() else any_ticket()
 pub var date = evening.for_ticket(@ticket)
 var has_begun = false
+var last_words: Parting? = none
+
+pub live your_look = look.generate(0)
+pub live their_look = look.generate(@ticket)
 
 // The buttons are drawn from this, so that they don't change their words under your finger.
 pub var as_shot_began = @date
@@ -24,12 +30,10 @@ var seconds_left = shot_seconds
 pub var is_paused = false
 pub var shows_help = false
 
-pub live phase: Phase = if not @has_begun {
-  :lobby
-} else if @date.is_over {
-  :corner
-} else {
-  :film
+pub live phase: Phase = match @last_words {
+  some(parting) => :walk_home(parting)
+  none if @date.is_over => :corner
+  none => if @has_begun { :film } else { :lobby }
 }
 
 // The first shot always waits, so that there's time to read the buttons.
@@ -76,3 +80,5 @@ pub fn next_shot() {
   @as_shot_began = @date
   @seconds_left = shot_seconds
 }
+
+pub fn part_with(parting: Parting) { @last_words = parting }

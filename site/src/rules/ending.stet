@@ -1,11 +1,11 @@
-// How the evening ends, given what you say at the corner.
+// How the evening ends, given what you say outside the cinema.
 import ./evening { Evening }
 import ./mind { Feeling }
 
 pub table Parting | label: Str              | words: Str {
-  ask             | "Ask for a second date" | "“I'd like to do this again. As a date, I mean.”"
-  friends         | "Offer to be friends"   | "“That was fun. We make good film buddies.”"
-  goodnight       | "Just say goodnight"    | "“Well. This is my corner.”"
+  ask             | "Ask for a second date" | "I'd like to do this again. As a date, I mean."
+  friends         | "Offer to be friends"   | "That was fun. We make good film buddies."
+  goodnight       | "Just say goodnight"    | "Well. Goodnight, then."
 }
 
 pub table Ending     | title: Str              | is_romance: Bool {
@@ -66,7 +66,7 @@ pub table story(ending: Ending) -> Str {
   :out_of_the_blue    => "They had no idea. They say “What?”, and walk into a bollard. The yes arrives by text at ten past two."
   :definite_maybe     => "They think about it properly, which you find you like. “Coffee,” they say. “Somewhere with the lights on. Then we'll see.”"
   :to_be_continued    => "They nod, and wait a moment longer than they need to. Nothing has been decided, in either direction."
-  :ships_in_the_night => "“Goodnight,” they say. You each look back once, about three seconds apart."
+  :ships_in_the_night => "“Yes. Goodnight,” they say. You each look back once, about three seconds apart."
   :one_that_got_away  => "“Buddies!” they say, very brightly. They keep the ticket stub for years."
   :film_club          => "Their shoulders come down an inch. By the next lamp post you have a list of eleven more terrible films."
   :kind_no            => "“I'm really glad you asked,” they say, “and it's a no.” It stings, and then it's all right. They still want to know what you made of the ending."

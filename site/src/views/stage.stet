@@ -1,6 +1,5 @@
 // The screen, the seats beneath it, and a caption that says what you can see.
 import ../art/head { Expression }
-import ../art/look
 import ../art/picture { Picture }
 import ../art/seats { Seats, Sitter }
 import ../cinema
@@ -57,9 +56,9 @@ view TitleCard(date: Evening) {
 
 view Couple(date: Evening, scene: Scene?) {
   <Seats
-    you={Sitter { look: look.generate(0), pose: date.yours, expression: your_face(date, scene) }}
+    you={Sitter { look: cinema.your_look, pose: date.yours, expression: your_face(date, scene) }}
     them={Sitter {
-      look: look.generate(cinema.ticket),
+      look: cinema.their_look,
       pose: date.theirs,
       expression: their_face(date, scene),
     }}

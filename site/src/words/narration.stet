@@ -126,5 +126,5 @@ table in_return(gesture: Gesture, is_holding: Bool) -> Str {
   :popcorn | _     => "reaches in beside you"
   :lean    | _     => "leans in too"
   _        | true  => "squeezes back"
-  _        | false => "lays a hand an inch from yours"
+  _        | false => "your hands are an inch apart"
 }

@@ -1,0 +1,51 @@
+// Outside the cinema, where you have to say something at last.
+import ../art/street { Spacing, Street, Walker }
+import ../cinema
+import ../rules/ending { Parting }
+import ../rules/evening { Evening }
+import ../rules/recap
+
+pub view Corner(date: Evening) {
+  live seen = recap.evidence(date)
+
+  <main class="corner">
+    <div class="view">
+      <Street
+        you={Walker { look: cinema.your_look, expression: :flustered, is_looking: true }}
+        them={Walker {
+          look: cinema.their_look,
+          expression: if date.is_away() { :uneasy } else { :calm },
+          is_looking: not date.is_away(),
+        }}
+        spacing={spacing(date)}
+        marquee={date.film.title}
+      />
+    </div>
+    <h2 tabindex="-1" autofocus>"The film is over, and so are your excuses."</h2>
+    <p class="evidence">
+      "{date.companion.name} made {@seen.gestures.with_noun("gesture", "gestures")}, "
+      "{@seen.unexplained} of which neither the film nor habit explains. "
+      "They returned {@seen.returned} of yours, and {times_away(@seen.drew_away)}."
+    </p>
+    <div class="partings" role="group" aria-label="What do you say?">
+      for parting in Parting.all {
+        <button class="plain" aria-label={parting.label} on.click={cinema.part_with(parting)}>
+          <q>{parting.words}</q>
+          <small>{parting.label}</small>
+        </button>
+      }
+    </div>
+  </main>
+}
+
+fn spacing(date: Evening) -> Spacing {
+  if date.is_away() { :apart } else if date.is_holding_hands() { :hand_in_hand } else { :polite }
+}
+
+fn times_away(count: Int) -> Text {
+  match count {
+    0 => "never drew away"
+    1 => "drew away once"
+    else => "drew away {count} times"
+  }
+}

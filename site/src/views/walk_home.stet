@@ -1,0 +1,53 @@
+// How it ended, and what you were both thinking.
+import ../art/head { Expression }
+import ../art/street { Spacing, Street, Walker }
+import ../cinema
+import ../rules/ending { Ending, Parting }
+import ../rules/evening { Evening }
+
+pub view WalkHome(date: Evening, parting: Parting) {
+  live outcome = ending.of(date, parting)
+
+  <main class="walk">
+    <div class="view">
+      <Street
+        you={Walker {
+          look: cinema.your_look,
+          expression: faces(@outcome).0,
+          is_looking: @outcome.is_romance,
+        }}
+        them={Walker {
+          look: cinema.their_look,
+          expression: faces(@outcome).1,
+          is_looking: @outcome.is_romance,
+        }}
+        spacing={spacing(@outcome)}
+        marquee={none}
+      />
+    </div>
+    <section class="ending">
+      <h2 tabindex="-1" autofocus>{@outcome.title}</h2>
+      <p><q>{parting.words}</q></p>
+      <p class="story">{ending.story(@outcome)}</p>
+    </section>
+  </main>
+}
+
+table spacing(outcome: Ending) -> Spacing {
+  :long_way_home                          => :hand_in_hand
+  :second_date or :they_ask_first or :definite_maybe => :close
+  :room_to_breathe or :ships_in_the_night => :apart
+  else                                    => :polite
+}
+
+// Yours, and then theirs.
+table faces(outcome: Ending) -> (Expression, Expression) {
+  :long_way_home or :second_date or :they_ask_first => (:glad, :glad)
+  :out_of_the_blue                        => (:glad, :flustered)
+  :definite_maybe                         => (:glad, :calm)
+  :film_club                              => (:laughing, :laughing)
+  :kind_no                                => (:uneasy, :calm)
+  :one_that_got_away                      => (:calm, :uneasy)
+  :room_to_breathe or :ships_in_the_night => (:uneasy, :uneasy)
+  :to_be_continued or :just_a_film        => (:calm, :calm)
+}

@@ -1,0 +1,32 @@
+// Steps that the page tests share.
+import test_tabs { BrowserTab, css, open_tab }
+
+// Ticket 2 is Indy, who is hungry and smitten. Its film begins with a dull stretch, a joke,
+// suspense, a fright and silence. Ticket 4 is Jules, who is only a friend. Its film begins with a
+// dull stretch, suspense, a fright, silence and a joke.
+pub fn begin(ticket: Int) -> BrowserTab {
+  tab = open_tab("/?ticket={ticket}")
+  tab.click("Dim the lights")
+  tab
+}
+
+pub fn watch(tab: BrowserTab, shots: Int) {
+  for _ in 0..shots { tab.click(css("#next")) }
+}
+
+// Presses one gesture's key in each shot, or sits it out for a dot.
+pub fn play(tab: BrowserTab, keys: Str) {
+  for key in keys.chars {
+    if key != '.' { tab.press("{key}") }
+    tab.press("right")
+  }
+}
+
+// With ticket 2, these keys draw Indy out, and miss the hand that they offer in shot 17.
+pub const near_miss = "1144.334.31234344453"
+
+// These take it.
+pub const hand_taken = "1144.334.31234345..3"
+
+// With ticket 4, these overstep in shot 4, give Jules room, and then sit still.
+pub const overstep = "..336..............."
