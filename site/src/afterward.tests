@@ -1,6 +1,7 @@
 // Page tests for everything after the credits.
 import test_tabs { css }
 import ./visitor { begin, hand_taken, near_miss, overstep, play }
+import ./words/their_thoughts
 
 with test_tabs
 
@@ -45,4 +46,39 @@ test "keys pressed after the credits say nothing for you" {
   play(tab, near_miss + "123")
   tab.press("enter")
   expect tab.is_visible("The film is over, and so are your excuses.")
+}
+
+test "the walk home sets both monologues side by side, shot by shot" {
+  tab = begin(4)
+  play(tab, overstep)
+  expect tab.count(css(".thoughts")) == 0
+  tab.click("Offer to be friends")
+  expect tab.count(css("li .yours p")) == 20 and tab.count(css("li .theirs p")) == 20
+  expect tab.texts(css(".shot strong"))[..5]
+    == ["A dull stretch", "Suspense", "A fright", "Silence", "A joke"]
+  expect tab.texts(css(".yours .deed"))
+    == ["Leaned in · proves little", "Leaned in · says a great deal", "Gave them room"]
+  expect tab.texts(css(".theirs .deed"))[0] == "Leaned in, and meant nothing by it"
+  expect tab.count(css(".meant")) == 0
+  expect tab.texts(css(".event")) == [
+    "You were frightened together (+1)",
+    "It was too much, too soon (−3)",
+    "You gave them room (+1)",
+  ]
+  expect tab.texts(css("li .yours p"))[3].contains("lean")
+  expect their_thoughts.reading(:drew_away, :friendly).has(tab.texts(css("li .theirs p"))[3])
+
+  tab.resize(each(1280, 390), 800)
+  (yours, theirs) =
+    (tab.bounding_boxes(css("li .yours"))[3], tab.bounding_boxes(css("li .theirs"))[3])
+  expect yours.y == theirs.y and yours.x + yours.width <= theirs.x
+}
+
+test "an admirer's side shows which gestures they meant" {
+  tab = begin(2)
+  play(tab, near_miss)
+  tab.click("Just say goodnight")
+  expect tab.texts(css("li:nth-child(17) .theirs .deed")) == ["Opened a hand, and meant it"]
+  expect tab.texts(css("li:nth-child(18) .theirs .deed"))
+    == ["Reached for popcorn, and meant nothing by it"]
 }

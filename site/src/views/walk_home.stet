@@ -4,6 +4,7 @@ import ../art/street { Spacing, Street, Walker }
 import ../cinema
 import ../rules/ending { Ending, Parting }
 import ../rules/evening { Evening }
+import ./thoughts { Thoughts }
 
 pub view WalkHome(date: Evening, parting: Parting) {
   live outcome = ending.of(date, parting)
@@ -30,6 +31,7 @@ pub view WalkHome(date: Evening, parting: Parting) {
       <p><q>{parting.words}</q></p>
       <p class="story">{ending.story(@outcome)}</p>
     </section>
+    <Thoughts date={date}/>
   </main>
 }
 

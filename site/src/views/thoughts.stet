@@ -1,0 +1,73 @@
+// The two inner monologues, side by side, with the film running down the middle.
+import ../rules/beat { Beat }
+import ../rules/evening { Evening }
+import ../rules/gestures { Gesture, says }
+import ../words/monologues { Exchange }
+import ../words/narration
+
+pub view Thoughts(date: Evening) {
+  <section class="thoughts" aria-label="What you were both thinking">
+    <div class="speakers">
+      <h3 class="yours">"You were thinking"</h3>
+      <h3 class="theirs">"{date.companion.name} was thinking"</h3>
+    </div>
+    <ol>
+      for at, exchange in monologues.of(date) key at {
+        <Row exchange={exchange} name={date.companion.name}/>
+      }
+    </ol>
+  </section>
+}
+
+view Row(exchange: Exchange, name: Str) {
+  live beat = exchange.beat
+
+  <li class="tone-{@beat.scene.name}">
+    <div class="shot">
+      <strong>{@beat.scene.label}</strong><small>{exchange.shot.subtitle}</small>
+    </div>
+    <div class="yours" class.quiet={@beat.move is none} role="group" aria-label="You">
+      if @beat.your_gesture() is some(gesture) {
+        <small class="deed">{your_deed(@beat, gesture)}</small>
+      }
+      <p>{exchange.yours}</p>
+    </div>
+    <div
+      class="theirs"
+      class.quiet={@beat.move is none and @beat.signal is none}
+      role="group"
+      aria-label={name}
+    >
+      if @beat.signal is some(signal) {
+        <small class="deed" class.meant={signal.is_meant}>
+          "{past_tense(signal.gesture)}, and meant {if signal.is_meant { "it" } else { "nothing by it" }}"
+        </small>
+      }
+      <p>{exchange.theirs}</p>
+      if @beat.event is some(event) {
+        <small class="event" class.cooling={event.shift < 0}>
+          "{event.story} ({signed(event.shift)})"
+        </small>
+      }
+    </div>
+  </li>
+}
+
+fn your_deed(beat: Beat, gesture: Gesture) -> Text {
+  if beat.presence == :away { return "Gave them room" }
+  "{past_tense(gesture)} · {narration.message(gesture, says(gesture, beat.scene))}"
+}
+
+table past_tense(gesture: Gesture) -> Str {
+  :glance   => "Glanced"
+  :popcorn  => "Reached for popcorn"
+  :lean     => "Leaned in"
+  :rest     => "Used the armrest"
+  :linger   => "Left a hand there"
+  :offer    => "Opened a hand"
+  :sit_back => "Sat back"
+}
+
+fn signed(shift: Int) -> Text {
+  if shift < 0 { "−{-shift}" } else { "+{shift}" }
+}
