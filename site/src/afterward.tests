@@ -1,5 +1,5 @@
 // Page tests for everything after the credits.
-import test_tabs { css }
+import test_tabs { BrowserTab, css }
 import ./visitor { begin, hand_taken, near_miss, overstep, play }
 import ./words/their_thoughts
 
@@ -81,4 +81,33 @@ test "an admirer's side shows which gestures they meant" {
   expect tab.texts(css("li:nth-child(17) .theirs .deed")) == ["Opened a hand, and meant it"]
   expect tab.texts(css("li:nth-child(18) .theirs .deed"))
     == ["Reached for popcorn, and meant nothing by it"]
+}
+
+// The heights of a chart's line, from before the film to its last shot.
+fn heights(tab: BrowserTab, chart: Str) -> List<Text> {
+  path = tab.attribute(css("{chart} .line"), "d") else ""
+  path.split('V').list()[1..].map(step => Text(step.cut('h').0))
+}
+
+test "the charts follow their feelings, and how sure they were" {
+  tab = begin(4)
+  play(tab, overstep)
+  tab.click("Offer to be friends")
+  expect tab.texts(css(".reveal h3"))
+    == ["Jules arrived friendly, and left that way.", "Jules half suspected that you liked them."]
+
+  // Their warmth goes 1, 2, -1, 0, on a scale where 16 is at a height of 6 and -1 is at 126.
+  expect heights(tab, ".feelings")
+    == ["111.9", "111.9", "111.9", "104.8", "126.0"] + List<Text>.filled(16, "118.9")
+
+  // A lean counts for 3 in the fright and 15 in the silence, where 100 is at 6 and 0 is at 126.
+  expect heights(tab, ".reading")
+    == ["126.0", "126.0", "126.0", "122.4"] + List<Text>.filled(17, "104.4")
+}
+
+test "the reveal says when their feelings have changed" {
+  tab = begin(2)
+  play(tab, "....3...............")
+  tab.click("Just say goodnight")
+  expect tab.texts(css(".feelings h3")) == ["Indy arrived smitten, and left curious."]
 }

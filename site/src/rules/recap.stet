@@ -22,3 +22,21 @@ fn is_unexplained(beat: Beat, date: Evening) -> Bool {
     and gesture != date.companion.habit.gesture
     and says(gesture, beat.scene) != :little
 }
+
+// Their warmth before the film, and then after each shot.
+pub fn warmth_trail(date: Evening) -> List<Int> {
+  claim result.size == date.past.size + 2
+  claim result[0] == date.companion.arrived.starting_warmth and result.last() == some(date.warmth())
+
+  // The line moves by each shot's event, and is flat wherever there was none.
+  claim every at, beat in date.beats() { result[at + 1] - result[at] == (beat.event?.shift else 0) }
+
+  beats = date.beats()
+  start = date.companion.arrived.starting_warmth
+  List.filled_by(beats.size + 1, shots => start + beats[..shots].sum(beat => beat.shift()))
+}
+
+// How sure they were of you before the film, and then after each shot.
+pub fn sureness_trail(date: Evening) -> List<Int> {
+  [0] + date.beats().map(beat => Int(beat.sureness))
+}

@@ -4,6 +4,7 @@ import ../art/street { Spacing, Street, Walker }
 import ../cinema
 import ../rules/ending { Ending, Parting }
 import ../rules/evening { Evening }
+import ./reveal { Reveal }
 import ./thoughts { Thoughts }
 
 pub view WalkHome(date: Evening, parting: Parting) {
@@ -31,6 +32,7 @@ pub view WalkHome(date: Evening, parting: Parting) {
       <p><q>{parting.words}</q></p>
       <p class="story">{ending.story(@outcome)}</p>
     </section>
+    <Reveal date={date}/>
     <Thoughts date={date}/>
   </main>
 }

@@ -1,0 +1,69 @@
+// What was hidden all evening: how they felt, and how well they read you.
+import ../rules/evening { Evening }
+import ../rules/mind { Feeling }
+import ../rules/recap
+import ./chart { Band, Chart }
+
+const feeling_bands = [
+  Band { floor: 0, name: "friendly" },
+  Band { floor: mind.curious_from, name: "curious" },
+  Band { floor: mind.smitten_from, name: "smitten" },
+]
+
+const sureness_bands = [
+  Band { floor: 0, name: "no idea" },
+  Band { floor: mind.wondering, name: "wondering" },
+  Band { floor: mind.sure, name: "sure" },
+]
+
+pub view Reveal(date: Evening) {
+  live name = date.companion.name
+  live scenes = date.beats().map(beat => beat.scene)
+  live feelings = "{@name} arrived {date.companion.arrived.name}, and left {leaving(date)}."
+  live reading = "{@name} {verdict(date.now.sureness)} that you liked them."
+
+  <div class="reveal">
+    <section class="feelings">
+      <h3>{@feelings}</h3>
+      <p>
+        {backstory(date.companion.arrived)}
+        " Each step in the line is an event that's marked below."
+      </p>
+      <Chart
+        values={recap.warmth_trail(date)}
+        scenes={@scenes}
+        bands={feeling_bands}
+        top={16}
+        label={@feelings}
+      />
+    </section>
+    <section class="reading">
+      <h3>{@reading}</h3>
+      <p>
+        "They weighed each of your gestures against its excuse. The less you had, the bigger the step."
+      </p>
+      <Chart
+        values={recap.sureness_trail(date)}
+        scenes={@scenes}
+        bands={sureness_bands}
+        top={100}
+        label={@reading}
+      />
+    </section>
+  </div>
+}
+
+fn leaving(date: Evening) -> Str {
+  if date.feeling() == date.companion.arrived { "that way" } else { date.feeling().name }
+}
+
+table backstory(arrived: Feeling) -> Str {
+  :friendly => "They thought this was two friends seeing a film."
+  :curious  => "They came to find out whether they liked you."
+  :smitten  => "They have liked you for months."
+}
+
+fn verdict(sureness: Int) -> Str {
+  if sureness >= mind.sure { return "was sure" }
+  if sureness >= mind.wondering { "half suspected" } else { "had no idea" }
+}
