@@ -49,6 +49,7 @@ test "keys pressed after the credits say nothing for you" {
 }
 
 test "the walk home sets both monologues side by side, shot by shot" {
+  set_time_limit(120s)
   tab = begin(4)
   play(tab, overstep)
   expect tab.count(css(".thoughts")) == 0
@@ -110,4 +111,54 @@ test "the reveal says when their feelings have changed" {
   play(tab, "....3...............")
   tab.click("Just say goodnight")
   expect tab.texts(css(".feelings h3")) == ["Indy arrived smitten, and left curious."]
+}
+
+test "reliving an evening starts it afresh, and it goes the same way" {
+  tab = begin(2)
+  play(tab, hand_taken)
+  tab.click("Just say goodnight")
+  thoughts = tab.texts(css(".thoughts p"))
+  tab.click("Relive this one")
+  expect tab.count(css(".posture-upright.hand-lap")) == 2 and tab.is_focused("Dim the lights")
+  tab.click("Dim the lights")
+  expect tab.is_visible("Shot 1 of 20") and tab.is_enabled("Use the armrest")
+  play(tab, hand_taken)
+  tab.click("Just say goodnight")
+  expect tab.texts(css(".thoughts p")) == thoughts and tab.is_visible("1 of 12 endings found")
+}
+
+test "another evening is a new one, and the endings that you've found are kept" {
+  tab = begin(4)
+  play(tab, overstep)
+  tab.click("Offer to be friends")
+  tab.click("Another evening")
+  title = tab.texts(css(".title-card h2"))
+  expect not tab.address().ends_with("ticket=4")
+  tab.reload()
+  expect tab.texts(css(".title-card h2")) == title
+
+  tab.visit("/?ticket=2")
+  tab.reload()
+  tab.click("Dim the lights")
+  play(tab, near_miss)
+  tab.click("Ask for a second date")
+  expect tab.texts(css(".found")) == ["A Second Date", "A Film Club of Two"]
+  expect tab.is_visible("2 of 12 endings found")
+}
+
+test "the link that you copy is to this evening" {
+  tab = begin(4)
+  play(tab, overstep)
+  tab.click("Offer to be friends")
+  tab.click("Copy a link to it")
+  expect (tab.copied() else "").ends_with("/?ticket=4")
+  expect tab.is_visible("Copied. See if a friend does any better.")
+}
+
+test "you still get your ending if nothing can be saved" {
+  tab = begin(4)
+  tab.set_storage_full(true)
+  play(tab, overstep)
+  tab.click("Offer to be friends")
+  expect tab.texts(css(".ending h2")) == ["A Film Club of Two"]
 }

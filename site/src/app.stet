@@ -1,4 +1,5 @@
 // A game about a first date at the cinema. README.md says how the files fit together.
+import widgets/toasts
 import ./cinema
 import ./keys
 import ./views/choices { Choices }
@@ -18,6 +19,7 @@ view Page() {
       :corner => <Corner date={cinema.date}/>
       :walk_home(parting) => <WalkHome date={cinema.date} parting={parting}/>
     }
+    <toasts.ToastList/>
   </div>
 }
 

@@ -98,7 +98,7 @@ test "a gesture at the last moment leaves time to see how it was taken" {
 test "a paused film waits, and can still be played" {
   tab = open_tab("/?ticket=2")
   tab.set_frame_rate(10)
-  tab.click("No hurry: the film waits for me")
+  tab.click("The film waits for me")
   tab.click("Dim the lights")
   tab.click("Just watch")
   wait(30s)
@@ -143,4 +143,18 @@ test "holding a key down doesn't run through the film" {
   tab.key_down("right")
   for _ in 0..5 { tab.key_repeat("right") }
   expect tab.is_visible("Shot 2 of 20")
+}
+
+fn your_hair(tab: BrowserTab) -> (Text?, Text?) {
+  hair = css(".you .head > path:first-child")
+  (tab.attribute(hair, "d"), tab.attribute(hair, "fill"))
+}
+
+test "a change of look is remembered" {
+  tab = open_tab("/?ticket=2")
+  before = your_hair(tab)
+  tab.click("Change my look")
+  after = your_hair(tab)
+  tab.reload()
+  expect after != before and your_hair(tab) == after
 }

@@ -1,6 +1,7 @@
 // The page's state: tonight's evening, and how far it has got.
 import router
 import ./art/look
+import ./keepsakes
 import ./rules/ending { Parting }
 import ./rules/evening
 import ./rules/gestures { Gesture }
@@ -18,7 +19,7 @@ pub var date = evening.for_ticket(@ticket)
 var has_begun = false
 var last_words: Parting? = none
 
-pub live your_look = look.generate(0)
+pub live your_look = look.generate(keepsakes.look_seed)
 pub live their_look = look.generate(@ticket)
 
 // The buttons are drawn from this, so that they don't change their words under your finger.
@@ -61,7 +62,7 @@ fn ticket_in_address() -> Int? {
   if 1 <= number <= highest_ticket { number } else { none }
 }
 
-fn any_ticket() -> Int { 1 + Random.below(highest_ticket) }
+pub fn any_ticket() -> Int { 1 + Random.below(highest_ticket) }
 
 pub fn dim_the_lights() { @has_begun = true }
 
@@ -81,4 +82,19 @@ pub fn next_shot() {
   @seconds_left = shot_seconds
 }
 
-pub fn part_with(parting: Parting) { @last_words = parting }
+pub fn part_with(parting: Parting) {
+  @last_words = parting
+  keepsakes.remember(ending.of(@date, parting))
+  Window.scroll("html", 0, 0)
+}
+
+pub fn go_again(new_ticket: Int) {
+  @ticket = new_ticket
+  @date = evening.for_ticket(new_ticket)
+  @as_shot_began = @date
+  @has_begun = false
+  @last_words = none
+  router.replace("?ticket={new_ticket}")
+  Window.scroll("html", 0, 0)
+  Window.focus("begin")
+}

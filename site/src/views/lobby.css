@@ -5,6 +5,7 @@ h2 { font-size: 2rem; line-height: 1.12 }
 ul { display: grid; gap: 12px; padding: 0; list-style: none }
 li { margin: 0; padding-left: 12px; border-left: 3px solid var(--tone); color: var(--faint) }
 li strong { color: var(--ink) }
+.options { display: flex; flex-wrap: wrap; align-items: center; justify-content: space-between; gap: 8px }
 .primary { min-height: 3.1rem; font-size: 1.1rem }
 
 @media (max-width: 860px) {

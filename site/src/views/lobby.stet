@@ -1,5 +1,6 @@
 // What's said before the lights go down.
 import ../cinema
+import ../keepsakes
 
 pub view Lobby(name: Str) {
   <section class="lobby">
@@ -13,7 +14,8 @@ pub view Lobby(name: Str) {
         <strong>"Lean over in a fright,"</strong>" and it's safe. It also proves very little."
       </li>
       <li class="tone-silence">
-        <strong>"Do the same in silence,"</strong>" and it says a great deal."
+        <strong>"Do the same in silence,"</strong>
+        " and it says a great deal. Work up to it, or they may draw away."
       </li>
       <li class="tone-romance">
         <strong>"Watch what they do,"</strong>
@@ -21,6 +23,7 @@ pub view Lobby(name: Str) {
       </li>
     </ul>
     <button
+      id="begin"
       class="primary"
       on.click={
         cinema.dim_the_lights()
@@ -29,9 +32,12 @@ pub view Lobby(name: Str) {
     >
       "Dim the lights"
     </button>
-    <label>
-      <input type="checkbox" checked={cinema.is_paused} on.change={cinema.set_paused(checked)}/>
-      "No hurry: the film waits for me"
-    </label>
+    <div class="options">
+      <label>
+        <input type="checkbox" checked={cinema.is_paused} on.change={cinema.set_paused(checked)}/>
+        "The film waits for me"
+      </label>
+      <button class="link" on.click={keepsakes.change_look()}>"Change my look"</button>
+    </div>
   </section>
 }

@@ -4,6 +4,7 @@ import ../art/street { Spacing, Street, Walker }
 import ../cinema
 import ../rules/ending { Ending, Parting }
 import ../rules/evening { Evening }
+import ./encore { Encore }
 import ./reveal { Reveal }
 import ./thoughts { Thoughts }
 
@@ -34,6 +35,7 @@ pub view WalkHome(date: Evening, parting: Parting) {
     </section>
     <Reveal date={date}/>
     <Thoughts date={date}/>
+    <Encore/>
   </main>
 }
 

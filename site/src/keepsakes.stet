@@ -1,0 +1,23 @@
+// What this browser remembers from one evening to the next.
+import json { Json }
+import storage
+import ./rules/ending { Ending }
+
+// Endings are kept by name, so that one can be added or dropped without losing the rest.
+data Keepsakes { endings: List<Text> = [], look: Int = 0 }
+Keepsakes is Json
+
+live saved = storage.slot("keepsakes", Keepsakes {})
+
+pub live look_seed = @saved.value.look
+pub live endings_found = Ending.all.filter(found => @saved.value.endings.has(found.name))
+
+pub fn remember(found: Ending) {
+  @saved.change(it => if not it.endings.has(found.name) { it.endings.push(found.name) })
+}
+
+pub fn change_look() {
+  // Tickets are positive, so this is never your companion's seed.
+  seed = -Random.below(1_000_000)
+  @saved.change(it => it.look = seed)
+}

@@ -1,0 +1,40 @@
+// The endings that you've found, and the ways to go again.
+import browser
+import widgets/toasts
+import ../cinema
+import ../keepsakes
+import ../rules/ending { Ending }
+
+pub view Encore() {
+  <section class="encore">
+    <div class="buttons">
+      <button class="primary" on.click={cinema.go_again(cinema.any_ticket())}>
+        "Another evening"
+      </button>
+      <button on.click={cinema.go_again(cinema.ticket)}>"Relive this one"</button>
+      <button on.click={await copy_link()}>"Copy a link to it"</button>
+    </div>
+    <p>
+      "Ticket {cinema.ticket} always has the same film, and the same person feeling the same way."
+    </p>
+    <h3>"{keepsakes.endings_found.size} of {Ending.all.size} endings found"</h3>
+    <ul>
+      for outcome in Ending.all {
+        if keepsakes.endings_found.has(outcome) {
+          <li class="found">{outcome.title}</li>
+        } else {
+          <li aria-hidden="true">"?"</li>
+        }
+      }
+    </ul>
+  </section>
+}
+
+fn copy_link() {
+  link = "{window.location.origin}{window.location.pathname}?ticket={cinema.ticket}"
+  if await Clipboard.write(link) {
+    toasts.show("Copied. See if a friend does any better.")
+  } else {
+    toasts.show("This browser wouldn't copy it. The link is {link}", duration: 0s)
+  }
+}
