@@ -1,12 +1,12 @@
 import test_tabs { BrowserTab, css, open_tab, role, wait }
-import ./visitor { begin, watch }
+import ./visitor { arrive, begin, watch }
 
 with test_tabs
 
 fn nerve(tab: BrowserTab) -> Text? { tab.attribute(css(".hearts"), "aria-label") }
 
 test "the lobby names the film, your companion and their habit" {
-  tab = open_tab("/?ticket=2")
+  tab = arrive(2)
   expect tab.is_visible("A Summer with the Crimson Ghost")
   expect tab.texts(css(".tip"))
     == ["Indy skipped dinner, and will go for the popcorn whatever is on."]
@@ -96,7 +96,7 @@ test "a gesture at the last moment leaves time to see how it was taken" {
 }
 
 test "a paused film waits, and can still be played" {
-  tab = open_tab("/?ticket=2")
+  tab = arrive(2)
   tab.set_frame_rate(10)
   tab.click("The film waits for me")
   tab.click("Dim the lights")
@@ -126,7 +126,7 @@ test "the film waits while you read the help, or look at another tab" {
 }
 
 test "keys make gestures, but not in the lobby and not toward someone who has drawn away" {
-  tab = open_tab("/?ticket=4")
+  tab = arrive(4)
   tab.press("3")
   tab.click("Dim the lights")
   expect tab.count(css(".made")) == 0
@@ -151,10 +151,23 @@ fn your_hair(tab: BrowserTab) -> (Text?, Text?) {
 }
 
 test "a change of look is remembered" {
-  tab = open_tab("/?ticket=2")
+  tab = arrive(2)
   before = your_hair(tab)
   tab.click("Change my look")
   after = your_hair(tab)
   tab.reload()
   expect after != before and your_hair(tab) == after
+}
+
+test "the sound can be turned off, and stays off" {
+  set_time_limit(120s)
+
+  // The simulated browser has no Web Audio, so this test moves to a real one and plays every cue.
+  tab = open_tab("/?ticket=2")
+  tab.click("Dim the lights")
+  watch(tab, 7)
+  tab.click("Turn the sound off")
+  expect tab.is_visible("Shot 8 of 20") and tab.count(role(:alert)) == 0
+  tab.reload()
+  expect tab.is_visible("Turn the sound on")
 }

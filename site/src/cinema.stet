@@ -5,6 +5,7 @@ import ./keepsakes
 import ./rules/ending { Parting }
 import ./rules/evening
 import ./rules/gestures { Gesture }
+import ./sound/speakers
 
 const highest_ticket = 99_999
 const shot_seconds = 8.0
@@ -55,6 +56,15 @@ task run_projector {
     last_frame = now
     if @seconds_left <= 0.0 { next_shot() }
   }
+}
+
+live shot_number = @date.past.size
+live is_audible = @phase == :film and not keepsakes.is_muted
+
+task play_score {
+  restart on @shot_number, @is_audible
+
+  if @is_audible { speakers.play(@date.now.scene) } else { speakers.hush() }
 }
 
 fn ticket_in_address() -> Int? {

@@ -4,12 +4,13 @@ import storage
 import ./rules/ending { Ending }
 
 // Endings are kept by name, so that one can be added or dropped without losing the rest.
-data Keepsakes { endings: List<Text> = [], look: Int = 0 }
+data Keepsakes { endings: List<Text> = [], look: Int = 0, is_muted: Bool = false }
 Keepsakes is Json
 
 live saved = storage.slot("keepsakes", Keepsakes {})
 
 pub live look_seed = @saved.value.look
+pub live is_muted = @saved.value.is_muted
 pub live endings_found = Ending.all.filter(found => @saved.value.endings.has(found.name))
 
 pub fn remember(found: Ending) {
@@ -21,3 +22,5 @@ pub fn change_look() {
   seed = -Random.below(1_000_000)
   @saved.change(it => it.look = seed)
 }
+
+pub fn set_muted(is_muted: Bool) { @saved.change(it => it.is_muted = is_muted) }

@@ -4,8 +4,16 @@ import test_tabs { BrowserTab, css, open_tab }
 // Ticket 2 is Indy, who is hungry and smitten. Its film begins with a dull stretch, a joke,
 // suspense, a fright and silence. Ticket 4 is Jules, who is only a friend. Its film begins with a
 // dull stretch, suspense, a fright, silence and a joke.
-pub fn begin(ticket: Int) -> BrowserTab {
+pub fn arrive(ticket: Int) -> BrowserTab {
   tab = open_tab("/?ticket={ticket}")
+
+  // Sound needs a real browser, which is much slower than the simulated one.
+  tab.click("Turn the sound off")
+  tab
+}
+
+pub fn begin(ticket: Int) -> BrowserTab {
+  tab = arrive(ticket)
   tab.click("Dim the lights")
   tab
 }

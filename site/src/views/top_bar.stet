@@ -1,6 +1,7 @@
 // The page's title, how far the film has got, and the projectionist's buttons.
 import icons { Icon }
 import ../cinema
+import ../keepsakes
 import ../rules/evening { Evening }
 
 pub view TopBar() {
@@ -15,6 +16,11 @@ pub view TopBar() {
           on.press={cinema.set_paused(not cinema.is_paused)}
         />
       }
+      <Tool
+        label={if keepsakes.is_muted { "Turn the sound on" } else { "Turn the sound off" }}
+        icon={if keepsakes.is_muted { icons.volume_x } else { icons.volume_2 }}
+        on.press={keepsakes.set_muted(not keepsakes.is_muted)}
+      />
       <Tool label="How to play" icon={icons.circle_question_mark} on.press={cinema.set_help(true)}/>
     </div>
   </header>
