@@ -60,7 +60,7 @@ test "the walk home sets both monologues side by side, shot by shot" {
   expect tab.texts(css(".yours .deed"))
     == ["Leaned in · proves little", "Leaned in · says a great deal", "Gave them room"]
   expect tab.texts(css(".theirs .deed"))[0] == "Leaned in, and meant nothing by it"
-  expect tab.count(css(".meant")) == 0
+  expect tab.count(css(".meant")) == 0 and tab.texts(css(".answer")) == ["Drew away"]
   expect tab.texts(css(".event")) == [
     "You were frightened together (+1)",
     "It was too much, too soon (−3)",
@@ -79,9 +79,10 @@ test "an admirer's side shows which gestures they meant" {
   tab = begin(2)
   play(tab, near_miss)
   tab.click("Just say goodnight")
-  expect tab.texts(css("li:nth-child(17) .theirs .deed")) == ["Opened a hand, and meant it"]
+  expect tab.texts(css("li:nth-child(17) .theirs .deed"))
+    == ["Opened a hand, and meant it", "Returned your gesture"]
   expect tab.texts(css("li:nth-child(18) .theirs .deed"))
-    == ["Reached for popcorn, and meant nothing by it"]
+    == ["Reached for popcorn, and meant nothing by it", "Returned your gesture"]
 }
 
 // The heights of a chart's line, from before the film to its last shot.

@@ -171,3 +171,14 @@ test "the sound can be turned off, and stays off" {
   tab.reload()
   expect tab.is_visible("Turn the sound on")
 }
+
+test "on a phone, the film and every button fit on the screen together" {
+  set_time_limit(120s)
+  tab = arrive(2)
+  tab.resize(390, 740)
+  expect tab.bounding_box("Dim the lights").y + tab.bounding_box("Dim the lights").height <= 740.0
+  tab.click("Dim the lights")
+  next = tab.bounding_box("Just watch")
+  expect tab.bounding_box(css(".screen")).y >= 0.0 and next.y + next.height <= 740.0
+  expect not tab.overflows_horizontally(css("html"))
+}

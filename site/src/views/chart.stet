@@ -43,6 +43,7 @@ pub view Chart(values: List<Int>, scenes: List<Scene>, bands: List<Band>, top: I
         <title>{scene.label}</title>
       </rect>
     }
+    <text x={left - 8} y="145">"the film"</text>
     <path class="line" d={steps(values.map(value => y_of(F64(value))))}/>
   </svg>
 }

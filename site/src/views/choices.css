@@ -28,11 +28,11 @@
 .next { min-height: 2.9rem }
 
 @media (max-width: 860px) {
-  .choices { grid-template: auto repeat(3, minmax(4.4rem, auto)) auto / 1fr 1fr; gap: 6px }
+  .choices { grid-template: auto repeat(3, minmax(4.1rem, auto)) auto / 1fr 1fr; gap: 6px }
   .nerve, .next { grid-column: 1 / -1 }
   .choice { gap: 0; padding-inline: 10px }
   .choice kbd { display: none }
-  .choice strong { font-size: 0.92rem }
-  .about { flex-direction: column; font-size: 0.76rem }
+  .choice strong { font-size: 0.9rem; line-height: 1.25 }
+  .about { flex-direction: column; font-size: 0.76rem; line-height: 1.25 }
   .cost { top: auto; bottom: 12px; right: 8px; font-size: 0.75rem }
 }

@@ -60,7 +60,13 @@ view Choice(date: Evening, gesture: Gesture, number: Int, made: Gesture?) {
       } else if date.is_away() and gesture == :sit_back {
         <span class="alibi">"Let them be."</span>
       } else {
-        <span class="alibi">{narration.alibi(gesture, @scene)}</span>
+        <span class="alibi">
+          if gesture == :linger and date.is_holding_hands() {
+            "Because you can."
+          } else {
+            {narration.alibi(gesture, @scene)}
+          }
+        </span>
         <span class="says">{narration.message(gesture, says(gesture, @scene))}</span>
         <span class="gauge" style.width="{meaning(gesture, @scene) * 4}%"></span>
         if @cost > 0 {

@@ -11,4 +11,5 @@ li strong { color: var(--ink) }
 @media (max-width: 860px) {
   .lobby { gap: 12px }
   h2 { font-size: 1.35rem }
+  .primary { position: sticky; bottom: 8px; box-shadow: 0 0 18px 10px var(--dark) }
 }

@@ -27,7 +27,7 @@ pub view Reveal(date: Evening) {
       <h3>{@feelings}</h3>
       <p>
         {backstory(date.companion.arrived)}
-        " Each step in the line is an event that's marked below."
+        " Each step in the line is an event, and is named beside their thoughts."
       </p>
       <Chart
         values={recap.warmth_trail(date)}

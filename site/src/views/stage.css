@@ -34,7 +34,7 @@ p { margin: 0 }
 @keyframes fade-in { from { opacity: 0 } }
 
 @media (max-width: 860px) {
-  .stage { grid-template-rows: 38vw 42vw auto }
-  .caption { min-height: 4.9rem; padding-inline: 8px; font-size: 1rem }
+  .stage { grid-template-rows: clamp(30vw, 18dvh, 38vw) clamp(35vw, 21dvh, 44vw) auto }
+  .caption { min-height: 4.6rem; padding-inline: 8px; font-size: 1rem }
   .aside, .excuse { font-size: 0.78rem }
 }

@@ -9,13 +9,13 @@ li { margin: 0 }
 .theirs { --who: var(--them); grid-area: 1 / 3 }
 li > :is(.yours, .theirs) { align-content: center; padding: 10px 16px; border-radius: 14px; background: color-mix(in srgb, var(--who) 15%, var(--dark)) }
 li > .quiet { background: color-mix(in srgb, var(--who) 5%, var(--dark)) }
-p { margin: 0; font: italic 1.15rem/1.3 var(--font-heading) }
+p { margin: 0; font: italic 1.15rem/1.3 var(--font-heading); white-space: pre-line }
 
 .shot { display: grid; grid-area: 1 / 2; align-content: center; text-align: center }
 .shot strong { color: var(--tone) }
 .shot small { color: var(--faint); font-size: 0.78rem; line-height: 1.25 }
 
-.deed { color: var(--who); font-size: 0.78rem }
+.deed { display: block; color: var(--who); font-size: 0.78rem }
 .deed.meant { color: var(--gold); font-weight: 700 }
 .event { display: inline-block; margin-top: 6px; padding: 1px 10px; border-radius: 10px; background: var(--gold); color: var(--dark); font-size: 0.78rem; font-weight: 700 }
 .event.cooling { background: #9db8d9 }
@@ -29,5 +29,5 @@ p { margin: 0; font: italic 1.15rem/1.3 var(--font-heading) }
   li > .theirs { grid-area: 2 / 2 }
   li > :is(.yours, .theirs) { padding: 8px 10px }
   p { font-size: 1rem }
-  .deed { display: block; line-height: 1.25 }
+  .deed { line-height: 1.25 }
 }

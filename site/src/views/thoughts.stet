@@ -2,11 +2,12 @@
 import ../rules/beat { Beat }
 import ../rules/evening { Evening }
 import ../rules/gestures { Gesture, says }
+import ../rules/mind { Reaction }
 import ../words/monologues { Exchange }
 import ../words/narration
 
 pub view Thoughts(date: Evening) {
-  <section class="thoughts" aria-label="What you were both thinking">
+  <section id="thoughts" class="thoughts" aria-label="What you were both thinking">
     <div class="speakers">
       <h3 class="yours">"You were thinking"</h3>
       <h3 class="theirs">"{date.companion.name} was thinking"</h3>
@@ -43,6 +44,7 @@ view Row(exchange: Exchange, name: Str) {
           "{past_tense(signal.gesture)}, and meant {if signal.is_meant { "it" } else { "nothing by it" }}"
         </small>
       }
+      if answer(@beat.move?.reaction) is some(deed) { <small class="deed answer">{deed}</small> }
       <p>{exchange.theirs}</p>
       if @beat.event is some(event) {
         <small class="event" class.cooling={event.shift < 0}>
@@ -56,6 +58,13 @@ view Row(exchange: Exchange, name: Str) {
 fn your_deed(beat: Beat, gesture: Gesture) -> Text {
   if beat.presence == :away { return "Gave them room" }
   "{past_tense(gesture)} · {narration.message(gesture, says(gesture, beat.scene))}"
+}
+
+table answer(reaction: Reaction?) -> Str? {
+  some(:returned)  => "Returned your gesture"
+  some(:took_hand) => "Held your hand"
+  some(:drew_away) => "Drew away"
+  else             => none
 }
 
 table past_tense(gesture: Gesture) -> Str {

@@ -5,3 +5,4 @@
 .ending h2 { margin: 0; color: var(--gold); font-size: clamp(1.9rem, 4vw, 2.8rem); font-style: italic; outline: none }
 .ending p { margin: 6px 0 0; text-wrap: balance }
 q { color: var(--you); font-style: italic }
+a { display: inline-block; margin-top: 10px; font: 0.95rem var(--font-sans) }

@@ -32,6 +32,7 @@ pub view WalkHome(date: Evening, parting: Parting) {
       <h2 tabindex="-1" autofocus>{@outcome.title}</h2>
       <p><q>{parting.words}</q></p>
       <p class="story">{ending.story(@outcome)}</p>
+      <a href="#thoughts">"Hear what you were both thinking ↓"</a>
     </section>
     <Reveal date={date}/>
     <Thoughts date={date}/>

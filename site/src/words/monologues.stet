@@ -84,5 +84,5 @@ fn Voice.say(edit self, parts: Choices) -> Text {
     chosen.push(line)
   }
 
-  chosen.join(" ")
+  chosen.join("\n")
 }

@@ -113,10 +113,10 @@ pub fn seeing(reaction: Reaction) -> List<Text> {
       "That was an answer. That was an ANSWER.",
       "You're smiling. Don't faint.",
       "I've lost the plot, and I don't want it back.",
-      "Again! You did it again!",
+      "I didn't imagine that. I checked.",
     ]
     :took_hand => ["Oh. It's warm. I'm never moving again."]
-    :drew_away => ["Oh no. Too much.", "I read that wrong.", "I've done it again."]
+    :drew_away => ["Oh no. Too much.", "I read that wrong.", "I'd give a lot to have that back."]
     :let_go => ["There's a lot of air over here.", "That's that, then."]
     :relieved => [
       "I'm sorry. Have all the room you like.",
