@@ -1,6 +1,6 @@
 // Page tests for everything after the credits.
 import test_tabs { BrowserTab, css }
-import ./visitor { begin, hand_taken, near_miss, overstep, play }
+import ./visitor { begin, hand_taken, near_miss, overstep, play, say }
 import ./words/their_thoughts
 
 with test_tabs
@@ -11,7 +11,7 @@ test "outside, you're reminded of what you saw" {
   expect tab.texts(css(".evidence")) == [
     "Indy made 16 gestures, 9 of which neither the film nor habit explains. They returned 11 of yours, and never drew away.",
   ]
-  tab.click("Just say goodnight")
+  say(tab, "Just say goodnight")
   expect tab.is_visible("They Ask First") and tab.count(css(".spacing-close")) == 1
 }
 
@@ -19,7 +19,7 @@ test "a hand that you take in the film is still held on the way home" {
   tab = begin(2)
   play(tab, hand_taken)
   expect tab.count(css(".spacing-hand_in_hand")) == 1
-  tab.click("Ask for a second date")
+  say(tab, "Ask for a second date")
   expect tab.is_visible("The Long Way Home") and tab.count(css(".spacing-hand_in_hand")) == 1
 }
 
@@ -29,7 +29,7 @@ test "a friend says no kindly" {
   expect tab.texts(css(".evidence")) == [
     "Jules made 7 gestures, 0 of which neither the film nor habit explains. They returned 0 of yours, and drew away once.",
   ]
-  tab.click("Ask for a second date")
+  say(tab, "Ask for a second date")
   expect tab.is_visible("A Kind No")
 }
 
@@ -37,15 +37,16 @@ test "someone who draws away in the last shot stays away outside" {
   tab = begin(2)
   play(tab, "...................3")
   expect tab.count(css(".spacing-apart")) == 1
-  tab.click("Ask for a second date")
+  say(tab, "Ask for a second date")
   expect tab.is_visible("Room to Breathe") and tab.count(css(".spacing-apart")) == 1
 }
 
-test "keys pressed after the credits say nothing for you" {
+test "late keys and taps say nothing for you" {
   tab = begin(2)
   play(tab, near_miss + "123")
   tab.press("enter")
   expect tab.is_visible("The film is over, and so are your excuses.")
+  expect tab.count(css(".partings button:disabled")) == 3
 }
 
 test "the walk home sets both monologues side by side, shot by shot" {
@@ -53,7 +54,7 @@ test "the walk home sets both monologues side by side, shot by shot" {
   tab = begin(4)
   play(tab, overstep)
   expect tab.count(css(".thoughts")) == 0
-  tab.click("Offer to be friends")
+  say(tab, "Offer to be friends")
   expect tab.count(css("li .yours p")) == 20 and tab.count(css("li .theirs p")) == 20
   expect tab.texts(css(".shot strong"))[..5]
     == ["A dull stretch", "Suspense", "A fright", "Silence", "A joke"]
@@ -78,7 +79,7 @@ test "the walk home sets both monologues side by side, shot by shot" {
 test "an admirer's side shows which gestures they meant" {
   tab = begin(2)
   play(tab, near_miss)
-  tab.click("Just say goodnight")
+  say(tab, "Just say goodnight")
   expect tab.texts(css("li:nth-child(17) .theirs .deed"))
     == ["Opened a hand, and meant it", "Returned your gesture"]
   expect tab.texts(css("li:nth-child(18) .theirs .deed"))
@@ -94,7 +95,7 @@ fn heights(tab: BrowserTab, chart: Str) -> List<Text> {
 test "the charts follow their feelings, and how sure they were" {
   tab = begin(4)
   play(tab, overstep)
-  tab.click("Offer to be friends")
+  say(tab, "Offer to be friends")
   expect tab.texts(css(".reveal h3"))
     == ["Jules arrived friendly, and left that way.", "Jules half suspected that you liked them."]
 
@@ -110,28 +111,28 @@ test "the charts follow their feelings, and how sure they were" {
 test "the reveal says when their feelings have changed" {
   tab = begin(2)
   play(tab, "....3...............")
-  tab.click("Just say goodnight")
+  say(tab, "Just say goodnight")
   expect tab.texts(css(".feelings h3")) == ["Indy arrived smitten, and left curious."]
 }
 
 test "reliving an evening starts it afresh, and it goes the same way" {
   tab = begin(2)
   play(tab, hand_taken)
-  tab.click("Just say goodnight")
+  say(tab, "Just say goodnight")
   thoughts = tab.texts(css(".thoughts p"))
   tab.click("Relive this one")
   expect tab.count(css(".posture-upright.hand-lap")) == 2 and tab.is_focused("Dim the lights")
   tab.click("Dim the lights")
   expect tab.is_visible("Shot 1 of 20") and tab.is_enabled("Use the armrest")
   play(tab, hand_taken)
-  tab.click("Just say goodnight")
+  say(tab, "Just say goodnight")
   expect tab.texts(css(".thoughts p")) == thoughts and tab.is_visible("1 of 12 endings found")
 }
 
 test "another evening is a new one, and the endings that you've found are kept" {
   tab = begin(4)
   play(tab, overstep)
-  tab.click("Offer to be friends")
+  say(tab, "Offer to be friends")
   tab.click("Another evening")
   title = tab.texts(css(".title-card h2"))
   expect not tab.address().ends_with("ticket=4")
@@ -142,7 +143,7 @@ test "another evening is a new one, and the endings that you've found are kept" 
   tab.reload()
   tab.click("Dim the lights")
   play(tab, near_miss)
-  tab.click("Ask for a second date")
+  say(tab, "Ask for a second date")
   expect tab.texts(css(".found")) == ["A Second Date", "A Film Club of Two"]
   expect tab.is_visible("2 of 12 endings found")
 }
@@ -150,7 +151,7 @@ test "another evening is a new one, and the endings that you've found are kept" 
 test "the link that you copy is to this evening" {
   tab = begin(4)
   play(tab, overstep)
-  tab.click("Offer to be friends")
+  say(tab, "Offer to be friends")
   tab.click("Copy a link to it")
   expect (tab.copied() else "").ends_with("/?ticket=4")
   expect tab.is_visible("Copied. See if a friend does any better.")
@@ -160,6 +161,6 @@ test "you still get your ending if nothing can be saved" {
   tab = begin(4)
   tab.set_storage_full(true)
   play(tab, overstep)
-  tab.click("Offer to be friends")
+  say(tab, "Offer to be friends")
   expect tab.texts(css(".ending h2")) == ["A Film Club of Two"]
 }

@@ -31,7 +31,7 @@ test "the same gestures prove little in a fright, and say a great deal in silenc
 test "a fright puts your hand on the armrest, and you can leave it there" {
   tab = begin(2)
   watch(tab, 3)
-  tab.click("Use the armrest")
+  tab.press_in("Use the armrest", "enter")
   expect tab.count(css(".you .hand-armrest")) == 1 and nerve(tab) == "4 of 4"
   expect tab.is_disabled("Lean closer") and tab.is_focused("Next shot")
   tab.click("Next shot")
@@ -181,4 +181,21 @@ test "on a phone, the film and every button fit on the screen together" {
   next = tab.bounding_box("Just watch")
   expect tab.bounding_box(css(".screen")).y >= 0.0 and next.y + next.height <= 740.0
   expect not tab.overflows_horizontally(css("html"))
+}
+
+test "a double click on the lights doesn't make a gesture" {
+  set_time_limit(120s)
+  tab = arrive(2)
+  tab.resize(1280, 720)
+  start = tab.bounding_box("Dim the lights")
+  tab.double_click("Dim the lights")
+  expect tab.bounding_boxes(css(".choice")).any(box => box.overlaps(start))
+  expect tab.is_visible("Shot 1 of 20") and tab.count(css(".made")) == 0
+}
+
+test "random clicks never break the page" {
+  set_time_limit(120s)
+  tab = begin(2)
+  tab.set_frame_rate(4)
+  tab.run_random_steps(80)
 }

@@ -1,5 +1,5 @@
 // Steps that the page tests share.
-import test_tabs { BrowserTab, css, open_tab }
+import test_tabs { BrowserTab, css, open_tab, wait }
 
 // Ticket 2 is Indy, who is hungry and smitten. Its film begins with a dull stretch, a joke,
 // suspense, a fright and silence. Ticket 4 is Jules, who is only a friend. Its film begins with a
@@ -28,6 +28,12 @@ pub fn play(tab: BrowserTab, keys: Str) {
     if key != '.' { tab.press("{key}") }
     tab.press("right")
   }
+}
+
+// Says your piece outside, once the buttons are ready.
+pub fn say(tab: BrowserTab, parting: Str) {
+  wait(1.1s)
+  tab.click(parting)
 }
 
 // With ticket 2, these keys draw Indy out, and miss the hand that they offer in shot 17.

@@ -36,6 +36,15 @@ pub view Choices(date: Evening) {
   </section>
 }
 
+fn choose(gesture: Gesture, click: PointerEvent) {
+  // The second half of a double click was meant for whatever was here before.
+  if click.click_count > 1 { return }
+  cinema.make(gesture)
+
+  // The button is about to be disabled, so someone who pressed it by a key needs somewhere to be.
+  if click.click_count == 0 { Window.focus("next") }
+}
+
 view Choice(date: Evening, gesture: Gesture, number: Int, made: Gesture?) {
   live scene = date.now.scene
   live obstacle = date.obstacle(gesture)
@@ -47,10 +56,7 @@ view Choice(date: Evening, gesture: Gesture, number: Int, made: Gesture?) {
     aria-label={narration.label(gesture, date)}
     aria-describedby="about-{gesture.name}"
     disabled={@obstacle is not none or made is not none}
-    on.click={
-      cinema.make(gesture)
-      Window.focus("next")
-    }
+    on.click={choose(gesture, event)}
   >
     <kbd>{number}</kbd>
     <strong>{narration.label(gesture, date)}</strong>

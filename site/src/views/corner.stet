@@ -7,6 +7,13 @@ import ../rules/recap
 
 pub view Corner(date: Evening) {
   live seen = recap.evidence(date)
+  var is_ready = false
+
+  // These buttons appear where the gestures were, so a late tap mustn't say anything for you.
+  task catch_your_breath {
+    await sleep(1s)
+    @is_ready = true
+  }
 
   <main class="corner">
     <div class="view">
@@ -29,7 +36,12 @@ pub view Corner(date: Evening) {
     </p>
     <div class="partings" role="group" aria-label="What do you say?">
       for parting in Parting.all {
-        <button class="plain" aria-label={parting.label} on.click={cinema.part_with(parting)}>
+        <button
+          class="plain"
+          aria-label={parting.label}
+          disabled={not @is_ready}
+          on.click={cinema.part_with(parting)}
+        >
           <q>{parting.words}</q>
           <small>{parting.label}</small>
         </button>

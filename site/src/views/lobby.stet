@@ -28,6 +28,7 @@ pub view Lobby(name: Str) {
       on.click={
         cinema.dim_the_lights()
         Window.focus("next")
+        Window.scroll("html", 0, 0)
       }
     >
       "Dim the lights"
