@@ -32,16 +32,16 @@ pub table Excuse | exposure: Int | label: Str {
 }
 
 pub table excuse(gesture: Gesture, scene: Scene) -> Excuse {
-  _                            | :fright   => :perfect
-  _                            | :silence  => :absent
-  :glance                      | :joke     => :perfect
-  :popcorn                     | :dull     => :perfect
-  :rest                        | :chase    => :perfect
-  :lean or :popcorn            | :joke     => :fair
-  :rest or :sit_back           | :dull     => :fair
-  :lean or :linger or :popcorn | :chase    => :fair
-  :lean or :rest or :linger    | :suspense => :fair
-  _                            | _         => :thin
+  _                         | :fright   => :perfect
+  _                         | :silence  => :absent
+  :glance or :popcorn       | :joke     => :perfect
+  :popcorn or :sit_back     | :dull     => :perfect
+  :popcorn or :rest         | :chase    => :perfect
+  :lean                     | :joke     => :fair
+  :rest                     | :dull     => :fair
+  :lean or :linger          | :chase    => :fair
+  :lean or :rest or :linger | :suspense => :fair
+  _                         | _         => :thin
 }
 
 // How much a gesture gives away, from 2 to 25.
@@ -80,5 +80,12 @@ claim every gesture: Gesture {
   every scene: Scene {
     meaning(gesture, :fright) <= meaning(gesture, scene)
       and (scene == :silence or meaning(gesture, scene) < meaning(gesture, :silence))
+  }
+}
+
+// The page calls an excuse perfect exactly when the gesture proves little.
+claim every gesture: Gesture {
+  every scene: Scene {
+    (excuse(gesture, scene) == :perfect) == (says(gesture, scene) == :little)
   }
 }

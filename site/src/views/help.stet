@@ -14,7 +14,7 @@ pub view Help() {
     <ul>
       <li>"If they return a gesture, you can go a little further. If they go still, don't."</li>
       <li>"They never draw away from a gesture that they have just made themselves."</li>
-      <li>"If neither the film nor their habit explains what they did, they meant it."</li>
+      <li>"If it isn't their habit, and their excuse is less than perfect, they meant it."</li>
       <li>"If they draw away, give them room. Only they can come back."</li>
       <li>
         "Small things can warm them: a laugh, a fright or the popcorn, shared. But some people only want a friend, and reading that right is a good ending too."
