@@ -35,8 +35,10 @@ pub fn Beat.their_gesture(self) -> Gesture? { @signal?.gesture }
 
 pub fn Beat.your_gesture(self) -> Gesture? { @move?.gesture }
 
-// Whether they meant something, with too little excuse to hide behind.
+// Whether they meant something, with too little excuse to hide behind. Nothing is a risk once
+// you're holding hands.
 pub fn Beat.they_took_a_risk(self) -> Bool {
+  if @presence == :hand_in_hand { return false }
   @signal is some(signal) and signal.is_meant and says(signal.gesture, @scene) != :little
 }
 
@@ -67,5 +69,9 @@ pub fn Beat.find_event(self) -> Event? {
 
 fn Beat.event_if_unanswered(self) -> Event? {
   signal = try @signal
-  if signal.is_meant and says(signal.gesture, @scene) == :great_deal { :left_hanging } else { none }
+  if @they_took_a_risk() and says(signal.gesture, @scene) == :great_deal {
+    :left_hanging
+  } else {
+    none
+  }
 }

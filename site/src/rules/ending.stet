@@ -63,13 +63,13 @@ pub table story(ending: Ending) -> Str {
   :long_way_home      => "Neither of you has let go since the credits. You pass your corner, and then theirs, and nobody mentions it."
   :second_date        => "“Yes,” they say, before you have quite finished. They have had it ready since about the middle of the film."
   :they_ask_first     => "You get four steps. “Wait,” they say. “There's a sequel on Thursday. It's meant to be even worse.”"
-  :out_of_the_blue    => "They had no idea. They say “What?”, and walk into a bollard. The yes arrives by text at ten past two."
+  :out_of_the_blue    => "They hadn't dared to hope. They say “What?”, and walk into a bollard. The yes arrives by text at ten past two."
   :definite_maybe     => "They think about it properly, which you find you like. “Coffee,” they say. “Somewhere with the lights on. Then we'll see.”"
   :to_be_continued    => "They nod, and wait a moment longer than they need to. Nothing has been decided, in either direction."
   :ships_in_the_night => "“Yes. Goodnight,” they say. You each look back once, about three seconds apart."
   :one_that_got_away  => "“Buddies!” they say, very brightly. They keep the ticket stub for years."
   :film_club          => "Their shoulders come down an inch. By the next lamp post you have a list of eleven more terrible films."
   :kind_no            => "“I'm really glad you asked,” they say, “and it's a no.” It stings, and then it's all right. They still want to know what you made of the ending."
-  :just_a_film        => "They wave, already humming the theme. They have had a lovely time at the pictures with a friend."
+  :just_a_film        => "They wave from the bus stop, humming the theme. For them it was a film, with a friend in the next seat."
   :room_to_breathe    => "They are still a step away, and you leave the step where it is. “Thanks for the film,” they say, and take the early bus."
 }

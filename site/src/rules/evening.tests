@@ -72,6 +72,16 @@ test "held hands stay held until you let go" {
   expect date.yours == at_rest and date.theirs == at_rest
 }
 
+test "holding their hand is answer enough to a squeeze" {
+  whims = List.filled(9, shy) + [eager]
+  var date = staged(:smitten, List.filled(11, Scene.romance), whims: whims)
+  play(edit date, List.filled(6, some(Gesture.lean)) + [none, :rest, :offer])
+  expect date.is_holding_hands() and date.now.their_gesture() == some(:linger)
+  (warmth, sureness) = (date.warmth(), date.now.sureness)
+  date.advance()
+  expect date.warmth() == warmth and date.now.sureness == sureness
+}
+
 test "a hand that's held out takes no nerve to take" {
   whims = List.filled(8, shy) + [eager]
   var date = staged(:smitten, List.filled(7, Scene.romance) + [:fright, :romance], whims: whims)
