@@ -77,6 +77,16 @@ pub fn Evening.nerve_for(self, gesture: Gesture) -> Int {
 }
 
 pub fn Evening.obstacle(self, gesture: Gesture) -> Obstacle? {
+  spec is_your_move = not @is_over and @now.move is none
+
+  // While they're away, you can always give them room, and can do nothing else.
+  claim if is_your_move and @is_away() { (result is none) == (gesture == :sit_back) }
+
+  // Otherwise you can always lean in a fright, however little nerve you have.
+  claim if is_your_move and not @is_away() and @now.scene == :fright and gesture == :lean {
+    result is none
+  }
+
   if @is_over or @now.move is not none { return :already_moved }
   if @is_away() {
     return if gesture == :sit_back { none } else { :they_drew_away }
@@ -102,6 +112,10 @@ pub fn Evening.act(edit self, gesture: Gesture) {
   // They weigh the gesture against the scene that's on the screen at that moment.
   claim if is_made and not before.is_away() {
     @now.sureness == mind.weigh(before.now.sureness, gesture, before.shot().scene())
+      and @now.move?.reaction == some(
+        before.state_of_mind().react(gesture, before.shot().scene(), before.now.their_gesture())
+      )
+      and @is_away() == (@now.move?.reaction == some(:drew_away))
   }
 
   // A fright is safe.
