@@ -55,7 +55,7 @@ view Pounce(genre: Genre) {
 
 view Loom(genre: Genre) {
   <path class="bolt" d="M300 0L262 90L292 86L240 190L326 64L294 68L336 0Z"/>
-  <g class="rise"><At x={590} y={335} size={1.4}><Monster genre={genre}/></At></g>
+  <g class="rise"><At x={590} y={325} size={1.2}><Monster genre={genre}/></At></g>
   <g class="tremble">
     <At x={310} size={0.95} faces_left={true}><Hero/></At>
     <At x={370} size={0.95} faces_left={true}><Sidekick/></At>

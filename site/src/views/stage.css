@@ -17,7 +17,7 @@ p { margin: 0 }
 .scene { position: absolute; top: 10px; left: calc(2.6% + 10px); padding: 3px 12px; border-radius: 99px; background: var(--tone); color: #170b1b; font-size: clamp(0.75rem, 1.8cqw, 1rem); font-weight: 700 }
 .timer { position: absolute; inset: auto 0 0; height: 4px; background: var(--tone) }
 .waiting { position: absolute; top: 10px; right: calc(2.6% + 10px); padding: 3px 12px; border-radius: 99px; background: #0d0710cc; font-size: clamp(0.7rem, 1.6cqw, 0.9rem) }
-.subtitle { position: absolute; inset: auto 5% 4%; color: #fff6c9; font-size: clamp(0.8rem, 2.2cqw, 1.35rem); line-height: 1.2; text-align: center; text-shadow: 0 1px 3px #000, 0 0 8px #000, 0 0 8px #000 }
+.subtitle { position: absolute; inset: auto 5% 4%; width: fit-content; margin-inline: auto; padding: 2px 10px; border-radius: 6px; background: #0d0710c4; color: #fff6c9; font-size: clamp(0.8rem, 2.2cqw, 1.35rem); line-height: 1.2; text-align: center }
 
 .name { position: absolute; top: 56%; translate: -50% 0; padding: 1px 10px; border-radius: 99px; background: #0d0710d9; font-size: 0.8rem; font-weight: 700 }
 /* The picture is scaled to cover its box, so the labels' places depend on both sides of it. */

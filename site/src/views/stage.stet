@@ -56,31 +56,19 @@ view TitleCard(date: Evening) {
 
 view Couple(date: Evening, scene: Scene?) {
   <Seats
-    you={Sitter { look: cinema.your_look, pose: date.yours, expression: your_face(date, scene) }}
-    them={Sitter {
-      look: cinema.their_look,
-      pose: date.theirs,
-      expression: their_face(date, scene),
-    }}
+    you={Sitter { look: cinema.your_look, pose: date.yours, expression: face(date, scene) }}
+    them={Sitter { look: cinema.their_look, pose: date.theirs, expression: face(date, scene) }}
     scene={scene}
     description="You and {date.companion.name}, with an armrest between you"
   />
 }
 
-fn their_face(date: Evening, scene: Scene?) -> Expression {
+// The two of you are shy in the same way, so you always wear the same face.
+fn face(date: Evening, scene: Scene?) -> Expression {
   if date.is_away() { return :uneasy }
   match date.now.move?.reaction {
     some(:returned | :took_hand) => :glad
     some(:noticed) => :flustered
-    else => watching(scene, date.is_holding_hands())
-  }
-}
-
-fn your_face(date: Evening, scene: Scene?) -> Expression {
-  match date.now.move?.reaction {
-    some(:returned | :took_hand) => :glad
-    some(:noticed) => :flustered
-    some(:drew_away) => :uneasy
     else => watching(scene, date.is_holding_hands())
   }
 }
