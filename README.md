@@ -47,6 +47,7 @@ they mean it. They never choose to mean one while they're only a friend.
 These are only tested:
 - which warming event a shot amounts to, and that each counts once
 - that every film has its scares, jokes, dull stretches and silences
+- that, over a whole evening, what they choose is what you see
 - that a ticket always gives the same evening
 - that patient play does better than hiding or barging in, with simulated players
 - all that's drawn and written: buttons, captions, poses, charts, counts and monologues

@@ -199,3 +199,26 @@ test "random clicks never break the page" {
   tab.set_frame_rate(4)
   tab.run_random_steps(80)
 }
+
+test "the picture, the subtitle and the excuses all follow the shot" {
+  tab = begin(2)
+  expect tab.count(css(".staging-lecture, .staging-trek")) == 1
+  watch(tab, 2)
+  expect tab.count(css(".staging-creep")) == 1 and tab.count(css(".lit-by-suspense")) == 1
+  expect tab.texts(css(".subtitle")) == ["Constance follows the wet footprints, alone…"]
+  expect tab.texts(css(".opening")) == ["Indy glances at you. a thin excuse"]
+  expect tab.texts(css(".alibi")) == [
+    "A crick in your neck?", "Hungry? Now?", "Bracing yourself.", "Something to grip.",
+    "Use the armrest first.", "A lumpy seat?",
+  ]
+}
+
+test "the bar under the screen runs down with the shot" {
+  tab = begin(2)
+  tab.set_frame_rate(10)
+  tab.click("Just watch")
+  wait(6s)
+  style = tab.attribute(css(".timer"), "style") else ""
+  share = style.words().list()[1].to_float() else 1.0
+  expect 0.22 < share < 0.28
+}
