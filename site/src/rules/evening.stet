@@ -33,6 +33,17 @@ pub type Evening {
   claim if @away_for > 0 { @theirs == withdrawn }
   claim @yours.posture != :away
   claim if @now.move is none and not @is_over { @now.event is none }
+  // However long you hide behind the film, they never do more than wonder whether you like them.
+  claim @now.sureness <= mind.wondering
+    or @past.any(you_showed_interest)
+    or you_showed_interest(@now)
+
+// Whether you moved toward them with less than a perfect excuse.
+spec fn you_showed_interest(beat: Beat) -> Bool {
+  beat.move is some(move)
+    and move.gesture != :sit_back
+    and gestures.excuse(move.gesture, beat.scene) != :perfect
+}
 
 pub fn for_ticket(ticket: Int) -> Evening {
   var rng = random.new(ticket)
@@ -44,6 +55,7 @@ pub fn for_ticket(ticket: Int) -> Evening {
 // The first shot is left quiet, so that you can find your seat.
 pub fn Evening.new(take feature: Film, take guest: Companion) -> Evening {
   claim result.feeling() == guest.arrived and result.warmth() == guest.arrived.starting_warmth
+  claim result.now.sureness == 0
 
   now = Beat { scene: feature.shots[0].scene(), feeling: guest.arrived, sureness: 0 }
   Evening { film: feature, companion: guest, now }
@@ -118,6 +130,9 @@ pub fn Evening.act(edit self, gesture: Gesture) {
       and @is_away() == (@now.move?.reaction == some(:drew_away))
   }
 
+  // Giving them room isn't held against you.
+  claim if before.is_away() { @now.sureness == before.now.sureness }
+
   // A fright is safe.
   claim if before.shot().scene() == :fright {
     @is_away() == before.is_away() and @warmth() >= before.warmth() and @nerve >= before.nerve
@@ -182,19 +197,30 @@ pub fn Evening.advance(edit self) {
       and before.now.they_took_a_risk()
       and @warmth() == before.warmth() - 1)
 
+  // Nor does time make them any surer of you. Only that same unanswered risk makes them less so.
+  claim if not before.is_over and before.now.move is none and before.now.they_took_a_risk() {
+    @now.sureness == max(before.now.sureness - 5, 0)
+  } else {
+    @now.sureness == before.now.sureness
+  }
+
   // They come back when their own time is up, and until then the gap doesn't narrow.
   claim if before.is_away() and not @is_over { @away_for == before.away_for - 1 }
   claim if @is_away() { before.is_away() and @gap() >= before.gap() }
 
   if @is_over { return }
-  closed = if @now.move is none { unanswered(@now, @past) } else { @now }
   if @past.size + 1 == @film.shots.size {
     @is_over = true
-    @now = closed
+    @now = @closed_beat()
   } else {
-    @cut_to_next_shot(closed)
+    @cut_to_next_shot()
     @let_them_signal()
   }
+}
+
+// This shot's beat, as it will go into the record.
+fn Evening.closed_beat(self) -> Beat {
+  if @now.move is none { unanswered(@now, @past) } else { @now }
 }
 
 // A risk that gets no answer leaves them this much less sure.
@@ -205,9 +231,10 @@ fn unanswered(beat: Beat, past: [Beat]) -> Beat {
   Beat { ..beat, sureness, event: fresh_event(beat, past) }
 }
 
-fn Evening.cut_to_next_shot(edit self, closed: Beat) {
+fn Evening.cut_to_next_shot(edit self) {
   require @past.size + 1 < @film.shots.size
 
+  closed = @closed_beat()
   is_holding = @is_holding_hands()
   feeling = mind.feeling_at(@warmth() - @now.shift() + closed.shift())
   presence: Presence = match @away_for {

@@ -10,6 +10,14 @@ test "a hand that a fright threw onto the armrest creeps home unless you leave i
   expect date.obstacle(:linger) == some(:out_of_place)
 }
 
+test "a whole film of perfectly excused gestures leaves them only wondering" {
+  scene = each(Scene.fright, :chase, :joke, :dull)
+  var date = staged(each(Feeling.friendly, :curious, :smitten), List.filled(20, scene))
+  play(edit date, List.filled(20, some(Gesture.popcorn)))
+  expect date.beats().map(beat => Int(beat.sureness))
+    == [2, 4, 6, 8, 10, 12, 14] + List.filled(13, 15)
+}
+
 test "there's one gesture to a shot, and a bare one takes nerve" {
   var date = staged(:smitten, [:romance, :silence, :silence])
   date.act(:glance)

@@ -31,6 +31,9 @@ pub table Excuse | exposure: Int | label: Str {
   absent         | 5             | "no excuse"
 }
 
+// The claims that compare excuses go by their exposure, so that has to agree with their names.
+claim Excuse.perfect.exposure < Excuse.fair.exposure < Excuse.thin.exposure < Excuse.absent.exposure
+
 pub table excuse(gesture: Gesture, scene: Scene) -> Excuse {
   _                         | :fright   => :perfect
   _                         | :silence  => :absent

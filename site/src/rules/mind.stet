@@ -29,6 +29,9 @@ pub type Sureness = Int where 0 <= it <= 100
 pub const wondering = 15
 pub const sure = 60
 
+// Wondering is less than halfway to being sure.
+claim 0 < 2 * wondering < sure
+
 // `upsets` counts the times that they've had to draw away.
 pub data Mind { feeling: Feeling, sureness: Sureness, upsets: Size = 0 }
 
@@ -42,6 +45,9 @@ pub fn weigh(sureness: Sureness, gesture: Gesture, scene: Scene) -> Sureness {
   claim if says(gesture, scene) == :little { result <= max(sureness, wondering) }
   claim if scene == :fright { result - sureness <= 5 }
   claim if scene == :silence and gesture != :sit_back { result >= min(sureness + 10, 100) }
+
+  // A move toward them is never read as a no, nor sitting back as a yes.
+  claim if gesture == :sit_back { result <= sureness } else { result >= sureness }
 
   weight = meaning(gesture, scene)
   if gesture == :sit_back { return max(sureness - weight, 0) }

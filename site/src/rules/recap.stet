@@ -38,5 +38,9 @@ pub fn warmth_trail(date: Evening) -> List<Int> {
 
 // How sure they were of you before the film, and then after each shot.
 pub fn sureness_trail(date: Evening) -> List<Int> {
+  claim result.size == date.past.size + 2 and result[0] == 0
+  claim every at, beat in date.beats() { result[at + 1] == beat.sureness }
+  claim result.last() == some(Int(date.now.sureness))
+
   [0] + date.beats().map(beat => Int(beat.sureness))
 }
