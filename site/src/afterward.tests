@@ -34,10 +34,10 @@ test "a friend says no kindly" {
 }
 
 test "someone who draws away in the last shot stays away outside" {
-  tab = begin(2)
+  tab = begin(each(2, 4))
   play(tab, "...................3")
   expect tab.count(css(".spacing-apart")) == 1
-  say(tab, "Ask for a second date")
+  say(tab, each("Ask for a second date", "Offer to be friends", "Just say goodnight"))
   expect tab.is_visible("Room to Breathe") and tab.count(css(".spacing-apart")) == 1
 }
 

@@ -1,14 +1,7 @@
 // The two of you outside, first under the marquee and then on the way home.
 import ./head { Expression, Head }
 import ./look { Look }
-
-// Each of you is this far from the middle of the pavement.
-pub table Spacing | offset: Int {
-  hand_in_hand    | 52
-  close           | 62
-  polite          | 88
-  apart           | 150
-}
+import ./spacing { Spacing }
 
 pub data Walker { look: Look, expression: Expression, is_looking: Bool }
 

@@ -51,6 +51,24 @@ pub fn of(date: Evening, parting: Parting) -> Ending {
   // No choice of words makes a romance with someone who has drawn away, or who only wants a friend.
   claim if date.is_away() or date.feeling() == :friendly { not result.is_romance }
 
+  // If they're still away, the ending is the one that leaves them there, whatever you say.
+  claim (result == :room_to_breathe) == date.is_away()
+
+  // No ending tells of feelings that they don't have, or of a hand that you aren't holding.
+  claim if result is :kind_no | :just_a_film { date.feeling() == :friendly }
+  claim if result is :definite_maybe | :to_be_continued { date.feeling() == :curious }
+  claim if result is :second_date | :they_ask_first {
+    date.feeling() == :smitten and date.now.sureness >= mind.sure
+  }
+
+  claim if result is :out_of_the_blue | :ships_in_the_night {
+    date.feeling() == :smitten and date.now.sureness < mind.sure
+  }
+
+  claim if result == :one_that_got_away { date.feeling() == :smitten and parting == :friends }
+  claim if result == :film_club { date.feeling() != :smitten and parting == :friends }
+  claim if result == :long_way_home { date.is_holding_hands() and parting != :friends }
+
   // Someone who's smitten and still beside you never turns you down.
   claim if parting == :ask and date.feeling() == :smitten and not date.is_away() {
     result.is_romance

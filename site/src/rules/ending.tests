@@ -19,7 +19,7 @@ test "making yourself clear changes the ending, and so does holding hands" {
 }
 
 test "if they're away when the lights come up, no words change that" {
-  var date = staged(:smitten, [:silence])
+  var date = staged(each(Feeling.friendly, :curious, :smitten), [:silence])
   play(edit date, [:lean])
   expect endings_of(date) == List.filled(3, Ending.room_to_breathe)
 }

@@ -77,11 +77,20 @@ fn Evening.state_of_mind(self) -> Mind {
   Mind { feeling: @feeling(), sureness: @now.sureness, upsets }
 }
 
-pub fn Evening.gap(self) -> Int { @yours.distance() + @theirs.distance() }
+pub fn Evening.gap(self) -> Int {
+  // Someone who has drawn away is out of reach, however you sit.
+  claim if @is_away() { result > at_rest.distance() }
+
+  @yours.distance() + @theirs.distance()
+}
 
 pub fn Evening.is_away(self) -> Bool { @theirs.posture == :away }
 
-pub fn Evening.is_holding_hands(self) -> Bool { are_holding_hands(@yours, @theirs) }
+pub fn Evening.is_holding_hands(self) -> Bool {
+  claim result == (@yours.hand == :open and @theirs.hand == :open)
+
+  are_holding_hands(@yours, @theirs)
+}
 
 // Taking a hand that's held out to you takes no nerve.
 pub fn Evening.nerve_for(self, gesture: Gesture) -> Int {
@@ -129,6 +138,10 @@ pub fn Evening.act(edit self, gesture: Gesture) {
       )
       and @is_away() == (@now.move?.reaction == some(:drew_away))
   }
+
+  // Drawing away always widens the gap, however far your gesture had reached, and it lasts through
+  // the whole of the next shot.
+  claim if @is_away() and not before.is_away() { @gap() > before.gap() and @away_for >= 2 }
 
   // Giving them room isn't held against you.
   claim if before.is_away() { @now.sureness == before.now.sureness }
@@ -207,6 +220,9 @@ pub fn Evening.advance(edit self) {
   // They come back when their own time is up, and until then the gap doesn't narrow.
   claim if before.is_away() and not @is_over { @away_for == before.away_for - 1 }
   claim if @is_away() { before.is_away() and @gap() >= before.gap() }
+
+  // The lights coming up move nobody, so someone who is away then is still away outside.
+  claim if @is_over { @theirs == before.theirs and @yours == before.yours }
 
   if @is_over { return }
   if @past.size + 1 == @film.shots.size {

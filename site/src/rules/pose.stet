@@ -16,6 +16,10 @@ pub table Hand | distance: Int {
   open         | 0
 }
 
+// The claims about the gap go by these distances, so they have to agree with their names.
+claim Posture.away.distance > Posture.upright.distance > Posture.leaning.distance
+claim Hand.lap.distance > Hand.popcorn.distance > Hand.armrest.distance > Hand.open.distance
+
 pub data Pose { posture: Posture = :upright, hand: Hand = :lap, is_looking: Bool = false }
 
 pub const at_rest = Pose {}

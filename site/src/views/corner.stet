@@ -1,5 +1,6 @@
 // Outside the cinema, where you have to say something at last.
-import ../art/street { Spacing, Street, Walker }
+import ../art/spacing
+import ../art/street { Street, Walker }
 import ../cinema
 import ../rules/ending { Parting }
 import ../rules/evening { Evening }
@@ -24,7 +25,7 @@ pub view Corner(date: Evening) {
           expression: if date.is_away() { :uneasy } else { :calm },
           is_looking: not date.is_away(),
         }}
-        spacing={spacing(date)}
+        spacing={spacing.at_the_corner(date)}
         marquee={date.film.title}
       />
     </div>
@@ -48,10 +49,6 @@ pub view Corner(date: Evening) {
       }
     </div>
   </main>
-}
-
-fn spacing(date: Evening) -> Spacing {
-  if date.is_away() { :apart } else if date.is_holding_hands() { :hand_in_hand } else { :polite }
 }
 
 fn times_away(count: Int) -> Text {

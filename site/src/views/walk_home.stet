@@ -1,6 +1,7 @@
 // How it ended, and what you were both thinking.
 import ../art/head { Expression }
-import ../art/street { Spacing, Street, Walker }
+import ../art/spacing
+import ../art/street { Street, Walker }
 import ../cinema
 import ../rules/ending { Ending, Parting }
 import ../rules/evening { Evening }
@@ -24,7 +25,7 @@ pub view WalkHome(date: Evening, parting: Parting) {
           expression: faces(@outcome).1,
           is_looking: @outcome.is_romance,
         }}
-        spacing={spacing(@outcome)}
+        spacing={spacing.on_the_way_home(@outcome)}
         marquee={none}
       />
     </div>
@@ -38,13 +39,6 @@ pub view WalkHome(date: Evening, parting: Parting) {
     <Thoughts date={date}/>
     <Encore/>
   </main>
-}
-
-table spacing(outcome: Ending) -> Spacing {
-  :long_way_home                          => :hand_in_hand
-  :second_date or :they_ask_first or :definite_maybe => :close
-  :room_to_breathe or :ships_in_the_night => :apart
-  else                                    => :polite
 }
 
 // Yours, and then theirs.
