@@ -29,7 +29,11 @@ pub data Beat {
   event: Event? = none,
 }
 
-pub fn Beat.shift(self) -> Int { @event?.shift else 0 }
+pub fn Beat.shift(self) -> Int {
+  claim if @event is some(event) { result == event.shift } else { result == 0 }
+
+  @event?.shift else 0
+}
 
 pub fn Beat.their_gesture(self) -> Gesture? { @signal?.gesture }
 
@@ -38,6 +42,13 @@ pub fn Beat.your_gesture(self) -> Gesture? { @move?.gesture }
 // Whether they meant something, with too little excuse to hide behind. Nothing is a risk once
 // you're holding hands.
 pub fn Beat.they_took_a_risk(self) -> Bool {
+  // What the film or their habit made them do is never held against you.
+  claim if result {
+    @signal is some(signal)
+      and signal.is_meant
+      and gestures.excuse(signal.gesture, @scene) != :perfect
+  }
+
   if @presence == :hand_in_hand { return false }
   @signal is some(signal) and signal.is_meant and says(signal.gesture, @scene) != :little
 }
@@ -54,6 +65,10 @@ pub fn Beat.find_event(self) -> Event? {
       or (@they_took_a_risk() and (@move is none or @your_gesture() == some(:sit_back)))
   }
 
+  // The walk home names each event, so what it says has to have happened.
+  claim if result is some(event) { @bears_out(event) }
+  claim if @move?.reaction == some(:drew_away) { result == some(:crowded) }
+
   move = @move else return @event_if_unanswered()
   if move.reaction == :drew_away { return :crowded }
   if move.reaction == :relieved { return :gave_room }
@@ -64,6 +79,22 @@ pub fn Beat.find_event(self) -> Event? {
     (:joke, :glance | :lean, _) => :laughed_together
     (:fright, :lean | :rest | :linger | :offer, some(_)) => :huddled
     else => none
+  }
+}
+
+// Whether the event's story is true of this beat.
+pub spec fn Beat.bears_out(self, event: Event) -> Bool {
+  reaction = @move?.reaction
+  is_welcome = @move is some(move) and move.gesture != :sit_back and move.reaction != :drew_away
+  match event {
+    :laughed_together => is_welcome and @scene == :joke
+    :huddled => is_welcome and @scene == :fright and @signal is not none
+    :brushed_fingers =>
+      is_welcome and @your_gesture() == some(:popcorn) and @their_gesture() == some(:popcorn)
+    :answered => is_welcome and @they_took_a_risk() and reaction != some(:excused)
+    :gave_room => reaction == some(:relieved)
+    :left_hanging => @they_took_a_risk() and (@move is none or @your_gesture() == some(:sit_back))
+    :crowded => reaction == some(:drew_away)
   }
 }
 

@@ -4,7 +4,7 @@ import ./beat { Beat, Event, Move, Presence }
 import ./companion { Companion }
 import ./film { Film, Shot }
 import ./gestures { Gesture, nerve_needed }
-import ./mind { Feeling, Mind, Reaction }
+import ./mind { Feeling, Mind, Reaction, Sureness }
 import ./pose { Pose, are_holding_hands, at_rest, withdrawn }
 
 pub const most_nerve = 4
@@ -37,6 +37,37 @@ pub type Evening {
   claim @now.sureness <= mind.wondering
     or @past.any(you_showed_interest)
     or you_showed_interest(@now)
+  // The record has their true feelings as each shot began, and only events that really happened.
+  claim every at, beat in @past {
+    beat.feeling == mind.feeling_at(@companion.arrived.starting_warmth + total_shift(@past[..at]))
+  }
+  claim @now.feeling == mind.feeling_at(@companion.arrived.starting_warmth + total_shift(@past))
+  claim @past.all(has_a_true_event) and has_a_true_event(@now)
+  // No trick works twice. Only overstepping counts every time.
+  claim every event: Event { event == :crowded or times(event, @past, @now) <= 1 }
+  // No change, even one that's added later, alters who they are or rewrites an earlier shot.
+  claim every pub method {
+    @companion == old @companion and @film == old @film and @past[..old @past.size] == old @past
+  }
+  // Nor can one move someone who has drawn away, or narrow the gap, until their time is up.
+  claim every pub method {
+    if old @is_away() {
+      @away_for == old @away_for - (@past.size - old @past.size)
+        and (not @is_away() or @gap() >= old @gap())
+    }
+  }
+
+spec fn total_shift(beats: [Beat]) -> Int { beats.sum(beat => beat.shift()) }
+
+spec fn has_a_true_event(beat: Beat) -> Bool {
+  if beat.event is some(event) { beat.bears_out(event) } else { true }
+}
+
+spec fn tally(event: Event, beats: [Beat]) -> Int { beats.count(beat => beat.event == some(event)) }
+
+spec fn times(event: Event, past: [Beat], now: Beat) -> Int {
+  tally(event, past) + (if now.event == some(event) { 1 } else { 0 })
+}
 
 // Whether you moved toward them with less than a perfect excuse.
 spec fn you_showed_interest(beat: Beat) -> Bool {
@@ -67,12 +98,23 @@ pub fn Evening.beats(self) -> List<Beat> { @past + [@now] }
 
 // Their warmth isn't stored. It's what they arrived with, plus the events of the story so far.
 pub fn Evening.warmth(self) -> Int {
+  claim result == @companion.arrived.starting_warmth + total_shift(@beats())
+
   @companion.arrived.starting_warmth + @past.sum(beat => beat.shift()) + @now.shift()
 }
 
-pub fn Evening.feeling(self) -> Feeling { mind.feeling_at(@warmth()) }
+pub fn Evening.feeling(self) -> Feeling {
+  // Nothing but their warmth comes into it.
+  claim (result == :friendly) == (@warmth() < mind.curious_from)
+  claim (result == :smitten) == (@warmth() >= mind.smitten_from)
+
+  mind.feeling_at(@warmth())
+}
 
 fn Evening.state_of_mind(self) -> Mind {
+  // They react and signal by how they really feel, and how sure they really are.
+  claim result.feeling == @feeling() and result.sureness == @now.sureness
+
   upsets = @past.count(beat => beat.event == some(:crowded))
   Mind { feeling: @feeling(), sureness: @now.sureness, upsets }
 }
@@ -151,6 +193,14 @@ pub fn Evening.act(edit self, gesture: Gesture) {
     @is_away() == before.is_away() and @warmth() >= before.warmth() and @nerve >= before.nerve
   }
 
+  // Overstepping always costs you, and an event that hasn't happened yet always counts.
+  claim if is_made and @now.find_event() is some(event) {
+    (@now.event == some(event)) == (event == :crowded or times(event, before.past, before.now) == 0)
+  }
+
+  // What they did in this shot, and why, is already settled.
+  claim @now.signal == before.now.signal and @now.presence == before.now.presence
+
   // Who they are and what has happened stay as they were, and only an event moves their feelings.
   claim @companion == before.companion and @film == before.film and @past == before.past
   claim @warmth() == before.warmth() or (@now.event is not none and @now.event == @now.find_event())
@@ -204,6 +254,10 @@ pub fn Evening.advance(edit self) {
   claim if before.is_over { identical(self, before) }
   claim if not before.is_over { @is_over or @past.size == before.past.size + 1 }
 
+  // The shot goes into the record as it was played.
+  claim is_recorded_as(before.now, @past.get(before.past.size) else @now, @now.sureness)
+  claim @is_over or (@now.move is none and @now.event is none)
+
   // Time alone changes no feelings. Only leaving a risk of theirs unanswered does.
   claim @warmth() == before.warmth()
     or (before.now.move is none
@@ -232,6 +286,12 @@ pub fn Evening.advance(edit self) {
     @cut_to_next_shot()
     @let_them_signal()
   }
+}
+
+// Closing a beat settles only how sure they end up, and the event of a shot that you sat out.
+spec fn is_recorded_as(played: Beat, recorded: Beat, sureness: Sureness) -> Bool {
+  recorded == Beat { ..played, sureness, event: recorded.event }
+    and (played.move is none or recorded.event == played.event)
 }
 
 // This shot's beat, as it will go into the record.
@@ -279,6 +339,8 @@ fn Evening.cut_to_next_shot(edit self) {
 }
 
 fn Evening.let_them_signal(edit self) {
+  proved require @now.move is none and @now.event is none
+
   if @is_away() { return }
   choices = Gesture.all.filter(gesture => @theirs.allows(gesture, @yours))
   signal = @companion.signal(@state_of_mind(), @past.size, @now.scene, choices)
@@ -287,4 +349,28 @@ fn Evening.let_them_signal(edit self) {
   settled = @theirs.carried_over(signal?.is_meant else false, @is_holding_hands())
   @theirs = if signal is some(made) { settled.after(made.gesture) } else { settled }
   @now.signal = signal
+}
+
+// There are only so many ways to warm them, so someone who came as a friend never leaves smitten.
+pub proof fn a_friend_cant_be_won(date: Evening) {
+  claim date.warmth() <= date.companion.arrived.starting_warmth + 5
+  claim if date.companion.arrived == :friendly { date.feeling() != :smitten }
+
+  warmth_comes_from_five_events(date.past)
+  prove times(:laughed_together, date.past, date.now) <= 1
+  prove times(:huddled, date.past, date.now) <= 1
+  prove times(:brushed_fingers, date.past, date.now) <= 1
+  prove times(:answered, date.past, date.now) <= 1
+  prove times(:gave_room, date.past, date.now) <= 1
+}
+
+proof fn warmth_comes_from_five_events(beats: [Beat]) {
+  claim total_shift(beats)
+    <= tally(:laughed_together, beats)
+      + tally(:huddled, beats)
+      + tally(:brushed_fingers, beats)
+      + tally(:answered, beats)
+      + tally(:gave_room, beats)
+
+  if beats.size > 0 { warmth_comes_from_five_events(beats[..beats.size - 1]) }
 }
