@@ -43,6 +43,10 @@ pub type Evening {
   }
   claim @now.feeling == mind.feeling_at(@companion.arrived.starting_warmth + total_shift(@past))
   claim @past.all(has_a_true_event) and has_a_true_event(@now)
+  // They can be read in every shot, and make no gesture while they're away.
+  claim @past.all(beat => is_readable(beat, @companion)) and is_readable(@now, @companion)
+  // Until you move, they're sitting as the record says: it's what the caption is written from.
+  claim if @now.move is none { is_shown(@now, @theirs, @yours) }
   // No trick works twice. Only overstepping counts every time.
   claim every event: Event { event == :crowded or times(event, @past, @now) <= 1 }
   // No change, even one that's added later, alters who they are or rewrites an earlier shot.
@@ -61,6 +65,20 @@ spec fn total_shift(beats: [Beat]) -> Int { beats.sum(beat => beat.shift()) }
 
 spec fn has_a_true_event(beat: Beat) -> Bool {
   if beat.event is some(event) { beat.bears_out(event) } else { true }
+}
+
+spec fn is_readable(beat: Beat, guest: Companion) -> Bool {
+  signal = beat.signal else return true
+  is_explained =
+    signal.gesture == guest.habit.gesture or gestures.excuse(signal.gesture, beat.scene) == :perfect
+  beat.presence != :away
+    and (if signal.is_meant { beat.feeling != :friendly } else { is_explained })
+}
+
+spec fn is_shown(beat: Beat, theirs: Pose, yours: Pose) -> Bool {
+  (beat.presence == :away) == (theirs.posture == :away)
+    and (beat.presence == :hand_in_hand) == (theirs.hand == :open and yours.hand == :open)
+    and (if beat.their_gesture() is some(gesture) { theirs.shows(gesture) } else { true })
 }
 
 spec fn tally(event: Event, beats: [Beat]) -> Int { beats.count(beat => beat.event == some(event)) }
@@ -150,6 +168,13 @@ pub fn Evening.obstacle(self, gesture: Gesture) -> Obstacle? {
     result is none
   }
 
+  // A gesture in silence isn't refused either, if you have the nerve. But you get only one a shot.
+  claim if is_your_move and not @is_away() and @nerve >= 2 and gesture is :glance | :lean {
+    result is none
+  }
+
+  claim if not is_your_move { result is not none }
+
   if @is_over or @now.move is not none { return :already_moved }
   if @is_away() {
     return if gesture == :sit_back { none } else { :they_drew_away }
@@ -184,6 +209,14 @@ pub fn Evening.act(edit self, gesture: Gesture) {
   // Drawing away always widens the gap, however far your gesture had reached, and it lasts through
   // the whole of the next shot.
   claim if @is_away() and not before.is_away() { @gap() > before.gap() and @away_for >= 2 }
+
+  // Your gesture shows. They come no closer unless they return it, and then that shows too.
+  claim if is_made { @yours.shows(gesture) }
+  claim if is_made and @now.move?.reaction is some(:returned | :took_hand) {
+    @theirs.shows(gesture)
+  } else {
+    @theirs.distance() >= before.theirs.distance()
+  }
 
   // Giving them room isn't held against you.
   claim if before.is_away() { @now.sureness == before.now.sureness }
@@ -340,6 +373,7 @@ fn Evening.cut_to_next_shot(edit self) {
 
 fn Evening.let_them_signal(edit self) {
   proved require @now.move is none and @now.event is none
+  proved require @yours.hand != :open or @theirs.hand == :open
 
   if @is_away() { return }
   choices = Gesture.all.filter(gesture => @theirs.allows(gesture, @yours))

@@ -45,7 +45,21 @@ pub fn Pose.allows(self, gesture: Gesture, other: Pose) -> Bool {
   }
 }
 
+// Whether someone who sits like this can be seen to have made the gesture.
+pub spec fn Pose.shows(self, gesture: Gesture) -> Bool {
+  match gesture {
+    :glance => @is_looking
+    :popcorn => @hand == :popcorn
+    :lean => @posture == :leaning
+    :rest | :linger => @hand is :armrest | :open
+    :offer => @hand == :open
+    :sit_back => @posture == :upright and @hand == :lap and not @is_looking
+  }
+}
+
 pub fn Pose.after(self, gesture: Gesture) -> Pose {
+  claim result.shows(gesture)
+
   match gesture {
     :glance => Pose { ..self, is_looking: true }
     :popcorn => Pose { ..self, hand: :popcorn }
