@@ -31,7 +31,7 @@ view Row(exchange: Exchange, name: Str) {
       if @beat.your_gesture() is some(gesture) {
         <small class="deed">{your_deed(@beat, gesture)}</small>
       }
-      <p>{exchange.yours}</p>
+      <p>{exchange.yours.join("\n")}</p>
     </div>
     <div
       class="theirs"
@@ -45,7 +45,7 @@ view Row(exchange: Exchange, name: Str) {
         </small>
       }
       if answer(@beat.move?.reaction) is some(deed) { <small class="deed answer">{deed}</small> }
-      <p>{exchange.theirs}</p>
+      <p>{exchange.theirs.join("\n")}</p>
       if @beat.event is some(event) {
         <small class="event" class.cooling={event.shift < 0}>
           "{event.story} ({signed(event.shift)})"

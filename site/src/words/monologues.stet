@@ -8,12 +8,19 @@ import ../rules/mind { Signal }
 import ./their_thoughts
 import ./your_thoughts
 
-pub data Exchange { shot: Shot, beat: Beat, yours: Text, theirs: Text }
+// Each side's thought is one or more lines.
+pub data Exchange { shot: Shot, beat: Beat, yours: List<Text>, theirs: List<Text> }
 
 pub fn of(date: Evening) -> List<Exchange> {
+  claim result.size == date.past.size + 1
+  claim every at, exchange in result { tells_of(exchange, date, at) }
+
   var voice = Voice { accent: date.film.title.size }
   var exchanges = List<Exchange>()
   for at, beat in date.beats() {
+    invariant exchanges.size == at
+    invariant every earlier, exchange in exchanges { tells_of(exchange, date, earlier) }
+
     yours = voice.say(your_lines(beat))
     theirs = voice.say(their_lines(beat, date.companion.habit))
     exchanges.push(Exchange { shot: date.film.shots[at], beat, yours, theirs })
@@ -22,11 +29,29 @@ pub fn of(date: Evening) -> List<Exchange> {
   exchanges
 }
 
+spec fn tells_of(exchange: Exchange, date: Evening, at: Int) -> Bool {
+  date.beats().get(at) == some(exchange.beat)
+    and date.film.shots.get(at) == some(exchange.shot)
+    and is_drawn_from(exchange.yours, your_lines(exchange.beat))
+    and is_drawn_from(exchange.theirs, their_lines(exchange.beat, date.companion.habit))
+}
+
+// Whether the thought has one line from each part, in order.
+spec fn is_drawn_from(thought: [Text], parts: Choices) -> Bool {
+  thought.size == parts.size and every at, line in thought { parts[at].has(line) }
+}
+
 // A thought has one or more parts, and each part has several lines that would do.
 type Choices = List<List<Text>>
 
 // Your own thoughts go only by what you could see.
 fn your_lines(beat: Beat) -> Choices {
+  claim if beat.move is some(move) {
+    result.last() == some(your_thoughts.seeing(move.reaction))
+      and (move.reaction == :relieved
+        or result[0] == your_thoughts.doing(move.gesture, says(move.gesture, beat.scene)))
+  }
+
   if beat.move is some(move) {
     result = your_thoughts.seeing(move.reaction)
     if move.reaction == :relieved { return [result] }
@@ -41,7 +66,25 @@ fn your_lines(beat: Beat) -> Choices {
   }
 }
 
+// Whatever they felt or meant, you'd have thought the same.
+pub proof fn you_cant_read_their_mind(seen: Beat, other: Beat) {
+  require other.scene == seen.scene and other.presence == seen.presence
+  require other.move == seen.move and other.their_gesture() == seen.their_gesture()
+  claim your_lines(other) == your_lines(seen)
+}
+
 fn their_lines(beat: Beat, habit: Habit) -> Choices {
+  claim result.size > 0 and result.all(lines => could_think(lines, beat, habit))
+
+  // They never keep back why they made a gesture, or what they made of yours.
+  claim if beat.signal is some(signal) {
+    result.any(lines => gives_the_reason(lines, signal, beat, habit))
+  }
+
+  claim if beat.move is some(move) {
+    result.last() == some(their_thoughts.reading(move.reaction, beat.feeling))
+  }
+
   var parts = Choices()
   if beat.presence == :just_back { parts.push(their_thoughts.coming_back) }
   if beat.signal is some(signal) { parts.push(motive(signal, beat, habit)) }
@@ -56,6 +99,30 @@ fn their_lines(beat: Beat, habit: Habit) -> Choices {
   }
 
   if parts.is_empty() { [their_thoughts.idling(beat.feeling, beat.scene)] } else { parts }
+}
+
+// Whether these lines are written for what they really felt, meant and did in this beat.
+spec fn could_think(lines: List<Text>, beat: Beat, habit: Habit) -> Bool {
+  is_quiet = beat.presence == :near and beat.signal is none and beat.move is none
+  (is_quiet and lines == their_thoughts.idling(beat.feeling, beat.scene))
+    or (beat.presence == :away and lines == their_thoughts.keeping_away(beat.feeling))
+    or (beat.presence == :just_back and lines == their_thoughts.coming_back)
+    or (beat.presence == :hand_in_hand and lines == their_thoughts.holding_hands)
+    or (beat.move is some(move) and lines == their_thoughts.reading(move.reaction, beat.feeling))
+    or (beat.signal is some(signal) and gives_the_reason(lines, signal, beat, habit))
+    or (beat.signal is some(risked)
+      and risked.is_meant
+      and beat.move is none
+      and lines == their_thoughts.unanswered(says(risked.gesture, beat.scene)))
+}
+
+spec fn gives_the_reason(lines: List<Text>, signal: Signal, beat: Beat, habit: Habit) -> Bool {
+  if signal.is_meant {
+    lines == their_thoughts.meaning_it(signal.gesture, says(signal.gesture, beat.scene))
+  } else {
+    lines == their_thoughts.by_reflex(beat.scene)
+      or (signal.gesture == habit.gesture and lines == their_thoughts.by_habit(habit))
+  }
 }
 
 fn motive(signal: Signal, beat: Beat, habit: Habit) -> List<Text> {
@@ -74,7 +141,9 @@ fn motive(signal: Signal, beat: Beat, habit: Habit) -> List<Text> {
 // starts in each list, so that evenings differ.
 type Voice { accent: Int, said: List<Text> = [] }
 
-fn Voice.say(edit self, parts: Choices) -> Text {
+fn Voice.say(edit self, parts: Choices) -> List<Text> {
+  claim is_drawn_from(result, parts)
+
   var chosen = List<Text>()
   for lines in parts {
     start = @accent % lines.size
@@ -84,5 +153,5 @@ fn Voice.say(edit self, parts: Choices) -> Text {
     chosen.push(line)
   }
 
-  chosen.join("\n")
+  chosen
 }

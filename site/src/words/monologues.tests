@@ -1,6 +1,6 @@
 import ../rules/gestures { Gesture, Scene }
 import ../rules/helpers { play, played_out, staged }
-import ../rules/mind { Feeling }
+import ../rules/mind { Feeling, Reaction }
 
 fn through_a_fright(arrived: Feeling) -> Exchange {
   var date = staged(arrived, [:dull, :fright], whims: [2])
@@ -11,8 +11,8 @@ fn through_a_fright(arrived: Feeling) -> Exchange {
 test "the same jump looks the same to you, and only their side tells you why" {
   (friend, admirer) = (through_a_fright(:friendly), through_a_fright(:smitten))
   expect friend.yours == admirer.yours
-  expect their_thoughts.by_reflex(:fright).has(friend.theirs)
-  expect their_thoughts.meaning_it(:lean, :little).any(line => admirer.theirs.starts_with(line))
+  expect their_thoughts.by_reflex(:fright).has(friend.theirs.join("\n"))
+  expect their_thoughts.meaning_it(:lean, :little).has(admirer.theirs[0])
 }
 
 test "a thought isn't repeated while there's another to have" {
@@ -26,5 +26,78 @@ test "both of you think something in every shot" (ticket: Int, moves: List<Gestu
   date = played_out(ticket, moves)
   exchanges = of(date)
   expect exchanges.map(exchange => exchange.shot) == date.film.shots
-  expect exchanges.all(exchange => not exchange.yours.is_blank() and not exchange.theirs.is_blank())
+  expect not exchanges.any(
+    exchange => exchange.yours.join("").is_blank() or exchange.theirs.join("").is_blank()
+  )
+}
+
+// The claims say which list a line comes from. These tests say that the lists have the right words.
+fn their_side(arrived: Feeling, scenes: List<Scene>, moves: List<Gesture?>) -> List<Text> {
+  var date = staged(arrived, scenes)
+  play(edit date, moves)
+  of(date).map(exchange => exchange.theirs.last() else "")
+}
+
+fn idly(arrived: Feeling, scene: Scene) -> Text { their_side(arrived, [scene], [none])[0] }
+
+test idly {
+  :friendly, :silence => "It's nice, having someone to be quiet with."
+  :curious, :silence  => "What are you thinking over there?"
+  :smitten, :silence  => "If I move, you'll know everything."
+  :friendly, :romance => "Ugh. Bring back the monster."
+  :curious, :romance  => "Could that be us? Without the hat."
+  :smitten, :romance  => "Don't look. Don't look. Don't look."
+  :friendly, :chase   => "I bet the monster's just misunderstood."
+  :curious, :chase    => "Is this a date? I ironed something."
+  :smitten, :chase    => "I have no idea what this film is about."
+}
+
+fn in_answer(arrived: Feeling, gesture: Gesture, scene: Scene) -> Text {
+  their_side(arrived, [scene], [gesture])[0]
+}
+
+test in_answer {
+  :friendly, :lean, :fright   => "You're good company at these things."
+  :curious, :lean, :fright    => "Can't count that one."
+  :smitten, :lean, :fright    => "Don't get excited. Anyone would have done that."
+  :friendly, :lean, :romance  => "I hope I'm imagining that."
+  :curious, :lean, :romance   => "Interesting. Not too fast, though."
+  :smitten, :lean, :romance   => "You meant that. Breathe. Breathe."
+  :curious, :glance, :romance => "I seem to be answering."
+  :smitten, :glance, :romance => "Yes. That. Me too."
+  :friendly, :lean, :silence  => "Oh. No. I like you, but not like that."
+  :curious, :lean, :silence   => "Too fast. I hadn't decided."
+  :smitten, :lean, :silence   => "Too much, too soon. I like you, and I still need room."
+}
+
+test "a friend is glad when you sit back, and an admirer isn't" {
+  expect their_side(:friendly, [:fright, :romance], [:lean, :sit_back])[1] == "Good. Elbow room."
+  expect their_side(:smitten, [:fright, :romance], [:lean, :sit_back])[1] == "Oh. You've gone."
+}
+
+test "their words follow their feelings as those change" {
+  scenes: List<Scene> = [:romance, :silence, :silence, :silence, :romance]
+  expect their_side(:smitten, scenes, [none, :lean, none, none, none]) == [
+    "Don't look. Don't look. Don't look.",
+    "Too much, too soon. I like you, and I still need room.",
+    "I'll come back if I want to.",
+    "All right. Back to the middle.",
+    "Could that be us? Without the hat.",
+  ]
+  expect their_side(:curious, scenes, [none, :lean, none, none, none])[2]
+    == "Film. Think about the film."
+}
+
+// All that someone who feels like this might think when idle, or on reading a move toward them.
+fn telling_lines(feeling: Feeling) -> List<Text> {
+  Scene.all.flat_map(scene => their_thoughts.idling(feeling, scene))
+    + [Reaction.excused, :noticed, :drew_away].flat_map(
+      reaction => their_thoughts.reading(reaction, feeling)
+    )
+}
+
+test "no two feelings share a telling line" {
+  (one, other) =
+    each((Feeling.friendly, Feeling.curious), (:friendly, :smitten), (:curious, :smitten))
+  expect not telling_lines(one).any(line => telling_lines(other).has(line))
 }
