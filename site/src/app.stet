@@ -16,8 +16,8 @@ view Page() {
     if cinema.shows_help { <Help/> }
     match cinema.phase {
       :lobby | :film => <Auditorium/>
-      :corner => <Corner date={cinema.date}/>
-      :walk_home(parting) => <WalkHome date={cinema.date} parting={parting}/>
+      :corner => <Corner seen={cinema.seen}/>
+      :walk_home(date, parting) => <WalkHome date={date} parting={parting}/>
     }
     <toasts.ToastList/>
   </div>
@@ -27,9 +27,9 @@ view Auditorium() {
   <main class="auditorium">
     <Stage/>
     if cinema.phase == :lobby {
-      <Lobby name={cinema.date.companion.name}/>
+      <Lobby name={cinema.seen.name}/>
     } else {
-      <Choices date={cinema.date}/>
+      <Choices seen={cinema.seen}/>
     }
   </main>
 }

@@ -3,8 +3,9 @@ import router
 import ./art/look
 import ./keepsakes
 import ./rules/ending { Parting }
-import ./rules/evening
+import ./rules/evening { Evening }
 import ./rules/gestures { Gesture }
+import ./rules/sight
 import ./sound/speakers
 
 const highest_ticket = 99_999
@@ -13,18 +14,20 @@ const shot_seconds = 8.0
 // After a gesture there's at least this long to see how it was taken.
 const reaction_seconds = 3.5
 
-pub type Phase = lobby | film | corner | walk_home(Parting)
+// Only the walk home is given the evening itself, with all that they felt.
+pub type Phase = lobby | film | corner | walk_home(Evening, Parting)
 
 pub var ticket = ticket_in_address() else any_ticket()
-pub var date = evening.for_ticket(@ticket)
+var date = evening.for_ticket(@ticket)
 var has_begun = false
 var last_words: Parting? = none
 
+pub live seen = sight.of(@date)
 pub live your_look = look.generate(keepsakes.look_seed)
 pub live their_look = look.generate(@ticket)
 
 // The buttons are drawn from this, so that they don't change their words under your finger.
-pub var as_shot_began = @date
+pub var as_shot_began = sight.of(@date)
 
 var seconds_left = shot_seconds
 
@@ -33,7 +36,7 @@ pub var is_paused = false
 pub var shows_help = false
 
 pub live phase: Phase = match @last_words {
-  some(parting) => :walk_home(parting)
+  some(parting) => :walk_home(@date, parting)
   none if @date.is_over => :corner
   none => if @has_begun { :film } else { :lobby }
 }
@@ -64,7 +67,7 @@ live is_audible = @phase == :film and not keepsakes.is_muted
 task play_score {
   restart on @shot_number, @is_audible
 
-  if @is_audible { speakers.play(@date.now.scene) } else { speakers.hush() }
+  if @is_audible { speakers.play(@seen.now.scene) } else { speakers.hush() }
 }
 
 fn ticket_in_address() -> Int? {
@@ -88,7 +91,7 @@ pub fn make(gesture: Gesture) {
 
 pub fn next_shot() {
   @date.advance()
-  @as_shot_began = @date
+  @as_shot_began = sight.of(@date)
   @seconds_left = shot_seconds
 }
 
@@ -101,7 +104,7 @@ pub fn part_with(parting: Parting) {
 pub fn go_again(new_ticket: Int) {
   @ticket = new_ticket
   @date = evening.for_ticket(new_ticket)
-  @as_shot_began = @date
+  @as_shot_began = sight.of(@date)
   @has_begun = false
   @last_words = none
   router.replace("?ticket={new_ticket}")

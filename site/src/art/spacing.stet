@@ -1,6 +1,7 @@
 // How far apart the two of you are drawn once you're out of the cinema.
 import ../rules/ending { Ending, Parting }
 import ../rules/evening { Evening }
+import ../rules/sight { Sight }
 
 // Each of you is this far from the middle of the pavement.
 pub table Spacing | offset: Int {
@@ -16,11 +17,11 @@ claim 0
   < Spacing.polite.offset
   < Spacing.apart.offset
 
-pub fn at_the_corner(date: Evening) -> Spacing {
-  claim (result == :apart) == date.is_away()
-  claim (result == :hand_in_hand) == date.is_holding_hands()
+pub fn at_the_corner(seen: Sight) -> Spacing {
+  claim (result == :apart) == seen.is_away()
+  claim (result == :hand_in_hand) == seen.is_holding_hands()
 
-  if date.is_away() { :apart } else if date.is_holding_hands() { :hand_in_hand } else { :polite }
+  if seen.is_away() { :apart } else if seen.is_holding_hands() { :hand_in_hand } else { :polite }
 }
 
 pub table on_the_way_home(outcome: Ending) -> Spacing {

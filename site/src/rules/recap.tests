@@ -1,8 +1,12 @@
 import ./gestures { Gesture }
 import ./helpers { played_out }
+import ./sight
 
 test "in a whole evening, whatever is unexplained was meant" (ticket: Int, moves: List<Gesture?>) {
   date = played_out(ticket, moves)
-  expect date.beats()
-    .all(beat => not is_unexplained(beat, date) or beat.signal?.is_meant == some(true))
+  beats = date.beats()
+  for at, shot in sight.of(date).glimpses() {
+    expect not is_unexplained(shot, date.companion.habit)
+      or beats[at].signal?.is_meant == some(true)
+  }
 }

@@ -1,37 +1,38 @@
 // The gestures that you could make in this shot, and what each would give away.
 import icons { Icon }
 import ../cinema
-import ../rules/evening { Evening, most_nerve }
+import ../rules/evening { most_nerve }
 import ../rules/gestures { Gesture, meaning, says }
+import ../rules/sight { Sight }
 import ../words/narration
 
 // One button puts your hand on the armrest, and then keeps it there.
-pub fn offered(date: Evening) -> List<Gesture> {
-  armrest: Gesture = if date.yours.is_on_armrest() { :linger } else { :rest }
+pub fn offered(seen: Sight) -> List<Gesture> {
+  armrest: Gesture = if seen.yours.is_on_armrest() { :linger } else { :rest }
   [:glance, :popcorn, :lean, armrest, :offer, :sit_back]
 }
 
-pub view Choices(date: Evening) {
+pub view Choices(seen: Sight) {
   <section class="choices" aria-label="Your move">
     <div class="nerve">
       <strong>"Nerve"</strong>
-      <span class="hearts" role="img" aria-label="{date.nerve} of {most_nerve}">
+      <span class="hearts" role="img" aria-label="{seen.nerve} of {most_nerve}">
         for heart in 0..most_nerve {
-          <Icon name={icons.heart} class={if heart < date.nerve { "full" } else { "spent" }}/>
+          <Icon name={icons.heart} class={if heart < seen.nerve { "full" } else { "spent" }}/>
         }
       </span>
       <small>"Sit out a shot to get one back."</small>
     </div>
     for slot, gesture in offered(cinema.as_shot_began) key slot {
       <Choice
-        date={cinema.as_shot_began}
+        seen={cinema.as_shot_began}
         gesture={gesture}
         number={slot + 1}
-        made={date.now.your_gesture()}
+        made={seen.now.your_gesture()}
       />
     }
     <button id="next" class="next" on.click={cinema.next_shot()}>
-      if date.now.move is none { "Just watch" } else { "Next shot" }
+      if seen.now.move is none { "Just watch" } else { "Next shot" }
     </button>
   </section>
 }
@@ -45,29 +46,29 @@ fn choose(gesture: Gesture, click: PointerEvent) {
   if click.click_count == 0 { Window.focus("next") }
 }
 
-view Choice(date: Evening, gesture: Gesture, number: Int, made: Gesture?) {
-  live scene = date.now.scene
-  live obstacle = date.obstacle(gesture)
-  live cost = date.nerve_for(gesture)
+view Choice(seen: Sight, gesture: Gesture, number: Int, made: Gesture?) {
+  live scene = seen.now.scene
+  live obstacle = seen.obstacle(gesture)
+  live cost = seen.nerve_for(gesture)
 
   <button
     class="plain choice says-{says(gesture, @scene).name}"
     class.made={made == some(gesture)}
-    aria-label={narration.label(gesture, date)}
+    aria-label={narration.label(gesture, seen)}
     aria-describedby="about-{gesture.name}"
     disabled={@obstacle is not none or made is not none}
     on.click={choose(gesture, event)}
   >
     <kbd>{number}</kbd>
-    <strong>{narration.label(gesture, date)}</strong>
+    <strong>{narration.label(gesture, seen)}</strong>
     <span class="about" id="about-{gesture.name}">
       if @obstacle is some(obstacle) {
-        <span class="alibi">{narration.explain(obstacle, gesture, date)}</span>
-      } else if date.is_away() and gesture == :sit_back {
+        <span class="alibi">{narration.explain(obstacle, gesture, seen)}</span>
+      } else if seen.is_away() and gesture == :sit_back {
         <span class="alibi">"Let them be."</span>
       } else {
         <span class="alibi">
-          if gesture == :linger and date.is_holding_hands() {
+          if gesture == :linger and seen.is_holding_hands() {
             "Because you can."
           } else {
             {narration.alibi(gesture, @scene)}

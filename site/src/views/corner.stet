@@ -3,11 +3,11 @@ import ../art/spacing
 import ../art/street { Street, Walker }
 import ../cinema
 import ../rules/ending { Parting }
-import ../rules/evening { Evening }
 import ../rules/recap
+import ../rules/sight { Sight }
 
-pub view Corner(date: Evening) {
-  live seen = recap.evidence(date)
+pub view Corner(seen: Sight) {
+  live evidence = recap.evidence(seen)
   var is_ready = false
 
   // These buttons appear where the gestures were, so a late tap mustn't say anything for you.
@@ -22,18 +22,18 @@ pub view Corner(date: Evening) {
         you={Walker { look: cinema.your_look, expression: :flustered, is_looking: true }}
         them={Walker {
           look: cinema.their_look,
-          expression: if date.is_away() { :uneasy } else { :calm },
-          is_looking: not date.is_away(),
+          expression: if seen.is_away() { :uneasy } else { :calm },
+          is_looking: not seen.is_away(),
         }}
-        spacing={spacing.at_the_corner(date)}
-        marquee={date.film.title}
+        spacing={spacing.at_the_corner(seen)}
+        marquee={seen.film.title}
       />
     </div>
     <h2 tabindex="-1" autofocus>"The film is over, and so are your excuses."</h2>
     <p class="evidence">
-      "{date.companion.name} made {@seen.gestures.with_noun("gesture", "gestures")}, "
-      "{@seen.unexplained} of which neither the film nor habit explains. "
-      "They returned {@seen.returned} of yours, and {times_away(@seen.drew_away)}."
+      "{seen.name} made {@evidence.gestures.with_noun("gesture", "gestures")}, "
+      "{@evidence.unexplained} of which neither the film nor habit explains. "
+      "They returned {@evidence.returned} of yours, and {times_away(@evidence.drew_away)}."
     </p>
     <div class="partings" role="group" aria-label="What do you say?">
       for parting in Parting.all {

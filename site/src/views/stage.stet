@@ -3,9 +3,9 @@ import ../art/head { Expression }
 import ../art/picture { Picture }
 import ../art/seats { Seats, Sitter }
 import ../cinema
-import ../rules/evening { Evening }
 import ../rules/film
 import ../rules/gestures { Scene, excuse }
+import ../rules/sight { Sight }
 import ../words/narration
 
 pub view Stage() {
@@ -13,63 +13,63 @@ pub view Stage() {
 
   <section class="stage" aria-label="The cinema">
     <div class="screen">
-      if @is_running { <Shot date={cinema.date}/> } else { <TitleCard date={cinema.date}/> }
+      if @is_running { <Shot seen={cinema.seen}/> } else { <TitleCard seen={cinema.seen}/> }
       if @is_running { <Timer/> }
       <div class="curtain left" class.open={@is_running}></div>
       <div class="curtain right" class.open={@is_running}></div>
     </div>
     <div class="audience">
-      <Couple date={cinema.date} scene={if @is_running { cinema.date.now.scene } else { none }}/>
+      <Couple seen={cinema.seen} scene={if @is_running { cinema.seen.now.scene } else { none }}/>
       <span class="name you">"You"</span>
-      <span class="name them">{cinema.date.companion.name}</span>
+      <span class="name them">{cinema.seen.name}</span>
     </div>
     <div class="caption" role="status">
-      if @is_running { <Caption date={cinema.date}/> } else { <Tip date={cinema.date}/> }
+      if @is_running { <Caption seen={cinema.seen}/> } else { <Tip seen={cinema.seen}/> }
     </div>
   </section>
 }
 
-view Shot(date: Evening) {
-  <Picture key={date.past.size} genre={date.film.genre} shot={date.shot()}/>
+view Shot(seen: Sight) {
+  <Picture key={seen.past.size} genre={seen.film.genre} shot={seen.shot()}/>
   <div aria-live="polite" aria-atomic="true">
-    <p class="scene tone-{date.now.scene.name}">{date.now.scene.label}</p>
-    <p class="subtitle">{date.shot().subtitle}</p>
+    <p class="scene tone-{seen.now.scene.name}">{seen.now.scene.label}</p>
+    <p class="subtitle">{seen.shot().subtitle}</p>
   </div>
 }
 
 view Timer() {
   <div
-    class="timer tone-{cinema.date.now.scene.name}"
+    class="timer tone-{cinema.seen.now.scene.name}"
     style.scale="{cinema.share_of_shot_left} 1"
   ></div>
   if cinema.is_paused {
     <p class="waiting">"The film waits for you"</p>
-  } else if cinema.date.past.is_empty() {
+  } else if cinema.seen.past.is_empty() {
     <p class="waiting">"The clock starts with the next shot"</p>
   }
 }
 
-view TitleCard(date: Evening) {
-  <Picture genre={date.film.genre} shot={film.Shot { staging: :stillness, subtitle: "" }}/>
-  <hgroup class="title-card"><p>"Tonight's feature"</p><h2>{date.film.title}</h2></hgroup>
+view TitleCard(seen: Sight) {
+  <Picture genre={seen.film.genre} shot={film.Shot { staging: :stillness, subtitle: "" }}/>
+  <hgroup class="title-card"><p>"Tonight's feature"</p><h2>{seen.film.title}</h2></hgroup>
 }
 
-view Couple(date: Evening, scene: Scene?) {
+view Couple(seen: Sight, scene: Scene?) {
   <Seats
-    you={Sitter { look: cinema.your_look, pose: date.yours, expression: face(date, scene) }}
-    them={Sitter { look: cinema.their_look, pose: date.theirs, expression: face(date, scene) }}
+    you={Sitter { look: cinema.your_look, pose: seen.yours, expression: face(seen, scene) }}
+    them={Sitter { look: cinema.their_look, pose: seen.theirs, expression: face(seen, scene) }}
     scene={scene}
-    description="You and {date.companion.name}, with an armrest between you"
+    description="You and {seen.name}, with an armrest between you"
   />
 }
 
 // The two of you are shy in the same way, so you always wear the same face.
-fn face(date: Evening, scene: Scene?) -> Expression {
-  if date.is_away() { return :uneasy }
-  match date.now.move?.reaction {
+fn face(seen: Sight, scene: Scene?) -> Expression {
+  if seen.is_away() { return :uneasy }
+  match seen.now.move?.reaction {
     some(:returned | :took_hand) => :glad
     some(:noticed) => :flustered
-    else => watching(scene, date.is_holding_hands())
+    else => watching(scene, seen.is_holding_hands())
   }
 }
 
@@ -82,21 +82,21 @@ table watching(scene: Scene?, is_holding_hands: Bool) -> Expression {
   _                               | _    => :calm
 }
 
-view Tip(date: Evening) {
-  <p class="tip"><strong>{date.companion.name}</strong>" {date.companion.habit.tip}."</p>
+view Tip(seen: Sight) {
+  <p class="tip"><strong>{seen.name}</strong>" {seen.habit.tip}."</p>
   <p class="aside">"So when you see that, it may mean nothing."</p>
 }
 
-view Caption(date: Evening) {
+view Caption(seen: Sight) {
   <p class="opening">
-    <span>{narration.opening(date)}</span>
-    if date.now.their_gesture() is some(gesture) {
+    <span>{narration.opening(seen)}</span>
+    if seen.now.their_gesture is some(gesture) {
       " "
-      <small class="excuse">{excuse(gesture, date.now.scene).label}</small>
-      if gesture == date.companion.habit.gesture { " " <small class="excuse">"their habit"</small> }
+      <small class="excuse">{excuse(gesture, seen.now.scene).label}</small>
+      if gesture == seen.habit.gesture { " " <small class="excuse">"their habit"</small> }
     }
   </p>
-  if date.now.move is some(move) {
-    <p class="outcome {move.reaction.name}">{narration.outcome(date, move)}</p>
+  if seen.now.move is some(move) {
+    <p class="outcome {move.reaction.name}">{narration.outcome(seen, move)}</p>
   }
 }

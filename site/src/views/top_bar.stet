@@ -2,12 +2,12 @@
 import icons { Icon }
 import ../cinema
 import ../keepsakes
-import ../rules/evening { Evening }
+import ../rules/sight { Sight }
 
 pub view TopBar() {
   <header>
     <h1>"The Shared Armrest"</h1>
-    if cinema.phase == :film { <Reel date={cinema.date}/> }
+    if cinema.phase == :film { <Reel seen={cinema.seen}/> }
     <div class="tools">
       if cinema.phase == :film {
         <Tool
@@ -33,11 +33,11 @@ view Tool(label: Str, icon: icons.Drawing, on.press) {
 }
 
 // The shots that are still to come stay blank.
-view Reel(date: Evening) {
+view Reel(seen: Sight) {
   <div class="reel">
-    for at, shot in date.film.shots key at {
-      if at <= date.past.size { <i class="seen tone-{shot.scene().name}"></i> } else { <i></i> }
+    for at, shot in seen.film.shots key at {
+      if at <= seen.past.size { <i class="seen tone-{shot.scene().name}"></i> } else { <i></i> }
     }
-    <small>"Shot {date.past.size + 1} of {date.film.shots.size}"</small>
+    <small>"Shot {seen.past.size + 1} of {seen.film.shots.size}"</small>
   </div>
 }

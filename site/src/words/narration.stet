@@ -1,18 +1,19 @@
-// What you can see and hear from your seat. Nothing here looks at what they feel or mean.
+// What you can see and hear from your seat.
 import ../rules/beat { Move }
-import ../rules/evening { Evening, Obstacle }
+import ../rules/evening { Obstacle }
 import ../rules/gestures { Gesture, Says, Scene }
+import ../rules/sight { Sight }
 
-pub fn label(gesture: Gesture, date: Evening) -> Str {
+pub fn label(gesture: Gesture, seen: Sight) -> Str {
   match gesture {
     :glance => "Steal a glance"
     :popcorn => "Reach for popcorn"
     :lean => "Lean closer"
     :rest => "Use the armrest"
-    :linger => if date.is_holding_hands() { "Squeeze their hand" } else { "Leave your hand there" }
-    :offer => if date.theirs.hand == :open { "Take their hand" } else { "Turn your palm up" }
-    :sit_back if date.is_away() => "Give them room"
-    :sit_back => if date.is_holding_hands() { "Let go" } else { "Sit back" }
+    :linger => if seen.is_holding_hands() { "Squeeze their hand" } else { "Leave your hand there" }
+    :offer => if seen.theirs.hand == :open { "Take their hand" } else { "Turn your palm up" }
+    :sit_back if seen.is_away() => "Give them room"
+    :sit_back => if seen.is_holding_hands() { "Let go" } else { "Sit back" }
   }
 }
 
@@ -56,29 +57,29 @@ pub table alibi(gesture: Gesture, scene: Scene) -> Str {
   :sit_back | _               => "A lumpy seat?"
 }
 
-pub fn explain(obstacle: Obstacle, gesture: Gesture, date: Evening) -> Str {
+pub fn explain(obstacle: Obstacle, gesture: Gesture, seen: Sight) -> Str {
   match obstacle {
     :already_moved => "One gesture to a shot."
     :they_drew_away => "Only they can close the gap."
     :not_enough_nerve => "You haven't the nerve."
-    :out_of_place if date.is_holding_hands() => "Your hand is taken."
+    :out_of_place if seen.is_holding_hands() => "Your hand is taken."
     :out_of_place if gesture == :sit_back => "You already are."
     :out_of_place => "Use the armrest first."
   }
 }
 
 // What they did as this shot began.
-pub fn opening(date: Evening) -> Text {
-  name = date.companion.name
-  if date.now.presence == :away { return "{name} is keeping to the far side of the seat." }
-  is_holding = date.now.presence == :hand_in_hand
-  seen = match date.now.their_gesture() {
+pub fn opening(seen: Sight) -> Text {
+  name = seen.name
+  if seen.now.presence == :away { return "{name} is keeping to the far side of the seat." }
+  is_holding = seen.now.presence == :hand_in_hand
+  deed = match seen.now.their_gesture {
     some(gesture) => their_gesture(name, gesture, is_holding)
     none if is_holding => "{name} is still holding your hand."
     none => "{name} is watching the film."
   }
 
-  if date.now.presence == :just_back { "{name} settles back to the middle. {seen}" } else { seen }
+  if seen.now.presence == :just_back { "{name} settles back to the middle. {deed}" } else { deed }
 }
 
 fn their_gesture(name: Str, gesture: Gesture, is_holding: Bool) -> Text {
@@ -95,10 +96,10 @@ fn their_gesture(name: Str, gesture: Gesture, is_holding: Bool) -> Text {
 }
 
 // How they took your gesture.
-pub fn outcome(date: Evening, move: Move) -> Text {
-  name = date.companion.name
-  is_holding = date.is_holding_hands()
-  is_in_kind = date.now.their_gesture() == some(move.gesture)
+pub fn outcome(seen: Sight, move: Move) -> Text {
+  name = seen.name
+  is_holding = seen.is_holding_hands()
+  is_in_kind = seen.now.their_gesture == some(move.gesture)
   match move.reaction {
     :excused if is_in_kind => "{together(move.gesture, is_holding)} It could just be the film."
     :excused => "{name} puts it down to the film."
