@@ -1,6 +1,6 @@
 // Page tests for everything after the credits.
 import test_tabs { BrowserTab, css }
-import ./visitor { begin, hand_taken, near_miss, overstep, play, say }
+import ./visitor { begin, hand_taken, last_straw, near_miss, overstep, play, say }
 import ./words/their_thoughts
 
 with test_tabs
@@ -35,7 +35,7 @@ test "a friend says no kindly" {
 
 test "someone who draws away in the last shot stays away outside" {
   tab = begin(each(2, 4))
-  play(tab, "...................3")
+  play(tab, last_straw)
   expect tab.count(css(".spacing-apart")) == 1
   say(tab, each("Ask for a second date", "Offer to be friends", "Just say goodnight"))
   expect tab.is_visible("Room to Breathe") and tab.count(css(".spacing-apart")) == 1

@@ -44,3 +44,6 @@ pub const hand_taken = "1144.334.31234345..3"
 
 // With ticket 4, these overstep in shot 4, give Jules room, and then sit still.
 pub const overstep = "..336..............."
+
+// With either ticket, these make them draw away in the last shot.
+pub const last_straw = "...................3"

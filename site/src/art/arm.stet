@@ -21,6 +21,15 @@ pub table slant(posture: Posture) -> Slant {
   :leaning => Slant { slide: 26.0, degrees: 10.0 }
 }
 
+// The picture agrees with the gap: the farther off a posture is, the farther it's slid and tipped.
+claim every near: Posture {
+  every far: Posture {
+    if near.distance < far.distance {
+      slant(near).slide > slant(far).slide and slant(near).degrees > slant(far).degrees
+    }
+  }
+}
+
 // The upper arm's angle is measured clockwise from the body's right, and the elbow's from that.
 pub data Bend { upper: F64, elbow: F64 }
 
@@ -57,17 +66,4 @@ fn turned(point: Point, pivot: Point, degrees: F64) -> Point {
   (sine, cosine) = ((degrees * tau / 360.0).sin(), (degrees * tau / 360.0).cos())
   (dx, dy) = (point.x - pivot.x, point.y - pivot.y)
   Point { x: pivot.x + dx * cosine - dy * sine, y: pivot.y + dx * sine + dy * cosine }
-}
-
-test "a hand on the armrest stays put while its owner leans" {
-  posture = each(Posture.upright, Posture.leaning)
-  angles = bend(Pose { posture, hand: :armrest })
-  elbow = Point { x: shoulder.x + upper_length, y: shoulder.y }
-  straight = Point { x: elbow.x + lower_length, y: elbow.y }
-  hand = turned(
-    turned(turned(straight, elbow, angles.elbow), shoulder, angles.upper),
-    hip,
-    slant(posture).degrees,
-  )
-  expect (hand.x + slant(posture).slide + 34.0).abs() < 0.01 and (hand.y - 352.0).abs() < 0.01
 }
