@@ -1,0 +1,106 @@
+// Plays random evenings on the page and by the rules together, and compares them at every step.
+import random
+import test_tabs { BrowserTab, css }
+import ./rules/ending { Parting }
+import ./rules/evening { Evening }
+import ./rules/gestures { Gesture, excuse }
+import ./rules/mind { Feeling }
+import ./rules/pose { Pose }
+import ./rules/sight
+import ./visitor { begin, hand_taken, say }
+import ./words/monologues
+import ./words/narration
+
+with test_tabs
+
+fn gestures_by_key(date: Evening) -> List<Gesture> {
+  armrest: Gesture = if date.yours.hand is :armrest | :open { :linger } else { :rest }
+  [:glance, :popcorn, :lean, armrest, :offer, :sit_back]
+}
+
+fn is_drawn(tab: BrowserTab, who: Str, pose: Pose) -> Bool {
+  tab.count(css("{who} .posture-{pose.posture.name}.hand-{pose.hand.name}")) == 1
+    and tab.count(css("{who} .looking")) == (if pose.is_looking { 1 } else { 0 })
+}
+
+fn names_a_feeling(tab: BrowserTab) -> Bool {
+  screen = tab.screen()
+  Feeling.all.any(feeling => screen.contains(feeling.name))
+}
+
+fn expect_the_shot(tab: BrowserTab, date: Evening) {
+  seen = sight.of(date)
+  expect tab.texts(css(".scene, .subtitle")) == [date.now.scene.label, date.shot().subtitle]
+  expect is_drawn(tab, ".you", date.yours) and is_drawn(tab, ".them", date.theirs)
+
+  var caption: List<Text> = [narration.opening(seen)]
+  if date.now.their_gesture() is some(theirs) {
+    caption[0].add(" {excuse(theirs, date.now.scene).label}")
+    if theirs == date.companion.habit.gesture { caption[0].add(" their habit") }
+  }
+
+  if date.now.move is some(move) { caption.push(narration.outcome(seen, move)) }
+  expect tab.texts(css(".caption p")) == caption
+
+  open = gestures_by_key(date).filter(gesture => date.obstacle(gesture) is none)
+  expect tab.texts(css(".choice:enabled strong"))
+    == open.map(gesture => Text(narration.label(gesture, seen)))
+  expect not names_a_feeling(tab)
+}
+
+fn expect_the_walk_home(tab: BrowserTab, date: Evening, parting: Parting) {
+  outcome = ending.of(date, parting)
+  expect tab.texts(css(".ending h2, .ending .story")) == [outcome.title, ending.story(outcome)]
+
+  left = if date.feeling() == date.companion.arrived { "that way" } else { date.feeling().name }
+  expect names_a_feeling(tab)
+    and tab.texts(css(".feelings h3"))
+      == ["{date.companion.name} arrived {date.companion.arrived.name}, and left {left}."]
+
+  exchanges = monologues.of(date)
+  expect tab.texts(css("li .yours p")) == exchanges.map(exchange => exchange.yours.join(" "))
+  expect tab.texts(css("li .theirs p")) == exchanges.map(exchange => exchange.theirs.join(" "))
+
+  beats = date.beats()
+  expect tab.texts(css(".theirs .deed:not(.answer)")).map(deed => deed.ends_with("meant it"))
+    == beats.filter_map(beat => beat.signal?.is_meant)
+  expect tab.texts(css(".event")).map(event => Text(event.cut_text(" (").0))
+    == beats.filter_map(beat => beat.event).map(event => Text(event.story))
+}
+
+// A key of 0 sits the shot out.
+fn play_both(ticket: Int, keys: [Int], parting: Parting) {
+  tab = begin(ticket)
+  tab.press("p")
+  var date = evening.for_ticket(ticket)
+  for key in keys {
+    expect_the_shot(tab, date)
+    if key > 0 {
+      tab.press("{key}")
+      date.act(gestures_by_key(date)[key - 1])
+      expect_the_shot(tab, date)
+    }
+
+    tab.press("right")
+    date.advance()
+  }
+
+  expect date.is_over and not names_a_feeling(tab)
+  say(tab, parting.label)
+  expect_the_walk_home(tab, date, parting)
+}
+
+// An evening takes a third of a second, so this draws thirty of them, and not Stet's usual
+// hundreds.
+test "the page shows what the rules say, and names no feeling until the walk home" {
+  set_time_limit(120s)
+  ticket = each(1..=30)
+  var rng = random.stream(ticket, 2)
+  keys = List.filled_by(20, _ => rng.below(7))
+  play_both(ticket, keys, Parting.all[ticket % 3])
+}
+
+// Random keys are too clumsy to get this far.
+test "it does so when you end up hand in hand" {
+  play_both(2, hand_taken.bytes.map(key => Int(key.to_digit(10) else 0)), :goodnight)
+}
