@@ -67,7 +67,13 @@ pub fn Beat.find_event(self) -> Event? {
 
   // The walk home names each event, so what it says has to have happened.
   claim if result is some(event) { @bears_out(event) }
-  claim if @move?.reaction == some(:drew_away) { result == some(:crowded) }
+
+  // Nor is one missed. If several fit, only one is named, and that's tested.
+  claim every event: Event {
+    if @bears_out(event) and event is :crowded | :gave_room { result == some(event) }
+  }
+
+  claim if @bears_out(:answered) or @bears_out(:brushed_fingers) { result is not none }
 
   move = @move else return @event_if_unanswered()
   if move.reaction == :drew_away { return :crowded }

@@ -132,6 +132,7 @@ pub fn Evening.feeling(self) -> Feeling {
 fn Evening.state_of_mind(self) -> Mind {
   // They react and signal by how they really feel, and how sure they really are.
   claim result.feeling == @feeling() and result.sureness == @now.sureness
+  claim result.upsets == tally(:crowded, @past)
 
   upsets = @past.count(beat => beat.event == some(:crowded))
   Mind { feeling: @feeling(), sureness: @now.sureness, upsets }
@@ -297,6 +298,13 @@ pub fn Evening.advance(edit self) {
       and before.now.they_took_a_risk()
       and @warmth() == before.warmth() - 1)
 
+  // The event of a shot that you sat out counts too, unless it has happened before.
+  claim if not before.is_over
+      and before.now.move is none
+      and before.now.find_event() is some(event) {
+    times(event, @past, @now) >= 1
+  }
+
   // Nor does time make them any surer of you. Only that same unanswered risk makes them less so.
   claim if not before.is_over and before.now.move is none and before.now.they_took_a_risk() {
     @now.sureness == max(before.now.sureness - 5, 0)
@@ -374,6 +382,12 @@ fn Evening.cut_to_next_shot(edit self) {
 fn Evening.let_them_signal(edit self) {
   proved require @now.move is none and @now.event is none
   proved require @yours.hand != :open or @theirs.hand == :open
+
+  // What's recorded is what they chose, with the reason that they had.
+  spec open = Gesture.all.filter(gesture => (old @theirs).allows(gesture, old @yours))
+  claim if not old @is_away() {
+    @now.signal == @companion.signal(@state_of_mind(), @past.size, @now.scene, open)
+  }
 
   if @is_away() { return }
   choices = Gesture.all.filter(gesture => @theirs.allows(gesture, @yours))
