@@ -3,7 +3,7 @@ import random
 import test_tabs { BrowserTab, css }
 import ./rules/ending { Parting }
 import ./rules/evening { Evening }
-import ./rules/gestures { Gesture, excuse }
+import ./rules/gestures { Gesture, excuse, says }
 import ./rules/mind { Feeling }
 import ./rules/pose { Pose }
 import ./rules/sight
@@ -45,7 +45,40 @@ fn expect_the_shot(tab: BrowserTab, date: Evening) {
   open = gestures_by_key(date).filter(gesture => date.obstacle(gesture) is none)
   expect tab.texts(css(".choice:enabled strong"))
     == open.map(gesture => Text(narration.label(gesture, seen)))
+  expect tab.count(css(".them .head.uneasy")) == (if date.is_away() { 1 } else { 0 })
   expect not names_a_feeling(tab)
+  if date.now.move is none and not date.is_away() { expect_the_stakes(tab, date, open) }
+}
+
+// Each button tells you the excuse that your gesture will really be weighed against.
+fn expect_the_stakes(tab: BrowserTab, date: Evening, open: [Gesture]) {
+  scene = date.now.scene
+  expect tab.texts(css(".choice:enabled .says"))
+    == open.map(gesture => Text(narration.message(gesture, says(gesture, scene))))
+  expect tab.count(css(".choice:enabled .cost svg")) == open.sum(gesture => date.nerve_for(gesture))
+  if not date.is_holding_hands() {
+    expect tab.texts(css(".choice:enabled .alibi"))
+      == open.map(gesture => Text(narration.alibi(gesture, scene)))
+  }
+}
+
+fn expect_the_corner(tab: BrowserTab, date: Evening) {
+  expect tab.count(css(".them .head.uneasy")) == (if date.is_away() { 1 } else { 0 })
+  expect tab.count(css(".them .head.calm.looking")) == (if date.is_away() { 0 } else { 1 })
+  expect tab.count(css(".them .looking")) == (if date.is_away() { 0 } else { 1 })
+  expect not names_a_feeling(tab)
+}
+
+table backstory(arrived: Feeling) -> Str {
+  :friendly => "two friends seeing a film"
+  :curious  => "came to find out"
+  :smitten  => "liked you for months"
+}
+
+table verdict(sureness: Int) -> Str {
+  0..=14  => "had no idea"
+  15..=59 => "half suspected"
+  else    => "was sure"
 }
 
 fn expect_the_walk_home(tab: BrowserTab, date: Evening, parting: Parting) {
@@ -56,6 +89,9 @@ fn expect_the_walk_home(tab: BrowserTab, date: Evening, parting: Parting) {
   expect names_a_feeling(tab)
     and tab.texts(css(".feelings h3"))
       == ["{date.companion.name} arrived {date.companion.arrived.name}, and left {left}."]
+  expect tab.has_text(css(".feelings p"), backstory(date.companion.arrived))
+  expect tab.texts(css(".reading h3"))
+    == ["{date.companion.name} {verdict(date.now.sureness)} that you liked them."]
 
   exchanges = monologues.of(date)
   expect tab.texts(css("li .yours p")) == exchanges.map(exchange => exchange.yours.join(" "))
@@ -85,13 +121,13 @@ fn play_both(ticket: Int, keys: [Int], parting: Parting) {
     date.advance()
   }
 
-  expect date.is_over and not names_a_feeling(tab)
+  expect date.is_over
+  expect_the_corner(tab, date)
   say(tab, parting.label)
   expect_the_walk_home(tab, date, parting)
 }
 
-// An evening takes a third of a second, so this draws thirty of them, and not Stet's usual
-// hundreds.
+// An evening takes about a second, so this plays thirty, where parameters would draw hundreds.
 test "the page shows what the rules say, and names no feeling until the walk home" {
   set_time_limit(120s)
   ticket = each(1..=30)

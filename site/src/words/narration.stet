@@ -1,7 +1,7 @@
 // What you can see and hear from your seat.
 import ../rules/beat { Move }
 import ../rules/evening { Obstacle }
-import ../rules/gestures { Gesture, Says, Scene }
+import ../rules/gestures { Gesture, Says, Scene, excuse, says }
 import ../rules/sight { Sight }
 
 pub fn label(gesture: Gesture, seen: Sight) -> Str {
@@ -17,7 +17,7 @@ pub fn label(gesture: Gesture, seen: Sight) -> Str {
   }
 }
 
-pub table message(gesture: Gesture, says: Says) -> Str {
+pub table message(gesture: Gesture, how_much: Says) -> Str {
   _         | :little     => "proves little"
   :sit_back | :hint       => "hints at no"
   :sit_back | :great_deal => "a clear no"
@@ -55,6 +55,15 @@ pub table alibi(gesture: Gesture, scene: Scene) -> Str {
   :offer    | _               => "Checking for rain?"
   :sit_back | :dull           => "Only stretching."
   :sit_back | _               => "A lumpy seat?"
+}
+
+// A button never offers an excuse where the film gives none, or denies one that it gives.
+claim every gesture: Gesture {
+  every scene: Scene {
+    (alibi(gesture, scene) == "No excuse at all.") == (excuse(gesture, scene) == :absent)
+      and (message(gesture, says(gesture, scene)) == "proves little")
+        == (excuse(gesture, scene) == :perfect)
+  }
 }
 
 pub fn explain(obstacle: Obstacle, gesture: Gesture, seen: Sight) -> Str {
