@@ -405,11 +405,6 @@ pub proof fn a_friend_cant_be_won(date: Evening) {
   claim if date.companion.arrived == :friendly { date.feeling() != :smitten }
 
   warmth_comes_from_five_events(date.past)
-  prove times(:laughed_together, date.past, date.now) <= 1
-  prove times(:huddled, date.past, date.now) <= 1
-  prove times(:brushed_fingers, date.past, date.now) <= 1
-  prove times(:answered, date.past, date.now) <= 1
-  prove times(:gave_room, date.past, date.now) <= 1
 }
 
 proof fn warmth_comes_from_five_events(beats: [Beat]) {

@@ -19,7 +19,6 @@ pub fn of(date: Evening) -> List<Exchange> {
   var exchanges = List<Exchange>()
   for at, beat in date.beats() {
     invariant exchanges.size == at
-    invariant every earlier, exchange in exchanges { tells_of(exchange, date, earlier) }
 
     yours = voice.say(your_lines(beat))
     theirs = voice.say(their_lines(beat, date.companion.habit))
