@@ -18,39 +18,71 @@ It's written in Stet, whose pages are experimental, and has only been tried in C
 
 ## The rules that it keeps
 
-These are proved, for every film, companion and order of play.
+These are proved, for every film, companion and order of play. A proof is about calls that return.
+Indexes and sums that the compiler can't prove safe are checked at run time.
 
 **Each gesture is weighed against its excuse.**
 - How your companion reacts, and how much surer of you they become, are worked out from the scene
   that's on the screen at that moment. A better excuse never makes a gesture riskier or more telling.
-- In a fright, no gesture costs nerve, cools their feelings or makes them draw away. No number of
-  perfectly excused gestures takes them past wondering whether you like them.
+- In a fright, no gesture costs nerve, cools their feelings or makes them draw away.
+- No number of perfectly excused gestures takes them past wondering whether you like them. A change
+  of shot never makes them surer, and only makes them less so if you ignored a risk that they took.
 - In silence, every move toward them counts for at least twice as much as any move can in a
   fright, until they're as sure as they can be.
 - They never draw away from a gesture that they have just made themselves.
+- While they're beside you and it's your move, you can lean in any fright, and with two nerve you
+  can glance or lean in any scene.
 
 **Their feelings are set before the film, and change only through events.**
-- Their warmth is what they arrived with, plus the events so far. No gesture or change of shot
-  alters who they are or rewrites an earlier shot.
+- Their warmth is what they arrived with, plus the events so far, and their feeling goes by that
+  alone. No gesture or change of shot alters who they are or rewrites an earlier shot.
 - It falls only when you make them draw away, or when you ignore or sit back from a risk that they
   took. If neither of you does anything, it doesn't change.
-- The figures for the chart of their feelings begin and end at the true ones, and move only at events.
+- Each event in the record fits what happened in its shot, and only overstepping counts more than
+  once. So someone who came as a friend never leaves smitten.
+- The figures for the chart of their feelings begin and end at the true ones, and move only at
+  events. Those for how sure they were are the ones in the record.
 
 **When they draw away, you can't close the gap.**
-- All that you can do is give them room, or nothing. Neither moves them, narrows the gap or brings
-  them back any sooner.
-- If they're still away at the end, or only want a friend, nothing that you say gives a romantic ending.
+- Drawing away widens the gap, and lasts at least through the next shot. All that you can do is give
+  them room, or nothing. Neither moves them, narrows the gap or brings them back any sooner.
+- If they're away in the last shot, they're still away outside. Whatever you say, the ending is Room
+  to Breathe, and the two of you are given the widest spacing in the street.
+- If they only want a friend, nothing that you say gives a romantic ending or a close spacing.
+- The figures that the seats are drawn from slide and tip a body farther off as its posture is.
 
-**They can be read.** When they choose a gesture that isn't their habit and has no perfect excuse,
-they mean it. They never choose to mean one while they're only a friend.
+**They can be read, but nothing tells you how they feel until the walk home.**
+- In every shot, a gesture of theirs that isn't their habit and has no perfect excuse is meant.
+  They never mean one while they're only a friend. The gesture that's recorded is the one that they
+  chose, and their pose shows it as the shot begins.
+- Until the walk home, the views are given only a `Sight`. That's true to the evening, and is the
+  same for any two companions who have acted alike, whatever each feels or means. How they act does
+  depend on their feelings, which is the game.
+
+**The walk home tells the truth.**
+- The monologues have one pair of thoughts for each shot. Each line of theirs comes from a list for
+  what they really felt, meant or did in that shot. They always say why they made a gesture, and
+  what they made of yours. The lists for your own side go only by what you could see.
+- An ending that's written for a friend, for someone curious or for an admirer goes only to such a
+  person, and you only walk home hand in hand if you were holding hands.
+
+The proofs stop at values, and say nothing of what a view draws or of what a line of text means.
+The compiler keeps the evening itself private to cinema.stet, and package.stet stops a view from
+making it again from its ticket. That cinema.stet hands it over only for the walk home is tested.
 
 These are only tested:
-- which warming event a shot amounts to, and that each counts once
+- that a shared laugh, a shared fright or an ignored risk isn't missed, and which event is named
+  when several fit
+- just how much they can take, and when they choose to make a gesture
 - that every film has its scares, jokes, dull stretches and silences
-- that, over a whole evening, what they choose is what you see
 - that a ticket always gives the same evening
 - that patient play does better than hiding or barging in, with simulated players
-- all that's drawn and written: buttons, captions, poses, charts, counts and monologues
+- that the page shows the rules' scene, poses, captions, buttons, ending and monologues, and names
+  no feeling early, in 31 whole evenings
+- that the pictures agree with the gap, by working out where the hands land, and by measuring the
+  faces in Chromium
+- the words themselves, by samples of the captions and of each feeling's thoughts
+- the charts as drawn, and the counts that you're reminded of outside
 - the clock, the keys, saving, and fitting on a phone
 
 The sound is tested only for playing without an error. Nobody has listened to it.
@@ -69,7 +101,7 @@ All of it is in site/src.
 
 | Where | What |
 |-|-|
-| rules/ | The game, with no vars or views. Start at gestures.stet, and then read mind.stet and evening.stet |
+| rules/ | The game, with no vars or views. Start at gestures.stet, and then read mind.stet, evening.stet and sight.stet |
 | words/ | The captions and the monologues |
 | art/, sound/ | The SVG pictures, and the score |
 | views/ | The screens |
