@@ -49,15 +49,16 @@ Indexes and sums that the compiler can't prove safe are checked at run time.
 - If they're away in the last shot, they're still away outside. Whatever you say, the ending is Room
   to Breathe, and the two of you are given the widest spacing in the street.
 - If they only want a friend, nothing that you say gives a romantic ending or a close spacing.
-- The figures that the seats are drawn from slide and tip a body farther off as its posture is.
+- In the figures that the seats are drawn from, someone who has drawn away slides and tips farther
+  from you than someone upright, and someone who leans comes nearer.
 
 **They can be read, but nothing tells you how they feel until the walk home.**
 - In every shot, a gesture of theirs that isn't their habit and has no perfect excuse is meant.
   They never mean one while they're only a friend. The gesture that's recorded is the one that they
   chose, and their pose shows it as the shot begins.
-- Until the walk home, the views are given only a `Sight`. That's true to the evening, and is the
-  same for any two companions who have acted alike, whatever each feels or means. How they act does
-  depend on their feelings, which is the game.
+- The `Sight` that the film's views and the street corner are drawn from is true to the evening. It's
+  the same for any two companions who have acted alike, whatever each feels or means. How they act
+  does depend on their feelings, which is the game.
 
 **The walk home tells the truth.**
 - The monologues have one pair of thoughts for each shot. Each line of theirs comes from a list for
