@@ -64,6 +64,13 @@ test "small events turn curiosity into more, but the same one twice does nothing
   expect date.feeling() == :smitten and date.companion.arrived == :curious
 }
 
+test "a first shared laugh counts, even if it also answers a risk for the second time" {
+  var date = staged(:smitten, [:dull, :romance, :joke], whims: [eager])
+  play(edit date, [none, :glance, :lean])
+  expect date.now.their_gesture() == some(:lean) and date.now.they_took_a_risk()
+  expect date.beats().map(beat => beat.event) == [none, :answered, :laughed_together]
+}
+
 test "ignoring a real risk cools them, and makes them doubt" {
   var date =
     staged(:smitten, [:romance, :romance, :romance, :silence], whims: [shy, shy, shy, eager])
