@@ -91,15 +91,23 @@ pub fn Beat.find_event(self) -> Event? {
 // Whether the event's story is true of this beat.
 pub spec fn Beat.bears_out(self, event: Event) -> Bool {
   reaction = @move?.reaction
-  is_welcome = @move is some(move) and move.gesture != :sit_back and move.reaction != :drew_away
+  are_apart = reaction is some(:drew_away | :relieved)
+  is_welcome = @move is some(move) and move.gesture != :sit_back and not are_apart
   match event {
-    :laughed_together => is_welcome and @scene == :joke
-    :huddled => is_welcome and @scene == :fright and @signal is not none
+    :laughed_together => is_welcome and @scene == :joke and @your_gesture() is some(:glance | :lean)
+    :huddled => is_welcome
+      and @scene == :fright
+      and @signal is not none
+      and @your_gesture() is not some(:glance | :popcorn)
     :brushed_fingers =>
       is_welcome and @your_gesture() == some(:popcorn) and @their_gesture() == some(:popcorn)
     :answered => is_welcome and @they_took_a_risk() and reaction != some(:excused)
     :gave_room => reaction == some(:relieved)
-    :left_hanging => @they_took_a_risk() and (@move is none or @your_gesture() == some(:sit_back))
+    :left_hanging => not is_welcome
+      and not are_apart
+      and @they_took_a_risk()
+      and @their_gesture() is some(theirs)
+      and says(theirs, @scene) == :great_deal
     :crowded => reaction == some(:drew_away)
   }
 }

@@ -43,6 +43,10 @@ pub type Evening {
   }
   claim @now.feeling == mind.feeling_at(@companion.arrived.starting_warmth + total_shift(@past))
   claim @past.all(has_a_true_event) and has_a_true_event(@now)
+  // Nor is an event missed. A shot that's been played goes without one only if nothing new
+  // happened.
+  claim every at, beat in @past { misses_no_event(beat, @past[..at]) }
+  claim if @now.move is not none or @is_over { misses_no_event(@now, @past) }
   // They can be read in every shot, and make no gesture while they're away.
   claim @past.all(beat => is_readable(beat, @companion)) and is_readable(@now, @companion)
   // Until you move, they're sitting as the record says: it's what the caption is written from.
@@ -65,6 +69,14 @@ spec fn total_shift(beats: [Beat]) -> Int { beats.sum(beat => beat.shift()) }
 
 spec fn has_a_true_event(beat: Beat) -> Bool {
   if beat.event is some(event) { beat.bears_out(event) } else { true }
+}
+
+spec fn misses_no_event(beat: Beat, earlier: [Beat]) -> Bool {
+  beat.event is not none or every event: Event { not is_news(event, beat, earlier) }
+}
+
+spec fn is_news(event: Event, beat: Beat, earlier: [Beat]) -> Bool {
+  beat.bears_out(event) and (event == :crowded or tally(event, earlier) == 0)
 }
 
 spec fn is_readable(beat: Beat, guest: Companion) -> Bool {
@@ -321,8 +333,8 @@ pub fn Evening.advance(edit self) {
 
   if @is_over { return }
   if @past.size + 1 == @film.shots.size {
-    @is_over = true
     @now = @closed_beat()
+    @is_over = true
   } else {
     @cut_to_next_shot()
     @let_them_signal()
@@ -380,7 +392,7 @@ fn Evening.cut_to_next_shot(edit self) {
 }
 
 fn Evening.let_them_signal(edit self) {
-  proved require @now.move is none and @now.event is none
+  proved require not @is_over and @now.move is none and @now.event is none
   proved require @yours.hand != :open or @theirs.hand == :open
 
   // What's recorded is what they chose, with the reason that they had.
