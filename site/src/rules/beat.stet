@@ -53,39 +53,33 @@ pub fn Beat.they_took_a_risk(self) -> Bool {
   @signal is some(signal) and signal.is_meant and says(signal.gesture, @scene) != :little
 }
 
-// The event that this beat amounts to, if any. It's asked once your move is made, or the shot is
-// over.
-pub fn Beat.find_event(self) -> Event? {
+// The events that this beat amounts to, with the weightiest first. It's asked once your move is
+// made, or the shot is over.
+pub fn Beat.find_events(self) -> List<Event> {
   // Nothing happens to their feelings unless one of you does something.
-  claim if @move is none and @signal is none { result is none }
+  claim if @move is none and @signal is none { result.is_empty() }
 
   // They only cool if you overstep, or if you ignore something that they really risked.
-  claim if result is some(event) and event.shift < 0 {
+  claim if result.any(event => event.shift < 0) {
     @move?.reaction == some(:drew_away)
       or (@they_took_a_risk() and (@move is none or @your_gesture() == some(:sit_back)))
   }
 
-  // The walk home names each event, so what it says has to have happened.
-  claim if result is some(event) { @bears_out(event) }
+  // The walk home names each event, so what it says has to have happened. Nor is one missed.
+  claim every event: Event { result.has(event) == @bears_out(event) }
 
-  // Nor is one missed. If several fit, only one is named, and that's tested.
-  claim every event: Event {
-    if @bears_out(event) and event is :crowded | :gave_room { result == some(event) }
+  move = @move else return @events_if_unanswered()
+  if move.reaction == :drew_away { return [:crowded] }
+  if move.reaction == :relieved { return [:gave_room] }
+  if move.gesture == :sit_back { return @events_if_unanswered() }
+  shared: List<Event> = match (@scene, move.gesture, @their_gesture()) {
+    (_, :popcorn, some(:popcorn)) => [:brushed_fingers]
+    (:joke, :glance | :lean, _) => [:laughed_together]
+    (:fright, :lean | :rest | :linger | :offer, some(_)) => [:huddled]
+    else => []
   }
 
-  claim if @bears_out(:answered) or @bears_out(:brushed_fingers) { result is not none }
-
-  move = @move else return @event_if_unanswered()
-  if move.reaction == :drew_away { return :crowded }
-  if move.reaction == :relieved { return :gave_room }
-  if move.gesture == :sit_back { return @event_if_unanswered() }
-  if @they_took_a_risk() and move.reaction != :excused { return :answered }
-  match (@scene, move.gesture, @their_gesture()) {
-    (_, :popcorn, some(:popcorn)) => :brushed_fingers
-    (:joke, :glance | :lean, _) => :laughed_together
-    (:fright, :lean | :rest | :linger | :offer, some(_)) => :huddled
-    else => none
-  }
+  if @they_took_a_risk() and move.reaction != :excused { [Event.answered] + shared } else { shared }
 }
 
 // Whether the event's story is true of this beat.
@@ -112,11 +106,11 @@ pub spec fn Beat.bears_out(self, event: Event) -> Bool {
   }
 }
 
-fn Beat.event_if_unanswered(self) -> Event? {
-  signal = try @signal
+fn Beat.events_if_unanswered(self) -> List<Event> {
+  signal = @signal else return []
   if @they_took_a_risk() and says(signal.gesture, @scene) == :great_deal {
-    :left_hanging
+    [:left_hanging]
   } else {
-    none
+    []
   }
 }

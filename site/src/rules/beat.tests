@@ -2,7 +2,7 @@
 fn by_chance(scene: Scene, yours: Gesture, theirs: Gesture?) -> Event? {
   signal = theirs.map(gesture => Signal { gesture, is_meant: false })
   move = Move { gesture: yours, reaction: :excused }
-  Beat { scene, feeling: :curious, sureness: 0, signal, move }.find_event()
+  Beat { scene, feeling: :curious, sureness: 0, signal, move }.find_events().first()
 }
 
 test by_chance {
@@ -22,7 +22,7 @@ test by_chance {
 // They reach for the popcorn, and mean it.
 fn after_a_risk(scene: Scene, move: Move?) -> Event? {
   signal = Signal { gesture: :popcorn, is_meant: true }
-  Beat { scene, feeling: :smitten, sureness: 0, signal, move }.find_event()
+  Beat { scene, feeling: :smitten, sureness: 0, signal, move }.find_events().first()
 }
 
 test after_a_risk {

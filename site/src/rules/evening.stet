@@ -239,8 +239,8 @@ pub fn Evening.act(edit self, gesture: Gesture) {
     @is_away() == before.is_away() and @warmth() >= before.warmth() and @nerve >= before.nerve
   }
 
-  // Overstepping always costs you, and an event that hasn't happened yet always counts.
-  claim if is_made and @now.find_event() is some(event) {
+  // Overstepping always costs you, and the weightiest event counts unless it has happened before.
+  claim if is_made and @now.find_events().first() is some(event) {
     (@now.event == some(event)) == (event == :crowded or times(event, before.past, before.now) == 0)
   }
 
@@ -249,7 +249,7 @@ pub fn Evening.act(edit self, gesture: Gesture) {
 
   // Who they are and what has happened stay as they were, and only an event moves their feelings.
   claim @companion == before.companion and @film == before.film and @past == before.past
-  claim @warmth() == before.warmth() or (@now.event is not none and @now.event == @now.find_event())
+  claim @warmth() == before.warmth() or (@now.event is some(event) and @now.bears_out(event))
 
   if @obstacle(gesture) is not none { return }
   scene = @now.scene
@@ -283,8 +283,9 @@ fn pose_after(theirs: Pose, gesture: Gesture, reaction: Reaction) -> Pose {
 
 // Each event counts once in an evening, so a trick can't be repeated. Overstepping always counts.
 fn fresh_event(beat: Beat, past: [Beat]) -> Event? {
-  event = try beat.find_event()
-  if event != :crowded and past.any(earlier => earlier.event == some(event)) { none } else { event }
+  beat.find_events().first_where(event => {
+    event == :crowded or not past.any(earlier => earlier.event == some(event))
+  })
 }
 
 // They stay away for longer each time.
@@ -313,7 +314,7 @@ pub fn Evening.advance(edit self) {
   // The event of a shot that you sat out counts too, unless it has happened before.
   claim if not before.is_over
       and before.now.move is none
-      and before.now.find_event() is some(event) {
+      and before.now.find_events().first() is some(event) {
     times(event, @past, @now) >= 1
   }
 
