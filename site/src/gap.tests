@@ -52,6 +52,17 @@ test "in your seats, they're drawn nearer as they lean, and farther off for as l
   expect faces(tab, ".seats") == Faces { yours: upright.yours, theirs: crowded.theirs }
 }
 
+test "when your lean makes them draw away, you end up farther apart than you were" {
+  set_time_limit(120s)
+  tab = at_a_standstill(2)
+  watch(tab, 4)
+  before = faces(tab, ".seats")
+  tab.click("Lean closer")
+  after = faces(tab, ".seats")
+  expect tab.texts(css(".outcome")) == ["Indy draws away."]
+  expect after.yours + after.theirs > before.yours + before.theirs + plainly
+}
+
 test "outside, they're drawn as far off as you left them, and words don't bring them back" {
   set_time_limit(120s)
   tab = at_a_standstill(4)
