@@ -30,6 +30,13 @@ claim every near: Posture {
   }
 }
 
+// So does the picture of the two of you, so that your lean can't make up for their drawing away.
+pub proof fn a_wider_gap_is_drawn_wider(near: (Posture, Posture), far: (Posture, Posture)) {
+  require near.0.distance + near.1.distance < far.0.distance + far.1.distance
+  claim slant(near.0).slide + slant(near.1).slide > slant(far.0).slide + slant(far.1).slide
+  claim slant(near.0).degrees + slant(near.1).degrees > slant(far.0).degrees + slant(far.1).degrees
+}
+
 // The upper arm's angle is measured clockwise from the body's right, and the elbow's from that.
 pub data Bend { upper: F64, elbow: F64 }
 
