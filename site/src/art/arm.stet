@@ -16,21 +16,13 @@ pub const shoulder = Point { x: -104.0, y: 252.0 }
 pub data Slant { slide: F64, degrees: F64 }
 
 pub table slant(posture: Posture) -> Slant {
-  :away    => Slant { slide: -22.0, degrees: -9.0 }
+  :away    => Slant { slide: -36.0, degrees: -13.5 }
   :upright => Slant { slide: 0.0, degrees: 0.0 }
   :leaning => Slant { slide: 26.0, degrees: 10.0 }
 }
 
-// The picture agrees with the gap: the farther off a posture is, the farther it's slid and tipped.
-claim every near: Posture {
-  every far: Posture {
-    if near.distance < far.distance {
-      slant(near).slide > slant(far).slide and slant(near).degrees > slant(far).degrees
-    }
-  }
-}
-
-// So does the picture of the two of you, so that your lean can't make up for their drawing away.
+// The picture agrees with the gap. It's a claim about the two of you together, so that your lean
+// can't make up for their drawing away.
 pub proof fn a_wider_gap_is_drawn_wider(near: (Posture, Posture), far: (Posture, Posture)) {
   require near.0.distance + near.1.distance < far.0.distance + far.1.distance
   claim slant(near.0).slide + slant(near.1).slide > slant(far.0).slide + slant(far.1).slide
