@@ -108,6 +108,14 @@ test "the charts follow their feelings, and how sure they were" {
     == ["126.0", "126.0", "126.0", "122.4"] + List<Text>.filled(17, "104.4")
 }
 
+test "a glance in silence that makes them draw away doesn't leave them with no idea" {
+  tab = begin(4)
+  play(tab, "...1................")
+  say(tab, "Just say goodnight")
+  expect tab.texts(css(".yours .deed, .answer")) == ["Glanced · says a great deal", "Drew away"]
+  expect tab.texts(css(".reading h3")) == ["Jules half suspected that you liked them."]
+}
+
 test "the reveal says when their feelings have changed" {
   tab = begin(2)
   play(tab, "....3...............")
