@@ -54,8 +54,11 @@ pub fn weigh(sureness: Sureness, gesture: Gesture, scene: Scene) -> Sureness {
 
   weight = meaning(gesture, scene)
   if gesture == :sit_back { return max(sureness - weight, 0) }
-  ceiling = if says(gesture, scene) == :little { max(sureness, wondering) } else { 100 }
-  min(sureness + weight, ceiling)
+  match says(gesture, scene) {
+    :little => min(sureness + weight, max(sureness, wondering))
+    :hint => min(sureness + weight, 100)
+    :great_deal => (sureness + weight).clamp(wondering, 100)
+  }
 }
 
 // Barging in makes your feelings plain, but it doesn't put them at ease.
