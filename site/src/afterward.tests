@@ -116,6 +116,14 @@ test "a glance in silence that makes them draw away doesn't leave them with no i
   expect tab.texts(css(".reading h3")) == ["Jules half suspected that you liked them."]
 }
 
+test "someone who knew that you meant a gesture isn't said to have had no idea" {
+  tab = begin(2)
+  play(tab, "..1.................")
+  say(tab, "Just say goodnight")
+  expect tab.texts(css("li:nth-child(3) .answer")) == ["Returned your gesture"]
+  expect tab.texts(css(".reading h3")) == ["Indy was left doubting that you liked them."]
+}
+
 test "the reveal says when their feelings have changed" {
   tab = begin(2)
   play(tab, "....3...............")
