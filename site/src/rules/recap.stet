@@ -3,6 +3,7 @@ import ./companion { Habit }
 import ./evening { Evening }
 import ./gestures { says }
 import ./sight { Glimpse, Sight }
+import ./mind
 
 // What you could have counted from your seat. A gesture is `unexplained` if neither the film nor
 // their habit covers it.
@@ -44,4 +45,25 @@ pub fn sureness_trail(date: Evening) -> List<Int> {
   claim result.last() == some(Int(date.now.sureness))
 
   [0] + date.beats().map(beat => Int(beat.sureness))
+}
+
+// What they ended up believing, in words that go before "that you liked them".
+pub table Verdict | words: Str {
+  no_idea         | "had no idea"
+  wondering       | "half suspected"
+  sure            | "was sure"
+}
+
+pub fn verdict(date: Evening) -> Verdict {
+  claim (result == :sure) == (date.now.sureness >= mind.sure)
+  claim (result == :wondering) == (mind.wondering <= date.now.sureness < mind.sure)
+
+  // It never denies what the chart or their own thoughts show.
+  claim (result == :no_idea) == every beat in date.beats() {
+    beat.sureness < mind.wondering
+      and beat.move?.reaction is none | some(:excused | :let_go | :relieved)
+  }
+
+  if date.now.sureness >= mind.sure { return :sure }
+  if date.now.sureness >= mind.wondering { :wondering } else { :no_idea }
 }

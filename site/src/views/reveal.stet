@@ -20,7 +20,7 @@ pub view Reveal(date: Evening) {
   live name = date.companion.name
   live scenes = date.beats().map(beat => beat.scene)
   live feelings = "{@name} arrived {date.companion.arrived.name}, and left {leaving(date)}."
-  live reading = "{@name} {verdict(date.now.sureness)} that you liked them."
+  live reading = "{@name} {recap.verdict(date).words} that you liked them."
 
   <div class="reveal">
     <section class="feelings">
@@ -61,9 +61,4 @@ table backstory(arrived: Feeling) -> Str {
   :friendly => "They thought this was two friends seeing a film."
   :curious  => "They came to find out whether they liked you."
   :smitten  => "They have liked you for months."
-}
-
-fn verdict(sureness: Int) -> Str {
-  if sureness >= mind.sure { return "was sure" }
-  if sureness >= mind.wondering { "half suspected" } else { "had no idea" }
 }
