@@ -116,6 +116,13 @@ test "a glance in silence that makes them draw away doesn't leave them with no i
   expect tab.texts(css(".reading h3")) == ["Jules half suspected that you liked them."]
 }
 
+test "if you hide behind one fright, they have no idea" {
+  tab = begin(2)
+  play(tab, "...3................")
+  say(tab, "Just say goodnight")
+  expect tab.texts(css(".reading h3")) == ["Indy had no idea that you liked them."]
+}
+
 test "someone who knew that you meant a gesture isn't said to have had no idea" {
   tab = begin(2)
   play(tab, "..1.................")

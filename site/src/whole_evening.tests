@@ -75,10 +75,17 @@ table backstory(arrived: Feeling) -> Str {
   :smitten  => "liked you for months"
 }
 
-table verdict(sureness: Int) -> Str {
-  0..=14  => "had no idea"
-  15..=59 => "half suspected"
-  else    => "was sure"
+fn verdict(date: Evening) -> Str {
+  gave_nothing_away = date.beats().all(beat => {
+    beat.sureness < 15
+      and (beat.your_gesture() is none | some(:sit_back) or beat.move?.reaction == some(:excused))
+  })
+
+  match date.now.sureness {
+    0..=14 => if gave_nothing_away { "had no idea" } else { "was left doubting" }
+    15..=59 => "half suspected"
+    else => "was sure"
+  }
 }
 
 fn expect_the_walk_home(tab: BrowserTab, date: Evening, parting: Parting) {
@@ -91,7 +98,7 @@ fn expect_the_walk_home(tab: BrowserTab, date: Evening, parting: Parting) {
       == ["{date.companion.name} arrived {date.companion.arrived.name}, and left {left}."]
   expect tab.has_text(css(".feelings p"), backstory(date.companion.arrived))
   expect tab.texts(css(".reading h3"))
-    == ["{date.companion.name} {verdict(date.now.sureness)} that you liked them."]
+    == ["{date.companion.name} {verdict(date)} that you liked them."]
 
   exchanges = monologues.of(date)
   expect tab.texts(css("li .yours p")) == exchanges.map(exchange => exchange.yours.join(" "))

@@ -1,4 +1,5 @@
 // The figures that are shown after the film.
+import ./beat { Beat }
 import ./companion { Habit }
 import ./evening { Evening }
 import ./gestures { says }
@@ -50,6 +51,7 @@ pub fn sureness_trail(date: Evening) -> List<Int> {
 // What they ended up believing, in words that go before "that you liked them".
 pub table Verdict | words: Str {
   no_idea         | "had no idea"
+  doubtful        | "was left doubting"
   wondering       | "half suspected"
   sure            | "was sure"
 }
@@ -65,5 +67,11 @@ pub fn verdict(date: Evening) -> Verdict {
   }
 
   if date.now.sureness >= mind.sure { return :sure }
-  if date.now.sureness >= mind.wondering { :wondering } else { :no_idea }
+  if date.now.sureness >= mind.wondering { return :wondering }
+  if date.beats().any(had_an_inkling) { :doubtful } else { :no_idea }
+}
+
+fn had_an_inkling(beat: Beat) -> Bool {
+  beat.sureness >= mind.wondering
+    or beat.move?.reaction is some(:noticed | :returned | :took_hand | :drew_away)
 }

@@ -11,7 +11,7 @@ const feeling_bands = [
 ]
 
 const sureness_bands = [
-  Band { floor: 0, name: "no idea" },
+  Band { floor: 0, name: "doubtful" },
   Band { floor: mind.wondering, name: "wondering" },
   Band { floor: mind.sure, name: "sure" },
 ]
