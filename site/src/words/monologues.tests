@@ -15,6 +15,13 @@ test "the same jump looks the same to you, and only their side tells you why" {
   expect their_thoughts.meaning_it(:lean, :little).has(admirer.theirs[0])
 }
 
+test "popcorn in a fright is put down to their hunger, since no fright makes anyone reach for it" {
+  var date = staged(:friendly, [:dull, :fright], whims: [5])
+  play(edit date, [none, none])
+  expect date.now.their_gesture() == some(:popcorn)
+  expect their_thoughts.by_habit(:hungry).has(of(date)[1].theirs[0])
+}
+
 test "a thought isn't repeated while there's another to have" {
   var date = staged(:smitten, List.filled(4, Scene.silence))
   play(edit date, [none, none, none, none])
