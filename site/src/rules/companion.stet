@@ -12,6 +12,21 @@ pub table Habit | gesture: Gesture | tip: Str {
   anxious_host  | :glance          | "chose this film, and will keep checking that you don't hate it"
 }
 
+// Whether the scene can make someone do this without meaning to.
+pub table is_reflex(gesture: Gesture, scene: Scene) -> Bool {
+  :lean or :rest | :fright => true
+  :glance        | :joke   => true
+  :popcorn       | :dull   => true
+  :rest          | :chase  => true
+  _              | _       => false
+}
+
+claim every gesture: Gesture {
+  every scene: Scene {
+    if is_reflex(gesture, scene) { says(gesture, scene) == :little }
+  }
+}
+
 pub type Whim = Int where 0 <= it < 100
 
 // `whims` are dice that were rolled in advance, one for each shot, so nothing is left to chance
@@ -38,7 +53,7 @@ pub fn generate(shot_count: Int, edit rng: Rng) -> Companion {
 pub fn Companion.signal(self, mind: Mind, shot: Size, scene: Scene, choices: [Gesture]) -> Signal? {
   // They can be read: a gesture that neither the film nor their habit explains is always meant.
   claim if result is some(signal) {
-    signal.is_meant or signal.gesture == @habit.gesture or says(signal.gesture, scene) == :little
+    signal.is_meant or signal.gesture == @habit.gesture or is_reflex(signal.gesture, scene)
   }
 
   claim if result is some(signal) and signal.is_meant { mind.feeling != :friendly }

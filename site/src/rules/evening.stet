@@ -1,7 +1,7 @@
 // One evening at the cinema, from the first shot to the last. Only `act` and `advance` change it.
 import random
 import ./beat { Beat, Event, Move, Presence }
-import ./companion { Companion }
+import ./companion { Companion, is_reflex }
 import ./film { Film, Shot }
 import ./gestures { Gesture, nerve_needed }
 import ./mind { Feeling, Mind, Reaction, Sureness }
@@ -81,8 +81,9 @@ spec fn is_news(event: Event, beat: Beat, earlier: [Beat]) -> Bool {
 
 spec fn is_readable(beat: Beat, guest: Companion) -> Bool {
   signal = beat.signal else return true
-  is_explained =
-    signal.gesture == guest.habit.gesture or gestures.excuse(signal.gesture, beat.scene) == :perfect
+  is_explained = signal.gesture == guest.habit.gesture
+    or (is_reflex(signal.gesture, beat.scene)
+      and gestures.excuse(signal.gesture, beat.scene) == :perfect)
   beat.presence != :away
     and (if signal.is_meant { beat.feeling != :friendly } else { is_explained })
 }

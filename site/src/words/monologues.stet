@@ -1,6 +1,6 @@
 // Turns the record of an evening into two inner monologues, one pair of thoughts for each shot.
 import ../rules/beat { Beat }
-import ../rules/companion { Habit }
+import ../rules/companion { Habit, is_reflex }
 import ../rules/evening { Evening }
 import ../rules/film { Shot }
 import ../rules/gestures { says }
@@ -73,6 +73,10 @@ pub proof fn you_cant_read_their_mind(seen: Beat, other: Beat) {
 }
 
 fn their_lines(beat: Beat, habit: Habit) -> Choices {
+  proved require if beat.signal is some(signal) and not signal.is_meant {
+    signal.gesture == habit.gesture or is_reflex(signal.gesture, beat.scene)
+  }
+
   claim result.size > 0 and result.all(lines => could_think(lines, beat, habit))
 
   // They never keep back why they made a gesture, or what they made of yours.
@@ -119,7 +123,7 @@ spec fn gives_the_reason(lines: List<Text>, signal: Signal, beat: Beat, habit: H
   if signal.is_meant {
     lines == their_thoughts.meaning_it(signal.gesture, says(signal.gesture, beat.scene))
   } else {
-    lines == their_thoughts.by_reflex(beat.scene)
+    (is_reflex(signal.gesture, beat.scene) and lines == their_thoughts.by_reflex(beat.scene))
       or (signal.gesture == habit.gesture and lines == their_thoughts.by_habit(habit))
   }
 }
