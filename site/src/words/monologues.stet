@@ -133,10 +133,9 @@ fn motive(signal: Signal, beat: Beat, habit: Habit) -> List<Text> {
     return their_thoughts.meaning_it(signal.gesture, says(signal.gesture, beat.scene))
   }
 
-  if signal.gesture == habit.gesture and beat.scene != :fright {
-    return their_thoughts.by_habit(habit)
-  }
-
+  // Where both would explain it, their habit comes first, unless they've just jumped.
+  has_jumped = beat.scene == :fright and is_reflex(signal.gesture, beat.scene)
+  if signal.gesture == habit.gesture and not has_jumped { return their_thoughts.by_habit(habit) }
   their_thoughts.by_reflex(beat.scene)
 }
 
