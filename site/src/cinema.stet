@@ -70,6 +70,13 @@ task play_score {
   if @is_audible { speakers.play(@seen.now.scene) } else { speakers.hush() }
 }
 
+// Back and Forward can change the address without loading the page again.
+task follow_the_address {
+  restart on router.url
+
+  if ticket_in_address() is some(named) and named != @ticket { go_again(named) }
+}
+
 fn ticket_in_address() -> Int? {
   number = try (try router.query("ticket")).to_int()
   if 1 <= number <= highest_ticket { number } else { none }
