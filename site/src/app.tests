@@ -145,6 +145,15 @@ test "holding a key down doesn't run through the film" {
   expect tab.is_visible("Shot 2 of 20")
 }
 
+test "the keyboard can find out what each picture button does" {
+  tab = begin(2)
+  label = each("Pause", "Turn the sound on", "How to play")
+  tab.press_in(label, "tab")
+  tab.press("shift+tab")
+  wait(1s)
+  expect tab.is_focused(label) and tab.texts(role(:tooltip)) == [label]
+}
+
 fn your_hair(tab: BrowserTab) -> (Text?, Text?) {
   hair = css(".you .head > path:first-child")
   (tab.attribute(hair, "d"), tab.attribute(hair, "fill"))
