@@ -1,5 +1,6 @@
 // A game about a first date at the cinema. README.md says how the files fit together.
 import widgets/toasts
+import widgets/tooltips
 import ./cinema
 import ./keys
 import ./views/choices { Choices }
@@ -20,6 +21,7 @@ view Page() {
       :walk_home(date, parting) => <WalkHome date={date} parting={parting}/>
     }
     <toasts.ToastList/>
+    <tooltips.Tooltips/>
   </div>
 }
 

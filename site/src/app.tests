@@ -151,7 +151,7 @@ test "the keyboard can find out what each picture button does" {
   tab.press_in(label, "tab")
   tab.press("shift+tab")
   wait(1s)
-  expect tab.is_focused(label) and tab.texts(role(:tooltip)) == [label]
+  expect tab.is_focused(role(:button, label)) and tab.texts(role(:tooltip)) == [label]
 }
 
 fn your_hair(tab: BrowserTab) -> (Text?, Text?) {

@@ -27,7 +27,7 @@ pub view TopBar() {
 }
 
 view Tool(label: Str, icon: icons.Drawing, on.press) {
-  <button class="ghost icon" aria-label={label} title={label} on.click={on.press()}>
+  <button class="ghost icon" aria-label={label} data-tip={label} on.click={on.press()}>
     <Icon name={icon}/>
   </button>
 }
