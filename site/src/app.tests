@@ -65,6 +65,17 @@ test "when they draw away, the only thing you can do is give them room" {
   expect tab.count(css(".them .posture-away")) == 0
 }
 
+test "the help doesn't promise that their gesture is safe to copy a shot later" {
+  tab = begin(2)
+  watch(tab, 3)
+  expect tab.has_text(css(".opening"), "Indy leans your way.")
+  watch(tab, 1)
+  tab.click("Lean closer")
+  expect tab.texts(css(".outcome")) == ["Indy draws away."]
+  tab.click("How to play")
+  expect tab.has_text(role(:dialog), "a gesture that they made themselves in the same shot.")
+}
+
 fn scene(tab: BrowserTab) -> List<Text> { tab.texts(css(".scene")) }
 
 test "the first shot waits, and the rest last eight seconds each" {

@@ -24,6 +24,21 @@ test "if they're away when the lights come up, no words change that" {
   expect endings_of(date) == List.filled(3, Ending.room_to_breathe)
 }
 
+test "someone who was won in the last shot isn't said to have been won long before" {
+  var late = staged(:curious, List.filled(12, Scene.romance) + [:joke, :fright, :dull])
+  play(edit late, List.filled(12, some(Gesture.glance)) + [:glance, :lean, :popcorn])
+  expect late.beats().all(beat => beat.feeling == :curious) and of(late, :ask) == :second_date
+  expect not story(:second_date).contains("middle of the film")
+}
+
+test "an admirer who has cooled isn't said to have seen only a friend in you" {
+  var cooled = staged(:smitten, List.filled(20, Scene.silence))
+  play(edit cooled, [:lean, none, none, :rest, none, none, none, none, :lean])
+  play(edit cooled, List<Gesture?>.filled(11, none))
+  expect of(cooled, :goodnight) == :just_a_film
+  expect not story(:just_a_film).contains("For them it was a film")
+}
+
 // These players go only by what the page shows.
 type Style = hiding | patient | reckless
 
