@@ -77,9 +77,10 @@ pub fn of(date: Evening, parting: Parting) -> Ending {
   outcome(standing(date), date.feeling(), parting)
 }
 
+// An ending goes by how things stood when the lights came up, so it tells of no earlier feeling.
 pub table story(ending: Ending) -> Str {
   :long_way_home      => "Neither of you has let go since the credits. You pass your corner, and then theirs, and nobody mentions it."
-  :second_date        => "“Yes,” they say, before you have quite finished. They have had it ready since about the middle of the film."
+  :second_date        => "“Yes,” they say, before you have quite finished. Then they say it again, in case you missed it."
   :they_ask_first     => "You get four steps. “Wait,” they say. “There's a sequel on Thursday. It's meant to be even worse.”"
   :out_of_the_blue    => "They hadn't dared to hope. They say “What?”, and walk into a bollard. The yes arrives by text at ten past two."
   :definite_maybe     => "They think about it properly, which you find you like. “Coffee,” they say. “Somewhere with the lights on. Then we'll see.”"
@@ -88,6 +89,6 @@ pub table story(ending: Ending) -> Str {
   :one_that_got_away  => "“Buddies!” they say, very brightly. They keep the ticket stub for years."
   :film_club          => "Their shoulders come down an inch. By the next lamp post you have a list of eleven more terrible films."
   :kind_no            => "“I'm really glad you asked,” they say, “and it's a no.” It stings, and then it's all right. They still want to know what you made of the ending."
-  :just_a_film        => "They wave from the bus stop, humming the theme. For them it was a film, with a friend in the next seat."
+  :just_a_film        => "They wave from the bus stop, humming the theme. It is the wave that they would give any friend."
   :room_to_breathe    => "They are still a step away, and you leave the step where it is. “Thanks for the film,” they say, and take the early bus."
 }

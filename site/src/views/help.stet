@@ -15,7 +15,7 @@ pub view Help() {
       <li>
         "If they return a gesture, you gain some nerve and can go a little further. If they go still, don't."
       </li>
-      <li>"They never draw away from a gesture that they have just made themselves."</li>
+      <li>"They never draw away from a gesture that they made themselves in the same shot."</li>
       <li>"If it isn't their habit, and their excuse is less than perfect, they meant it."</li>
       <li>"If they draw away, give them room. Only they can come back."</li>
       <li>
