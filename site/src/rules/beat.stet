@@ -49,6 +49,11 @@ pub fn Beat.they_took_a_risk(self) -> Bool {
       and gestures.excuse(signal.gesture, @scene) != :perfect
   }
 
+  // But whatever they mean in silence is a risk.
+  claim if @scene == :silence and @presence != :hand_in_hand {
+    result == (@signal?.is_meant else false)
+  }
+
   if @presence == :hand_in_hand { return false }
   @signal is some(signal) and signal.is_meant and says(signal.gesture, @scene) != :little
 }

@@ -43,7 +43,7 @@ pub type Reaction = excused | noticed | returned | took_hand | drew_away | let_g
 pub fn weigh(sureness: Sureness, gesture: Gesture, scene: Scene) -> Sureness {
   // However many excused gestures you make, they never do more than wonder.
   claim if says(gesture, scene) == :little { result <= max(sureness, wondering) }
-  claim if scene == :fright { result - sureness <= 5 }
+  claim if scene == :fright { (result - sureness).abs() <= 5 }
 
   // One move that says a great deal tells them at least as much as all of those together.
   claim if says(gesture, scene) == :great_deal and gesture != :sit_back { result >= wondering }
@@ -96,6 +96,12 @@ pub fn Mind.react(self, gesture: Gesture, scene: Scene, theirs: Gesture?) -> Rea
   }
 
   claim if @feeling == :friendly { result != :returned }
+
+  // They put a move toward them down to the film exactly when its excuse is perfect.
+  claim (result == :let_go) == (gesture == :sit_back) and result != :relieved
+  claim if result is not :let_go | :took_hand {
+    (result == :excused) == (gestures.excuse(gesture, scene) == :perfect)
+  }
 
   if gesture == :sit_back { return :let_go }
   is_in_kind = theirs == some(gesture)
