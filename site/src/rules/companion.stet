@@ -57,6 +57,7 @@ pub fn Companion.signal(self, mind: Mind, shot: Size, scene: Scene, choices: [Ge
   }
 
   claim if result is some(signal) and signal.is_meant { mind.feeling != :friendly }
+  claim if result?.gesture == some(:offer) { mind.feeling == :smitten }
   claim if result is some(signal) { signal.gesture != :sit_back and choices.has(signal.gesture) }
 
   whim = @whims[shot % @whims.size]

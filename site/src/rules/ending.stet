@@ -67,6 +67,7 @@ pub fn of(date: Evening, parting: Parting) -> Ending {
 
   claim if result == :one_that_got_away { date.feeling() == :smitten and parting == :friends }
   claim if result == :film_club { date.feeling() != :smitten and parting == :friends }
+  claim if result.is_romance { date.feeling() == :smitten }
   claim if result == :long_way_home { date.is_holding_hands() and parting != :friends }
 
   // Someone who's smitten and still beside you never turns you down.

@@ -51,6 +51,13 @@ pub type Evening {
   claim @past.all(beat => is_readable(beat, @companion)) and is_readable(@now, @companion)
   // Until you move, they're sitting as the record says: it's what the caption is written from.
   claim if @now.move is none { is_shown(@now, @theirs, @yours) }
+  // Only someone who's smitten holds out a hand, and they're smitten for as long as they hold
+  // yours.
+  claim if @now.their_gesture() == some(:offer) { @now.feeling == :smitten }
+  claim if @theirs.hand == :open and @yours.hand != :open { @now.their_gesture() == some(:offer) }
+  claim if @theirs.hand == :open and @yours.hand == :open {
+    @now.feeling == :smitten and @now.shift() >= 0
+  }
   // No trick works twice. Only overstepping counts every time.
   claim every event: Event { event == :crowded or times(event, @past, @now) <= 1 }
   // No change, even one that's added later, alters who they are or rewrites an earlier shot.

@@ -134,6 +134,7 @@ pub proof fn excuses_only_ever_cover(
 pub fn Mind.boldest(self, choices: [Gesture], scene: Scene) -> Gesture? {
   claim if @feeling == :friendly { result is none }
   claim if result is some(gesture) { gesture != :sit_back and choices.has(gesture) }
+  claim if result == some(:offer) { @feeling == :smitten }
 
   choices.filter(gesture => @dares(gesture, scene)).max_by(gesture => meaning(gesture, scene))
 }
