@@ -14,8 +14,10 @@ const shot_seconds = 8.0
 // After a gesture there's at least this long to see how it was taken.
 const reaction_seconds = 3.5
 
+pub type Finished = Evening where it.is_over
+
 // Only the walk home is given the evening itself, with all that they felt.
-pub type Phase = lobby | film | corner | walk_home(Evening, Parting)
+pub type Phase = lobby | film | corner | walk_home(Finished, Parting)
 
 pub var ticket = ticket_in_address() else any_ticket()
 var date = evening.for_ticket(@ticket)
@@ -36,9 +38,9 @@ pub var is_paused = false
 pub var shows_help = false
 
 pub live phase: Phase = match @last_words {
+  _ if not @date.is_over => if @has_begun { :film } else { :lobby }
   some(parting) => :walk_home(@date, parting)
-  none if @date.is_over => :corner
-  none => if @has_begun { :film } else { :lobby }
+  none => :corner
 }
 
 // The first shot always waits, so that there's time to read the buttons.

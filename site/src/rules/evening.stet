@@ -60,7 +60,7 @@ pub type Evening {
   }
   // No trick works twice. Only overstepping counts every time.
   claim every event: Event { event == :crowded or times(event, @past, @now) <= 1 }
-  // No change, even one that's added later, alters who they are or rewrites an earlier shot.
+  // No method, even one that's added later, alters who they are or rewrites an earlier shot.
   claim every pub method {
     @companion == old @companion and @film == old @film and @past[..old @past.size] == old @past
   }
