@@ -21,6 +21,7 @@ pub table is_reflex(gesture: Gesture, scene: Scene) -> Bool {
   _              | _       => false
 }
 
+// A reflex always has a perfect excuse, so it's never mistaken for a risk.
 claim every gesture: Gesture {
   every scene: Scene {
     if is_reflex(gesture, scene) { says(gesture, scene) == :little }

@@ -44,10 +44,10 @@ pub fn weigh(sureness: Sureness, gesture: Gesture, scene: Scene) -> Sureness {
   // However many excused gestures you make, they never do more than wonder.
   claim if says(gesture, scene) == :little { result <= max(sureness, wondering) }
   claim if scene == :fright { (result - sureness).abs() <= 5 }
-
-  // One move that says a great deal tells them at least as much as all of those together.
-  claim if says(gesture, scene) == :great_deal and gesture != :sit_back { result >= wondering }
   claim if scene == :silence and gesture != :sit_back { result >= min(sureness + 10, 100) }
+
+  // One move that says a great deal tells them at least as much as any number of excused ones.
+  claim if says(gesture, scene) == :great_deal and gesture != :sit_back { result >= wondering }
 
   // A move toward them is never read as a no, nor sitting back as a yes.
   claim if gesture == :sit_back { result <= sureness } else { result >= sureness }

@@ -3,8 +3,8 @@ import ./beat { Beat }
 import ./companion { Habit }
 import ./evening { Evening }
 import ./gestures { says }
-import ./sight { Glimpse, Sight }
 import ./mind
+import ./sight { Glimpse, Sight }
 
 // What you could have counted from your seat. A gesture is `unexplained` if neither the film nor
 // their habit covers it.
