@@ -28,8 +28,9 @@ Indexes and sums that the compiler can't prove safe are checked at run time.
 - No number of perfectly excused gestures takes them past wondering whether you like them. A change
   of shot never makes them surer, and only makes them less so if you ignored a risk that they took.
 - In silence, every move toward them counts for at least twice as much as any move can in a
-  fright, until they're as sure as they can be.
-- They never draw away from a gesture that they have just made themselves.
+  fright, until they're as sure as they can be. One is enough to set them wondering.
+- They put a move toward them down to the film only if its excuse is perfect.
+- They never draw away from a gesture that they made themselves in the same shot.
 - While they're beside you and it's your move, you can lean in any fright, and with two nerve you
   can glance or lean in any scene.
 
@@ -40,6 +41,7 @@ Indexes and sums that the compiler can't prove safe are checked at run time.
   took. If neither of you does anything, it doesn't change.
 - Each event in the record fits what happened in its shot, and only overstepping counts more than
   once. So someone who came as a friend never leaves smitten.
+- No event is missed. If one that hasn't happened before fits a shot, that shot has an event.
 - The figures for the chart of their feelings begin and end at the true ones, and move only at
   events. Those for how sure they were are the ones in the record.
 
@@ -50,7 +52,8 @@ Indexes and sums that the compiler can't prove safe are checked at run time.
   to Breathe, and the two of you are given the widest spacing in the street.
 - If they only want a friend, nothing that you say gives a romantic ending or a close spacing.
 - In the figures that the seats are drawn from, someone who has drawn away slides and tips farther
-  from you than someone upright, and someone who leans comes nearer.
+  than you can lean after them. Of any two pairs of postures, the one with the wider gap is given
+  the wider slant.
 
 **They can be read, but nothing tells you how they feel until the walk home.**
 - In every shot, a gesture of theirs that isn't their habit and has no perfect excuse is meant.
@@ -62,21 +65,24 @@ Indexes and sums that the compiler can't prove safe are checked at run time.
 
 **The walk home tells the truth.**
 - The monologues have one pair of thoughts for each shot. Each line of theirs comes from a list for
-  what they really felt, meant or did in that shot. They always say why they made a gesture, and
-  what they made of yours. The lists for your own side go only by what you could see.
+  what they really felt, meant or did in that shot. They always say what they made of your
+  gesture, and give a reason that fits their own. Where a habit and the film would both explain it,
+  they may give either. The lists for your own side go only by what you could see.
 - An ending that's written for a friend, for someone curious or for an admirer goes only to such a
-  person, and you only walk home hand in hand if you were holding hands.
+  person. You only walk home hand in hand if you were holding hands, and they're smitten.
+- The verdict on what they believed follows how sure they ended up. It's "had no idea" only if they
+  never wondered, and never took a move toward them as meant.
 
 The proofs stop at values, and say nothing of what a view draws or of what a line of text means.
 The compiler keeps the evening itself private to cinema.stet, and package.stet stops a view from
-making it again from its ticket. That cinema.stet hands it over only for the walk home is tested.
+making it again from its ticket. The walk home can only be given an evening that's over, which is
+checked each time. That cinema.stet hands it over in no other way is tested.
 
 These are only tested:
-- that a shared laugh, a shared fright or an ignored risk isn't missed, and which event is named
-  when several fit
+- which event is named when several fit
 - just how much they can take, and when they choose to make a gesture
 - that every film has its scares, jokes, dull stretches and silences
-- that a ticket always gives the same evening
+- that a ticket always gives the same evening, and that the page follows the one in its address
 - that patient play does better than hiding or barging in, with simulated players
 - that the page shows the rules' scene, poses, captions, buttons, ending and monologues, and names
   no feeling early, in 31 whole evenings
@@ -88,12 +94,28 @@ These are only tested:
 
 The sound is tested only for playing without an error. Nobody has listened to it.
 
+## Questions for the owner
+
+The spec leaves these open, and each says what's built today.
+
+- Are "events in the story" those of the evening, or of the film? They're the evening's, so your
+  gestures bring most of them about, and can make a friend curious. The film alone changes nothing.
+- Should a reload keep the evening? It abandons it, monologues and all. If the address had no ticket,
+  as on a first visit, that companion is gone too.
+- Should an excused gesture count as ignoring a risk? If they hold out a hand in a dull stretch,
+  sitting still cools them and makes them doubt, while reaching for the popcorn costs nothing.
+- Should excuses still matter once you're holding hands? They do, so a squeeze in a fright is put
+  down to the film, and they may think "I wish you'd meant that."
+- Should it fit a phone on its side? There the film and the buttons are a scroll apart, and on an
+  upright phone that's under about 720 pixels tall, so is the last button.
+
 ## Decisions
 
 - "Events in the story" means the story of the evening. There are seven, such as a shared laugh or
   being crowded, and the walk home names each one where it happened.
 - How they feel about you is separate from how sure they are that you like them. Gestures move the
   second, and only events move the first.
+- Ignoring a risk makes them less sure of you, but only cools them if their gesture said a great deal.
 - Leaving your hand on the armrest is a gesture, and takes nerve. If you do nothing it creeps home.
 
 ## The code
@@ -108,5 +130,6 @@ All of it is in site/src.
 | views/ | The screens |
 | cinema.stet, keepsakes.stet, keys.stet | The page's state and clock, what's saved, and the shortcuts |
 
-The page uses Stet's look, icons, dialog, toasts and shortcuts. It leaves out extra/data_table,
-since the monologues are a story to read in order, with nothing to sort, search or select.
+The page uses Stet's look, icons, dialog, toasts, tooltips and shortcuts. It leaves out
+extra/data_table, since the monologues are a story to read in order, with nothing to sort, search or
+select.
