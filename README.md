@@ -9,7 +9,7 @@ too. Afterward you say your piece, and the walk home shows both inner monologues
 Click a gesture or press 1 to 6. The right arrow moves on, and P makes the film wait for you. An
 evening takes about three minutes, and there are twelve endings. An address with `?ticket=2` always
 gives the same film and the same companion. The browser keeps the endings that you've found, your
-look and whether the sound is on. A reload abandons the evening.
+look, whether the sound is on, and the evening that you last played.
 
 It's written in Stet, whose pages are experimental, and has only been tried in Chromium.
 
@@ -94,25 +94,29 @@ These are only tested:
 
 The sound is tested only for playing without an error. Nobody has listened to it.
 
-## Questions for the owner
+## What the owner has settled
 
-The spec leaves these open, and each says what's built today.
-
-- Are "events in the story" those of the evening, or of the film? They're the evening's, so your
-  gestures bring most of them about, and can make a friend curious. The film alone changes nothing.
-- Should a reload keep the evening? It abandons it, monologues and all. If the address had no ticket,
-  as on a first visit, that companion is gone too.
-- Should an excused gesture count as ignoring a risk? If they hold out a hand in a dull stretch,
-  sitting still cools them and makes them doubt, while reaching for the popcorn costs nothing.
-- Should excuses still matter once you're holding hands? They do, so a squeeze in a fright is put
-  down to the film, and they may think "I wish you'd meant that."
-- Should it fit a phone on its side? There the film and the buttons are a scroll apart, and on an
-  upright phone that's under about 720 pixels tall, so is the last button.
+- **"Events in the story" are the evening's.** Your gestures bring most of them about, and can make a
+  friend curious. The film alone changes nothing.
+- **A reload keeps the evening.** Once the lights are dimmed, the address names the ticket. The
+  browser keeps one evening, the latest played. Opening its address returns to the same shot, paused
+  and with any gesture already made, or to the corner or the walk home. Any other address opens a
+  lobby, as does a save that can't be read. "Another evening" and "Relive this one" discard it.
+- **Hiding behind the film doesn't answer a big risk.** If their risk says a great deal, and they put
+  your gesture down to the film, you've let it drop. They become 5 less sure, as if you'd sat still,
+  and think of being left unanswered. The event happens once an evening, and comes before a shared
+  laugh. An excused gesture after a mere hint is free.
+- **Holding hands, nobody doubts an excused gesture.** It weighs what it always does. But in a shot
+  that begins hand in hand, the caption and both monologues tell it as something shared.
+- **It fits a small phone, either way up.** At 320x568, 375x667, 667x375 and 844x390, every shot
+  shows the scene's name and subtitle, both faces and hands, the caption, your nerve and all seven
+  buttons, with no scrolling or overlap. Each gesture shows how much it says and what it costs.
+  Buttons are at least 40 pixels each way, and text is at least 11.
 
 ## Decisions
 
-- "Events in the story" means the story of the evening. There are seven, such as a shared laugh or
-  being crowded, and the walk home names each one where it happened.
+- There are seven events, such as a shared laugh or being crowded, and the walk home names each one
+  where it happened.
 - How they feel about you is separate from how sure they are that you like them. Gestures move the
   second, and only events move the first.
 - Ignoring a risk makes them less sure of you, but only cools them if their gesture said a great deal.
