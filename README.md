@@ -23,13 +23,17 @@ Indexes and sums that the compiler can't prove safe are checked at run time.
 
 **Each gesture is weighed against its excuse.**
 - How your companion reacts, and how much surer of you they become, are worked out from the scene
-  that's on the screen at that moment. A better excuse never makes a gesture riskier or more telling.
-- In a fright, no gesture costs nerve, cools their feelings or makes them draw away.
+  that's on the screen at that moment. A better excuse never makes a gesture more telling, or
+  likelier to make them draw away.
+- In a fright, no gesture costs nerve, cools their feelings or makes them draw away, and no move
+  toward them makes them less sure.
 - No number of perfectly excused gestures takes them past wondering whether you like them. A change
   of shot never makes them surer, and only makes them less so if you ignored a risk that they took.
 - In silence, every move toward them counts for at least twice as much as any move can in a
   fright, until they're as sure as they can be. One is enough to set them wondering.
 - They put a move toward them down to the film only if its excuse is perfect.
+- If they put your gesture down to the film after a risk that said a great deal, they become 5 less
+  sure, every time. The first time in an evening that you let a risk drop, that's the shot's event.
 - They never draw away from a gesture that they made themselves in the same shot.
 - While they're beside you and it's your move, you can lean in any fright, and with two nerve you
   can glance or lean in any scene.
@@ -37,8 +41,8 @@ Indexes and sums that the compiler can't prove safe are checked at run time.
 **Their feelings are set before the film, and change only through events.**
 - Their warmth is what they arrived with, plus the events so far, and their feeling goes by that
   alone. No gesture or change of shot alters who they are or rewrites an earlier shot.
-- It falls only when you make them draw away, or when you ignore or sit back from a risk that they
-  took. If neither of you does anything, it doesn't change.
+- It falls only when you make them draw away, or when you ignore, sit back from or dodge a risk that
+  they took. If neither of you does anything, it doesn't change.
 - Each event in the record fits what happened in its shot, and only overstepping counts more than
   once. So someone who came as a friend never leaves smitten.
 - No event is missed. If one that hasn't happened before fits a shot, that shot has an event.

@@ -1,5 +1,5 @@
 // Page tests for everything after the credits.
-import test_tabs { BrowserTab, css }
+import test_tabs { BrowserTab, css, role }
 import ./visitor { begin, hand_taken, last_straw, near_miss, overstep, play, say }
 import ./words/their_thoughts
 
@@ -84,6 +84,19 @@ test "an admirer's side shows which gestures they meant" {
     == ["Opened a hand, and meant it", "Returned your gesture"]
   expect tab.texts(css("li:nth-child(18) .theirs .deed"))
     == ["Reached for popcorn, and meant nothing by it", "Returned your gesture"]
+}
+
+test "popcorn is no answer to an open hand, as the help says" {
+  tab = begin(2)
+  tab.click("How to play")
+  expect tab.has_text(role(:dialog), "A gesture that they put down to the film lets it drop")
+  tab.click("Back to my seat")
+  play(tab, "1144.334.31234342...")
+  say(tab, "Ask for a second date")
+  expect tab.texts(css(".ending h2")) == ["Out of the Blue"]
+  expect tab.texts(css("li:nth-child(17) .event")) == ["They took a risk, and you let it drop (−1)"]
+  thought = tab.texts(css("li .theirs p"))[16]
+  expect their_thoughts.unanswered(:great_deal).any(line => thought.ends_with(line))
 }
 
 // The heights of a chart's line, from before the film to its last shot.

@@ -4,6 +4,7 @@ import test_tabs { BrowserTab, css }
 import ./rules/ending { Parting }
 import ./rules/evening { Evening }
 import ./rules/gestures { Gesture, excuse, says }
+import ./rules/helpers { gestures_by_key }
 import ./rules/mind { Feeling }
 import ./rules/pose { Pose }
 import ./rules/sight
@@ -12,11 +13,6 @@ import ./words/monologues
 import ./words/narration
 
 with test_tabs
-
-fn gestures_by_key(date: Evening) -> List<Gesture> {
-  armrest: Gesture = if date.yours.hand is :armrest | :open { :linger } else { :rest }
-  [:glance, :popcorn, :lean, armrest, :offer, :sit_back]
-}
 
 fn is_drawn(tab: BrowserTab, who: Str, pose: Pose) -> Bool {
   tab.count(css("{who} .posture-{pose.posture.name}.hand-{pose.hand.name}")) == 1

@@ -58,17 +58,36 @@ pub fn Beat.they_took_a_risk(self) -> Bool {
   @signal is some(signal) and signal.is_meant and says(signal.gesture, @scene) != :little
 }
 
+fn Beat.they_took_a_big_risk(self) -> Bool {
+  @they_took_a_risk() and @signal is some(signal) and says(signal.gesture, @scene) == :great_deal
+}
+
+// Whether you met a risk that said a great deal with a gesture that they put down to the film. To
+// them, that's no answer.
+pub fn Beat.you_dodged_a_risk(self) -> Bool {
+  claim result == (@move?.reaction == some(:excused) and @bears_out(:left_hanging))
+
+  // It can't happen in a fright, or once you're holding hands.
+  claim if @scene == :fright or @presence == :hand_in_hand { not result }
+
+  @they_took_a_big_risk() and @move?.reaction == some(:excused)
+}
+
 // The events that this beat amounts to, with the weightiest first. It's asked once your move is
 // made, or the shot is over.
 pub fn Beat.find_events(self) -> List<Event> {
   // Nothing happens to their feelings unless one of you does something.
   claim if @move is none and @signal is none { result.is_empty() }
 
-  // They only cool if you overstep, or if you ignore something that they really risked.
+  // They only cool if you overstep, or if you don't answer something that they really risked.
   claim if result.any(event => event.shift < 0) {
     @move?.reaction == some(:drew_away)
       or (@they_took_a_risk() and (@move is none or @your_gesture() == some(:sit_back)))
+      or @you_dodged_a_risk()
   }
+
+  // Nothing that you share in the same shot makes up for a dodged risk.
+  claim if @you_dodged_a_risk() { result.first() == some(:left_hanging) }
 
   // The walk home names each event, so what it says has to have happened. Nor is one missed.
   claim every event: Event { result.has(event) == @bears_out(event) }
@@ -84,6 +103,7 @@ pub fn Beat.find_events(self) -> List<Event> {
     else => []
   }
 
+  if @you_dodged_a_risk() { return [Event.left_hanging] + shared }
   if @they_took_a_risk() and move.reaction != :excused { [Event.answered] + shared } else { shared }
 }
 
@@ -102,7 +122,7 @@ pub spec fn Beat.bears_out(self, event: Event) -> Bool {
       is_welcome and @your_gesture() == some(:popcorn) and @their_gesture() == some(:popcorn)
     :answered => is_welcome and @they_took_a_risk() and reaction != some(:excused)
     :gave_room => reaction == some(:relieved)
-    :left_hanging => not is_welcome
+    :left_hanging => (not is_welcome or reaction == some(:excused))
       and not are_apart
       and @they_took_a_risk()
       and @their_gesture() is some(theirs)
@@ -112,10 +132,5 @@ pub spec fn Beat.bears_out(self, event: Event) -> Bool {
 }
 
 fn Beat.events_if_unanswered(self) -> List<Event> {
-  signal = @signal else return []
-  if @they_took_a_risk() and says(signal.gesture, @scene) == :great_deal {
-    [:left_hanging]
-  } else {
-    []
-  }
+  if @they_took_a_big_risk() { [:left_hanging] } else { [] }
 }

@@ -220,11 +220,17 @@ pub fn Evening.act(edit self, gesture: Gesture) {
 
   // They weigh the gesture against the scene that's on the screen at that moment.
   claim if is_made and not before.is_away() {
-    @now.sureness == mind.weigh(before.now.sureness, gesture, before.shot().scene())
+    (@now.you_dodged_a_risk()
+        or @now.sureness == mind.weigh(before.now.sureness, gesture, before.shot().scene()))
       and @now.move?.reaction == some(
         before.state_of_mind().react(gesture, before.shot().scene(), before.now.their_gesture())
       )
       and @is_away() == (@now.move?.reaction == some(:drew_away))
+  }
+
+  // Hiding from a big risk costs just what sitting still would have, however often you do it.
+  claim if is_made and @now.you_dodged_a_risk() {
+    @now.sureness == max(before.now.sureness - 5, 0) and times(:left_hanging, @past, @now) == 1
   }
 
   // Drawing away always widens the gap, however far your gesture had reached, and it lasts through
@@ -247,6 +253,10 @@ pub fn Evening.act(edit self, gesture: Gesture) {
     @is_away() == before.is_away() and @warmth() >= before.warmth() and @nerve >= before.nerve
   }
 
+  claim if before.shot().scene() == :fright and gesture != :sit_back {
+    @now.sureness >= before.now.sureness
+  }
+
   // Overstepping always costs you, and the weightiest event counts unless it has happened before.
   claim if is_made and @now.find_events().first() is some(event) {
     (@now.event == some(event)) == (event == :crowded or times(event, before.past, before.now) == 0)
@@ -263,7 +273,12 @@ pub fn Evening.act(edit self, gesture: Gesture) {
   scene = @now.scene
   reaction = @reaction_to(gesture)
   var beat = Beat { ..@now, move: Move { gesture, reaction } }
-  if reaction != :relieved { beat.sureness = mind.weigh(beat.sureness, gesture, scene) }
+  if beat.you_dodged_a_risk() {
+    beat.sureness = after_no_answer(beat.sureness)
+  } else if reaction != :relieved {
+    beat.sureness = mind.weigh(beat.sureness, gesture, scene)
+  }
+
   beat.event = fresh_event(beat, @past)
 
   away_for = if reaction == :drew_away { time_away(@state_of_mind()) } else { @away_for }
@@ -364,8 +379,10 @@ fn Evening.closed_beat(self) -> Beat {
 // A risk that gets no answer leaves them this much less sure.
 const doubt = 5
 
+fn after_no_answer(sureness: Sureness) -> Sureness { max(sureness - doubt, 0) }
+
 fn unanswered(beat: Beat, past: [Beat]) -> Beat {
-  sureness = if beat.they_took_a_risk() { max(beat.sureness - doubt, 0) } else { beat.sureness }
+  sureness = if beat.they_took_a_risk() { after_no_answer(beat.sureness) } else { beat.sureness }
   Beat { ..beat, sureness, event: fresh_event(beat, past) }
 }
 

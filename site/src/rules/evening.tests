@@ -1,5 +1,5 @@
 import ./gestures { Scene }
-import ./helpers { eager, play, played_out, shy, staged }
+import ./helpers { after_keys, eager, play, played_out, shy, staged }
 
 test "a hand that a fright threw onto the armrest creeps home unless you leave it there" {
   var date = staged(:smitten, [:fright, :suspense, :silence, :silence])
@@ -77,6 +77,33 @@ test "ignoring a real risk cools them, and makes them doubt" {
   play(edit date, [:glance, :lean, :lean, none])
   expect date.is_over and date.now.event == some(:left_hanging)
   expect date.warmth() == 9 and date.now.sureness == 6 + 9 + 9 - 5
+}
+
+fn outcome_of_last_key(ticket: Int, keys: Str) -> (Event?, Int) {
+  beat = after_keys(ticket, keys).past[keys.size - 1]
+  (beat.event, beat.sureness)
+}
+
+// The first of each three is the shot before. Then comes an excused gesture, and then sitting
+// still.
+test outcome_of_last_key {
+  2, "1144.334.3123434"  => (none, 65)
+  2, "1144.334.31234342" => (:left_hanging, 60)
+  2, "1144.334.3123434." => (:left_hanging, 60)
+  58, "144514"           => (none, 41)
+  58, "1445141"          => (:left_hanging, 36)
+  58, "144514."          => (:left_hanging, 36)
+  2, "1"                 => (none, 6)
+  2, "11"                => (:laughed_together, 8)
+  2, "1."                => (none, 1)
+}
+
+test "a second dodged risk makes them doubt again, but cools them no further" {
+  scenes = List.filled(7, Scene.romance) + [:fright, :joke, :joke]
+  var date = staged(:smitten, scenes, whims: List.filled(8, shy) + [eager, eager])
+  play(edit date, List.filled(7, some(Gesture.lean)) + [:rest, :glance, :glance])
+  expect date.beats()[7..].map(beat => (beat.their_gesture(), Int(beat.sureness), beat.event))
+    == [(:rest, 63, :huddled), (:offer, 58, :left_hanging), (:linger, 53, :laughed_together)]
 }
 
 test "held hands stay held until you let go" {

@@ -36,3 +36,19 @@ pub fn played_out(ticket: Int, moves: List<Gesture?>) -> Evening {
   while not date.is_over { play(edit date, moves + [none]) }
   date
 }
+
+// The gestures that the keys 1 to 6 make just now.
+pub fn gestures_by_key(date: Evening) -> List<Gesture> {
+  armrest: Gesture = if date.yours.hand is :armrest | :open { :linger } else { :rest }
+  [:glance, :popcorn, :lean, armrest, :offer, :sit_back]
+}
+
+// A ticket's evening after one key for each shot, where a dot sits the shot out.
+pub fn after_keys(ticket: Int, keys: Str) -> Evening {
+  var date = evening.for_ticket(ticket)
+  for key in keys.chars {
+    play(edit date, [key.to_digit(10).map(digit => gestures_by_key(date)[digit - 1])])
+  }
+
+  date
+}

@@ -17,6 +17,9 @@ pub view Help() {
       </li>
       <li>"They never draw away from a gesture that they made themselves in the same shot."</li>
       <li>"If it isn't their habit, and their excuse is less than perfect, they meant it."</li>
+      <li>
+        "If they mean something that says a great deal, hiding behind the film is no answer. A gesture that they put down to the film lets it drop, just as sitting still does. After a mere hint, it costs nothing."
+      </li>
       <li>"If they draw away, give them room. Only they can come back."</li>
       <li>
         "Small things can warm them: a laugh, a fright or the popcorn, shared. But some people only want a friend, and reading that right is a good ending too."

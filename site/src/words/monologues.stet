@@ -1,5 +1,5 @@
 // Turns the record of an evening into two inner monologues, one pair of thoughts for each shot.
-import ../rules/beat { Beat }
+import ../rules/beat { Beat, Move }
 import ../rules/companion { Habit, is_reflex }
 import ../rules/evening { Evening }
 import ../rules/film { Shot }
@@ -84,14 +84,14 @@ fn their_lines(beat: Beat, habit: Habit) -> Choices {
     result.any(lines => gives_the_reason(lines, signal, beat, habit))
   }
 
-  claim if beat.move is some(move) {
-    result.last() == some(their_thoughts.reading(move.reaction, beat.feeling))
-  }
+  claim if beat.move is some(move) { result.last() == some(what_they_made_of(move, beat)) }
 
   var parts = Choices()
   if beat.presence == :just_back { parts.push(their_thoughts.coming_back) }
   if beat.signal is some(signal) { parts.push(motive(signal, beat, habit)) }
-  if beat.move is some(move) {
+  if beat.you_dodged_a_risk() {
+    parts.push(their_thoughts.unanswered(:great_deal))
+  } else if beat.move is some(move) {
     parts.push(their_thoughts.reading(move.reaction, beat.feeling))
   } else if beat.presence == :hand_in_hand {
     parts.push(their_thoughts.holding_hands)
@@ -111,12 +111,20 @@ spec fn could_think(lines: List<Text>, beat: Beat, habit: Habit) -> Bool {
     or (beat.presence == :away and lines == their_thoughts.keeping_away(beat.feeling))
     or (beat.presence == :just_back and lines == their_thoughts.coming_back)
     or (beat.presence == :hand_in_hand and lines == their_thoughts.holding_hands)
-    or (beat.move is some(move) and lines == their_thoughts.reading(move.reaction, beat.feeling))
+    or (beat.move is some(move) and lines == what_they_made_of(move, beat))
     or (beat.signal is some(signal) and gives_the_reason(lines, signal, beat, habit))
     or (beat.signal is some(risked)
       and risked.is_meant
       and beat.move is none
       and lines == their_thoughts.unanswered(says(risked.gesture, beat.scene)))
+}
+
+spec fn what_they_made_of(move: Move, beat: Beat) -> List<Text> {
+  if move.reaction == :excused and beat.bears_out(:left_hanging) {
+    their_thoughts.unanswered(:great_deal)
+  } else {
+    their_thoughts.reading(move.reaction, beat.feeling)
+  }
 }
 
 spec fn gives_the_reason(lines: List<Text>, signal: Signal, beat: Beat, habit: Habit) -> Bool {

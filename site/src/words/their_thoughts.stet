@@ -169,7 +169,7 @@ pub fn reading(reaction: Reaction, feeling: Feeling) -> List<Text> {
   }
 }
 
-// They meant something, and you did nothing.
+// They meant something, and you did nothing that they could take for an answer.
 pub fn unanswered(says: Says) -> List<Text> {
   match says {
     :little => [
