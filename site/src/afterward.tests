@@ -99,6 +99,23 @@ test "popcorn is no answer to an open hand, as the help says" {
   expect their_thoughts.unanswered(:great_deal).any(line => thought.ends_with(line))
 }
 
+test "holding hands, a squeeze in a fright isn't doubted" {
+  tab = begin(12)
+  play(tab, "322.444435")
+  tab.click("Squeeze their hand")
+  expect tab.texts(css(".scene, .opening")) == ["A fright", "Ari is still holding your hand."]
+  expect not tab.has_text(css(".outcome"), "film")
+  play(tab, "..........")
+  say(tab, "Just say goodnight")
+  row = tab.texts(css(".thoughts li"))[10]
+  for doubt in ["That's my story", "No harm done", "Do that again", "proves little"] {
+    expect not row.contains(doubt)
+  }
+
+  // They're 75 sure before that shot and after it, where 100 is at 6 and 0 is at 126.
+  expect heights(tab, ".reading")[10..12] == ["36.0", "36.0"]
+}
+
 // The heights of a chart's line, from before the film to its last shot.
 fn heights(tab: BrowserTab, chart: Str) -> List<Text> {
   path = tab.attribute(css("{chart} .line"), "d") else ""
