@@ -3,8 +3,8 @@ import ../rules/beat { Beat, Move }
 import ../rules/companion { Habit, is_reflex }
 import ../rules/evening { Evening }
 import ../rules/film { Shot }
-import ../rules/gestures { says }
-import ../rules/mind { Signal }
+import ../rules/gestures { Gesture, says }
+import ../rules/mind { Feeling, Signal }
 import ./their_thoughts
 import ./your_thoughts
 
@@ -43,8 +43,23 @@ spec fn is_drawn_from(thought: [Text], parts: Choices) -> Bool {
 // A thought has one or more parts, and each part has several lines that would do.
 type Choices = List<List<Text>>
 
+// Whether these lines are written for someone who hides behind the film, or suspects that the other
+// is hiding.
+spec fn is_about_hiding(lines: List<Text>) -> Bool {
+  lines == your_thoughts.seeing(:excused)
+    or any feeling: Feeling { lines == their_thoughts.reading(:excused, feeling) }
+    or any gesture: Gesture {
+      lines == their_thoughts.meaning_it(gesture, :little)
+        or (gesture != :sit_back and lines == your_thoughts.doing(gesture, :little))
+    }
+}
+
 // Your own thoughts go only by what you could see.
 fn your_lines(beat: Beat) -> Choices {
+  claim if beat.presence == :hand_in_hand and beat.move?.reaction == some(:excused) {
+    not result.any(is_about_hiding)
+  }
+
   claim if beat.move is some(move) {
     result.last() == some(your_thoughts.seeing(move.reaction))
       and (move.reaction == :relieved
@@ -78,6 +93,9 @@ fn their_lines(beat: Beat, habit: Habit) -> Choices {
   }
 
   claim result.size > 0 and result.all(lines => could_think(lines, beat, habit))
+
+  // Hand in hand, they have nothing left to hide or to doubt.
+  claim if beat.presence == :hand_in_hand { not result.any(is_about_hiding) }
 
   // They never keep back why they made a gesture, or what they made of yours.
   claim if beat.signal is some(signal) {

@@ -1,6 +1,8 @@
-import ../rules/gestures { Gesture, Scene }
-import ../rules/helpers { play, played_out, staged }
-import ../rules/mind { Feeling, Reaction }
+import ../rules/gestures { Scene }
+import ../rules/helpers { play, played_out, shy, staged }
+import ../rules/mind { Reaction }
+import ../rules/sight
+import ./narration
 
 fn through_a_fright(arrived: Feeling) -> Exchange {
   var date = staged(arrived, [:dull, :fright], whims: [2])
@@ -107,4 +109,31 @@ test "no two feelings share a telling line" {
   (one, other) =
     each((Feeling.friendly, Feeling.curious), (:friendly, :smitten), (:curious, :smitten))
   expect not telling_lines(one).any(line => telling_lines(other).has(line))
+}
+
+const words_of_doubt: List<Text> = [
+  "film", "could just", "excuse", "vouch", "story", "blam", "deni", "harm", "suspect", "wish",
+  "reason", "anyone", "nobody", "probably", "free", "got away",
+]
+
+// With these whims they do nothing, jump, follow their habit, or mean something.
+test "hand in hand, no excused gesture is told with doubt or denial" {
+  (scene, gesture) =
+    each((Scene.fright, Gesture.glance), (:fright, :lean), (:fright, :linger), (:joke, :glance))
+
+  whims = List.filled(9, shy) + [each(97, 98, 95, 1)]
+  var date = staged(:smitten, List.filled(9, Scene.romance) + [scene], whims: whims)
+  play(edit date, List.filled(6, some(Gesture.lean)) + [none, :rest, :offer])
+  date.act(gesture)
+  move = date.now.move else panic("the gesture was refused")
+  expect date.now.presence == :hand_in_hand and move.reaction == :excused
+
+  parts = your_lines(date.now) + their_lines(date.now, :hungry)
+  for line in parts.flat_map(lines => lines) + [narration.outcome(sight.of(date), move)] {
+    expect words_of_doubt.filter(word => line.lower_ascii().contains(word)) == []
+  }
+
+  // Each side has at least four thoughts about it.
+  expect Set.of(your_lines(date.now).last() else []).size >= 4
+  expect Set.of(their_lines(date.now, :hungry).last() else []).size >= 4
 }
