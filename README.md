@@ -72,6 +72,8 @@ Indexes and sums that the compiler can't prove safe are checked at run time.
   what they really felt, meant or did in that shot. They always say what they made of your
   gesture, and give a reason that fits their own. Where a habit and the film would both explain it,
   they may give either. The lists for your own side go only by what you could see.
+- In a shot that begins hand in hand, neither side's thought about an excused gesture of yours comes
+  from a list about hiding behind the film, and nor does any thought of theirs.
 - An ending that's written for a friend, for someone curious or for an admirer goes only to such a
   person. You only walk home hand in hand if you were holding hands, and they're smitten.
 - The verdict on what they believed follows how sure they ended up. It's "had no idea" only if they
@@ -124,6 +126,8 @@ The sound is tested only for playing without an error. Nobody has listened to it
 - How they feel about you is separate from how sure they are that you like them. Gestures move the
   second, and only events move the first.
 - Ignoring a risk makes them less sure of you, but only cools them if their gesture said a great deal.
+- Hand in hand, they stop pleading the film for their own gestures too. The buttons and the caption's
+  tag still name each excuse, since it still sets the weight.
 - Leaving your hand on the armrest is a gesture, and takes nerve. If you do nothing it creeps home.
 
 ## The code

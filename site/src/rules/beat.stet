@@ -73,6 +73,11 @@ pub fn Beat.you_dodged_a_risk(self) -> Bool {
   @they_took_a_big_risk() and @move?.reaction == some(:excused)
 }
 
+// Once you're holding hands, a gesture that the film excuses is just something that you share.
+pub fn Beat.is_shared(self) -> Bool {
+  @presence == :hand_in_hand and @move?.reaction == some(:excused)
+}
+
 // The events that this beat amounts to, with the weightiest first. It's asked once your move is
 // made, or the shot is over.
 pub fn Beat.find_events(self) -> List<Event> {

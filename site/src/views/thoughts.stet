@@ -57,6 +57,7 @@ view Row(exchange: Exchange, name: Str) {
 
 fn your_deed(beat: Beat, gesture: Gesture) -> Text {
   if beat.presence == :away { return "Gave them room" }
+  if beat.is_shared() { return "{past_tense(gesture)} · hand in hand" }
   "{past_tense(gesture)} · {narration.message(gesture, says(gesture, beat.scene))}"
 }
 

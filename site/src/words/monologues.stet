@@ -49,7 +49,7 @@ spec fn is_about_hiding(lines: List<Text>) -> Bool {
   lines == your_thoughts.seeing(:excused)
     or any feeling: Feeling { lines == their_thoughts.reading(:excused, feeling) }
     or any gesture: Gesture {
-      lines == their_thoughts.meaning_it(gesture, :little)
+      (gesture is not :offer | :sit_back and lines == their_thoughts.meaning_it(gesture, :little))
         or (gesture != :sit_back and lines == your_thoughts.doing(gesture, :little))
     }
 }
@@ -60,13 +60,21 @@ fn your_lines(beat: Beat) -> Choices {
     not result.any(is_about_hiding)
   }
 
-  claim if beat.move is some(move) {
+  claim if beat.move is some(move) and beat.is_shared() {
+    result == [your_thoughts.doing_together(move.gesture), your_thoughts.sharing]
+  }
+
+  claim if beat.move is some(move) and not beat.is_shared() {
     result.last() == some(your_thoughts.seeing(move.reaction))
       and (move.reaction == :relieved
         or result[0] == your_thoughts.doing(move.gesture, says(move.gesture, beat.scene)))
   }
 
   if beat.move is some(move) {
+    if beat.is_shared() {
+      return [your_thoughts.doing_together(move.gesture), your_thoughts.sharing]
+    }
+
     result = your_thoughts.seeing(move.reaction)
     if move.reaction == :relieved { return [result] }
     return [your_thoughts.doing(move.gesture, says(move.gesture, beat.scene)), result]
@@ -109,6 +117,8 @@ fn their_lines(beat: Beat, habit: Habit) -> Choices {
   if beat.signal is some(signal) { parts.push(motive(signal, beat, habit)) }
   if beat.you_dodged_a_risk() {
     parts.push(their_thoughts.unanswered(:great_deal))
+  } else if beat.is_shared() {
+    parts.push(their_thoughts.sharing)
   } else if beat.move is some(move) {
     parts.push(their_thoughts.reading(move.reaction, beat.feeling))
   } else if beat.presence == :hand_in_hand {
@@ -140,13 +150,19 @@ spec fn could_think(lines: List<Text>, beat: Beat, habit: Habit) -> Bool {
 spec fn what_they_made_of(move: Move, beat: Beat) -> List<Text> {
   if move.reaction == :excused and beat.bears_out(:left_hanging) {
     their_thoughts.unanswered(:great_deal)
+  } else if move.reaction == :excused and beat.presence == :hand_in_hand {
+    their_thoughts.sharing
   } else {
     their_thoughts.reading(move.reaction, beat.feeling)
   }
 }
 
 spec fn gives_the_reason(lines: List<Text>, signal: Signal, beat: Beat, habit: Habit) -> Bool {
-  if signal.is_meant {
+  if signal.is_meant
+      and beat.presence == :hand_in_hand
+      and gestures.excuse(signal.gesture, beat.scene) == :perfect {
+    lines == their_thoughts.meaning_it_together(signal.gesture)
+  } else if signal.is_meant {
     lines == their_thoughts.meaning_it(signal.gesture, says(signal.gesture, beat.scene))
   } else {
     (is_reflex(signal.gesture, beat.scene) and lines == their_thoughts.by_reflex(beat.scene))
@@ -156,7 +172,12 @@ spec fn gives_the_reason(lines: List<Text>, signal: Signal, beat: Beat, habit: H
 
 fn motive(signal: Signal, beat: Beat, habit: Habit) -> List<Text> {
   if signal.is_meant {
-    return their_thoughts.meaning_it(signal.gesture, says(signal.gesture, beat.scene))
+    how_much = says(signal.gesture, beat.scene)
+    if beat.presence == :hand_in_hand and how_much == :little {
+      return their_thoughts.meaning_it_together(signal.gesture)
+    }
+
+    return their_thoughts.meaning_it(signal.gesture, how_much)
   }
 
   // Where both would explain it, their habit comes first, unless they've just jumped.

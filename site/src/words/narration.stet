@@ -109,7 +109,11 @@ pub fn outcome(seen: Sight, move: Move) -> Text {
   name = seen.name
   is_holding = seen.is_holding_hands()
   is_in_kind = seen.now.their_gesture == some(move.gesture)
+  began_holding = seen.now.presence == :hand_in_hand
   match move.reaction {
+    :excused if began_holding and is_in_kind =>
+      "{together(move.gesture, true)} You share the moment."
+    :excused if began_holding => "{name} holds on, and you share the moment."
     :excused if is_in_kind => "{together(move.gesture, is_holding)} It could just be the film."
     :excused => "{name} puts it down to the film."
     :noticed if is_in_kind => "{together(move.gesture, is_holding)} {name} goes very still."

@@ -54,6 +54,15 @@ pub fn meaning_it(gesture: Gesture, says: Says) -> List<Text> {
   }
 }
 
+// The film excuses their gesture, but you're holding hands and they have no use for that.
+pub fn meaning_it_together(gesture: Gesture) -> List<Text> {
+  match gesture {
+    :glance => ["I want to watch you laugh, so I will.", "There's that face."]
+    :lean => ["Your shoulder is the safest place in here.", "Coming over. Make room."]
+    else => ["Squeeze. I'm right here.", "I'm holding on to you, and I hope you can tell."]
+  }
+}
+
 pub fn by_habit(habit: Habit) -> List<Text> {
   match habit {
     :hungry => [
@@ -168,6 +177,14 @@ pub fn reading(reaction: Reaction, feeling: Feeling) -> List<Text> {
     ]
   }
 }
+
+// What they make of an excused gesture while you're holding hands.
+pub const sharing: List<Text> = [
+  "I felt that all the way up my arm. Me too.",
+  "We're in this one together.",
+  "I know. I've got you.",
+  "So this is how we watch things now. Good.",
+]
 
 // They meant something, and you did nothing that they could take for an answer.
 pub fn unanswered(says: Says) -> List<Text> {

@@ -126,6 +126,22 @@ pub fn seeing(reaction: Reaction) -> List<Text> {
   }
 }
 
+// The film excuses your gesture, but you're holding hands and have no use for that.
+pub fn doing_together(gesture: Gesture) -> List<Text> {
+  match gesture {
+    :glance => ["I want to see your face for this bit.", "I can just look at you now."]
+    :lean => ["Straight into your shoulder.", "If I'm going to jump, it's toward you."]
+    else => ["Squeeze. I've got you.", "Hold on tight. That's what it's for."]
+  }
+}
+
+pub const sharing: List<Text> = [
+  "Everything's better with your hand in mine.",
+  "That one's ours.",
+  "We felt that at the very same moment.",
+  "I like being half of this.",
+]
+
 // You saw them do something, and sat there.
 pub fn wondering(says: Says) -> List<Text> {
   match says {
