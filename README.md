@@ -34,6 +34,9 @@ Indexes and sums that the compiler can't prove safe are checked at run time.
 - They put a move toward them down to the film only if its excuse is perfect.
 - If they put your gesture down to the film after a risk that said a great deal, they become 5 less
   sure, every time. The first time in an evening that you let a risk drop, that's the shot's event.
+- How much they can take goes by their feeling. When they're just as sure of you, a friend takes no
+  more than someone curious, who takes no more than an admirer. Once they're a little at ease, each
+  takes less than the next.
 - They never draw away from a gesture that they made themselves in the same shot.
 - While they're beside you and it's your move, you can lean in any fright, and with two nerve you
   can glance or lean in any scene.

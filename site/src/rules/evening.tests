@@ -43,6 +43,15 @@ test "when they draw away you can only give them room, and they come back in the
   }
 }
 
+test "someone curious draws away from a glance in silence that an admirer would take" {
+  date = after_keys(11, ".1.1")
+  (before, glance) = (date.past[2], date.past[3])
+  expect date.companion.name == "Jun" and glance.feeling == :curious and glance.scene == :silence
+  expect glance.move == Move { gesture: :glance, reaction: :drew_away }
+  admirer = Mind { feeling: :smitten, sureness: before.sureness }
+  expect admirer.react(:glance, :silence, none) != :drew_away
+}
+
 test "they stay away for longer the second time" {
   var date = staged(:smitten, List.filled(9, Scene.silence))
   play(edit date, [:lean, none, none, :rest, none, none, none, none])

@@ -74,6 +74,17 @@ fn Mind.comfort(self) -> Int {
   }
 }
 
+// How much they can take goes by their feeling. Anyone takes a hint at first, and nothing more.
+// After that a friend takes no more than someone curious, and an admirer pulls ahead of both.
+pub proof fn fonder_takes_more(sureness: Sureness, upsets: Size) {
+  friend = Mind { feeling: :friendly, sureness, upsets }
+  curious = Mind { feeling: :curious, sureness, upsets }
+  admirer = Mind { feeling: :smitten, sureness, upsets }
+  claim if sureness == 0 { friend.comfort() == 9 and admirer.comfort() == 9 }
+  claim friend.comfort() <= curious.comfort() <= admirer.comfort()
+  claim if admirer.ease() >= 18 { friend.comfort() < curious.comfort() < admirer.comfort() }
+}
+
 // The most meaning that they'll risk in a gesture of their own.
 fn Mind.daring(self) -> Int {
   match @feeling {
@@ -96,6 +107,11 @@ pub fn Mind.react(self, gesture: Gesture, scene: Scene, theirs: Gesture?) -> Rea
   }
 
   claim if @feeling == :friendly { result != :returned }
+
+  // They draw away from just what's more than they can take, unless they did the same themselves.
+  claim if result is not :let_go | :took_hand {
+    (result == :drew_away) == (meaning(gesture, scene) > @comfort() and theirs != some(gesture))
+  }
 
   // They put a move toward them down to the film exactly when its excuse is perfect.
   claim (result == :let_go) == (gesture == :sit_back) and result != :relieved

@@ -12,6 +12,24 @@ test "even someone who's smitten draws away from too much, too soon" {
   expect mind(:smitten, 72).react(:linger, :silence, none) == :returned
 }
 
+// How sure they have to be to take this gesture in silence without drawing away.
+fn takes_from(feeling: Feeling, gesture: Gesture) -> Int? {
+  List
+    .filled_by(101, sureness => mind(feeling, sureness).react(gesture, :silence, none))
+    .find_where(reaction => reaction != :drew_away)
+}
+
+test takes_from {
+  :smitten, :glance  => 6
+  :smitten, :lean    => 36
+  :smitten, :linger  => 66
+  :curious, :glance  => 9
+  :curious, :lean    => 54
+  :curious, :linger  => 99
+  :curious, :offer   => none
+  :friendly, :glance => none
+}
+
 test "someone who has had to draw away takes longer to be at ease" {
   wary = Mind { feeling: :smitten, sureness: 72, upsets: 1 }
   expect wary.react(:linger, :silence, none) == :drew_away
