@@ -66,6 +66,9 @@ Indexes and sums that the compiler can't prove safe are checked at run time.
 - In every shot, a gesture of theirs that isn't their habit and has no perfect excuse is meant.
   They never mean one while they're only a friend. The gesture that's recorded is the one that they
   chose, and their pose shows it as the shot begins.
+- Someone curious sends signals. Each shot has a roll of a hundred, made before the film. If they're
+  beside you and dare any gesture, they mean one on 45 of those rolls, and an admirer does on 60.
+  Both always dare to lean in a fright.
 - The `Sight` that the film's views and the street corner are drawn from is true to the evening. It's
   the same for any two companions who have acted alike, whatever each feels or means. How they act
   does depend on their feelings, which is the game.
@@ -89,7 +92,7 @@ checked each time. That cinema.stet hands it over in no other way is tested.
 
 These are only tested:
 - which event is named when several fit
-- just how much they can take, and when they choose to make a gesture
+- the exact figures for how much they can take, and how much they dare
 - that every film has its scares, jokes, dull stretches and silences
 - that a ticket always gives the same evening, and that the page follows the one in its address
 - that patient play does better than hiding or barging in, with simulated players

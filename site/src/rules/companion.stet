@@ -57,6 +57,17 @@ pub fn Companion.signal(self, mind: Mind, shot: Size, scene: Scene, choices: [Ge
     signal.is_meant or signal.gesture == @habit.gesture or is_reflex(signal.gesture, scene)
   }
 
+  // Someone curious sends signals too. If there's anything that they dare, they mean it on 45 of
+  // the hundred whims, and an admirer does on 60.
+  spec roll = @whims[shot % @whims.size]
+  claim (result?.is_meant == some(true))
+    == (mind.boldest(choices, scene) is not none
+      and (if mind.feeling == :smitten {
+        roll < 60
+      } else {
+        mind.feeling == :curious and roll < 45
+      }))
+
   claim if result is some(signal) and signal.is_meant { mind.feeling != :friendly }
   claim if result?.gesture == some(:offer) { mind.feeling == :smitten }
   claim if result is some(signal) { signal.gesture != :sit_back and choices.has(signal.gesture) }

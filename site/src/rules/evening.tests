@@ -73,6 +73,25 @@ test "small events turn curiosity into more, but the same one twice does nothing
   expect date.feeling() == :smitten and date.companion.arrived == :curious
 }
 
+// The shots in which they mean a gesture, if you sit the whole film out.
+fn signals_unprompted(ticket: Int) -> List<Int> {
+  beats = played_out(ticket, []).beats()
+  List.filled_by(20, at => at + 1).filter(shot => beats[shot - 1].signal?.is_meant else false)
+}
+
+test "Wren is curious, and sends four signals to someone who only sits there" {
+  guest = for_ticket(3).companion
+  expect guest.name == "Wren" and guest.arrived == :curious
+  expect signals_unprompted(3) == [6, 10, 13, 15]
+}
+
+test "hardly anyone curious goes a whole evening without a signal" {
+  tickets = List
+    .filled_by(400, at => at + 1)
+    .filter(ticket => for_ticket(ticket).companion.arrived == :curious)
+  expect tickets[..100].count(ticket => signals_unprompted(ticket).is_empty()) <= 2
+}
+
 test "a first shared laugh counts, even if it also answers a risk for the second time" {
   var date = staged(:smitten, [:dull, :romance, :joke], whims: [eager])
   play(edit date, [none, :glance, :lean])

@@ -152,6 +152,9 @@ pub fn Mind.boldest(self, choices: [Gesture], scene: Scene) -> Gesture? {
   claim if result is some(gesture) { gesture != :sit_back and choices.has(gesture) }
   claim if result == some(:offer) { @feeling == :smitten }
 
+  // However unsure they are, anyone who's more than a friend dares to lean in a fright.
+  claim if @feeling != :friendly and scene == :fright and choices.has(:lean) { result is not none }
+
   choices.filter(gesture => @dares(gesture, scene)).max_by(gesture => meaning(gesture, scene))
 }
 
