@@ -31,6 +31,12 @@ pub type Evening {
   claim @past.size < @film.shots.size and @now.scene == @film.shots[@past.size].scene()
   claim @away_for >= 0 and (@away_for > 0) == (@theirs.posture == :away)
   claim if @away_for > 0 { @theirs == withdrawn }
+  // Someone who has drawn away stays away for all the time that the record calls for. This binds
+  // every function here, whether or not it's a method.
+  claim every at, beat in @past {
+    @away_for >= time_owed(beat, @past[..at]) - (@past.size - at)
+  }
+  claim @away_for >= time_owed(@now, @past)
   claim @yours.posture != :away
   claim if @now.move is none and not @is_over { @now.event is none }
   // However long you hide behind the film, they never do more than wonder whether you like them.
@@ -73,6 +79,12 @@ pub type Evening {
   }
 
 spec fn total_shift(beats: [Beat]) -> Int { beats.sum(beat => beat.shift()) }
+
+// For how many changes of shot this beat keeps them away.
+spec fn time_owed(beat: Beat, earlier: [Beat]) -> Int {
+  if beat.move?.reaction != some(:drew_away) { return 0 }
+  (if beat.feeling == :smitten { 2 } else { 3 }) + 2 * tally(:crowded, earlier)
+}
 
 spec fn has_a_true_event(beat: Beat) -> Bool {
   if beat.event is some(event) { beat.bears_out(event) } else { true }
