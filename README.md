@@ -55,6 +55,10 @@ Indexes and sums that the compiler can't prove safe are checked at run time.
 **When they draw away, you can't close the gap.**
 - Drawing away widens the gap, and lasts at least through the next shot. All that you can do is give
   them room, or nothing. Neither moves them, narrows the gap or brings them back any sooner.
+- They stay away for two changes of shot if they're smitten and three if not, and two more for each
+  time that it has happened before. No function can make an evening in which they're back sooner.
+- The page keeps only a diary of your moves, and works the evening out from that. Each entry is just
+  one gesture or one change of shot, and none takes back a gesture.
 - If they're away in the last shot, they're still away outside. Whatever you say, the ending is Room
   to Breathe, and the two of you are given the widest spacing in the street.
 - If they only want a friend, nothing that you say gives a romantic ending or a close spacing.

@@ -2,6 +2,7 @@
 import router
 import ./art/look
 import ./keepsakes
+import ./rules/diary { Diary }
 import ./rules/ending { Parting }
 import ./rules/evening { Evening }
 import ./rules/gestures { Gesture }
@@ -20,16 +21,19 @@ pub type Finished = Evening where it.is_over
 pub type Phase = lobby | film | corner | walk_home(Finished, Parting)
 
 pub var ticket = ticket_in_address() else any_ticket()
-var date = evening.for_ticket(@ticket)
 var has_begun = false
-var last_words: Parting? = none
+var played = Diary()
+
+// The evening isn't a var, so a control can change it only by what it writes in the diary.
+live start = evening.for_ticket(@ticket)
+live date = @played.evening(@start)
 
 pub live seen = sight.of(@date)
 pub live your_look = look.generate(keepsakes.look_seed)
 pub live their_look = look.generate(@ticket)
 
 // The buttons are drawn from this, so that they don't change their words under your finger.
-pub var as_shot_began = sight.of(@date)
+pub live as_shot_began = sight.of(@played.as_shot_began(@start))
 
 var seconds_left = shot_seconds
 
@@ -37,7 +41,7 @@ var seconds_left = shot_seconds
 pub var is_paused = false
 pub var shows_help = false
 
-pub live phase: Phase = match @last_words {
+pub live phase: Phase = match @played.parting {
   _ if not @date.is_over => if @has_begun { :film } else { :lobby }
   some(parting) => :walk_home(@date, parting)
   none => :corner
@@ -94,28 +98,26 @@ pub fn set_help(is_shown: Bool) { @shows_help = is_shown }
 
 pub fn make(gesture: Gesture) {
   if @date.obstacle(gesture) is not none { return }
-  @date.act(gesture)
+  @played.make(gesture)
   @seconds_left = max(@seconds_left, reaction_seconds)
 }
 
 pub fn next_shot() {
-  @date.advance()
-  @as_shot_began = sight.of(@date)
+  if @date.is_over { return }
+  @played.next_shot()
   @seconds_left = shot_seconds
 }
 
 pub fn part_with(parting: Parting) {
-  @last_words = parting
+  @played.part_with(parting)
   keepsakes.remember(ending.of(@date, parting))
   Window.scroll("html", 0, 0)
 }
 
 pub fn go_again(new_ticket: Int) {
   @ticket = new_ticket
-  @date = evening.for_ticket(new_ticket)
-  @as_shot_began = sight.of(@date)
   @has_begun = false
-  @last_words = none
+  @played = Diary()
   router.replace("?ticket={new_ticket}")
   Window.scroll("html", 0, 0)
   Window.focus("begin")

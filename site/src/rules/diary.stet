@@ -1,0 +1,80 @@
+// All that you've done in an evening. The evening itself is worked out from this and its ticket, so
+// nothing else can change it.
+import ./ending { Parting }
+import ./evening { Evening }
+import ./gestures { Gesture }
+
+// `shots` has your gesture, if any, for each shot that's over. `gesture` is for the one on the
+// screen.
+pub type Diary {
+  shots: List<Gesture?> = [],
+  gesture: Gesture? = none,
+  pub readonly parting: Parting? = none,
+}
+  // No gesture is ever taken back, or moved to another shot.
+  claim every pub method {
+    @shots[..old @shots.size] == old @shots
+      and (old @gesture is none or (@shots + [@gesture])[old @shots.size] == old @gesture)
+  }
+
+pub fn Diary.new() -> Diary { Diary {} }
+
+pub fn Diary.make(edit self, gesture: Gesture) {
+  // In the evening that comes of it, that's one gesture and nothing else.
+  claim if old @gesture is none {
+    every start: Evening {
+      @evening(start) == with_gesture((old self).evening(start), gesture)
+    }
+  }
+
+  if @gesture is none { @gesture = gesture }
+}
+
+pub fn Diary.next_shot(edit self) {
+  // And this is one change of shot.
+  claim every start: Evening { @evening(start) == advanced((old self).evening(start)) }
+
+  @shots.push(@gesture)
+  @gesture = none
+}
+
+pub fn Diary.part_with(edit self, parting: Parting) {
+  claim every start: Evening { @evening(start) == (old self).evening(start) }
+
+  @parting = parting
+}
+
+// `start` is the evening as it was in the lobby.
+pub fn Diary.evening(self, start: Evening) -> Evening {
+  with_gesture(@as_shot_began(start), @gesture)
+}
+
+pub fn Diary.as_shot_began(self, start: Evening) -> Evening {
+  claim result == replayed(start, @shots)
+
+  var date = start
+  for at, gesture in @shots {
+    invariant date == replayed(start, @shots[..at])
+
+    date = advanced(with_gesture(date, gesture))
+  }
+
+  date
+}
+
+spec fn replayed(start: Evening, shots: [Gesture?]) -> Evening {
+  if shots.is_empty() { return start }
+  advanced(with_gesture(replayed(start, shots[..shots.size - 1]), shots[shots.size - 1]))
+}
+
+fn with_gesture(take before: Evening, gesture: Gesture?) -> Evening {
+  var date = before
+  if gesture is some(made) { date.act(made) }
+  date
+}
+
+fn advanced(take before: Evening) -> Evening {
+  var date = before
+  date.advance()
+  date
+}
