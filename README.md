@@ -58,7 +58,8 @@ Indexes and sums that the compiler can't prove safe are checked at run time.
 - They stay away for two changes of shot if they're smitten and three if not, and two more for each
   time that it has happened before. No function can make an evening in which they're back sooner.
 - The page keeps only a diary of your moves, and works the evening out from that. Each entry is just
-  one gesture or one change of shot, and none takes back a gesture.
+  one gesture or one change of shot, and none takes back a gesture. A diary that's saved reads back
+  exactly.
 - If they're away in the last shot, they're still away outside. Whatever you say, the ending is Room
   to Breathe, and the two of you are given the widest spacing in the street.
 - If they only want a friend, nothing that you say gives a romantic ending or a close spacing.
@@ -106,7 +107,9 @@ These are only tested:
   faces in Chromium
 - the words themselves, by samples of the captions and of each feeling's thoughts
 - the charts as drawn, and the counts that you're reminded of outside
-- the clock, the keys, saving, and fitting on a phone
+- that a reload or a second tab returns to the kept evening, that a damaged save opens a lobby, and
+  that no other button or key writes in the diary
+- the clock, the keys, the keepsakes, and fitting on a phone
 
 The sound is tested only for playing without an error. Nobody has listened to it.
 
@@ -138,6 +141,10 @@ The sound is tested only for playing without an error. Nobody has listened to it
 - Ignoring a risk makes them less sure of you, but only cools them if their gesture said a great deal.
 - Hand in hand, they stop pleading the film for their own gestures too. The buttons and the caption's
   tag still name each excuse, since it still sets the weight.
+- A resumed shot has its full eight seconds again, which is no more than pausing gives you.
+- Two tabs on the same ticket share one evening. A move in one shows in the other, and pauses it.
+- If a move can't be saved, you're told once and the kept evening is dropped, since going back to an
+  older save would take back a gesture. A save that nobody could have played counts as unreadable.
 - Leaving your hand on the armrest is a gesture, and takes nerve. If you do nothing it creeps home.
 
 ## The code
@@ -146,11 +153,11 @@ All of it is in site/src.
 
 | Where | What |
 |-|-|
-| rules/ | The game, with no vars or views. Start at gestures.stet, and then read mind.stet, evening.stet and sight.stet |
+| rules/ | The game, with no vars or views. Start at gestures.stet, and then read mind.stet, evening.stet, sight.stet and diary.stet |
 | words/ | The captions and the monologues |
 | art/, sound/ | The SVG pictures, and the score |
 | views/ | The screens |
-| cinema.stet, keepsakes.stet, keys.stet | The page's state and clock, what's saved, and the shortcuts |
+| cinema.stet, keepsakes.stet, keys.stet | The page's state, clock and kept evening, what else is saved, and the shortcuts |
 
 The page uses Stet's look, icons, dialog, toasts, tooltips and shortcuts. It leaves out
 extra/data_table, since the monologues are a story to read in order, with nothing to sort, search or

@@ -1,5 +1,8 @@
 // The page's state: tonight's evening, and how far it has got.
+import json { Json }
 import router
+import storage
+import widgets/toasts
 import ./art/look
 import ./keepsakes
 import ./rules/diary { Diary }
@@ -20,9 +23,19 @@ pub type Finished = Evening where it.is_over
 // Only the walk home is given the evening itself, with all that they felt.
 pub type Phase = lobby | film | corner | walk_home(Finished, Parting)
 
+// The browser keeps one evening, the latest played. It has only your moves, and none of their
+// feelings.
+data Kept { ticket: Int, diary: Diary }
+Kept is Json
+
+const kept_key = "evening"
+
+// Stet's notice of a failed save would cover the buttons after every move, so `keep` says it once.
+live kept = storage.slot<Kept?>(kept_key, none, shows_notice: false, on.outside_change: resume())
+
 pub var ticket = ticket_in_address() else any_ticket()
-var has_begun = false
-var played = Diary()
+var has_begun = kept_for_the_address() is not none
+var played = kept_for_the_address() else Diary()
 
 // The evening isn't a var, so a control can change it only by what it writes in the diary.
 live start = evening.for_ticket(@ticket)
@@ -37,15 +50,16 @@ pub live as_shot_began = sight.of(@played.as_shot_began(@start))
 
 var seconds_left = shot_seconds
 
-// A paused film waits at each shot for as long as you like, and you can still make your move.
-pub var is_paused = false
-pub var shows_help = false
-
 pub live phase: Phase = match @played.parting {
   _ if not @date.is_over => if @has_begun { :film } else { :lobby }
   some(parting) => :walk_home(@date, parting)
   none => :corner
 }
+
+// A paused film waits at each shot for as long as you like, and you can still make your move. One
+// that's resumed starts paused.
+pub var is_paused = @phase == :film
+pub var shows_help = false
 
 // The first shot always waits, so that there's time to read the buttons.
 pub live is_rolling =
@@ -80,7 +94,10 @@ task play_score {
 task follow_the_address {
   restart on router.url
 
-  if ticket_in_address() is some(named) and named != @ticket { go_again(named) }
+  if ticket_in_address() is some(named) and named != @ticket {
+    enter_the_lobby(named)
+    resume()
+  }
 }
 
 fn ticket_in_address() -> Int? {
@@ -88,9 +105,45 @@ fn ticket_in_address() -> Int? {
   if 1 <= number <= highest_ticket { number } else { none }
 }
 
+fn kept_for_the_address() -> Diary? {
+  // After a failed save, the slot still holds an evening that the browser doesn't.
+  if @kept.has_failed { return none }
+  named = try ticket_in_address()
+  found = try @kept.value
+  if found.ticket != named or not found.diary.is_possible(evening.for_ticket(named)) { return none }
+  found.diary
+}
+
+// A second tab on the same evening keeps up by this too, so that it can't undo the first one's
+// moves.
+fn resume() {
+  @played = kept_for_the_address() else return
+  @has_begun = true
+  @seconds_left = shot_seconds
+  if @phase == :film { @is_paused = true }
+}
+
+fn keep() {
+  had_failed = @kept.has_failed
+  @kept.set(Kept { ticket: @ticket, diary: @played })
+  if not @kept.has_failed { return }
+
+  // Going back to an older save would take back a gesture.
+  discard()
+  if not had_failed {
+    toasts.show("This browser can't keep the evening, so a reload will lose it.")
+  }
+}
+
+fn discard() { _ = Storage.set(:local, kept_key, none) }
+
 pub fn any_ticket() -> Int { 1 + Random.below(highest_ticket) }
 
-pub fn dim_the_lights() { @has_begun = true }
+pub fn dim_the_lights() {
+  @has_begun = true
+  router.replace("?ticket={@ticket}")
+  keep()
+}
 
 pub fn set_paused(is_paused: Bool) { @is_paused = is_paused }
 
@@ -99,22 +152,30 @@ pub fn set_help(is_shown: Bool) { @shows_help = is_shown }
 pub fn make(gesture: Gesture) {
   if @date.obstacle(gesture) is not none { return }
   @played.make(gesture)
+  keep()
   @seconds_left = max(@seconds_left, reaction_seconds)
 }
 
 pub fn next_shot() {
   if @date.is_over { return }
   @played.next_shot()
+  keep()
   @seconds_left = shot_seconds
 }
 
 pub fn part_with(parting: Parting) {
   @played.part_with(parting)
+  keep()
   keepsakes.remember(ending.of(@date, parting))
   Window.scroll("html", 0, 0)
 }
 
 pub fn go_again(new_ticket: Int) {
+  discard()
+  enter_the_lobby(new_ticket)
+}
+
+fn enter_the_lobby(new_ticket: Int) {
   @ticket = new_ticket
   @has_begun = false
   @played = Diary()

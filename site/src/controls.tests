@@ -38,6 +38,8 @@ fn press_everything_else(tab: BrowserTab) {
   wait(1m)
   tab.show()
   expect evening_shown(tab) == before
+  tab.reload()
+  expect evening_shown(tab) == before
 }
 
 test "no other control changes the evening, or brings Jules back before shot 7" {

@@ -108,15 +108,17 @@ fn expect_the_walk_home(tab: BrowserTab, date: Evening, parting: Parting) {
 }
 
 // A key of 0 sits the shot out.
-fn play_both(ticket: Int, keys: [Int], parting: Parting) {
+fn play_both(ticket: Int, keys: [Int], parting: Parting, reloads: Bool = false) {
   tab = begin(ticket)
   tab.press("p")
   var date = evening.for_ticket(ticket)
   for key in keys {
+    if reloads { tab.reload() }
     expect_the_shot(tab, date)
     if key > 0 {
       tab.press("{key}")
       date.act(gestures_by_key(date)[key - 1])
+      if reloads { tab.reload() }
       expect_the_shot(tab, date)
     }
 
@@ -125,8 +127,10 @@ fn play_both(ticket: Int, keys: [Int], parting: Parting) {
   }
 
   expect date.is_over
+  if reloads { tab.reload() }
   expect_the_corner(tab, date)
   say(tab, parting.label)
+  if reloads { tab.reload() }
   expect_the_walk_home(tab, date, parting)
 }
 
@@ -142,4 +146,11 @@ test "the page shows what the rules say, and names no feeling until the walk hom
 // Random keys are too clumsy to get this far.
 test "it does so when you end up hand in hand" {
   play_both(2, hand_taken.bytes.map(key => Int(key.to_digit(10) else 0)), :goodnight)
+}
+
+test "it does so when the page is reloaded after every step" {
+  set_time_limit(120s)
+  ticket = each(1..=3)
+  var rng = random.stream(ticket, 3)
+  play_both(ticket, List.filled_by(20, _ => rng.below(7)), Parting.all[ticket % 3], reloads: true)
 }

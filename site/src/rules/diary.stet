@@ -1,5 +1,6 @@
 // All that you've done in an evening. The evening itself is worked out from this and its ticket, so
 // nothing else can change it.
+import json { Json }
 import ./ending { Parting }
 import ./evening { Evening }
 import ./gestures { Gesture }
@@ -7,7 +8,7 @@ import ./gestures { Gesture }
 // `shots` has your gesture, if any, for each shot that's over. `gesture` is for the one on the
 // screen.
 pub type Diary {
-  shots: List<Gesture?> = [],
+  shots: List<Gesture?>,
   gesture: Gesture? = none,
   pub readonly parting: Parting? = none,
 }
@@ -17,7 +18,14 @@ pub type Diary {
       and (old @gesture is none or (@shots + [@gesture])[old @shots.size] == old @gesture)
   }
 
-pub fn Diary.new() -> Diary { Diary {} }
+pub Diary is Json
+
+// What's saved is read back exactly, so an evening goes on from it just as it would have.
+pub proof fn reads_back(diary: Diary) {
+  claim json.try_decode<Diary>(json.encode(diary)) == some(diary)
+}
+
+pub fn Diary.new() -> Diary { Diary { shots: [] } }
 
 pub fn Diary.make(edit self, gesture: Gesture) {
   // In the evening that comes of it, that's one gesture and nothing else.
@@ -60,6 +68,18 @@ pub fn Diary.as_shot_began(self, start: Evening) -> Evening {
   }
 
   date
+}
+
+// Whether someone could really have played this, which a damaged save needn't be.
+pub fn Diary.is_possible(self, start: Evening) -> Bool {
+  if @shots.size > start.film.shots.size { return false }
+  date = @evening(start)
+  made = date.beats().map(beat => beat.your_gesture())
+  if date.is_over {
+    made == @shots and @gesture is none
+  } else {
+    made == @shots + [@gesture] and @parting is none
+  }
 }
 
 spec fn replayed(start: Evening, shots: [Gesture?]) -> Evening {

@@ -1,4 +1,5 @@
 // How the evening ends, given what you say outside the cinema.
+import json { Json }
 import ./evening { Evening }
 import ./mind { Feeling }
 
@@ -7,6 +8,8 @@ pub table Parting | label: Str              | words: Str {
   friends         | "Offer to be friends"   | "That was fun. We make good film buddies."
   goodnight       | "Just say goodnight"    | "Well. Goodnight, then."
 }
+
+pub Parting is Json
 
 pub table Ending     | title: Str              | is_romance: Bool {
   long_way_home      | "The Long Way Home"     | true

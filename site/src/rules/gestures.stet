@@ -1,4 +1,5 @@
 // What a gesture says. That depends on how bold it is, and on the excuse that the film gives it.
+import json { Json }
 
 // The kinds of thing that can be on the screen.
 pub table Scene | label: Str {
@@ -22,6 +23,8 @@ pub table Gesture | boldness: Int {
   offer           | 5
   sit_back        | 2
 }
+
+pub Gesture is Json
 
 // The weaker the excuse, the more of a gesture it leaves exposed.
 pub table Excuse | exposure: Int | label: Str {
