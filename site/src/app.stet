@@ -12,7 +12,15 @@ import ./views/stage { Stage }
 import ./views/top_bar { TopBar }
 
 view Page() {
-  <div class="dark page" on.keydown={keys.press(event)}>
+  <div
+    class="dark page"
+    role="presentation"
+    on.click={cinema.allow_sound()}
+    on.keydown={
+      cinema.allow_sound()
+      keys.press(event)
+    }
+  >
     <TopBar/>
     if cinema.shows_help { <Help/> }
     match cinema.phase {

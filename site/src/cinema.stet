@@ -82,7 +82,10 @@ task run_projector {
 }
 
 live shot_number = @date.past.size
-live is_audible = @phase == :film and not keepsakes.is_muted
+
+// A browser allows no sound until a click or a key press, and a reload comes with neither.
+var may_sound = false
+live is_audible = @may_sound and @phase == :film and not keepsakes.is_muted
 
 task play_score {
   restart on @shot_number, @is_audible
@@ -97,6 +100,7 @@ task follow_the_address {
   if ticket_in_address() is some(named) and named != @ticket {
     enter_the_lobby(named)
     resume()
+    if not @has_begun { Window.focus("begin") }
   }
 }
 
@@ -145,6 +149,8 @@ pub fn dim_the_lights() {
   keep()
 }
 
+pub fn allow_sound() { @may_sound = true }
+
 pub fn set_paused(is_paused: Bool) { @is_paused = is_paused }
 
 pub fn set_help(is_shown: Bool) { @shows_help = is_shown }
@@ -173,6 +179,7 @@ pub fn part_with(parting: Parting) {
 pub fn go_again(new_ticket: Int) {
   discard()
   enter_the_lobby(new_ticket)
+  Window.focus("begin")
 }
 
 fn enter_the_lobby(new_ticket: Int) {
@@ -181,5 +188,4 @@ fn enter_the_lobby(new_ticket: Int) {
   @played = Diary()
   router.replace("?ticket={new_ticket}")
   Window.scroll("html", 0, 0)
-  Window.focus("begin")
 }

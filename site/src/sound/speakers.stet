@@ -17,15 +17,6 @@ pub fn play(scene: Scene) {
   output.connect(context.destination)
   for note in score.cue(scene) { schedule(note, context, output) }
   @fader = output
-  if context.state == :suspended { wake(context) }
-}
-
-// After a reload the first cue comes before any click, and the browser then starts out silent.
-action wake(context: AudioContext) {
-  restart if running
-
-  // If it still refuses, the next cue asks again.
-  await context.resume() catch _ {}
 }
 
 pub fn hush() {
