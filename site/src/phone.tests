@@ -1,16 +1,27 @@
 // Measures the film on small screens, in a real browser.
-import test_tabs { BoundingBox, BrowserTab, css }
-import ./visitor { begin, play }
+import test_tabs { BoundingBox, BrowserTab, css, open_blank_tab }
+import ./visitor { hand_taken, play }
 
 with test_tabs
 
 const phones: List<(Int, Int)> = [(844, 390), (320, 568), (667, 375), (375, 667)]
 
-// With nothing animated, each picture is at rest as soon as it's drawn.
-fn on_a_screen(size: (Int, Int), ticket: Int) -> (BrowserTab, BoundingBox) {
-  tab = begin(ticket)
+// These are other phones, with and without the browser's own bars, and tablets and small windows.
+const other_screens: List<(Int, Int)> = [
+  (568, 320), (740, 360), (844, 340), (932, 430), (375, 553), (360, 640), (320, 740), (390, 720),
+  (412, 915), (600, 600), (768, 1024), (800, 600), (860, 861), (1024, 600),
+]
+
+// Stet's look makes text and controls larger on a touch screen. With nothing animated, each picture
+// is at rest as soon as it's drawn.
+fn on_a_screen(size: (Int, Int), ticket: Int, has_touch: Bool) -> (BrowserTab, BoundingBox) {
+  tab = open_blank_tab()
+  if has_touch { tab.add_touch_screen() }
   tab.resize(size.0, size.1)
   tab.set_reduced_motion(true)
+  tab.visit("/?ticket={ticket}")
+  tab.click("Turn the sound off")
+  tab.click("Dim the lights")
   (tab, BoundingBox { x: 0.0, y: 0.0, width: F64(size.0), height: F64(size.1) })
 }
 
@@ -23,14 +34,46 @@ fn is_inside(box: BoundingBox, frame: BoundingBox) -> Bool {
     and box.y + box.height <= frame.y + frame.height + slack
 }
 
+fn outside(boxes: [BoundingBox], frames: [BoundingBox]) -> List<BoundingBox> {
+  boxes.filter(box => not frames.any(frame => is_inside(box, frame)))
+}
+
+fn overlapping(boxes: [BoundingBox]) -> List<BoundingBox> {
+  boxes.filter(box => boxes.count(other => other.overlaps(box)) > 1)
+}
+
+const words = ".scene, .waiting, .subtitle, .name, .caption p, .nerve > *, h1, .reel small"
+const faces_and_hands = ".seats .head > ellipse:last-of-type, .seats .hand"
+
 fn expect_it_fits(tab: BrowserTab, window: BoundingBox) {
-  parts = tab.bounding_boxes(css(".scene, .subtitle, .seats, .caption, .hearts, .choices button"))
-  expect parts.size == 12 and parts.filter(part => not is_inside(part, window)) == []
+  // Nothing has to be scrolled to.
+  frames = tab.bounding_boxes(css(".page, .stage, .screen, .audience, .seats"))
+  expect outside(frames, [window]) == [] and not tab.overflows_horizontally(css("html, .choice"))
+  expect tab.texts(css(".scene, .subtitle, .opening")).size == 3
+
+  // Nothing is cropped, or lies on anything else. Only the two of you may touch.
+  (stage, seats) = (frames[1], frames[4])
+  couple = tab.bounding_boxes(css(faces_and_hands))
+  labels = tab.bounding_boxes(css(words))
+  buttons = tab.bounding_boxes(css("button"))
+  expect couple.size == 6 and outside(couple, [seats]) == [] and is_inside(seats, stage)
+  expect outside(tab.bounding_boxes(css(".scene, .subtitle, .caption p")), [stage]) == []
+  expect outside(labels + buttons, [window]) == [] and overlapping(labels + buttons) == []
+  expect not couple.any(part => (labels + buttons).any(label => label.overlaps(part)))
+
+  // The top bar has three buttons besides your seven.
+  expect buttons.size == 10 and buttons.all(button => min(button.width, button.height) >= 40.0)
+
+  // Each gesture shows all that it has to say, which includes its weight and its cost.
+  details = ".choice :is(strong, .alibi, .says, .cost, .gauge)"
+  shown = tab.bounding_boxes(css(details))
+  expect shown.size == tab.count(css(".choice :is(strong, span:not(.about))"))
+  expect outside(shown, buttons) == [] and overlapping(shown) == []
 }
 
 test "on a small phone, a silence fits before and after a glance" {
   set_time_limit(120s)
-  (tab, window) = on_a_screen(phones[each(0..4)], 2)
+  (tab, window) = on_a_screen(phones[each(0..4)], 2, each(false, true))
   play(tab, "1144")
   expect tab.texts(css(".scene, .opening")) == ["Silence", "Indy is watching the film."]
   expect tab.count(css(".hearts .full")) == 2 and tab.count(css(".hearts .spent")) == 2
@@ -38,4 +81,34 @@ test "on a small phone, a silence fits before and after a glance" {
   tab.press("1")
   expect tab.is_visible("Indy smiles, and looks right back.")
   expect_it_fits(tab, window)
+}
+
+// In the first evening you hold hands. In the second they draw away and come back, and it has the
+// longest subtitle, and the longest caption that a search could find.
+test "on a small phone, every shot fits before and after your gesture" {
+  set_time_limit(120s)
+  (ticket, keys, has_touch) = each((2, hand_taken, false), (80, ".66.233..14146..44..", true))
+  (tab, window) = on_a_screen(phones[each(0..4)], ticket, has_touch)
+  expect_it_fits(tab, window)
+  tab.press("p")
+  for key in keys.chars {
+    expect_it_fits(tab, window)
+    if key != '.' {
+      tab.press("{key}")
+      expect_it_fits(tab, window)
+    }
+
+    tab.press("right")
+  }
+}
+
+test "it fits on the sizes around those too" {
+  set_time_limit(120s)
+  (tab, window) = on_a_screen((320, 568), 2, each(false, true))
+  play(tab, "1144.33")
+  tab.press("4")
+  for (width, height) in other_screens {
+    tab.resize(width, height)
+    expect_it_fits(tab, BoundingBox { ..window, width: F64(width), height: F64(height) })
+  }
 }
