@@ -109,7 +109,9 @@ These are only tested:
 - the charts as drawn, and the counts that you're reminded of outside
 - that a reload or a second tab returns to the kept evening, that a damaged save opens a lobby, and
   that no other button or key writes in the diary
-- the clock, the keys, the keepsakes, and fitting on a phone
+- that the film fits a phone, by measuring two whole evenings at each of the four sizes in Chromium,
+  in whatever fonts it has. test/text_size.py checks the size of the text
+- the clock, the keys and the keepsakes
 
 The sound is tested only for playing without an error. Nobody has listened to it.
 

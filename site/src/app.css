@@ -7,3 +7,15 @@
   .page { padding: 0 8px 12px }
   .auditorium { grid-template-columns: minmax(0, 1fr); gap: 8px; height: auto }
 }
+
+/* On a small screen the film has exactly the window, since the clock won't wait while you scroll.
+   The buttons take the room that they need, and the pictures get the rest. */
+@media (max-width: 860px), (max-height: 601px) {
+  .in-film { display: flex; flex-direction: column; height: 100dvh; min-height: 500px; padding: 0 4px 5px }
+  .in-film .auditorium { flex: 1; grid-template: minmax(0, auto) 1fr / minmax(0, 1fr); gap: 4px; height: auto; min-height: 0 }
+
+  @media (orientation: landscape) {
+    .in-film { min-height: 300px }
+    .in-film .auditorium { grid-template: minmax(0, 1fr) / minmax(0, 1fr) clamp(19rem, 48%, 26rem); gap: 6px }
+  }
+}

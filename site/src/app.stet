@@ -14,6 +14,7 @@ import ./views/top_bar { TopBar }
 view Page() {
   <div
     class="dark page"
+    class.in-film={cinema.phase == :film}
     role="presentation"
     on.click={cinema.allow_sound()}
     on.keydown={

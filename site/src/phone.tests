@@ -74,6 +74,7 @@ fn expect_it_fits(tab: BrowserTab, window: BoundingBox) {
 test "on a small phone, a silence fits before and after a glance" {
   set_time_limit(120s)
   (tab, window) = on_a_screen(phones[each(0..4)], 2, each(false, true))
+  tab.press("p")
   play(tab, "1144")
   expect tab.texts(css(".scene, .opening")) == ["Silence", "Indy is watching the film."]
   expect tab.count(css(".hearts .full")) == 2 and tab.count(css(".hearts .spent")) == 2
@@ -83,12 +84,7 @@ test "on a small phone, a silence fits before and after a glance" {
   expect_it_fits(tab, window)
 }
 
-// In the first evening you hold hands. In the second they draw away and come back, and it has the
-// longest subtitle, and the longest caption that a search could find.
-test "on a small phone, every shot fits before and after your gesture" {
-  set_time_limit(120s)
-  (ticket, keys, has_touch) = each((2, hand_taken, false), (80, ".66.233..14146..44..", true))
-  (tab, window) = on_a_screen(phones[each(0..4)], ticket, has_touch)
+fn expect_every_shot_fits(tab: BrowserTab, window: BoundingBox, keys: Str) {
   expect_it_fits(tab, window)
   tab.press("p")
   for key in keys.chars {
@@ -102,10 +98,26 @@ test "on a small phone, every shot fits before and after your gesture" {
   }
 }
 
+test "on a small phone, every shot fits in an evening that ends hand in hand" {
+  set_time_limit(120s)
+  (tab, window) = on_a_screen(phones[each(0..4)], 2, false)
+  expect_every_shot_fits(tab, window, hand_taken)
+}
+
+// Robin's evening has the longest subtitle, and the longest caption that a search could find.
+test "on a small phone, every shot fits in an evening where they draw away and come back" {
+  set_time_limit(120s)
+  (tab, window) = on_a_screen(phones[each(0..4)], 80, true)
+  expect_every_shot_fits(tab, window, ".66.233..14146..44..")
+}
+
+// These are the shots where they're drawn farthest out, and where the caption is longest.
 test "it fits on the sizes around those too" {
   set_time_limit(120s)
-  (tab, window) = on_a_screen((320, 568), 2, each(false, true))
-  play(tab, "1144.33")
+  (keys, has_touch) = each((".66.233..14146", false), (".66.233..14146..", true))
+  (tab, window) = on_a_screen((320, 568), 80, has_touch)
+  tab.press("p")
+  play(tab, keys)
   tab.press("4")
   for (width, height) in other_screens {
     tab.resize(width, height)

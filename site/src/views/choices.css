@@ -27,12 +27,26 @@
 
 .next { min-height: 2.9rem }
 
-@media (max-width: 860px) {
-  .choices { grid-template: auto repeat(3, minmax(4.1rem, auto)) auto / 1fr 1fr; gap: 6px }
+@media (max-width: 860px), (max-height: 601px) {
+  .choices { grid-template: auto repeat(3, minmax(4.1rem, auto)) auto / 1fr 1fr; gap: 6px; min-height: auto }
   .nerve, .next { grid-column: 1 / -1 }
   .choice { gap: 0; padding-inline: 10px }
   .choice kbd { display: none }
   .choice strong { font-size: 0.9rem; line-height: 1.25 }
-  .about { flex-direction: column; font-size: 0.76rem; line-height: 1.25 }
-  .cost { top: auto; bottom: 12px; right: 8px; font-size: 0.75rem }
+  .about { flex-wrap: wrap; align-items: center; gap: 0 4px; font-size: 0.76rem; line-height: 1.25 }
+  .alibi { flex-basis: 100% }
+  .cost { position: static; font-size: 0.75rem }
+}
+
+/* With less room still, your nerve shares the last row. */
+@media (max-width: 374px), (max-width: 860px) and (max-height: 719px), (max-height: 601px) {
+  .choices { grid-template-rows: repeat(3, minmax(3.3rem, 1fr)) auto; gap: 4px }
+  .nerve { grid-area: 4 / 1; flex-wrap: wrap; align-content: center; gap: 0 6px; padding: 0 2px; font-size: 0.875rem; line-height: 1.25 }
+  .nerve small { flex-basis: 100%; font-size: 0.7rem }
+  .hearts { font-size: 1rem }
+  .next { grid-area: 4 / 2; min-height: 40px }
+  .choice { padding: 2px 5px 6px }
+  .choice strong { font-size: clamp(0.78rem, 2.1vmax, 0.9rem); line-height: 1.2 }
+  .about { font-size: 0.7rem; line-height: 1.2 }
+  .cost { font-size: 0.7rem }
 }

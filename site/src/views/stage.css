@@ -38,3 +38,28 @@ p { margin: 0 }
   .caption { min-height: 4.6rem; padding-inline: 8px; font-size: 1rem }
   .aside, .excuse { font-size: 0.78rem }
 }
+
+@media (max-width: 860px), (max-height: 601px) {
+  /* Seats that were any narrower, or any wider, would lose a face or a hand to the cropping. */
+  .running { grid-template-rows: minmax(0, 38vw) minmax(0, 44vw) auto }
+  .running :global(.seats) { max-width: 280cqh; margin: auto }
+
+  /* The names don't shrink with the picture, so they move out of its way. */
+  .running .name { top: 1px; translate: none; padding: 0 6px; font-size: 0.75rem; line-height: 1.2 }
+  .running .name.you { left: 4px }
+  .running .name.them { left: auto; right: 4px }
+
+  .scene, .waiting { top: 5px; padding: 1px 7px }
+  .scene { left: calc(2.6% + 3px) }
+  .waiting { right: calc(2.6% + 3px); max-width: calc(94.8% - 6.5rem); text-align: center }
+
+  @media (orientation: landscape) {
+    .running { grid-template-rows: minmax(0, 1fr) minmax(0, min(21vw, 42dvh)) auto }
+  }
+}
+
+@media (max-width: 374px), (max-width: 860px) and (max-height: 719px), (max-height: 601px) {
+  .subtitle { inset-inline: 3%; padding-inline: 6px }
+  .running .caption { gap: 0; min-height: 4rem; padding: 2px 4px; font-size: 0.875rem; line-height: 1.2 }
+  .excuse { padding: 0 6px; font-size: 0.7rem; vertical-align: 1px }
+}

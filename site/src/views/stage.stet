@@ -11,7 +11,7 @@ import ../words/narration
 pub view Stage() {
   live is_running = cinema.phase == :film
 
-  <section class="stage" aria-label="The cinema">
+  <section class="stage" class.running={@is_running} aria-label="The cinema">
     <div class="screen">
       if @is_running { <Shot seen={cinema.seen}/> } else { <TitleCard seen={cinema.seen}/> }
       if @is_running { <Timer/> }

@@ -5,7 +5,7 @@ import ../keepsakes
 import ../rules/sight { Sight }
 
 pub view TopBar() {
-  <header>
+  <header class.in-film={cinema.phase == :film}>
     <h1>"The Shared Armrest"</h1>
     if cinema.phase == :film { <Reel seen={cinema.seen}/> }
     <div class="tools">
