@@ -33,7 +33,7 @@ Indexes and sums that the compiler can't prove safe are checked at run time.
   fright, until they're as sure as they can be. One is enough to set them wondering.
 - They put a move toward them down to the film only if its excuse is perfect.
 - If they put your gesture down to the film after a risk that said a great deal, they become 5 less
-  sure, every time. The first time in an evening that you let a risk drop, that's the shot's event.
+  sure, every time. That's the shot's event too, unless you've let a risk drop before.
 - How much they can take goes by their feeling. When they're just as sure of you, a friend takes no
   more than someone curious, who takes no more than an admirer. Once they're a little at ease, each
   takes less than the next.
@@ -55,11 +55,11 @@ Indexes and sums that the compiler can't prove safe are checked at run time.
 **When they draw away, you can't close the gap.**
 - Drawing away widens the gap, and lasts at least through the next shot. All that you can do is give
   them room, or nothing. Neither moves them, narrows the gap or brings them back any sooner.
-- They stay away for two changes of shot if they're smitten and three if not, and two more for each
-  time that it has happened before. No function can make an evening in which they're back sooner.
-- The page keeps only a diary of your moves, and works the evening out from that. Each entry is just
-  one gesture or one change of shot, and none takes back a gesture. A diary that's saved reads back
-  exactly.
+- They stay away for at least two changes of shot if they were smitten and three if not, and two more
+  for each time that it has happened before. No function can make an evening where they're back sooner.
+- The evening is worked out from a diary of your moves. Each entry is just one gesture or one change
+  of shot, and none takes back a gesture. A diary's saved text reads back exactly. That the page
+  saves the right diary, and puts no other in its place, is only tested.
 - If they're away in the last shot, they're still away outside. Whatever you say, the ending is Room
   to Breathe, and the two of you are given the widest spacing in the street.
 - If they only want a friend, nothing that you say gives a romantic ending or a close spacing.
@@ -83,8 +83,8 @@ Indexes and sums that the compiler can't prove safe are checked at run time.
   what they really felt, meant or did in that shot. They always say what they made of your
   gesture, and give a reason that fits their own. Where a habit and the film would both explain it,
   they may give either. The lists for your own side go only by what you could see.
-- In a shot that begins hand in hand, neither side's thought about an excused gesture of yours comes
-  from a list about hiding behind the film, and nor does any thought of theirs.
+- In a shot that begins hand in hand, both sides' thoughts about an excused gesture of yours come
+  from lists about sharing it, and none from those about hiding behind the film.
 - An ending that's written for a friend, for someone curious or for an admirer goes only to such a
   person. You only walk home hand in hand if you were holding hands, and they're smitten.
 - The verdict on what they believed follows how sure they ended up. It's "had no idea" only if they
@@ -102,10 +102,11 @@ These are only tested:
 - that a ticket always gives the same evening, and that the page follows the one in its address
 - that patient play does better than hiding or barging in, with simulated players
 - that the page shows the rules' scene, poses, captions, buttons, ending and monologues, and names
-  no feeling early, in 31 whole evenings
+  no feeling early, in 34 whole evenings, three of them reloaded after every step
 - that the pictures agree with the gap, by working out where the hands land, and by measuring the
   faces in Chromium
-- the words themselves, by samples of the captions and of each feeling's thoughts
+- the words themselves, by samples of the captions and of each feeling's thoughts, and by searching
+  the hand-in-hand ones for words of doubt
 - the charts as drawn, and the counts that you're reminded of outside
 - that a reload or a second tab returns to the kept evening, that a damaged save opens a lobby, and
   that no other button or key writes in the diary
@@ -151,7 +152,7 @@ The sound is tested only for playing without an error. Nobody has listened to it
 
 ## The code
 
-All of it is in site/src.
+All of it is in site/src, apart from one script in test/.
 
 | Where | What |
 |-|-|
