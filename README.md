@@ -135,6 +135,37 @@ The sound is tested only for playing without an error. Nobody has listened to it
   buttons, with no scrolling or overlap. Each gesture shows how much it says and what it costs.
   Buttons are at least 40 pixels each way, and text is at least 11.
 
+## Blind dates
+
+A blind date is a harder evening. Choose one in the lobby, or take the walk home's suggestion.
+
+- **It has its own address.** `?ticket=2&blind=1` has ticket 2's film and a companion of its own,
+  always the same, drawn with the usual odds. The ordinary ticket is a different evening, and tells
+  nothing about them. Reloads, second tabs, "Another evening", "Relive this one" and a copied link all
+  stay blind.
+- **You aren't told their habit, or their manner.** Each manner is equally likely, whatever they feel.
+  None changes their habit, how much they can take or what a gesture weighs.
+  - *Straightforward* is how everyone is on an ordinary date.
+  - *Affectionate*: even as a friend, they return every hint toward them that doesn't make them draw
+    away.
+  - *Guarded*: their guard is up while they're less than 30 sure, plus 30 for each time that they've
+    drawn away. That's judged before your gesture counts. While it's up they return nothing, dare only
+    perfectly excused gestures, and are warmed only by being given room. An event that's missed that
+    way can still happen later.
+- **There's a thirteenth ending.** If they're smitten and beside you at the corner with their guard
+  up, asking gives Ask Me Again, which is no romance. Goodnight gives Ships in the Night, however sure
+  they are.
+- **The corner asks for your reading,** in place of its counts. It asks how they feel now, and recalls
+  the first three gestures of their own that had less than a perfect excuse: meant, or only habit?
+  You answer everything before you say your piece, and can change your answers only until then. A
+  reload keeps them, and they never affect the ending.
+- **The walk home marks it,** gives a score, and names the manner and the habit. The monologues are
+  true to the manner, and a row says so if their guard came down or went back up in it.
+- **The browser counts** the blind dates that you've finished, and those read without a mistake. Each
+  blind ticket counts only the first time.
+
+On either kind of date, varied play averages fewer than two repeated lines in a walk home.
+
 ## Decisions
 
 - There are seven events, such as a shared laugh or being crowded, and the walk home names each one
