@@ -1,5 +1,7 @@
+import codec
+import sha256
 import ./gestures { Gesture, Scene, meaning, says }
-import ./helpers { play, staged }
+import ./helpers { after_keys, play, random_keys, staged }
 
 fn endings_of(date: Evening) -> List<Ending> { Parting.all.map(parting => of(date, parting)) }
 
@@ -82,4 +84,23 @@ test "patience does better than hiding or barging in, and a friend can't be won"
   expect 2 * hands_held(:reckless, :smitten) <= hands_held(:patient, :smitten)
   expect hands_held(:hiding, :smitten) == 0
   expect Style.all.all(style => hands_held(style, :friendly) == 0)
+}
+
+// All that happened on a ticket's date, as one line.
+fn log_of(ticket: Int) -> Text {
+  date = after_keys(ticket, random_keys(ticket))
+  shots = date.beats().map(beat => {
+    theirs = "{beat.their_gesture()?.name else ""} {beat.signal?.is_meant else false}"
+    "{theirs} {beat.move?.reaction.name else ""} {beat.event?.name else ""} {beat.sureness}"
+  })
+
+  endings = endings_of(date).map(outcome => Text(outcome.name))
+  "{date.companion.name} {date.nerve} {shots.join(",")} {endings.join(",")}"
+}
+
+// A kept evening is replayed by today's rules, so those have to give what they gave when it was
+// saved. This figure is from before there were blind dates.
+test "five hundred ordinary dates go just as they always have" {
+  logs = List.filled_by(500, at => log_of(at + 1))
+  expect codec.hex(sha256.sha256(logs.join("\n")))[..16] == "fe2b3193605cd05a"
 }

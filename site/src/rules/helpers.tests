@@ -1,3 +1,4 @@
+import random
 import ./companion { Companion, Whim }
 import ./evening { Evening }
 import ./film { Film, Shot }
@@ -51,4 +52,10 @@ pub fn after_keys(ticket: Int, keys: Str) -> Evening {
   }
 
   date
+}
+
+// A key for each shot, where one in seven is a dot. `variation` gives other keys for the same ticket.
+pub fn random_keys(ticket: Int, variation: Int = 0) -> Text {
+  var rng = random.stream(ticket, 10 + variation)
+  List.filled_by(20, _ => ".123456"[rng.below(7)]).utf8_lossy()
 }
