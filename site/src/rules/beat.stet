@@ -18,12 +18,14 @@ pub type Presence = near | hand_in_hand | away | just_back
 
 pub data Move { gesture: Gesture, reaction: Reaction }
 
-// `feeling` is theirs as the shot began, and `sureness` is theirs after all that's in the beat.
+// `feeling` and `is_guard_up` are as the shot began, and `sureness` is theirs after all that's in
+// the beat.
 pub data Beat {
   scene: Scene,
   feeling: Feeling,
   sureness: Sureness,
   presence: Presence = :near,
+  is_guard_up: Bool = false,
   signal: Signal? = none,
   move: Move? = none,
   event: Event? = none,
@@ -94,6 +96,9 @@ pub fn Beat.find_events(self) -> List<Event> {
   // Nothing that you share in the same shot makes up for a dodged risk.
   claim if @you_dodged_a_risk() { result.first() == some(:left_hanging) }
 
+  // While their guard is up, nothing warms them but being given room.
+  claim if @is_guard_up { result.all(event => event.shift < 0 or event == :gave_room) }
+
   // The walk home names each event, so what it says has to have happened. Nor is one missed.
   claim every event: Event { result.has(event) == @bears_out(event) }
 
@@ -101,6 +106,10 @@ pub fn Beat.find_events(self) -> List<Event> {
   if move.reaction == :drew_away { return [:crowded] }
   if move.reaction == :relieved { return [:gave_room] }
   if move.gesture == :sit_back { return @events_if_unanswered() }
+  if @is_guard_up {
+    return if @you_dodged_a_risk() { [:left_hanging] } else { [] }
+  }
+
   shared: List<Event> = match (@scene, move.gesture, @their_gesture()) {
     (_, :popcorn, some(:popcorn)) => [:brushed_fingers]
     (:joke, :glance | :lean, _) => [:laughed_together]
@@ -116,7 +125,8 @@ pub fn Beat.find_events(self) -> List<Event> {
 pub spec fn Beat.bears_out(self, event: Event) -> Bool {
   reaction = @move?.reaction
   are_apart = reaction is some(:drew_away | :relieved)
-  is_welcome = @move is some(move) and move.gesture != :sit_back and not are_apart
+  is_toward = @move is some(move) and move.gesture != :sit_back and not are_apart
+  is_welcome = is_toward and not @is_guard_up
   match event {
     :laughed_together => is_welcome and @scene == :joke and @your_gesture() is some(:glance | :lean)
     :huddled => is_welcome
@@ -127,7 +137,7 @@ pub spec fn Beat.bears_out(self, event: Event) -> Bool {
       is_welcome and @your_gesture() == some(:popcorn) and @their_gesture() == some(:popcorn)
     :answered => is_welcome and @they_took_a_risk() and reaction != some(:excused)
     :gave_room => reaction == some(:relieved)
-    :left_hanging => (not is_welcome or reaction == some(:excused))
+    :left_hanging => (not is_toward or reaction == some(:excused))
       and not are_apart
       and @they_took_a_risk()
       and @their_gesture() is some(theirs)

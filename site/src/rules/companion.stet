@@ -2,9 +2,9 @@
 import random { Rng }
 import ./film { pick }
 import ./gestures { Gesture, Scene, says }
-import ./mind { Feeling, Mind, Signal }
+import ./mind { Feeling, Manner, Mind, Signal }
 
-// Everyone has one gesture that they make for reasons of their own. You're told which.
+// Everyone has one gesture that they make for reasons of their own.
 pub table Habit | gesture: Gesture | tip: Str {
   hungry        | :popcorn         | "skipped dinner, and will go for the popcorn whatever is on"
   lopsided      | :lean            | "is behind a very tall man, and has to lean to see"
@@ -32,8 +32,13 @@ pub type Whim = Int where 0 <= it < 100
 
 // `whims` are dice that were rolled in advance, one for each shot, so nothing is left to chance
 // once the film has begun.
-pub data Companion { name: Text, arrived: Feeling, habit: Habit, whims: List<Whim> }
-  where whims.size >= 1
+pub data Companion {
+  name: Text,
+  arrived: Feeling,
+  habit: Habit,
+  whims: List<Whim>,
+  manner: Manner = :straightforward,
+} where whims.size >= 1
 
 const names: List<Text> = [
   "Robin", "Noor", "Kit", "Jules", "Wren", "Remy", "Ari", "Sasha", "Jun", "Marlo", "Tam", "Indy",

@@ -4,7 +4,7 @@ import ./beat { Beat, Event, Move, Presence }
 import ./companion { Companion, is_reflex }
 import ./film { Film, Shot }
 import ./gestures { Gesture, nerve_needed }
-import ./mind { Feeling, Mind, Reaction, Sureness }
+import ./mind { Feeling, Manner, Mind, Reaction, Sureness }
 import ./pose { Pose, are_holding_hands, at_rest, withdrawn }
 
 pub const most_nerve = 4
@@ -55,6 +55,14 @@ pub type Evening {
   claim if @now.move is not none or @is_over { misses_no_event(@now, @past) }
   // They can be read in every shot, and make no gesture while they're away.
   claim @past.all(beat => is_readable(beat, @companion)) and is_readable(@now, @companion)
+  // The record has their guard as it stood before each shot, and so before your gesture counted.
+  claim every at, beat in @past {
+    beat.is_guard_up == is_guarded_after(@past[..at], @companion.manner)
+  }
+  claim @now.is_guard_up == is_guarded_after(@past, @companion.manner)
+  claim if @now.move is none and not @is_over { @now.sureness == sureness_after(@past) }
+  claim @past.all(beat => is_in_character(beat, @companion.manner))
+    and is_in_character(@now, @companion.manner)
   // Until you move, they're sitting as the record says: it's what the caption is written from.
   claim if @now.move is none { is_shown(@now, @theirs, @yours) }
   // Only someone who's smitten holds out a hand, and they're smitten for as long as they hold
@@ -107,6 +115,34 @@ spec fn is_readable(beat: Beat, guest: Companion) -> Bool {
     and (if signal.is_meant { beat.feeling != :friendly } else { is_explained })
 }
 
+spec fn sureness_after(beats: [Beat]) -> Int {
+  if beats.is_empty() { 0 } else { beats[beats.size - 1].sureness }
+}
+
+pub spec fn is_guarded_after(beats: [Beat], manner: Manner) -> Bool {
+  manner == :guarded and sureness_after(beats) < 30 + 30 * tally(:crowded, beats)
+}
+
+// Whether all that they did in this beat is true to their manner.
+spec fn is_in_character(beat: Beat, manner: Manner) -> Bool {
+  reaction = beat.move?.reaction
+  is_affection = manner == :affectionate
+    and beat.move is some(move)
+    and gestures.says(move.gesture, beat.scene) == :hint
+  holds_back = reaction is not some(:returned | :took_hand)
+    and (beat.shift() <= 0 or reaction == some(:relieved))
+    and (if beat.signal is some(signal) {
+      signal.gesture != :offer
+        and (not signal.is_meant or gestures.excuse(signal.gesture, beat.scene) == :perfect)
+    } else {
+      true
+    })
+
+  (not beat.is_guard_up or holds_back)
+    and (not is_affection or reaction is some(:returned | :drew_away | :let_go | :relieved))
+    and (is_affection or beat.feeling != :friendly or reaction != some(:returned))
+}
+
 spec fn is_shown(beat: Beat, theirs: Pose, yours: Pose) -> Bool {
   (beat.presence == :away) == (theirs.posture == :away)
     and (beat.presence == :hand_in_hand) == (theirs.hand == :open and yours.hand == :open)
@@ -138,7 +174,8 @@ pub fn Evening.new(take feature: Film, take guest: Companion) -> Evening {
   claim result.feeling() == guest.arrived and result.warmth() == guest.arrived.starting_warmth
   claim result.now.sureness == 0
 
-  now = Beat { scene: feature.shots[0].scene(), feeling: guest.arrived, sureness: 0 }
+  is_guard_up = Mind { feeling: guest.arrived, sureness: 0, manner: guest.manner }.is_guard_up()
+  now = Beat { scene: feature.shots[0].scene(), feeling: guest.arrived, sureness: 0, is_guard_up }
   Evening { film: feature, companion: guest, now }
 }
 
@@ -164,10 +201,23 @@ pub fn Evening.feeling(self) -> Feeling {
 fn Evening.state_of_mind(self) -> Mind {
   // They react and signal by how they really feel, and how sure they really are.
   claim result.feeling == @feeling() and result.sureness == @now.sureness
-  claim result.upsets == tally(:crowded, @past)
+  claim result.upsets == tally(:crowded, @past) and result.manner == @companion.manner
 
-  upsets = @past.count(beat => beat.event == some(:crowded))
-  Mind { feeling: @feeling(), sureness: @now.sureness, upsets }
+  Mind {
+    feeling: @feeling(),
+    sureness: @now.sureness,
+    upsets: upsets_in(@past),
+    manner: @companion.manner,
+  }
+}
+
+fn upsets_in(beats: [Beat]) -> Size { beats.count(beat => beat.event == some(:crowded)) }
+
+// Whether their guard is up, after all that has happened so far.
+pub fn Evening.is_guard_up(self) -> Bool {
+  claim result == is_guarded_after(@beats(), @companion.manner)
+
+  Mind { ..@state_of_mind(), upsets: upsets_in(@beats()) }.is_guard_up()
 }
 
 pub fn Evening.gap(self) -> Int {
@@ -421,11 +471,19 @@ fn Evening.cut_to_next_shot(edit self) {
 
   @away_for = max(@away_for - 1, 0)
   @past.push(closed)
+  state = Mind {
+    feeling,
+    sureness: closed.sureness,
+    upsets: upsets_in(@past),
+    manner: @companion.manner,
+  }
+
   @now = Beat {
     scene: @film.shots[@past.size].scene(),
     feeling,
     sureness: closed.sureness,
     presence,
+    is_guard_up: state.is_guard_up(),
   }
 }
 

@@ -1,9 +1,10 @@
 import random
+import ./beat { Beat }
 import ./companion { Companion, Whim }
 import ./evening { Evening }
 import ./film { Film, Shot }
 import ./gestures { Gesture, Scene }
-import ./mind { Feeling }
+import ./mind { Feeling, Manner }
 import ./script { Staging }
 
 // With this whim they mean nothing, and only a fright or a dull stretch moves them.
@@ -13,13 +14,18 @@ pub const shy: Whim = 97
 pub const eager: Whim = 1
 
 // An evening with a film of just these scenes.
-pub fn staged(arrived: Feeling, scenes: List<Scene>, whims: List<Whim> = [shy]) -> Evening {
+pub fn staged(
+  arrived: Feeling,
+  scenes: List<Scene>,
+  whims: List<Whim> = [shy],
+  manner: Manner = :straightforward,
+) -> Evening {
   shots = scenes.map(scene => Shot {
     staging: Staging.all.first_where(staging => staging.scene == scene) else panic("no staging"),
     subtitle: scene.label,
   })
 
-  guest = Companion { name: "Kit", arrived, habit: :hungry, whims }
+  guest = Companion { name: "Kit", arrived, habit: :hungry, whims, manner }
   Evening(Film { title: "A Test", genre: :manor, shots }, guest)
 }
 
@@ -47,14 +53,33 @@ pub fn gestures_by_key(date: Evening) -> List<Gesture> {
 // A ticket's evening after one key for each shot, where a dot sits the shot out.
 pub fn after_keys(ticket: Int, keys: Str) -> Evening {
   var date = evening.for_ticket(ticket)
-  for key in keys.chars {
-    play(edit date, [key.to_digit(10).map(digit => gestures_by_key(date)[digit - 1])])
-  }
-
+  play_keys(edit date, keys)
   date
 }
 
-// A key for each shot, where one in seven is a dot. `variation` gives other keys for the same ticket.
+pub fn play_keys(edit date: Evening, keys: Str) {
+  for key in keys.chars {
+    play(edit date, [key.to_digit(10).map(digit => gestures_by_key(date)[digit - 1])])
+  }
+}
+
+// Seats the ordinary ticket's companion with this manner, and plays the whole film. Any shots that
+// are left after the keys are sat out.
+pub fn with_manner(ticket: Int, manner: Manner, keys: Str) -> Evening {
+  usual = evening.for_ticket(ticket)
+  var date = Evening(usual.film, Companion { ..usual.companion, manner })
+  play_keys(edit date, keys.pad_end(20, '.'))
+  date
+}
+
+// The numbers of the shots that fit, counting from 1.
+pub fn shots_where(date: Evening, fits: fn(Beat) -> Bool) -> List<Int> {
+  beats = date.beats()
+  List.filled_by(beats.size, at => at + 1).filter(shot => fits(beats[shot - 1]))
+}
+
+// A key for each shot, where one in seven is a dot. `variation` gives other keys for the same
+// ticket.
 pub fn random_keys(ticket: Int, variation: Int = 0) -> Text {
   var rng = random.stream(ticket, 10 + variation)
   List.filled_by(20, _ => ".123456"[rng.below(7)]).utf8_lossy()

@@ -32,8 +32,16 @@ pub const sure = 60
 // Wondering is less than halfway to being sure.
 claim 0 < 2 * wondering < sure
 
+// How readily they show what they feel. On an ordinary date, everyone is straightforward.
+pub type Manner = straightforward | affectionate | guarded
+
 // `upsets` counts the times that they've had to draw away.
-pub data Mind { feeling: Feeling, sureness: Sureness, upsets: Size = 0 }
+pub data Mind {
+  feeling: Feeling,
+  sureness: Sureness,
+  upsets: Size = 0,
+  manner: Manner = :straightforward,
+}
 
 pub data Signal { gesture: Gesture, is_meant: Bool }
 
@@ -63,6 +71,15 @@ pub fn weigh(sureness: Sureness, gesture: Gesture, scene: Scene) -> Sureness {
 
 // Barging in makes your feelings plain, but it doesn't put them at ease.
 fn Mind.ease(self) -> Int { max(@sureness - 30 * @upsets, 0) }
+
+// Someone guarded has to be this much at ease to let their guard down.
+const unguarded_from = 30
+
+pub fn Mind.is_guard_up(self) -> Bool {
+  claim result == (@manner == :guarded and @sureness < 30 + 30 * @upsets)
+
+  @manner == :guarded and @ease() < unguarded_from
+}
 
 // The most meaning that they can take without drawing away. Being surer of you steadies someone who
 // likes you, but a friend only gets uneasy.
@@ -106,7 +123,14 @@ pub fn Mind.react(self, gesture: Gesture, scene: Scene, theirs: Gesture?) -> Rea
     gesture == :offer and (theirs == some(:offer) or (@feeling == :smitten and @sureness >= sure))
   }
 
-  claim if @feeling == :friendly { result != :returned }
+  // A friend returns nothing, unless it's a hint and they're affectionate. Anyone affectionate
+  // returns every hint that they can take, and nobody returns anything with their guard up.
+  spec is_affection = @manner == :affectionate and says(gesture, scene) == :hint
+  claim if @feeling == :friendly and not is_affection { result != :returned }
+  claim if is_affection and gesture != :sit_back { result is :returned | :drew_away }
+  claim if @is_guard_up() {
+    result != :returned and (result != :took_hand or theirs == some(:offer))
+  }
 
   // They draw away from just what's more than they can take, unless they did the same themselves.
   claim if result is not :let_go | :took_hand {
@@ -126,7 +150,30 @@ pub fn Mind.react(self, gesture: Gesture, scene: Scene, theirs: Gesture?) -> Rea
   weight = meaning(gesture, scene)
   if gesture == :offer and @would_hold_hands() { return :took_hand }
   if weight > @comfort() and not is_in_kind { return :drew_away }
-  if gesture != :offer and weight <= @daring() + safety_in_numbers { :returned } else { :noticed }
+  if @would_return(gesture, scene) { :returned } else { :noticed }
+}
+
+fn Mind.would_return(self, gesture: Gesture, scene: Scene) -> Bool {
+  if @is_guard_up() { return false }
+  if @manner == :affectionate and says(gesture, scene) == :hint { return true }
+  gesture != :offer and meaning(gesture, scene) <= @daring() + safety_in_numbers
+}
+
+// Manner never changes how much they can take. Apart from a hint to someone affectionate, and a
+// guard that's up, it changes nothing.
+pub proof fn manner_only_changes_what_they_show(
+  mind: Mind,
+  gesture: Gesture,
+  scene: Scene,
+  theirs: Gesture?,
+) {
+  plain = Mind { ..mind, manner: :straightforward }
+  (reaction, usual) = (mind.react(gesture, scene, theirs), plain.react(gesture, scene, theirs))
+  claim reaction == usual or (reaction is :noticed | :returned and usual is :noticed | :returned)
+  claim if not mind.is_guard_up() {
+    mind.dares(gesture, scene) == plain.dares(gesture, scene)
+      and (reaction == usual or (mind.manner == :affectionate and says(gesture, scene) == :hint))
+  }
 }
 
 // A better excuse never makes a gesture riskier, or more telling.
@@ -151,6 +198,9 @@ pub fn Mind.boldest(self, choices: [Gesture], scene: Scene) -> Gesture? {
   claim if @feeling == :friendly { result is none }
   claim if result is some(gesture) { gesture != :sit_back and choices.has(gesture) }
   claim if result == some(:offer) { @feeling == :smitten }
+  claim if @is_guard_up() and result is some(gesture) {
+    gestures.excuse(gesture, scene) == :perfect and gesture != :offer
+  }
 
   // However unsure they are, anyone who's more than a friend dares to lean in a fright.
   claim if @feeling != :friendly and scene == :fright and choices.has(:lean) { result is not none }
@@ -159,6 +209,7 @@ pub fn Mind.boldest(self, choices: [Gesture], scene: Scene) -> Gesture? {
 }
 
 fn Mind.dares(self, gesture: Gesture, scene: Scene) -> Bool {
+  if @is_guard_up() and says(gesture, scene) != :little { return false }
   match gesture {
     :sit_back => false
     // Someone who opens their hand wants it to be noticed, so they don't hide that in a fright.
