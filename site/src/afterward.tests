@@ -179,7 +179,7 @@ test "reliving an evening starts it afresh, and it goes the same way" {
   expect tab.is_visible("Shot 1 of 20") and tab.is_enabled("Use the armrest")
   play(tab, hand_taken)
   say(tab, "Just say goodnight")
-  expect tab.texts(css(".thoughts p")) == thoughts and tab.is_visible("1 of 12 endings found")
+  expect tab.texts(css(".thoughts p")) == thoughts and tab.is_visible("1 of 13 endings found")
 }
 
 test "another evening is a new one, and the endings that you've found are kept" {
@@ -198,7 +198,7 @@ test "another evening is a new one, and the endings that you've found are kept" 
   play(tab, near_miss)
   say(tab, "Ask for a second date")
   expect tab.texts(css(".found")) == ["A Second Date", "A Film Club of Two"]
-  expect tab.is_visible("2 of 12 endings found")
+  expect tab.is_visible("2 of 13 endings found")
 }
 
 test "the link that you copy is to this evening" {

@@ -16,6 +16,7 @@ pub table Ending     | title: Str              | is_romance: Bool {
   second_date        | "A Second Date"         | true
   they_ask_first     | "They Ask First"        | true
   out_of_the_blue    | "Out of the Blue"       | true
+  ask_me_again       | "Ask Me Again"          | false
   definite_maybe     | "A Definite Maybe"      | false
   to_be_continued    | "To Be Continued"       | false
   ships_in_the_night | "Ships in the Night"    | false
@@ -27,10 +28,11 @@ pub table Ending     | title: Str              | is_romance: Bool {
 }
 
 // Where things stood between you when the lights came up.
-type Standing = apart | unsure | sure | hand_in_hand
+type Standing = apart | on_guard | unsure | sure | hand_in_hand
 
 fn standing(date: Evening) -> Standing {
   if date.is_away() { return :apart }
+  if date.is_guard_up() { return :on_guard }
   if date.is_holding_hands() { return :hand_in_hand }
   if date.now.sureness >= mind.sure { :sure } else { :unsure }
 }
@@ -44,6 +46,8 @@ table outcome(where_things_stood: Standing, feeling: Feeling, parting: Parting) 
   :hand_in_hand | _         | _          => :long_way_home
   _             | :curious  | :ask       => :definite_maybe
   _             | :curious  | :goodnight => :to_be_continued
+  :on_guard     | :smitten  | :ask       => :ask_me_again
+  :on_guard     | :smitten  | :goodnight => :ships_in_the_night
   :sure         | :smitten  | :ask       => :second_date
   :sure         | :smitten  | :goodnight => :they_ask_first
   :unsure       | :smitten  | :ask       => :out_of_the_blue
@@ -65,17 +69,23 @@ pub fn of(date: Evening, parting: Parting) -> Ending {
   }
 
   claim if result is :out_of_the_blue | :ships_in_the_night {
-    date.feeling() == :smitten and date.now.sureness < mind.sure
+    date.feeling() == :smitten and (date.now.sureness < mind.sure or date.is_guard_up())
   }
+
+  // An admirer whose guard is up isn't ready to say yes, or to ask, however sure they are.
+  spec is_holding_back = date.feeling() == :smitten and not date.is_away() and date.is_guard_up()
+  claim (result == :ask_me_again) == (is_holding_back and parting == :ask)
+  claim if is_holding_back and parting == :goodnight { result == :ships_in_the_night }
+  claim if date.is_guard_up() { not result.is_romance }
 
   claim if result == :one_that_got_away { date.feeling() == :smitten and parting == :friends }
   claim if result == :film_club { date.feeling() != :smitten and parting == :friends }
   claim if result.is_romance { date.feeling() == :smitten }
   claim if result == :long_way_home { date.is_holding_hands() and parting != :friends }
 
-  // Someone who's smitten and still beside you never turns you down.
+  // Any other admirer who's still beside you says yes.
   claim if parting == :ask and date.feeling() == :smitten and not date.is_away() {
-    result.is_romance
+    result.is_romance or is_holding_back
   }
 
   outcome(standing(date), date.feeling(), parting)
@@ -87,6 +97,7 @@ pub table story(ending: Ending) -> Str {
   :second_date        => "“Yes,” they say, before you have quite finished. Then they say it again, in case you missed it."
   :they_ask_first     => "You get four steps. “Wait,” they say. “There's a sequel on Thursday. It's meant to be even worse.”"
   :out_of_the_blue    => "They hadn't dared to hope. They say “What?”, and walk into a bollard. The yes arrives by text at ten past two."
+  :ask_me_again       => "They very nearly say it. You watch it get as far as their teeth. “Ask me again,” they say. “Not tonight. But do.”"
   :definite_maybe     => "They think about it properly, which you find you like. “Coffee,” they say. “Somewhere with the lights on. Then we'll see.”"
   :to_be_continued    => "They nod, and wait a moment longer than they need to. Nothing has been decided, in either direction."
   :ships_in_the_night => "“Yes. Goodnight,” they say. You each look back once, about three seconds apart."

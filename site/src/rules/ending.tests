@@ -1,7 +1,7 @@
 import codec
 import sha256
 import ./gestures { Gesture, Scene, meaning, says }
-import ./helpers { after_keys, play, random_keys, staged }
+import ./helpers { after_keys, eager, play, play_keys, shy, random_keys, staged, with_manner }
 
 fn endings_of(date: Evening) -> List<Ending> { Parting.all.map(parting => of(date, parting)) }
 
@@ -39,6 +39,31 @@ test "an admirer who has cooled isn't said to have seen only a friend in you" {
   play(edit cooled, List<Gesture?>.filled(11, none))
   expect of(cooled, :goodnight) == :just_a_film
   expect not story(:just_a_film).contains("For them it was a film")
+}
+
+fn on_asking(ticket: Int, manner: mind.Manner, keys: Str) -> Ending {
+  of(with_manner(ticket, manner, keys), :ask)
+}
+
+test on_asking {
+  2, :guarded, ""                  => :ask_me_again
+  2, :straightforward, ""          => :out_of_the_blue
+  2, :guarded, "1144.33..31234.4"  => :ask_me_again
+  2, :guarded, "1144.33..31234.43" => :out_of_the_blue
+  2, :guarded, "1...36.3.3"        => :definite_maybe
+  4, :affectionate, "11...1.1.1.1" => :kind_no
+}
+
+test "an admirer whose guard is up doesn't ask first, however sure they are" {
+  scenes = List.filled(8, Scene.romance) + [:joke, :fright, :dull, :romance, :fright]
+  whims = List.filled(11, shy) + [eager] + List.filled(12, shy)
+  var date =
+    staged(:smitten, scenes + List.filled(11, Scene.silence), whims: whims, manner: :guarded)
+
+  // They let their guard down, are warmed in every way that there is, and draw away twice.
+  play_keys(edit date, "33.3.3.." + "1321" + "446..3......")
+  expect date.is_over and date.now.sureness == 77 and date.is_guard_up()
+  expect endings_of(date) == [:ask_me_again, :one_that_got_away, :ships_in_the_night]
 }
 
 // These players go only by what the page shows.

@@ -45,6 +45,7 @@ pub view WalkHome(date: Evening, parting: Parting) {
 table faces(outcome: Ending) -> (Expression, Expression) {
   :long_way_home or :second_date or :they_ask_first => (:glad, :glad)
   :out_of_the_blue                        => (:glad, :flustered)
+  :ask_me_again                           => (:calm, :flustered)
   :definite_maybe                         => (:glad, :calm)
   :film_club                              => (:laughing, :laughing)
   :kind_no                                => (:uneasy, :calm)
