@@ -6,6 +6,7 @@ limits site
 
   // A view that could make the evening again from its ticket could give their feelings away.
   only site/src/cinema may use site/src/rules/evening.for_ticket
+  only site/src/cinema may use site/src/rules/evening.for_blind_ticket
   only site/src/rules/evening may use site/src/rules/companion.generate
 
 ui site/

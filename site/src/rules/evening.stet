@@ -20,6 +20,7 @@ pub type Obstacle = already_moved | they_drew_away | out_of_place | not_enough_n
 pub type Evening {
   pub readonly film: Film,
   pub readonly companion: Companion,
+  pub readonly is_blind: Bool,
   pub readonly past: List<Beat> = [],
   pub readonly now: Beat,
   pub readonly yours: Pose = at_rest,
@@ -29,6 +30,7 @@ pub type Evening {
   away_for: Int = 0,
 }
   claim @past.size < @film.shots.size and @now.scene == @film.shots[@past.size].scene()
+  claim @is_blind or @companion.manner == :straightforward
   claim @away_for >= 0 and (@away_for > 0) == (@theirs.posture == :away)
   claim if @away_for > 0 { @theirs == withdrawn }
   // Someone who has drawn away stays away for all the time that the record calls for. This binds
@@ -76,7 +78,10 @@ pub type Evening {
   claim every event: Event { event == :crowded or times(event, @past, @now) <= 1 }
   // No method, even one that's added later, alters who they are or rewrites an earlier shot.
   claim every pub method {
-    @companion == old @companion and @film == old @film and @past[..old @past.size] == old @past
+    @companion == old @companion
+      and @film == old @film
+      and @past[..old @past.size] == old @past
+      and @is_blind == old @is_blind
   }
   // Nor can one move someone who has drawn away, or narrow the gap, until their time is up.
   claim every pub method {
@@ -163,20 +168,37 @@ spec fn you_showed_interest(beat: Beat) -> Bool {
 }
 
 pub fn for_ticket(ticket: Int) -> Evening {
+  claim not result.is_blind
+
   var rng = random.new(ticket)
   feature = film.generate(edit rng)
   guest = companion.generate(feature.shots.size, edit rng)
   Evening(feature, guest)
 }
 
+// A ticket's stream 0 makes its film and its ordinary companion, and stream 1 makes their look.
+const blind_stream = 7
+
+// The ticket's film, and someone who's drawn from other dice than anything that the ordinary ticket
+// shows.
+pub fn for_blind_ticket(ticket: Int) -> Evening {
+  claim result.is_blind
+
+  feature = for_ticket(ticket).film
+  var rng = random.stream(ticket, blind_stream)
+  guest = companion.generate(feature.shots.size, edit rng)
+  Evening(feature, Companion { ..guest, manner: film.pick(Manner.all, edit rng) }, is_blind: true)
+}
+
 // The first shot is left quiet, so that you can find your seat.
-pub fn Evening.new(take feature: Film, take guest: Companion) -> Evening {
+pub fn Evening.new(take feature: Film, take guest: Companion, is_blind: Bool = false) -> Evening {
+  require is_blind or guest.manner == :straightforward
   claim result.feeling() == guest.arrived and result.warmth() == guest.arrived.starting_warmth
   claim result.now.sureness == 0
 
   is_guard_up = Mind { feeling: guest.arrived, sureness: 0, manner: guest.manner }.is_guard_up()
   now = Beat { scene: feature.shots[0].scene(), feeling: guest.arrived, sureness: 0, is_guard_up }
-  Evening { film: feature, companion: guest, now }
+  Evening { film: feature, companion: guest, is_blind, now }
 }
 
 pub fn Evening.shot(self) -> Shot { @film.shots[@past.size] }

@@ -26,7 +26,11 @@ pub fn staged(
   })
 
   guest = Companion { name: "Kit", arrived, habit: :hungry, whims, manner }
-  Evening(Film { title: "A Test", genre: :manor, shots }, guest)
+  Evening(
+    Film { title: "A Test", genre: :manor, shots },
+    guest,
+    is_blind: manner != :straightforward,
+  )
 }
 
 // Tries one gesture in each shot, or sits it out.
@@ -63,11 +67,11 @@ pub fn play_keys(edit date: Evening, keys: Str) {
   }
 }
 
-// Seats the ordinary ticket's companion with this manner, and plays the whole film. Any shots that
-// are left after the keys are sat out.
+// Seats the ordinary ticket's companion in a blind date with this manner, and plays the whole film.
+// Any shots that are left after the keys are sat out.
 pub fn with_manner(ticket: Int, manner: Manner, keys: Str) -> Evening {
   usual = evening.for_ticket(ticket)
-  var date = Evening(usual.film, Companion { ..usual.companion, manner })
+  var date = Evening(usual.film, Companion { ..usual.companion, manner }, is_blind: true)
   play_keys(edit date, keys.pad_end(20, '.'))
   date
 }

@@ -1,8 +1,10 @@
 // Whole evenings with each manner.
 import ./beat { Beat }
+import ./companion { Habit }
+import ./evening
 import ./gestures { says }
 import ./helpers { play, shots_where, staged, with_manner }
-import ./mind { Feeling }
+import ./mind { Feeling, Manner }
 
 fn is_meant(beat: Beat) -> Bool { beat.signal?.is_meant else false }
 
@@ -53,4 +55,46 @@ test "anyone affectionate returns the boldest hint, but isn't any readier for mo
   play(edit date, [:lean, :sit_back, :lean])
   expect says(:lean, :romance) == :hint and says(:sit_back, :romance) == :hint
   expect date.beats().map(beat => beat.move?.reaction) == [:returned, :let_go, :drew_away]
+}
+
+test "a blind ticket has the ordinary ticket's film, and always the same companion" {
+  date = evening.for_blind_ticket(2)
+  expect date.film == evening.for_ticket(2).film
+  guest = date.companion
+  expect "{guest.name} {guest.arrived.name} {guest.habit.name} {guest.manner.name}"
+    == "Noor smitten lopsided affectionate"
+}
+
+// Whether about this share of them fit: within four standard deviations.
+fn is_about<T>(share: F64, items: [T], fits: fn(T) -> Bool) -> Bool {
+  expected = share * F64(items.size)
+  (F64(items.count(fits)) - expected).abs() < 4.0 * (expected * (1.0 - share)).sqrt()
+}
+
+test "blind companions have the usual odds, whatever the ordinary ticket's one is like" {
+  pairs = List.filled_by(3000, at => {
+    (evening.for_ticket(at + 1).companion, evening.for_blind_ticket(at + 1).companion)
+  })
+
+  for (feeling, share) in [(Feeling.friendly, 0.2), (:curious, 0.4), (:smitten, 0.4)] {
+    for usual in Feeling.all {
+      expect is_about(
+        share,
+        pairs.filter(pair => pair.0.arrived == usual),
+        pair => pair.1.arrived == feeling,
+      )
+    }
+
+    for manner in Manner.all {
+      expect is_about(
+        1.0 / 3.0,
+        pairs.filter(pair => pair.1.arrived == feeling),
+        pair => pair.1.manner == manner,
+      )
+    }
+  }
+
+  for habit in Habit.all { expect is_about(0.25, pairs, pair => pair.1.habit == habit) }
+  expect is_about(0.25, pairs, pair => pair.0.habit == pair.1.habit)
+  expect is_about(0.01, pairs, pair => pair.0.whims[0] == pair.1.whims[0])
 }

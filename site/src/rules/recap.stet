@@ -10,11 +10,11 @@ import ./sight { Glimpse, Sight }
 // their habit covers it.
 pub data Evidence { gestures: Int, unexplained: Int, returned: Int, drew_away: Int }
 
-pub fn evidence(seen: Sight) -> Evidence {
+pub fn evidence(seen: Sight, habit: Habit) -> Evidence {
   shots = seen.glimpses()
   Evidence {
     gestures: shots.count(shot => shot.their_gesture is not none),
-    unexplained: shots.count(shot => is_unexplained(shot, seen.habit)),
+    unexplained: shots.count(shot => is_unexplained(shot, habit)),
     returned: shots.count(shot => shot.move?.reaction is some(:returned | :took_hand)),
     drew_away: shots.count(shot => shot.move?.reaction == some(:drew_away)),
   }

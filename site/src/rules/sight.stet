@@ -12,11 +12,11 @@ pub data Glimpse { scene: Scene, presence: Presence, their_gesture: Gesture?, mo
 
 pub fn Glimpse.your_gesture(self) -> Gesture? { @move?.gesture }
 
-// `obstacles` and `costs` have an entry for each gesture.
+// On a blind date there's no `habit`. `obstacles` and `costs` have an entry for each gesture.
 pub type Sight {
   pub readonly film: Film,
   pub readonly name: Text,
-  pub readonly habit: Habit,
+  pub readonly habit: Habit?,
   pub readonly past: List<Glimpse>,
   pub readonly now: Glimpse,
   pub readonly yours: Pose,
@@ -32,7 +32,8 @@ pub type Sight {
 pub fn of(date: Evening) -> Sight {
   // What you see is so.
   claim result.film == date.film and result.shot() == date.shot()
-  claim result.name == date.companion.name and result.habit == date.companion.habit
+  claim result.name == date.companion.name and result.is_blind() == date.is_blind
+  claim date.is_blind or result.habit == some(date.companion.habit)
   claim result.yours == date.yours and result.theirs == date.theirs and result.nerve == date.nerve
   claim result.is_away() == date.is_away() and result.is_holding_hands() == date.is_holding_hands()
   claim is_true_to(result.now, date.now) and result.past.size == date.past.size
@@ -45,7 +46,7 @@ pub fn of(date: Evening) -> Sight {
   Sight {
     film: date.film,
     name: date.companion.name,
-    habit: date.companion.habit,
+    habit: if date.is_blind { none } else { date.companion.habit },
     past: date.past.map(glimpse),
     now: glimpse(date.now),
     yours: date.yours,
@@ -72,6 +73,8 @@ spec fn is_true_to(seen: Glimpse, beat: Beat) -> Bool {
     and seen.move == beat.move
 }
 
+pub fn Sight.is_blind(self) -> Bool { @habit is none }
+
 pub fn Sight.shot(self) -> Shot { @film.shots[@past.size] }
 
 pub fn Sight.glimpses(self) -> List<Glimpse> { @past + [@now] }
@@ -84,11 +87,12 @@ pub fn Sight.obstacle(self, gesture: Gesture) -> Obstacle? { @obstacles[Int(gest
 
 pub fn Sight.nerve_for(self, gesture: Gesture) -> Int { @costs[Int(gesture)] }
 
-// Two companions who have acted alike look just the same, whatever each of them feels.
+// Two companions who have acted alike look just the same, whatever each of them feels. On a blind
+// date, that's whatever their habit and manner are, too.
 pub proof fn keeps_their_secret(one: Evening, other: Evening) {
   require one.film == other.film and one.is_over == other.is_over and one.nerve == other.nerve
-  require one.companion.name == other.companion.name
-    and one.companion.habit == other.companion.habit
+  require one.companion.name == other.companion.name and one.is_blind == other.is_blind
+  require one.is_blind or one.companion.habit == other.companion.habit
   require one.yours == other.yours and one.theirs == other.theirs
   require one.past.size == other.past.size and went_alike(one.now, other.now)
   require every at, beat in one.past { went_alike(beat, other.past[at]) }

@@ -7,7 +7,6 @@ import ../rules/recap
 import ../rules/sight { Sight }
 
 pub view Corner(seen: Sight) {
-  live evidence = recap.evidence(seen)
   var is_ready = false
 
   // These buttons appear where the gestures were, so a late tap mustn't say anything for you.
@@ -30,11 +29,9 @@ pub view Corner(seen: Sight) {
       />
     </div>
     <h2 tabindex="-1" autofocus>"The film is over, and so are your excuses."</h2>
-    <p class="evidence">
-      "{seen.name} made {@evidence.gestures.with_noun("gesture", "gestures")}, "
-      "{@evidence.unexplained} of which neither the film nor habit explains. "
-      "They returned {@evidence.returned} of yours, and {times_away(@evidence.drew_away)}."
-    </p>
+    if seen.habit is some(habit) {
+      <Counts name={seen.name} evidence={recap.evidence(seen, habit)}/>
+    }
     <div class="partings" role="group" aria-label="What do you say?">
       for parting in Parting.all {
         <button
@@ -49,6 +46,14 @@ pub view Corner(seen: Sight) {
       }
     </div>
   </main>
+}
+
+view Counts(name: Str, evidence: recap.Evidence) {
+  <p class="evidence">
+    "{name} made {evidence.gestures.with_noun("gesture", "gestures")}, "
+    "{evidence.unexplained} of which neither the film nor habit explains. "
+    "They returned {evidence.returned} of yours, and {times_away(evidence.drew_away)}."
+  </p>
 }
 
 fn times_away(count: Int) -> Text {

@@ -83,8 +83,15 @@ table watching(scene: Scene?, is_holding_hands: Bool) -> Expression {
 }
 
 view Tip(seen: Sight) {
-  <p class="tip"><strong>{seen.name}</strong>" {seen.habit.tip}."</p>
-  <p class="aside">"So when you see that, it may mean nothing."</p>
+  if seen.habit is some(habit) {
+    <p class="tip"><strong>{seen.name}</strong>" {habit.tip}."</p>
+    <p class="aside">"So when you see that, it may mean nothing."</p>
+  } else {
+    <p class="tip">
+      <strong>{seen.name}</strong>" has a habit and a manner, and nobody has told you which."
+    </p>
+    <p class="aside">"The help lists them. Outside, you'll be asked what you made of it all."</p>
+  }
 }
 
 view Caption(seen: Sight) {
@@ -93,7 +100,7 @@ view Caption(seen: Sight) {
     if seen.now.their_gesture is some(gesture) {
       " "
       <small class="excuse">{excuse(gesture, seen.now.scene).label}</small>
-      if gesture == seen.habit.gesture { " " <small class="excuse">"their habit"</small> }
+      if seen.habit?.gesture == some(gesture) { " " <small class="excuse">"their habit"</small> }
     }
   </p>
   if seen.now.move is some(move) {
