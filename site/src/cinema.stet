@@ -23,9 +23,20 @@ pub type Finished = Evening where it.is_over
 // Only the walk home is given the evening itself, with all that they felt.
 pub type Phase = lobby | film | corner | walk_home(Finished, Parting)
 
+// A blind ticket is a different evening from the ordinary one with its number.
+pub data Ticket { number: Int, is_blind: Bool }
+
+pub fn Ticket.address(self) -> Href {
+  if @is_blind { "?ticket={@number}&blind=1" } else { "?ticket={@number}" }
+}
+
+fn Ticket.evening(self) -> Evening {
+  if @is_blind { evening.for_blind_ticket(@number) } else { evening.for_ticket(@number) }
+}
+
 // The browser keeps one evening, the latest played. It has only your moves, and none of their
 // feelings.
-data Kept { ticket: Int, diary: Diary }
+data Kept { ticket: Int, diary: Diary, is_blind: Bool = false }
 Kept is Json
 
 const kept_key = "evening"
@@ -33,17 +44,19 @@ const kept_key = "evening"
 // Stet's notice of a failed save would cover the buttons after every move, so `keep` says it once.
 live kept = storage.slot<Kept?>(kept_key, none, shows_notice: false, on.outside_change: resume())
 
-pub var ticket = ticket_in_address() else any_ticket()
+pub var ticket = ticket_in_address() else any_ticket(is_blind_in_address())
 var has_begun = kept_for_the_address() is not none
 var played = kept_for_the_address() else Diary()
 
 // The evening isn't a var, so a control can change it only by what it writes in the diary.
-live start = evening.for_ticket(@ticket)
+live start = @ticket.evening()
 live date = @played.evening(@start)
 
 pub live seen = sight.of(@date)
 pub live your_look = look.generate(keepsakes.look_seed)
-pub live their_look = look.generate(@ticket)
+
+pub live their_look =
+  look.generate(@ticket.number + (if @ticket.is_blind { highest_ticket } else { 0 }))
 
 // The buttons are drawn from this, so that they don't change their words under your finger.
 pub live as_shot_began = sight.of(@played.as_shot_began(@start))
@@ -104,9 +117,12 @@ task follow_the_address {
   }
 }
 
-fn ticket_in_address() -> Int? {
+fn is_blind_in_address() -> Bool { router.query("blind") == "1" }
+
+fn ticket_in_address() -> Ticket? {
   number = try (try router.query("ticket")).to_int()
-  if 1 <= number <= highest_ticket { number } else { none }
+  if not (1 <= number <= highest_ticket) { return none }
+  Ticket { number, is_blind: is_blind_in_address() }
 }
 
 fn kept_for_the_address() -> Diary? {
@@ -114,8 +130,8 @@ fn kept_for_the_address() -> Diary? {
   if @kept.has_failed { return none }
   named = try ticket_in_address()
   found = try @kept.value
-  if found.ticket != named or not found.diary.is_possible(evening.for_ticket(named)) { return none }
-  found.diary
+  if found.ticket != named.number or found.is_blind != named.is_blind { return none }
+  if found.diary.is_possible(named.evening()) { found.diary } else { none }
 }
 
 // A second tab on the same evening keeps up by this too, so that it can't undo the first one's
@@ -129,7 +145,7 @@ fn resume() {
 
 fn keep() {
   had_failed = @kept.has_failed
-  @kept.set(Kept { ticket: @ticket, diary: @played })
+  @kept.set(Kept { ticket: @ticket.number, diary: @played, is_blind: @ticket.is_blind })
   if not @kept.has_failed { return }
 
   // Going back to an older save would take back a gesture.
@@ -141,11 +157,20 @@ fn keep() {
 
 fn discard() { _ = Storage.set(:local, kept_key, none) }
 
-pub fn any_ticket() -> Int { 1 + Random.below(highest_ticket) }
+pub fn any_ticket(is_blind: Bool) -> Ticket {
+  Ticket { number: 1 + Random.below(highest_ticket), is_blind }
+}
+
+// This is like opening the other ticket's address, so if that evening is kept, you return to it.
+pub fn set_blind(is_blind: Bool) {
+  @ticket.is_blind = is_blind
+  router.replace(@ticket.address())
+  resume()
+}
 
 pub fn dim_the_lights() {
   @has_begun = true
-  router.replace("?ticket={@ticket}")
+  router.replace(@ticket.address())
   keep()
 }
 
@@ -176,16 +201,16 @@ pub fn part_with(parting: Parting) {
   Window.scroll("html", 0, 0)
 }
 
-pub fn go_again(new_ticket: Int) {
+pub fn go_again(new_ticket: Ticket) {
   discard()
   enter_the_lobby(new_ticket)
   Window.focus("begin")
 }
 
-fn enter_the_lobby(new_ticket: Int) {
+fn enter_the_lobby(new_ticket: Ticket) {
   @ticket = new_ticket
   @has_begun = false
   @played = Diary()
-  router.replace("?ticket={new_ticket}")
+  router.replace(new_ticket.address())
   Window.scroll("html", 0, 0)
 }

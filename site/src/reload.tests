@@ -163,7 +163,7 @@ test "what's saved is your moves, and nothing of what they feel" {
   play(tab, "1.")
   tab.press("3")
   expect tab.stored(:local, "evening")
-    == `{"ticket":2,"diary":{"shots":["glance",null],"gesture":"lean"}}`
+    == `{"ticket":2,"diary":{"shots":["glance",null],"gesture":"lean"},"is_blind":false}`
 }
 
 test "if a move can't be saved, you're told once, and a reload doesn't go back to before it" {

@@ -18,6 +18,14 @@ pub fn begin(ticket: Int) -> BrowserTab {
   tab
 }
 
+// Blind ticket 2 is Noor, who is smitten and affectionate, and has to lean to see.
+pub fn begin_blind(ticket: Int) -> BrowserTab {
+  tab = open_tab("/?ticket={ticket}&blind=1")
+  tab.click("Turn the sound off")
+  tab.click("Dim the lights")
+  tab
+}
+
 pub fn watch(tab: BrowserTab, shots: Int) {
   for _ in 0..shots { tab.click(css("#next")) }
 }

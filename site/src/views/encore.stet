@@ -8,15 +8,24 @@ import ../rules/ending { Ending }
 pub view Encore() {
   <section class="encore">
     <div class="buttons">
-      <button class="primary" on.click={cinema.go_again(cinema.any_ticket())}>
+      <button class="primary" on.click={cinema.go_again(cinema.any_ticket(cinema.ticket.is_blind))}>
         "Another evening"
       </button>
       <button on.click={cinema.go_again(cinema.ticket)}>"Relive this one"</button>
       <button on.click={await copy_link()}>"Copy a link to it"</button>
     </div>
     <p>
-      "Ticket {cinema.ticket} always has the same film, and the same person feeling the same way."
+      "{if cinema.ticket.is_blind { "Blind ticket" } else { "Ticket" }} {cinema.ticket.number} "
+      "always has the same film, and the same person feeling the same way."
     </p>
+    if not cinema.ticket.is_blind {
+      <div class="suggestion">
+        <span>
+          "Too easy to read? On a blind date you're told less, and asked what you made of them."
+        </span>
+        <button on.click={cinema.go_again(cinema.any_ticket(true))}>"Try a blind date"</button>
+      </div>
+    }
     <h3>"{keepsakes.endings_found.size} of {Ending.all.size} endings found"</h3>
     <ul>
       for outcome in Ending.all {
@@ -31,7 +40,7 @@ pub view Encore() {
 }
 
 fn copy_link() {
-  link = "{window.location.origin}{window.location.pathname}?ticket={cinema.ticket}"
+  link = "{window.location.origin}{window.location.pathname}{cinema.ticket.address()}"
   if await Clipboard.write(link) {
     toasts.show("Copied. See if a friend does any better.")
   } else {

@@ -6,6 +6,8 @@ ul { display: grid; gap: 12px; padding: 0; list-style: none }
 li { margin: 0; padding-left: 12px; border-left: 3px solid var(--tone); color: var(--faint) }
 li strong { color: var(--ink) }
 .options { display: flex; flex-wrap: wrap; align-items: center; justify-content: space-between; gap: 8px }
+.blind { font-weight: 700 }
+.lobby > small { margin-top: -14px; color: var(--faint) }
 .primary { min-height: 3.1rem; font-size: 1.1rem }
 
 @media (max-width: 860px) {

@@ -22,6 +22,18 @@ pub view Lobby(name: Str) {
         " and what excuse they had. On the walk home you'll hear what you were both thinking."
       </li>
     </ul>
+    <label class="blind">
+      <input
+        type="checkbox"
+        aria-describedby="about-blind"
+        checked={cinema.ticket.is_blind}
+        on.change={choose_blind(checked)}
+      />
+      "Make it a blind date"
+    </label>
+    <small id="about-blind">
+      "Someone new, who's harder to read. Afterward, you say what you made of them."
+    </small>
     <button
       id="begin"
       class="primary"
@@ -41,4 +53,10 @@ pub view Lobby(name: Str) {
       <button class="link" on.click={keepsakes.change_look()}>"Change my look"</button>
     </div>
   </section>
+}
+
+fn choose_blind(is_blind: Bool) {
+  cinema.set_blind(is_blind)
+  if cinema.phase == :film { Window.focus("next") }
+  if cinema.phase != :lobby { Window.scroll("html", 0, 0) }
 }
