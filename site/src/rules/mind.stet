@@ -1,4 +1,5 @@
 // How your companion reads your gestures, and chooses their own.
+import json { Json }
 import ./gestures { Gesture, Scene, meaning, says }
 
 // `eagerness` is the percentage of shots in which they try to tell you something.
@@ -7,6 +8,8 @@ pub table Feeling | starting_warmth: Int | eagerness: Int {
   curious         | 6                    | 45
   smitten         | 10                   | 60
 }
+
+pub Feeling is Json
 
 pub const curious_from = 4
 pub const smitten_from = 9
