@@ -1,7 +1,7 @@
 // Getting to a blind date, and staying on it.
 import test_tabs { BrowserTab, css, open_blank_tab, open_tab }
 import ./rules/companion { Habit }
-import ./visitor { arrive, begin, begin_blind, overstep, play, say }
+import ./visitor { answer, sitting_still, arrive, begin, begin_blind, overstep, play, say }
 
 with test_tabs
 
@@ -95,7 +95,8 @@ test "an ordinary walk home suggests a blind date, and Back leads out of it" {
 
 test "a copied link, another evening and reliving this one all stay blind" {
   tab = begin_blind(2)
-  play(tab, ".".repeat(20))
+  play(tab, sitting_still)
+  answer(tab, ["smitten", "meant", "meant", "meant"])
   say(tab, "Just say goodnight")
   expect not tab.is_visible("Try a blind date")
   tab.click("Copy a link to it")

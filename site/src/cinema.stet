@@ -9,6 +9,7 @@ import ./rules/diary { Diary }
 import ./rules/ending { Parting }
 import ./rules/evening { Evening }
 import ./rules/gestures { Gesture }
+import ./rules/reading { Reading }
 import ./rules/sight
 import ./sound/speakers
 
@@ -60,6 +61,9 @@ pub live their_look =
 
 // The buttons are drawn from this, so that they don't change their words under your finger.
 pub live as_shot_began = sight.of(@played.as_shot_began(@start))
+
+pub live answers = @played.reading else Reading {}
+pub live has_questions_left = @seen.is_blind() and not @answers.is_complete(@seen)
 
 var seconds_left = shot_seconds
 
@@ -194,7 +198,13 @@ pub fn next_shot() {
   @seconds_left = shot_seconds
 }
 
+pub fn answer(new_answers: Reading) {
+  @played.answer(new_answers)
+  keep()
+}
+
 pub fn part_with(parting: Parting) {
+  if @phase != :corner or @has_questions_left { return }
   @played.part_with(parting)
   keep()
   keepsakes.remember(ending.of(@date, parting))

@@ -38,11 +38,20 @@ pub fn play(tab: BrowserTab, keys: Str) {
   }
 }
 
+// Answers the corner's questions from the first on: a feeling's name, and then "meant" or "habit".
+pub fn answer(tab: BrowserTab, answers: [Str]) {
+  for at, name in answers {
+    tab.click(css("fieldset:nth-child({at + 1}) input[value={name}]"))
+  }
+}
+
 // Says your piece outside, once the buttons are ready.
 pub fn say(tab: BrowserTab, parting: Str) {
   wait(1.1s)
   tab.click(parting)
 }
+
+pub const sitting_still = "...................."
 
 // With ticket 2, these keys draw Indy out, and miss the hand that they offer in shot 17.
 pub const near_miss = "1144.334.31234344453"

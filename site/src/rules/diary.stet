@@ -4,18 +4,25 @@ import json { Json }
 import ./ending { Parting }
 import ./evening { Evening }
 import ./gestures { Gesture }
+import ./reading { Reading }
+import ./sight
 
 // `shots` has your gesture, if any, for each shot that's over. `gesture` is for the one on the
-// screen.
+// screen. `reading` has your answers at the corner, once you've given any.
 pub type Diary {
   shots: List<Gesture?>,
   gesture: Gesture? = none,
+  pub readonly reading: Reading? = none,
   pub readonly parting: Parting? = none,
 }
   // No gesture is ever taken back, or moved to another shot.
   claim every pub method {
     @shots[..old @shots.size] == old @shots
       and (old @gesture is none or (@shots + [@gesture])[old @shots.size] == old @gesture)
+  }
+  // Saying your piece is what shows you the truth, so after that neither it nor an answer changes.
+  claim every pub method {
+    if old @parting is not none { @parting == old @parting and @reading == old @reading }
   }
 
 pub Diary is Json
@@ -46,10 +53,21 @@ pub fn Diary.next_shot(edit self) {
   @gesture = none
 }
 
+pub fn Diary.answer(edit self, answers: Reading) {
+  claim if old @parting is none { @reading == some(answers) }
+
+  // The ending goes by the evening and your parting words, and an answer touches neither.
+  claim every start: Evening { @evening(start) == (old self).evening(start) }
+  claim @parting == old @parting
+
+  if @parting is none { @reading = answers }
+}
+
 pub fn Diary.part_with(edit self, parting: Parting) {
   claim every start: Evening { @evening(start) == (old self).evening(start) }
+  claim @reading == old @reading
 
-  @parting = parting
+  if @parting is none { @parting = parting }
 }
 
 // `start` is the evening as it was in the lobby.
@@ -75,11 +93,14 @@ pub fn Diary.is_possible(self, start: Evening) -> Bool {
   if @shots.size > start.film.shots.size { return false }
   date = @evening(start)
   made = date.beats().map(beat => beat.your_gesture())
-  if date.is_over {
-    made == @shots and @gesture is none
-  } else {
-    made == @shots + [@gesture] and @parting is none
+  if not date.is_over {
+    return made == @shots + [@gesture] and @parting is none and @reading is none
   }
+
+  if made != @shots or @gesture is not none { return false }
+  if not date.is_blind { return @reading is none }
+  (answers, seen) = (@reading else Reading {}, sight.of(date))
+  answers.fits(seen) and (@parting is none or answers.is_complete(seen))
 }
 
 spec fn replayed(start: Evening, shots: [Gesture?]) -> Evening {

@@ -1,3 +1,4 @@
+import ./companion
 import ./helpers { played_out }
 
 // Does as the page does: it leaves out a gesture that's refused, and stops at the credits.
@@ -36,4 +37,37 @@ test "a diary that nobody could have played isn't possible" {
     Diary { shots: to_the_credits + [none] },
   )
   expect not diary.is_possible(evening.for_ticket(4))
+}
+
+const all_habit = Reading { feeling: :smitten, motives: [:habit, :habit, :habit] }
+
+// Sitting it all out, blind ticket 2 has three gestures to recall.
+test "answers are possible only at the corner of a blind date, and all come before your piece" {
+  (blind, shots) = (evening.for_blind_ticket(2), List<Gesture?>.filled(20, none))
+  partial = Reading { feeling: :smitten }
+  expect Diary { shots, reading: partial }.is_possible(blind)
+  expect Diary { shots, reading: all_habit, parting: :ask }.is_possible(blind)
+  expect not Diary { shots, reading: partial, parting: :ask }.is_possible(blind)
+  expect not Diary { shots, parting: :ask }.is_possible(blind)
+  expect not Diary { shots: [none], reading: partial }.is_possible(blind)
+  expect not Diary { shots, reading: partial }.is_possible(evening.for_ticket(2))
+}
+
+test "an answer to a question that wasn't asked isn't possible" {
+  usual = evening.for_ticket(20)
+  start =
+    Evening(usual.film, companion.Companion { ..usual.companion, manner: :guarded }, is_blind: true)
+  shots = List<Gesture?>.filled(20, none)
+  expect Diary { shots, reading: Reading { feeling: :curious }, parting: :ask }.is_possible(start)
+  expect not Diary { shots, reading: all_habit }.is_possible(start)
+}
+
+test "once you've said your piece, nothing changes it or your answers" {
+  var diary = Diary { shots: List<Gesture?>.filled(20, none) }
+  diary.answer(Reading { feeling: :friendly })
+  diary.answer(all_habit)
+  diary.part_with(:ask)
+  diary.answer(Reading { ..all_habit, feeling: :curious })
+  diary.part_with(:goodnight)
+  expect diary.reading == all_habit and diary.parting == some(:ask)
 }

@@ -5,6 +5,7 @@ import ../cinema
 import ../rules/ending { Parting }
 import ../rules/recap
 import ../rules/sight { Sight }
+import ./questions { Questions }
 
 pub view Corner(seen: Sight) {
   var is_ready = false
@@ -31,13 +32,22 @@ pub view Corner(seen: Sight) {
     <h2 tabindex="-1" autofocus>"The film is over, and so are your excuses."</h2>
     if seen.habit is some(habit) {
       <Counts name={seen.name} evidence={recap.evidence(seen, habit)}/>
+    } else {
+      <Questions seen={seen}/>
+      <p class="prompt" role="status">
+        if cinema.has_questions_left {
+          "Answer every question, and then say your piece."
+        } else {
+          "Once you've said your piece, your answers are final. They won't change how it ends."
+        }
+      </p>
     }
     <div class="partings" role="group" aria-label="What do you say?">
       for parting in Parting.all {
         <button
           class="plain"
           aria-label={parting.label}
-          disabled={not @is_ready}
+          disabled={not @is_ready or cinema.has_questions_left}
           on.click={cinema.part_with(parting)}
         >
           <q>{parting.words}</q>

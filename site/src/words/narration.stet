@@ -2,6 +2,7 @@
 import ../rules/beat { Move }
 import ../rules/evening { Obstacle }
 import ../rules/gestures { Gesture, Says, Scene, excuse, says }
+import ../rules/reading { Question }
 import ../rules/sight { Sight }
 
 pub fn label(gesture: Gesture, seen: Sight) -> Str {
@@ -89,6 +90,11 @@ pub fn opening(seen: Sight) -> Text {
   }
 
   if seen.now.presence == :just_back { "{name} settles back to the middle. {deed}" } else { deed }
+}
+
+// What they did in a shot that the corner asks about, in the words that its caption had.
+pub fn recollection(seen: Sight, question: Question) -> Text {
+  their_gesture(seen.name, question.gesture, seen.glimpses()[question.at].presence == :hand_in_hand)
 }
 
 fn their_gesture(name: Str, gesture: Gesture, is_holding: Bool) -> Text {
