@@ -208,6 +208,10 @@ pub fn part_with(parting: Parting) {
   @played.part_with(parting)
   keep()
   keepsakes.remember(ending.of(@date, parting))
+  if @date.is_blind {
+    keepsakes.count_blind_date(@ticket.number, reading.mark(@answers, @date).is_flawless())
+  }
+
   Window.scroll("html", 0, 0)
 }
 

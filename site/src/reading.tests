@@ -57,6 +57,65 @@ test "your answers don't change the ending" {
   expect tab.texts(css(".ending h2")) == ["Out of the Blue"]
 }
 
+test "the walk home sets each answer beside the truth, and names the manner and the habit" {
+  tab = at_the_corner(2)
+  answer(tab, ["curious", "meant", "habit", "habit"])
+  say(tab, "Just say goodnight")
+  expect tab.texts(css(".marks h3, .verdict")) == [
+    "You read 2 of 4 right",
+    "Wrong. You said: curious. The truth: smitten.",
+    "Right. You said: meant. The truth: meant.",
+    "Wrong. You said: only habit. The truth: meant.",
+    "Right. You said: only habit. The truth: only habit.",
+  ]
+  expect tab.texts(css(".marks .recalled b"))
+    == ["Shot 2 · A joke", "Shot 3 · Suspense", "Shot 6 · A chase"]
+  expect tab.texts(css(".manner b, .habit b"))
+    == ["Their manner was affectionate.", "Their habit was leaning."]
+}
+
+fn score_and_tally(tab: BrowserTab) -> List<Text> { tab.texts(css(".marks h3, .tally")) }
+
+test "each blind ticket counts only the first time that it's finished" {
+  set_time_limit(120s)
+  tab = begin_blind(2)
+  play(tab, "...")
+  tab.reload()
+  tab.visit("/?ticket=2")
+  expect tab.is_visible("Dim the lights") and not tab.is_checked("Make it a blind date")
+  tab.back()
+  expect tab.is_visible("Shot 4 of 20")
+  play(tab, sitting_still[3..])
+  answer(tab, ["smitten", "meant", "meant", "meant"])
+  say(tab, "Ask for a second date")
+  tab.reload()
+  one_finished = "1 blind date finished, 0 read without a mistake"
+  expect score_and_tally(tab) == ["You read 3 of 4 right", one_finished]
+
+  tab.click("Relive this one")
+  tab.click("Dim the lights")
+  play(tab, sitting_still)
+  expect chosen(tab) == []
+  answer(tab, ["smitten", "meant", "meant", "habit"])
+  say(tab, "Ask for a second date")
+  expect score_and_tally(tab) == ["You read 4 of 4 right", one_finished]
+
+  tab.visit("/?ticket=14&blind=1")
+  tab.click("Dim the lights")
+  play(tab, sitting_still)
+  answer(tab, ["friendly"])
+  say(tab, "Offer to be friends")
+  two_finished = "2 blind dates finished, 1 read without a mistake"
+  expect score_and_tally(tab) == ["You read 1 of 1 right", two_finished]
+
+  // An ordinary date has no marks, and isn't counted.
+  tab.visit("/?ticket=4")
+  tab.click("Dim the lights")
+  play(tab, sitting_still)
+  say(tab, "Offer to be friends")
+  expect score_and_tally(tab) == [two_finished]
+}
+
 test "two tabs share their answers, and neither can change them once one has spoken" {
   first = at_the_corner(2)
   second = open_tab("/?ticket=2&blind=1")

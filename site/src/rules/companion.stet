@@ -5,11 +5,11 @@ import ./gestures { Gesture, Scene, says }
 import ./mind { Feeling, Manner, Mind, Signal }
 
 // Everyone has one gesture that they make for reasons of their own.
-pub table Habit | gesture: Gesture | tip: Str {
-  hungry        | :popcorn         | "skipped dinner, and will go for the popcorn whatever is on"
-  lopsided      | :lean            | "is behind a very tall man, and has to lean to see"
-  sprawling     | :rest            | "grew up with four brothers, and claims armrests by reflex"
-  anxious_host  | :glance          | "chose this film, and will keep checking that you don't hate it"
+pub table Habit | gesture: Gesture | label: Str             | tip: Str {
+  hungry        | :popcorn         | "reaching for popcorn" | "skipped dinner, and will go for the popcorn whatever is on"
+  lopsided      | :lean            | "leaning"              | "is behind a very tall man, and has to lean to see"
+  sprawling     | :rest            | "taking the armrest"   | "grew up with four brothers, and claims armrests by reflex"
+  anxious_host  | :glance          | "glancing"             | "chose this film, and will keep checking that you don't hate it"
 }
 
 // Whether the scene can make someone do this without meaning to.

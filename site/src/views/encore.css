@@ -3,6 +3,7 @@
 button { min-height: 2.9rem; padding-inline: 22px }
 p { margin: 0; color: var(--faint) }
 .suggestion { display: flex; flex-wrap: wrap; align-items: center; justify-content: center; gap: 8px 16px; padding: 12px; border: 1px solid var(--edge); border-radius: 14px; background: var(--panel) }
+.tally { color: var(--ink); font: 700 1.1rem var(--font-heading) }
 h3 { margin: 14px 0 0; font-size: 1.3rem }
 
 ul { display: grid; grid-template-columns: repeat(auto-fit, minmax(10.5rem, 1fr)); gap: 8px; margin: 0; padding: 0; list-style: none }

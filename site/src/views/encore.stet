@@ -36,6 +36,10 @@ pub view Encore() {
         }
       }
     </ul>
+    <p class="tally">
+      "{keepsakes.blind_dates_finished.with_noun("blind date", "blind dates")} finished, "
+      "{keepsakes.blind_dates_flawless} read without a mistake"
+    </p>
   </section>
 }
 

@@ -6,6 +6,7 @@ import ../cinema
 import ../rules/ending { Ending, Parting }
 import ../rules/evening { Evening }
 import ./encore { Encore }
+import ./marks { Marks }
 import ./reveal { Reveal }
 import ./thoughts { Thoughts }
 
@@ -35,6 +36,7 @@ pub view WalkHome(date: Evening, parting: Parting) {
       <p class="story">{ending.story(@outcome)}</p>
       <a href="#thoughts">"Hear what you were both thinking ↓"</a>
     </section>
+    if date.is_blind { <Marks date={date} answers={cinema.answers}/> }
     <Reveal date={date}/>
     <Thoughts date={date}/>
     <Encore/>

@@ -2,6 +2,7 @@
 import ../rules/beat { Move }
 import ../rules/evening { Obstacle }
 import ../rules/gestures { Gesture, Says, Scene, excuse, says }
+import ../rules/mind { Manner }
 import ../rules/reading { Question }
 import ../rules/sight { Sight }
 
@@ -76,6 +77,12 @@ pub fn explain(obstacle: Obstacle, gesture: Gesture, seen: Sight) -> Str {
     :out_of_place if gesture == :sit_back => "You already are."
     :out_of_place => "Use the armrest first."
   }
+}
+
+pub table describe(manner: Manner) -> Str {
+  :straightforward => "They return a gesture only if they like you, just as on an ordinary date."
+  :affectionate    => "Even as a friend, they return every hint toward them that doesn't make them draw away."
+  :guarded         => "Their guard is up until they're fairly sure that you like them, and they need to be surer each time they draw away. While it's up they return nothing, dare only what the film excuses perfectly, and are warmed only by being given room."
 }
 
 // What they did as this shot began.
