@@ -1,6 +1,6 @@
 // Page tests for your reading of a blind date.
 import test_tabs { BrowserTab, css, open_tab, wait }
-import ./visitor { answer, begin_blind, play, say, sitting_still }
+import ./visitor { answer, begin_blind, guard_down_and_up, play, say, sitting_still }
 
 with test_tabs
 
@@ -72,6 +72,17 @@ test "the walk home sets each answer beside the truth, and names the manner and 
     == ["Shot 2 · A joke", "Shot 3 · Suspense", "Shot 6 · A chase"]
   expect tab.texts(css(".manner b, .habit b"))
     == ["Their manner was affectionate.", "Their habit was leaning."]
+}
+
+test "a row says when their guard came down, and when it went back up" {
+  tab = begin_blind(9)
+  play(tab, guard_down_and_up)
+  answer(tab, ["smitten", "meant", "meant", "meant"])
+  say(tab, "Ask for a second date")
+  expect tab.texts(css(".ending h2, .manner b")) == ["Ask Me Again", "Their manner was guarded."]
+  expect tab.texts(css("li:nth-child(14) .guard")) == ["Their guard came down"]
+  expect tab.texts(css("li:nth-child(19) .guard")) == ["Their guard went back up"]
+  expect tab.count(css(".guard")) == 2 and tab.texts(css(".found")) == ["Ask Me Again"]
 }
 
 fn score_and_tally(tab: BrowserTab) -> List<Text> { tab.texts(css(".marks h3, .tally")) }

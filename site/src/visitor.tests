@@ -64,3 +64,7 @@ pub const overstep = "..336..............."
 
 // With either ticket, these make them draw away in the last shot.
 pub const last_straw = "...................3"
+
+// Blind ticket 9 is Jun, who is smitten and guarded. These keys bring their guard down in shot 14,
+// and let it go back up in shot 19.
+pub const guard_down_and_up = "121.14...2...13....."

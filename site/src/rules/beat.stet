@@ -80,6 +80,9 @@ pub fn Beat.is_shared(self) -> Bool {
   @presence == :hand_in_hand and @move?.reaction == some(:excused)
 }
 
+// Whether they like you, and their guard keeps them from showing it.
+pub fn Beat.is_holding_back(self) -> Bool { @is_guard_up and @feeling != :friendly }
+
 // The events that this beat amounts to, with the weightiest first. It's asked once your move is
 // made, or the shot is over.
 pub fn Beat.find_events(self) -> List<Event> {

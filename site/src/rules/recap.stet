@@ -48,6 +48,31 @@ pub fn sureness_trail(date: Evening) -> List<Int> {
   [0] + date.beats().map(beat => Int(beat.sureness))
 }
 
+pub table GuardChange | story: Str {
+  came_down           | "Their guard came down"
+  went_up             | "Their guard went back up"
+}
+
+// What became of their guard in each shot.
+pub fn guard_changes(date: Evening) -> List<GuardChange?> {
+  claim result.size == date.past.size + 1
+  claim every at, change in result {
+    was_up = evening.is_guarded_after(date.beats()[..at], date.companion.manner)
+    is_up = evening.is_guarded_after(date.beats()[..at + 1], date.companion.manner)
+    (change == some(:came_down)) == (was_up and not is_up)
+      and (change == some(:went_up)) == (is_up and not was_up)
+  }
+
+  trail = date.beats().map(beat => beat.is_guard_up) + [date.is_guard_up()]
+  List.filled_by(trail.size - 1, at => guard_change(trail[at], trail[at + 1]))
+}
+
+table guard_change(was_up: Bool, is_up: Bool) -> GuardChange? {
+  true  | false => :came_down
+  false | true  => :went_up
+  _     | _     => none
+}
+
 // What they ended up believing, in words that go before "that you liked them".
 pub table Verdict | words: Str {
   no_idea         | "had no idea"

@@ -19,6 +19,7 @@ p { margin: 0; font: italic 1.15rem/1.3 var(--font-heading); white-space: pre-li
 .deed.meant { color: var(--gold); font-weight: 700 }
 .event { display: inline-block; margin-top: 6px; padding: 1px 10px; border-radius: 10px; background: var(--gold); color: var(--dark); font-size: 0.78rem; font-weight: 700 }
 .event.cooling { background: #9db8d9 }
+.guard { display: block; width: fit-content; margin-top: 6px; padding: 0 9px; border: 1px solid var(--them); border-radius: 10px; color: var(--them); font-size: 0.78rem; font-weight: 700 }
 
 @media (max-width: 860px) {
   .speakers, li { grid-template-columns: 1fr 1fr; gap: 5px 6px }

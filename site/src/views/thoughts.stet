@@ -3,10 +3,13 @@ import ../rules/beat { Beat }
 import ../rules/evening { Evening }
 import ../rules/gestures { Gesture, says }
 import ../rules/mind { Reaction }
+import ../rules/recap { GuardChange }
 import ../words/monologues { Exchange }
 import ../words/narration
 
 pub view Thoughts(date: Evening) {
+  live guard_changes = recap.guard_changes(date)
+
   <section id="thoughts" class="thoughts" aria-label="What you were both thinking">
     <div class="speakers">
       <h3 class="yours">"You were thinking"</h3>
@@ -14,13 +17,13 @@ pub view Thoughts(date: Evening) {
     </div>
     <ol>
       for at, exchange in monologues.of(date) key at {
-        <Row exchange={exchange} name={date.companion.name}/>
+        <Row exchange={exchange} name={date.companion.name} guard={@guard_changes[at]}/>
       }
     </ol>
   </section>
 }
 
-view Row(exchange: Exchange, name: Str) {
+view Row(exchange: Exchange, name: Str, guard: GuardChange?) {
   live beat = exchange.beat
 
   <li class="tone-{@beat.scene.name}">
@@ -51,6 +54,7 @@ view Row(exchange: Exchange, name: Str) {
           "{event.story} ({signed(event.shift)})"
         </small>
       }
+      if guard is some(change) { <small class="guard">{change.story}</small> }
     </div>
   </li>
 }

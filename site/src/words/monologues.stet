@@ -112,6 +112,18 @@ fn their_lines(beat: Beat, habit: Habit) -> Choices {
 
   claim if beat.move is some(move) { result.last() == some(what_they_made_of(move, beat)) }
 
+  // Someone who likes you with their guard up thinks of holding back, whenever they have a quiet
+  // moment, a signal that went unanswered or a gesture of yours that they noticed.
+  claim if beat.is_guard_up and beat.feeling != :friendly and beat.presence == :near {
+    if beat.move?.reaction == some(:noticed) {
+      result.last() == some(their_thoughts.not_answering(beat.feeling))
+    } else if beat.move is none and beat.signal?.is_meant != some(false) {
+      result.last() == some(their_thoughts.holding_back(beat.feeling))
+    } else {
+      true
+    }
+  }
+
   var parts = Choices()
   if beat.presence == :just_back { parts.push(their_thoughts.coming_back) }
   if beat.signal is some(signal) { parts.push(motive(signal, beat, habit)) }
@@ -119,23 +131,36 @@ fn their_lines(beat: Beat, habit: Habit) -> Choices {
     parts.push(their_thoughts.unanswered(:great_deal))
   } else if beat.is_shared() {
     parts.push(their_thoughts.sharing)
+  } else if beat.is_holding_back() and beat.move?.reaction == some(:noticed) {
+    parts.push(their_thoughts.not_answering(beat.feeling))
   } else if beat.move is some(move) {
     parts.push(their_thoughts.reading(move.reaction, beat.feeling))
   } else if beat.presence == :hand_in_hand {
     parts.push(their_thoughts.holding_hands)
   } else if beat.signal is some(signal) and signal.is_meant {
-    parts.push(their_thoughts.unanswered(says(signal.gesture, beat.scene)))
+    parts.push(
+      if beat.is_holding_back() {
+        their_thoughts.holding_back(beat.feeling)
+      } else {
+        their_thoughts.unanswered(says(signal.gesture, beat.scene))
+      }
+    )
   } else if beat.presence == :away {
     parts.push(their_thoughts.keeping_away(beat.feeling))
   }
 
-  if parts.is_empty() { [their_thoughts.idling(beat.feeling, beat.scene)] } else { parts }
+  if not parts.is_empty() { return parts }
+  if beat.is_holding_back() { return [their_thoughts.holding_back(beat.feeling)] }
+  [their_thoughts.idling(beat.feeling, beat.scene)]
 }
 
 // Whether these lines are written for what they really felt, meant and did in this beat.
 spec fn could_think(lines: List<Text>, beat: Beat, habit: Habit) -> Bool {
   is_quiet = beat.presence == :near and beat.signal is none and beat.move is none
   (is_quiet and lines == their_thoughts.idling(beat.feeling, beat.scene))
+    or (beat.is_guard_up
+      and beat.feeling != :friendly
+      and lines == their_thoughts.holding_back(beat.feeling))
     or (beat.presence == :away and lines == their_thoughts.keeping_away(beat.feeling))
     or (beat.presence == :just_back and lines == their_thoughts.coming_back)
     or (beat.presence == :hand_in_hand and lines == their_thoughts.holding_hands)
@@ -152,6 +177,8 @@ spec fn what_they_made_of(move: Move, beat: Beat) -> List<Text> {
     their_thoughts.unanswered(:great_deal)
   } else if move.reaction == :excused and beat.presence == :hand_in_hand {
     their_thoughts.sharing
+  } else if move.reaction == :noticed and beat.is_guard_up and beat.feeling != :friendly {
+    their_thoughts.not_answering(beat.feeling)
   } else {
     their_thoughts.reading(move.reaction, beat.feeling)
   }

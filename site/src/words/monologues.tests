@@ -1,5 +1,5 @@
 import ../rules/gestures { Scene }
-import ../rules/helpers { play, played_out, shy, staged }
+import ../rules/helpers { play, played_out, shy, staged, with_manner }
 import ../rules/mind { Reaction }
 import ../rules/sight
 import ./narration
@@ -136,4 +136,34 @@ test "hand in hand, no excused gesture is told with doubt or denial" {
   // Each side has at least four thoughts about it.
   expect Set.of(your_lines(date.now).last() else []).size >= 4
   expect Set.of(their_lines(date.now, :hungry).last() else []).size >= 4
+}
+
+const friendly_words: List<Text> = ["friend", "pal", "buddy", "chum", "sister"]
+
+test "a friend who returns a hint is only being friendly" {
+  exchanges = of(with_manner(4, :affectionate, "11...1.1.1.1"))
+  for shot in [1, 2, 6, 8, 10] {
+    expect their_thoughts.reading(:returned, :friendly)
+      .has(exchanges[shot - 1].theirs.last() else "")
+  }
+
+  for line in their_thoughts.reading(:returned, :friendly) {
+    expect friendly_words.any(word => line.lower_ascii().contains(word))
+  }
+}
+
+test "someone who likes you is holding back while their guard is up, and only then" {
+  lines = their_thoughts.not_answering(:smitten) + their_thoughts.holding_back(:smitten)
+  exchanges = of(with_manner(2, :guarded, "1144.33..31234.4"))
+  expect exchanges[0].theirs == ["I'm saving my answer until it's safe. It's a very big answer."]
+  shots = List.filled_by(20, at => at + 1)
+  expect shots.filter(shot => exchanges[shot - 1].theirs.any(line => lines.has(line)))
+    == [1, 3, 5, 6, 8, 10, 13, 20]
+}
+
+test "a guarded friend has nothing to hold back" {
+  var date = staged(:friendly, [:romance, :romance], manner: :guarded)
+  play(edit date, [:lean, none])
+  expect their_thoughts.reading(:noticed, :friendly).has(of(date)[0].theirs[0])
+  expect their_thoughts.idling(:friendly, :romance).has(of(date)[1].theirs[0])
 }

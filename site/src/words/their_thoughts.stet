@@ -151,7 +151,19 @@ pub fn reading(reaction: Reaction, feeling: Feeling) -> List<Text> {
       "I'm going to remember this bit.",
       "Oh, thank goodness.",
     ]
-    (:returned, _) => [
+    (:returned, :friendly) => [
+      "Right back at you, pal.",
+      "It's only friendly to answer.",
+      "I'm like this with all my friends.",
+      "Aw. It's good to have a new friend.",
+      "You too, buddy!",
+      "I do this with my sister, and my postman, and most dogs.",
+      "Friends don't leave friends hanging.",
+      "How nice, a friend who's as soppy as I am.",
+      "Hello to you too, chum.",
+      "No harm in being friendly.",
+    ]
+    (:returned, :curious) => [
       "All right. Let's see what happens if I do this.",
       "Huh. I liked that.",
       "I seem to be answering.",
@@ -174,6 +186,82 @@ pub fn reading(reaction: Reaction, feeling: Feeling) -> List<Text> {
       "You backed off without being asked. Thank you.",
       "You're letting me be. That helps.",
       "No sulking, either. I noticed.",
+    ]
+  }
+}
+
+// They like you, and know that you meant your gesture, but their guard is up.
+pub fn not_answering(feeling: Feeling) -> List<Text> {
+  match feeling {
+    :smitten => [
+      "I want to answer so badly. I'm holding back until I'm sure.",
+      "Everything in me says yes, and I'm not letting it out.",
+      "I felt that. You mustn't see how much.",
+      "Keep going. Please. I can't answer yet.",
+      "I've been wrong about this before, so I'm holding still.",
+      "That nearly got over the wall.",
+      "If I answer, there's no taking it back. Hold on.",
+      "I'm saving my answer until it's safe. It's a very big answer.",
+      "Inside, I've already done it back. Outside has to wait.",
+      "Don't give up on me. I'm only holding back.",
+      "My face is doing nothing. It's taking all my strength.",
+      "I adore you, and you're getting a statue. Sorry.",
+    ]
+    else => [
+      "I liked that. I'm holding back all the same.",
+      "I could answer. I'd rather be surer first.",
+      "Noted, and rather welcome. You won't see that yet.",
+      "Part of me wants to do it back. That part can wait.",
+      "Nice. Not that I'm going to show it.",
+      "I'm interested, and I'm keeping it to myself.",
+      "It takes more than one of those to get my guard down.",
+      "I don't answer until I know what I'm answering.",
+      "That was sweet. Stay behind the wall, though.",
+      "I very nearly let you see that I liked it.",
+      "Tempting. I'll hold back a little longer.",
+      "I'm not saying no. I'm just not saying.",
+    ]
+  }
+}
+
+// They like you and their guard is up, and you've done nothing for them to answer.
+pub fn holding_back(feeling: Feeling) -> List<Text> {
+  match feeling {
+    :smitten => [
+      "I like you far too much to let it show.",
+      "I'm holding back so hard that my teeth hurt.",
+      "Give nothing away. There's so much to give away.",
+      "From outside I probably look bored. Good. Awful, but good.",
+      "Last time I went first, I had to change bus routes. So I wait.",
+      "There's a brass band in here, and I've shut all the windows.",
+      "You'd have to be very clear before I let you see any of this.",
+      "I could reach you from here. I'm not going to let myself.",
+      "Guard up. Heart going like a tumble dryer.",
+      "I'll hide it a little longer. It's getting too big to hide.",
+      "Please don't take my word for it. My word is nothing at all.",
+      "I built this wall myself, and I'm peering over it at you.",
+      "If I were sure of you, I'd be a completely different person.",
+      "I want to, and I won't. That's the whole evening so far.",
+      "Keep it in. Keep all of it in.",
+      "I'm mad about you, under strict conditions of secrecy.",
+    ]
+    else => [
+      "I might like you. I'm holding that back for now.",
+      "I'm keeping my cards close. They're not bad cards.",
+      "There's something here. I won't be the one to point at it.",
+      "I never show interest until I've seen some.",
+      "I'm more curious than I look. I'm careful to be.",
+      "The door's on the chain, but I am standing behind it.",
+      "I could let you see that I'm wondering. Not yet.",
+      "Hold back. See what happens without me.",
+      "I'd warm to you, if I let myself near the fire.",
+      "Guard up, for now. It's nothing that you did.",
+      "It's safer to seem as if I only came for the film.",
+      "I'm a little bit interested, and a lot cautious.",
+      "Convince me, and I might come out from behind this.",
+      "I like this more than I'm letting on.",
+      "I've caught myself hoping. Back in the box.",
+      "I'll risk something when I know it isn't a risk.",
     ]
   }
 }
