@@ -1,5 +1,7 @@
+import random
+import ../rules/evening
 import ../rules/gestures { Scene }
-import ../rules/helpers { play, played_out, shy, staged, with_manner }
+import ../rules/helpers { after_keys, gestures_by_key, play, played_out, shy, staged, with_manner }
 import ../rules/mind { Reaction }
 import ../rules/sight
 import ./narration
@@ -66,22 +68,23 @@ fn in_answer(arrived: Feeling, gesture: Gesture, scene: Scene) -> Text {
 }
 
 test in_answer {
-  :friendly, :lean, :fright   => "You're good company at these things."
-  :curious, :lean, :fright    => "Can't count that one."
-  :smitten, :lean, :fright    => "Don't get excited. Anyone would have done that."
-  :friendly, :lean, :romance  => "I hope I'm imagining that."
-  :curious, :lean, :romance   => "Interesting. Not too fast, though."
-  :smitten, :lean, :romance   => "You meant that. Breathe. Breathe."
-  :curious, :glance, :romance => "I seem to be answering."
-  :smitten, :glance, :romance => "Yes. That. Me too."
-  :friendly, :lean, :silence  => "Oh. No. I like you, but not like that."
+  :friendly, :lean, :fright   => "You fidget about as much as I do."
+  :curious, :lean, :fright    => "Could be me. Could be the plot."
+  :smitten, :lean, :fright    => "You'd have done that next to anyone, and I still went pink."
+  :friendly, :lean, :romance  => "That was more than matey."
+  :curious, :lean, :romance   => "Well, that's a piece of evidence."
+  :smitten, :lean, :romance   => "That was on purpose! I've forgotten how to move."
+  :curious, :glance, :romance => "I'll meet you halfway, and see how halfway feels."
+  :smitten, :glance, :romance => "I've been wanting to do this since the trailers."
+  :friendly, :lean, :silence  => "Please stop. I'd like to just watch."
   :curious, :lean, :silence   => "Too fast. I hadn't decided."
   :smitten, :lean, :silence   => "Too much, too soon. I like you, and I still need room."
 }
 
 test "a friend is glad when you sit back, and an admirer isn't" {
   expect their_side(:friendly, [:fright, :romance], [:lean, :sit_back])[1] == "Good. Elbow room."
-  expect their_side(:smitten, [:fright, :romance], [:lean, :sit_back])[1] == "Oh. You've gone."
+  expect their_side(:smitten, [:fright, :romance], [:lean, :sit_back])[1]
+    == "I suppose that's an answer."
 }
 
 test "their words follow their feelings as those change" {
@@ -89,12 +92,12 @@ test "their words follow their feelings as those change" {
   expect their_side(:smitten, scenes, [none, :lean, none, none, none]) == [
     "Don't look. Don't look. Don't look.",
     "Too much, too soon. I like you, and I still need room.",
-    "I'll come back if I want to.",
+    "Don't follow. I'll know if you follow.",
     "All right. Back to the middle.",
     "Could that be us? Without the hat.",
   ]
   expect their_side(:curious, scenes, [none, :lean, none, none, none])[2]
-    == "Film. Think about the film."
+    == "I'll look at the screen until this wears off."
 }
 
 // All that someone who feels like this might think when idle, or on reading a move toward them.
@@ -166,4 +169,44 @@ test "a guarded friend has nothing to hold back" {
   play(edit date, [:lean, none])
   expect their_thoughts.reading(:noticed, :friendly).has(of(date)[0].theirs[0])
   expect their_thoughts.idling(:friendly, :romance).has(of(date)[1].theirs[0])
+}
+
+// How many lines of a walk home have been thought already, by either of you.
+fn repeats(date: Evening) -> Int {
+  lines = of(date).flat_map(exchange => exchange.yours + exchange.theirs)
+  lines.size - Set.of(lines).size
+}
+
+test "an evening that used to repeat eleven lines repeats none" {
+  expect repeats(after_keys(2, "1144.334.31234345..3")) == 0
+}
+
+type Style = any_key | sitting_still | copying | hiding | hinting | never_still
+
+fn choose(date: Evening, style: Style, edit rng: random.Rng) -> Gesture? {
+  open = Gesture.all.filter(gesture => date.obstacle(gesture) is none)
+  toward = open.filter(gesture => gesture != :sit_back)
+  match style {
+    :any_key => gestures_by_key(date).get(rng.below(7))
+    :sitting_still => none
+    :copying => date.now.their_gesture()
+    :hiding => rng.choice(toward.filter(gesture => says(gesture, date.now.scene) == :little))
+    :hinting => rng.choice(toward.filter(gesture => says(gesture, date.now.scene) != :great_deal))
+    :never_still => rng.choice(open)
+  }
+}
+
+// The rule asks for fewer than two, so this leaves room for styles that aren't here.
+test "in each style of play, and on either kind of date, an evening averages less than one repeat" {
+  set_time_limit(120s)
+  (style, is_blind) = (Style.all[each(0..6)], each(false, true))
+  var rng = random.new(1)
+  var total = 0
+  for ticket in 1..=100 {
+    var date = if is_blind { evening.for_blind_ticket(ticket) } else { evening.for_ticket(ticket) }
+    while not date.is_over { play(edit date, [choose(date, style, edit rng)]) }
+    total += repeats(date)
+  }
+
+  expect total < 100
 }

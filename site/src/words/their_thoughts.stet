@@ -8,47 +8,65 @@ pub fn meaning_it(gesture: Gesture, says: Says) -> List<Text> {
     (:glance, :little) => [
       "I've missed the joke. I wanted to see you get it.",
       "A look, while looks are free.",
+      "Everyone's distracted. Quick, your face.",
+      "The screen is only my second favorite thing to watch.",
     ]
     (:glance, _) => [
       "I'm going to look at you, and not have a reason.",
       "One look. All right, a long one.",
       "You're better than the film.",
+      "Caught looking. That was the idea.",
+      "I'm checking that you're as nice as I thought. Yes.",
+      "Eyes, we talked about this. Oh, go on.",
+      "This look has your name on it.",
     ]
     (:popcorn, :little) => [
       "I'm not hungry. The tub is just near your hand.",
       "If I reach slowly, we might collide.",
+      "I've had plenty. I'm only here for the traffic.",
     ]
     (:popcorn, _) => [
       "I'll leave my hand in the popcorn, as bait.",
       "That's my third go at one kernel. Take the hint.",
+      "I'm not even pretending to pick a piece.",
+      "Meet me by the unpopped ones.",
     ]
     (:lean, :little) => [
       "I saw that scare coming a mile off. Eek, and so on.",
       "I'm not scared. Don't tell anyone.",
+      "Oh no, how terrifying, here is my shoulder.",
+      "Best acting in the building, and it's mine.",
     ]
     (:lean, _) => [
       "I'm leaning, and it isn't the film.",
       "An inch your way. It's all I've got.",
       "If you ask, I dropped something.",
       "My shoulder has gone on ahead without me.",
+      "I'm tilting on purpose. Please do the geometry.",
+      "A bit nearer. I like it better here.",
     ]
     (:rest, :little) => [
       "Armrest, quick, while it looks like panic.",
       "I've been planning this reflex for ten minutes.",
+      "A grab for safety, carefully aimed.",
     ]
     (:rest, _) => [
       "I'll leave my hand here, where you could find it.",
       "One hand, armrest, apparently by accident.",
       "There's room on here for two. I've measured.",
+      "I've left you exactly half. It's an invitation.",
     ]
     (:linger, :little) => [
       "I'm keeping my hand here, and blaming the monster.",
       "Paralyzed with fear. Conveniently.",
+      "Still very frightened. Might be for some time.",
     ]
     (:linger, _) => [
       "I could move my hand now. I'm not going to.",
       "Please notice that I haven't moved.",
       "Staying. This is me, staying.",
+      "It's stopped being an accident by now.",
+      "My hand is waiting for someone. It's you.",
     ]
     else => ["Palm up. Oh help. Palm up.", "Here's my hand. I can't be any clearer without a sign."]
   }
@@ -57,9 +75,21 @@ pub fn meaning_it(gesture: Gesture, says: Says) -> List<Text> {
 // The film excuses their gesture, but you're holding hands and they have no use for that.
 pub fn meaning_it_together(gesture: Gesture) -> List<Text> {
   match gesture {
-    :glance => ["I want to watch you laugh, so I will.", "There's that face."]
-    :lean => ["Your shoulder is the safest place in here.", "Coming over. Make room."]
-    else => ["Squeeze. I'm right here.", "I'm holding on to you, and I hope you can tell."]
+    :glance => [
+      "I want to watch you laugh, so I will.",
+      "There's that face.",
+      "I like being allowed to look.",
+    ]
+    :lean => [
+      "Your shoulder is the safest place in here.",
+      "Coming over. Make room.",
+      "This is my spot now.",
+    ]
+    else => [
+      "Squeeze. I'm right here.",
+      "I'm holding on to you, and I hope you can tell.",
+      "That one was for you.",
+    ]
   }
 }
 
@@ -70,24 +100,34 @@ pub fn by_habit(habit: Habit) -> List<Text> {
       "Is there any left? There's some left.",
       "I should have had dinner.",
       "Salt. Wonderful salt.",
+      "Lunch was a very long time ago.",
+      "One more handful, and then one more.",
+      "Does popcorn count as a vegetable?",
     ]
     :lopsided => [
       "That man's head is a listed building.",
       "If I lean, I can see nearly half the screen.",
       "Did he just get taller?",
       "Lean. Ah, there's the film.",
+      "I'm watching this through the gap by his ear.",
+      "Sir, must you have so much neck?",
     ]
     :sprawling => [
       "Armrest's free. Mine.",
       "Never leave an armrest undefended.",
       "My arm lives here now.",
       "My brothers would be proud.",
+      "Elbow out, before anyone else's is.",
+      "Territory secured. Old habits.",
     ]
     :anxious_host => [
       "Are you hating it? You're hating it.",
       "The reviews were good. Check their face.",
       "Please don't be asleep.",
       "I'm never choosing the film again.",
+      "Was that a sigh? I should have picked the musical.",
+      "Still awake. Still here. Phew.",
+      "It gets better, I promise. Does it show on your face?",
     ]
   }
 }
@@ -95,13 +135,25 @@ pub fn by_habit(habit: Habit) -> List<Text> {
 // The film really did make them do it.
 pub fn by_reflex(scene: Scene) -> List<Text> {
   match scene {
-    :fright => ["AAAH.", "No no no no no.", "I have left my body.", "WHY would you open that?"]
-    :joke => ["Ha! Did you see that?", "Oh, that's so stupid. I love it.", "Tell me you saw that."]
-    :chase => ["Go, go, GO!", "Faster, you fools!"]
+    :fright => [
+      "AAAH.",
+      "No no no no no.",
+      "I have left my body.",
+      "WHY would you open that?",
+      "I think I've swallowed my own scarf.",
+    ]
+    :joke => [
+      "Ha! Did you see that?",
+      "Oh, that's so stupid. I love it.",
+      "Tell me you saw that.",
+      "I just snorted. Did you hear me snort?",
+    ]
+    :chase => ["Go, go, GO!", "Faster, you fools!", "Left! Go left! Hold on!"]
     else => [
       "Bored. Popcorn.",
       "I'll eat until something happens.",
       "Chewing is at least an event.",
+      "This is what popcorn was invented for.",
     ]
   }
 }
@@ -113,36 +165,69 @@ pub fn reading(reaction: Reaction, feeling: Feeling) -> List<Text> {
       "Nice that you're enjoying it.",
       "You're good company at these things.",
       "Same, honestly.",
+      "Ha, you as well.",
+      "It's more fun with someone who joins in.",
+      "You fidget about as much as I do.",
+      "Glad I'm not the only one.",
+      "This one's really getting to you, isn't it?",
+      "Good audience, you are.",
+      "I knew you'd be the right friend for this.",
+      "Yep. It's that sort of picture.",
     ]
     (:excused, :curious) => [
       "You moved, but so did the whole row.",
       "That was the film. Probably.",
       "Can't count that one.",
       "No evidence either way.",
+      "That had a perfectly good explanation. Pity.",
+      "I'd need to see that without the soundtrack.",
+      "Could be me. Could be the plot.",
+      "I won't build anything on that.",
+      "A control experiment would help.",
+      "The film gets the credit for that one.",
+      "Nice, but it tells me nothing.",
+      "Still no data.",
     ]
     (:excused, :smitten) => [
       "I wish you'd meant that.",
       "That was only the film. I'm keeping it anyway.",
       "Don't get excited. Anyone would have done that.",
       "Do that again when there's no reason to.",
+      "I'm jealous of a film.",
+      "It wasn't for me. I'll pretend for a second.",
+      "You'd have done that next to anyone, and I still went pink.",
+      "Heart, sit down. That was the screenplay.",
+      "So near, and so entirely explicable.",
+      "I'll take accidents. I'll take anything.",
+      "That meant nothing, and I'll remember it forever.",
+      "If only I were the reason.",
     ]
     (:noticed, :friendly) => [
       "Hang on. Is this a DATE date?",
       "Oh dear. I think that was for me.",
       "I hope I'm imagining that.",
       "How do you say “as friends” with an elbow?",
+      "Eyes on the screen, and hope that it passes.",
+      "Did I give the wrong idea? When?",
+      "That was more than matey.",
+      "I'm going to need a kind sentence for later.",
     ]
     (:noticed, :curious) => [
       "That wasn't the film. Do I mind? I don't think I mind.",
       "Oh. Give me a minute with that.",
       "Interesting. Not too fast, though.",
       "You meant that. Let me catch up.",
+      "So that's how it is. Let me think.",
+      "That was deliberate. I'm not running, you'll notice.",
+      "Well, that's a piece of evidence.",
     ]
     (:noticed, :smitten) => [
       "That was on purpose! I've forgotten how to move.",
       "I want to answer, and my body has resigned.",
       "You meant that. Breathe. Breathe.",
       "Yes, but slowly, or I'll bolt.",
+      "That was for me. For ME. Stay upright.",
+      "Brain's gone. Back shortly.",
     ]
     (:returned, :smitten) => [
       "You meant that. So do I.",
@@ -150,6 +235,14 @@ pub fn reading(reaction: Reaction, feeling: Feeling) -> List<Text> {
       "If this is a mistake, we're both making it.",
       "I'm going to remember this bit.",
       "Oh, thank goodness.",
+      "Again. Do that again.",
+      "I've been wanting to do this since the trailers.",
+      "Look at us, communicating.",
+      "Here's yours back, with interest.",
+      "I can't stop my face.",
+      "Whatever you're asking, the answer's the same.",
+      "It's happening. Don't jinx it.",
+      "I'd follow you anywhere, two inches at a time.",
     ]
     (:returned, :friendly) => [
       "Right back at you, pal.",
@@ -168,24 +261,54 @@ pub fn reading(reaction: Reaction, feeling: Feeling) -> List<Text> {
       "Huh. I liked that.",
       "I seem to be answering.",
       "Go on, then.",
+      "One good turn deserves another.",
+      "That came more easily than I expected.",
+      "I'll meet you halfway, and see how halfway feels.",
+      "Well, well. Look at me.",
+      "This is getting interesting.",
     ]
-    (:took_hand, _) => ["There you are."]
+    (:took_hand, _) => ["There you are.", "Yes. That's where it goes."]
     (:drew_away, :friendly) => [
       "Oh. No. I like you, but not like that.",
       "I need to be clear, and this is the only way I can.",
       "Please stop. I'd like to just watch.",
+      "That's not what I came for. Sorry.",
     ]
-    (:drew_away, :curious) => ["Too fast. I hadn't decided.", "That's more than I'm ready for."]
+    (:drew_away, :curious) => [
+      "Too fast. I hadn't decided.",
+      "That's more than I'm ready for.",
+      "Whoa. I was still reading the menu.",
+    ]
     (:drew_away, :smitten) => [
       "Too much, too soon. I like you, and I still need room.",
       "I can't. Not that fast.",
+      "I wanted that, but not all at once.",
     ]
-    (:let_go, :friendly) => ["Good. Elbow room.", "That's comfortable."]
-    (:let_go, _) => ["Oh. You've gone.", "Was it something I didn't say?"]
+    (:let_go, :friendly) => [
+      "Good. Elbow room.",
+      "That's comfortable.",
+      "Ah, we can both spread out.",
+      "Back to normal. Lovely.",
+      "Just two pals in two seats.",
+      "That suits me fine.",
+    ]
+    (:let_go, _) => [
+      "Oh. You've gone.",
+      "Was it something I didn't say?",
+      "Did I get that wrong?",
+      "I didn't mind, you know.",
+      "That's a bit more room than I wanted.",
+      "Right. Sitting properly. Both of us.",
+      "I suppose that's an answer.",
+      "It's drafty all of a sudden.",
+    ]
     (:relieved, _) => [
       "You backed off without being asked. Thank you.",
       "You're letting me be. That helps.",
       "No sulking, either. I noticed.",
+      "That's better. I can hear myself think.",
+      "You understood, and I didn't have to say it.",
+      "Room. Good. That was kind.",
     ]
   }
 }
@@ -272,6 +395,8 @@ pub const sharing: List<Text> = [
   "We're in this one together.",
   "I know. I've got you.",
   "So this is how we watch things now. Good.",
+  "Still here. Still yours.",
+  "It's nicer with two.",
 ]
 
 // They meant something, and you did nothing that they could take for an answer.
@@ -281,11 +406,27 @@ pub fn unanswered(says: Says) -> List<Text> {
       "And of course you think it was the film.",
       "Too well disguised.",
       "You'll never know.",
+      "I hid that so well that it didn't arrive.",
+      "A message in invisible ink. Well done, me.",
+      "No reply, but then I didn't sign it.",
+      "That's the trouble with a good alibi.",
+      "Maybe next time I'll do it where you can tell.",
     ]
-    :hint => ["Nothing. Maybe you missed it.", "No? Never mind.", "Hello? Anyone?"]
+    :hint => [
+      "Nothing. Maybe you missed it.",
+      "No? Never mind.",
+      "Hello? Anyone?",
+      "I'll put that one down to bad lighting.",
+      "Was that too small? It felt enormous.",
+      "Fine. I was only stretching anyway.",
+      "Either you're shy or I'm wrong.",
+      "I'll just take that back in, then.",
+      "I left a gap there for you to do something in.",
+    ]
     :great_deal => [
       "And nothing. I'd like the seat to fold up with me in it.",
       "You can't have missed that. So that's a no.",
+      "That was all the courage I had, and it's just lying there.",
     ]
   }
 }
@@ -360,12 +501,21 @@ pub fn keeping_away(feeling: Feeling) -> List<Text> {
       "I hope we can still be friends after this.",
       "Film. Think about the film.",
       "This side of the seat is fine.",
+      "That got awkward.",
+      "I'd like it to go back to how it was.",
+      "I'll look at the screen until this wears off.",
+      "I don't want to be unkind. I do want this much room.",
+      "We'll laugh about this. Not tonight.",
+      "Was it the way I said “see you there”?",
     ]
     else => [
       "I need a minute. It has to be my minute.",
       "Not yet.",
       "I'll come back if I want to.",
       "Just let me breathe.",
+      "My pulse needs to come down first.",
+      "It's quieter over here.",
+      "Don't follow. I'll know if you follow.",
     ]
   }
 }
@@ -373,6 +523,7 @@ pub fn keeping_away(feeling: Feeling) -> List<Text> {
 pub const coming_back: List<Text> = [
   "All right. Back to the middle.",
   "I'm ready to sit normally now.",
+  "There. No need to mention it.",
 ]
 
 pub const holding_hands: List<Text> = [
@@ -380,4 +531,7 @@ pub const holding_hands: List<Text> = [
   "My nose itches, and it can go on itching.",
   "So this is what the armrest was for.",
   "Best film I've never seen.",
+  "I'm going to need this hand back someday. Not today.",
+  "We're holding hands. I keep checking.",
+  "I hope the credits are very long.",
 ]
