@@ -122,3 +122,16 @@ test "an evening that was saved before blind dates reopens as an ordinary one" {
   say(tab, "Ask for a second date")
   expect tab.texts(css(".found")) == ["The Long Way Home", "A Kind No"]
 }
+
+test "the help explains the manners and lists the habits, the same whoever you're with" {
+  tab = begin_blind(2)
+  tab.click("How to play")
+  expect tab.texts(css(".manners strong")) == ["straightforward:", "affectionate:", "guarded:"]
+  expect tab.texts(css(".habits strong"))
+    == ["reaching for popcorn:", "leaning:", "taking the armrest:", "glancing:"]
+  expect tab.has_text(css(".manners"), "Even as a friend, they return every hint")
+  help = tab.texts(css("dialog"))
+  tab.visit("/?ticket=6&blind=1")
+  tab.click("How to play")
+  expect tab.texts(css("dialog")) == help
+}

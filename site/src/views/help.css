@@ -2,6 +2,7 @@
 h2 { font-size: 1.6rem; outline: none }
 h3 { margin: 14px 0 4px; color: var(--gold); font-size: 1.15rem }
 ul { margin: 0; padding-left: 1.1em }
+:is(.manners, .habits) li::first-letter { text-transform: uppercase }
 .scenes { columns: 17rem; padding: 0; list-style: none }
 .scenes li { margin: 0 }
 .scenes strong { color: var(--tone) }

@@ -2,7 +2,10 @@ import widgets/dialog { Dialog }
 import widgets/shortcuts
 import ../cinema
 import ../keys
+import ../rules/companion { Habit }
 import ../rules/gestures { Gesture, Scene, says }
+import ../rules/mind { Manner }
+import ../words/narration
 
 pub view Help() {
   <Dialog class="help" aria-label="How to play" on.close={cinema.set_help(false)}>
@@ -24,6 +27,21 @@ pub view Help() {
       <li>
         "Small things can warm them: a laugh, a fright or the popcorn, shared. But some people only want a friend, and reading that right is a good ending too."
       </li>
+    </ul>
+    <h3>"Blind dates"</h3>
+    <p>
+      "You aren't told their habit or their manner. Outside, you say how they feel and which gestures they meant, and the walk home marks you. Each manner is equally likely, whatever they feel."
+    </p>
+    <ul class="manners">
+      for manner in Manner.all {
+        <li><strong>"{manner.name}:"</strong>" {narration.describe(manner)}"</li>
+      }
+    </ul>
+    <h3>"The four habits"</h3>
+    <ul class="habits">
+      for habit in Habit.all {
+        <li><strong>"{habit.label}:"</strong>" someone who {habit.tip}."</li>
+      }
     </ul>
     <h3>"What the film covers"</h3>
     <ul class="scenes">
