@@ -10,8 +10,8 @@ const settle = () => new Promise(done => setTimeout(done, 20))
 const faults = new Set()
 let measured = 0
 
-function measure(page, size) {
-  const texts = page.createTreeWalker(page.body, NodeFilter.SHOW_TEXT)
+function measure(part, size) {
+  const texts = part.ownerDocument.createTreeWalker(part, NodeFilter.SHOW_TEXT)
   while (texts.nextNode()) {
     const { data, parentElement } = texts.currentNode
     if (!data.trim() || !parentElement.checkVisibility()) continue
@@ -32,11 +32,36 @@ for (const [width, height] of [[844, 390], [320, 568], [667, 375], [375, 667]]) 
   for (let shot = 0; shot < 20; shot++) {
     for (const button of [".choice:enabled", "#next"]) {
       await settle()
-      measure(page, `${width}x${height}`)
+      measure(page.body, `${width}x${height}`)
       page.querySelector(button)?.click()
     }
   }
   frame.remove()
+
+  // On blind ticket 9, these keys bring their guard down and let it go back up.
+  const blind = Object.assign(document.createElement("iframe"), { width, height, src: "/?ticket=9&blind=1" })
+  document.body.append(blind)
+  const find = async selector => {
+    while (!blind.contentDocument.querySelector(selector)) await settle()
+    return blind.contentDocument.querySelector(selector)
+  }
+  const measureAll = async selector => measure(await find(selector), `${width}x${height}`)
+  await measureAll(".lobby")
+  await measureAll(".caption")
+  ;(await find("#begin")).click()
+  for (const key of "121.14...2...13.....") {
+    if (key != ".") (await find(`.choice:nth-of-type(${key})`)).click()
+    ;(await find("#next")).click()
+    await settle()
+  }
+  await measureAll(".questions")
+  for (const question of blind.contentDocument.querySelectorAll("fieldset")) {
+    question.querySelector("input").click()
+    await settle()
+  }
+  ;(await find(".partings button:enabled")).click()
+  for (const part of [".marks", ".guard", ".encore"]) await measureAll(part)
+  blind.remove()
 }
 
 document.body.textContent = [`Measured ${measured} screens.`, ...faults].join("\\n")
@@ -75,4 +100,4 @@ with tempfile.TemporaryDirectory(ignore_cleanup_errors=True) as profile:
 
 report = re.sub(r"<[^>]*>", "", shown).strip()
 print(report)
-sys.exit(0 if report == "Measured 160 screens." else 1)
+sys.exit(0 if report == "Measured 184 screens." else 1)

@@ -1,6 +1,6 @@
 // Measures the film on small screens, in a real browser.
 import test_tabs { BoundingBox, BrowserTab, css, open_blank_tab }
-import ./visitor { hand_taken, play }
+import ./visitor { answer, guard_down_and_up, hand_taken, play, say }
 
 with test_tabs
 
@@ -14,15 +14,20 @@ const other_screens: List<(Int, Int)> = [
 
 // Stet's look makes text and controls larger on a touch screen. With nothing animated, each picture
 // is at rest as soon as it's drawn.
-fn on_a_screen(size: (Int, Int), ticket: Int, has_touch: Bool) -> (BrowserTab, BoundingBox) {
+fn arrive_on(size: (Int, Int), address: Str, has_touch: Bool) -> (BrowserTab, BoundingBox) {
   tab = open_blank_tab()
   if has_touch { tab.add_touch_screen() }
   tab.resize(size.0, size.1)
   tab.set_reduced_motion(true)
-  tab.visit("/?ticket={ticket}")
+  tab.visit(address)
   tab.click("Turn the sound off")
-  tab.click("Dim the lights")
   (tab, BoundingBox { x: 0.0, y: 0.0, width: F64(size.0), height: F64(size.1) })
+}
+
+fn on_a_screen(size: (Int, Int), ticket: Int, has_touch: Bool) -> (BrowserTab, BoundingBox) {
+  (tab, window) = arrive_on(size, "/?ticket={ticket}", has_touch)
+  tab.click("Dim the lights")
+  (tab, window)
 }
 
 // Layout is in 64ths of a pixel, so edges that meet may differ by that much.
@@ -123,4 +128,48 @@ test "it fits on the sizes around those too" {
     tab.resize(width, height)
     expect_it_fits(tab, BoundingBox { ..window, width: F64(width), height: F64(height) })
   }
+}
+
+// The page may scroll down, but these parts keep within their frames and off each other.
+fn expect_room_for(tab: BrowserTab, parts: Str, frames: Str) {
+  boxes = tab.bounding_boxes(css(parts))
+  expect boxes.size > 0 and overlapping(boxes) == []
+  expect outside(boxes, tab.bounding_boxes(css(frames))) == []
+  expect not tab.overflows_horizontally(css("html, {frames}"))
+}
+
+fn are_easy_to_tap(tab: BrowserTab, controls: Str) -> Bool {
+  boxes = tab.bounding_boxes(css(controls))
+  boxes.size > 0 and boxes.all(box => min(box.width, box.height) >= 40.0)
+}
+
+test "on a small phone, the keyboard can see the choice of a blind date" {
+  set_time_limit(120s)
+  (tab, window) = arrive_on(phones[each(0..4)], "/?ticket=9", true)
+  tab.press_in("How to play", "tab")
+  tab.press("space")
+  expect tab.is_checked("Make it a blind date") and are_easy_to_tap(tab, ".blind")
+  expect is_inside(tab.bounding_box(css(".blind")), window)
+  expect_room_for(tab, ".blind, #begin", ".lobby")
+  expect_room_for(tab, ".caption p", ".stage")
+  tab.click("How to play")
+  expect_room_for(tab, ".manners li, .habits li", ".manners, .habits")
+  expect not tab.overflows_horizontally(css("dialog"))
+}
+
+test "on a small phone, there's room for a blind date's questions and their marks" {
+  set_time_limit(120s)
+  (tab, window) = arrive_on(phones[each(0..4)], "/?ticket=9&blind=1", true)
+  tab.click("Dim the lights")
+  expect_it_fits(tab, window)
+  play(tab, guard_down_and_up)
+  expect_room_for(tab, "legend, .questions label", "fieldset")
+  expect_room_for(tab, ".questions input, .questions label span", ".questions label")
+  expect_room_for(tab, "fieldset, .prompt, .partings button", ".corner")
+  expect are_easy_to_tap(tab, ".questions label, .partings button")
+  answer(tab, ["friendly", "meant", "meant", "habit"])
+  say(tab, "Ask for a second date")
+  expect_room_for(tab, ".marks li > div, .verdict > *", ".marks li")
+  expect_room_for(tab, ".guard, .event, .theirs p", "li .theirs")
+  expect_room_for(tab, ".encore > *", ".encore")
 }

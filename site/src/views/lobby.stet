@@ -25,15 +25,17 @@ pub view Lobby(name: Str) {
     <label class="blind">
       <input
         type="checkbox"
+        aria-label="Make it a blind date"
         aria-describedby="about-blind"
         checked={cinema.ticket.is_blind}
         on.change={choose_blind(checked)}
       />
-      "Make it a blind date"
+      <span>
+        <strong>"Make it a blind date"</strong>
+        " "
+        <small id="about-blind">"Someone else, who's harder to read."</small>
+      </span>
     </label>
-    <small id="about-blind">
-      "Someone new, who's harder to read. Afterward, you say what you made of them."
-    </small>
     <button
       id="begin"
       class="primary"
