@@ -206,10 +206,12 @@ test "on a phone, the film and every button fit on the screen together" {
 test "a double click on the lights doesn't make a gesture" {
   set_time_limit(120s)
   tab = arrive(2)
-  tab.resize(1280, 720)
+  tab.resize(1280, 800)
   start = tab.bounding_box("Dim the lights")
   tab.double_click("Dim the lights")
-  expect tab.bounding_boxes(css(".choice")).any(box => box.overlaps(start))
+  middle = start.y + start.height / 2.0
+  expect tab.bounding_boxes(css(".choice"))
+    .any(box => box.overlaps(start) and box.y < middle < box.y + box.height)
   expect tab.is_visible("Shot 1 of 20") and tab.count(css(".made")) == 0
 }
 
