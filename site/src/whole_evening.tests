@@ -65,10 +65,11 @@ fn expect_the_corner(tab: BrowserTab, date: Evening) {
   expect not names_a_feeling(tab)
 }
 
-table backstory(arrived: Feeling) -> Str {
-  :friendly => "two friends seeing a film"
-  :curious  => "came to find out"
-  :smitten  => "liked you for months"
+table backstory(arrived: Feeling, is_blind: Bool) -> Str {
+  :friendly | _     => "two friends seeing a film"
+  :curious  | _     => "came to find out"
+  :smitten  | false => "liked you for months"
+  :smitten  | true  => "since you said hello"
 }
 
 fn verdict(date: Evening) -> Str {
@@ -92,7 +93,7 @@ fn expect_the_walk_home(tab: BrowserTab, date: Evening, parting: Parting) {
   expect names_a_feeling(tab)
     and tab.texts(css(".feelings h3"))
       == ["{date.companion.name} arrived {date.companion.arrived.name}, and left {left}."]
-  expect tab.has_text(css(".feelings p"), backstory(date.companion.arrived))
+  expect tab.has_text(css(".feelings p"), backstory(date.companion.arrived, date.is_blind))
   expect tab.texts(css(".reading h3"))
     == ["{date.companion.name} {verdict(date)} that you liked them."]
 

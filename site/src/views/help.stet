@@ -30,7 +30,7 @@ pub view Help() {
     </ul>
     <h3>"Blind dates"</h3>
     <p>
-      "You aren't told their habit or their manner. Outside, you say how they feel and which gestures they meant, and the walk home marks you. Each manner is equally likely, whatever they feel."
+      "You aren't told their habit or their manner. Outside, you say how they feel and which gestures they meant, and the walk home marks you. Each manner is equally likely, whatever they feel. So a returned gesture may be only friendly, and someone who goes still may be smitten."
     </p>
     <ul class="manners">
       for manner in Manner.all {

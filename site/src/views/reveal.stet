@@ -26,7 +26,7 @@ pub view Reveal(date: Evening) {
     <section class="feelings">
       <h3>{@feelings}</h3>
       <p>
-        {backstory(date.companion.arrived)}
+        {backstory(date.companion.arrived, date.is_blind)}
         " Each step in the line is an event, and is named beside their thoughts."
       </p>
       <Chart
@@ -57,8 +57,9 @@ fn leaving(date: Evening) -> Str {
   if date.feeling() == date.companion.arrived { "that way" } else { date.feeling().name }
 }
 
-table backstory(arrived: Feeling) -> Str {
-  :friendly => "They thought this was two friends seeing a film."
-  :curious  => "They came to find out whether they liked you."
-  :smitten  => "They have liked you for months."
+table backstory(arrived: Feeling, is_blind: Bool) -> Str {
+  :friendly | _     => "They thought this was two friends seeing a film."
+  :curious  | _     => "They came to find out whether they liked you."
+  :smitten  | false => "They have liked you for months."
+  :smitten  | true  => "They have liked you since you said hello."
 }

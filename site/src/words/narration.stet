@@ -82,7 +82,7 @@ pub fn explain(obstacle: Obstacle, gesture: Gesture, seen: Sight) -> Str {
 pub table describe(manner: Manner) -> Str {
   :straightforward => "They return a gesture only if they like you, just as on an ordinary date."
   :affectionate    => "Even as a friend, they return every hint toward them that doesn't make them draw away."
-  :guarded         => "Their guard is up until they're fairly sure that you like them, and they need to be surer each time they draw away. While it's up they return nothing, dare only what the film excuses perfectly, and are warmed only by being given room."
+  :guarded         => "Their guard is up until they're halfway to being sure that you like them, and they need to be surer each time they draw away. While it's up they return nothing, dare only what the film excuses perfectly, and are warmed only by being given room."
 }
 
 // What they did as this shot began.
