@@ -5,10 +5,10 @@ import ./rules/ending { Parting }
 import ./rules/evening { Evening }
 import ./rules/gestures { Gesture, excuse, says }
 import ./rules/helpers { gestures_by_key }
-import ./rules/mind { Feeling }
+import ./rules/mind { Feeling, Manner }
 import ./rules/pose { Pose }
 import ./rules/sight
-import ./visitor { begin, hand_taken, say }
+import ./visitor { answer, begin, begin_blind, hand_taken, say }
 import ./words/monologues
 import ./words/narration
 
@@ -24,6 +24,11 @@ fn names_a_feeling(tab: BrowserTab) -> Bool {
   Feeling.all.any(feeling => screen.contains(feeling.name))
 }
 
+fn names_a_manner(tab: BrowserTab) -> Bool {
+  screen = tab.screen()
+  Manner.all.any(manner => screen.contains(manner.name))
+}
+
 fn expect_the_shot(tab: BrowserTab, date: Evening) {
   seen = sight.of(date)
   expect tab.texts(css(".scene, .subtitle")) == [date.now.scene.label, date.shot().subtitle]
@@ -32,7 +37,9 @@ fn expect_the_shot(tab: BrowserTab, date: Evening) {
   var caption: List<Text> = [narration.opening(seen)]
   if date.now.their_gesture() is some(theirs) {
     caption[0].add(" {excuse(theirs, date.now.scene).label}")
-    if theirs == date.companion.habit.gesture { caption[0].add(" their habit") }
+    if theirs == date.companion.habit.gesture and not date.is_blind {
+      caption[0].add(" their habit")
+    }
   }
 
   if date.now.move is some(move) { caption.push(narration.outcome(seen, move)) }
@@ -42,7 +49,7 @@ fn expect_the_shot(tab: BrowserTab, date: Evening) {
   expect tab.texts(css(".choice:enabled strong"))
     == open.map(gesture => Text(narration.label(gesture, seen)))
   expect tab.count(css(".them .head.uneasy")) == (if date.is_away() { 1 } else { 0 })
-  expect not names_a_feeling(tab)
+  expect not names_a_feeling(tab) and not names_a_manner(tab)
   if date.now.move is none and not date.is_away() { expect_the_stakes(tab, date, open) }
 }
 
@@ -62,7 +69,40 @@ fn expect_the_corner(tab: BrowserTab, date: Evening) {
   expect tab.count(css(".them .head.uneasy")) == (if date.is_away() { 1 } else { 0 })
   expect tab.count(css(".them .head.calm.looking")) == (if date.is_away() { 0 } else { 1 })
   expect tab.count(css(".them .looking")) == (if date.is_away() { 0 } else { 1 })
-  expect not names_a_feeling(tab)
+  expect not names_a_manner(tab)
+  if not date.is_blind {
+    expect not names_a_feeling(tab)
+    return
+  }
+
+  // No feeling is named more than another, and no answer is chosen for you.
+  screen = tab.screen()
+  expect Set.of(Feeling.all.map(feeling => screen.split_text(feeling.name).list().size)).size == 1
+  expect tab.count(css("input:checked")) == 0
+  expect tab.texts(css(".recalled small"))
+    == doubtful_shots(date).map(at => date.film.shots[at].subtitle)
+}
+
+// The first three shots in which they made a gesture with less than a perfect excuse.
+fn doubtful_shots(date: Evening) -> List<Int> {
+  beats = date.beats()
+  var shots = List.filled_by(20, at => at).filter(at => {
+    beats[at].signal is some(signal) and excuse(signal.gesture, beats[at].scene) != :perfect
+  })
+
+  shots.truncate(3)
+  shots
+}
+
+// You said that they were curious, and meant everything.
+fn expect_the_marks(tab: BrowserTab, date: Evening) {
+  are_right = [date.feeling() == :curious]
+    + doubtful_shots(date).map(at => date.beats()[at].signal?.is_meant == some(true))
+  expect tab.texts(css(".verdict b")).map(word => word == "Right.") == are_right
+  expect tab.texts(css(".marks h3"))
+    == ["You read {are_right.count(it => it)} of {are_right.size} right"]
+  expect names_a_manner(tab) and tab.has_text(css(".manner"), date.companion.manner.name)
+  expect tab.has_text(css(".habit"), date.companion.habit.tip)
 }
 
 table backstory(arrived: Feeling, is_blind: Bool) -> Str {
@@ -109,10 +149,16 @@ fn expect_the_walk_home(tab: BrowserTab, date: Evening, parting: Parting) {
 }
 
 // A key of 0 sits the shot out.
-fn play_both(ticket: Int, keys: [Int], parting: Parting, reloads: Bool = false) {
-  tab = begin(ticket)
+fn play_both(
+  ticket: Int,
+  keys: [Int],
+  parting: Parting,
+  reloads: Bool = false,
+  is_blind: Bool = false,
+) {
+  tab = if is_blind { begin_blind(ticket) } else { begin(ticket) }
   tab.press("p")
-  var date = evening.for_ticket(ticket)
+  var date = if is_blind { evening.for_blind_ticket(ticket) } else { evening.for_ticket(ticket) }
   for key in keys {
     if reloads { tab.reload() }
     expect_the_shot(tab, date)
@@ -130,9 +176,14 @@ fn play_both(ticket: Int, keys: [Int], parting: Parting, reloads: Bool = false) 
   expect date.is_over
   if reloads { tab.reload() }
   expect_the_corner(tab, date)
+  if is_blind {
+    answer(tab, ["curious", "meant", "meant", "meant"][..1 + doubtful_shots(date).size])
+  }
+
   say(tab, parting.label)
   if reloads { tab.reload() }
   expect_the_walk_home(tab, date, parting)
+  if is_blind { expect_the_marks(tab, date) }
 }
 
 // An evening takes about a second, so this plays thirty, where parameters would draw hundreds.
@@ -154,4 +205,13 @@ test "it does so when the page is reloaded after every step" {
   ticket = each(1..=3)
   var rng = random.stream(ticket, 3)
   play_both(ticket, List.filled_by(20, _ => rng.below(7)), Parting.all[ticket % 3], reloads: true)
+}
+
+// These tickets have every feeling, habit and manner between them.
+test "it does so on a blind date, and names no habit or manner either" {
+  set_time_limit(120s)
+  ticket = each(1..=14)
+  var rng = random.stream(ticket, 4)
+  keys = List.filled_by(20, _ => rng.below(5))
+  play_both(ticket, keys, Parting.all[ticket % 3], reloads: ticket == 3, is_blind: true)
 }
