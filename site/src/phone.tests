@@ -173,3 +173,12 @@ test "on a small phone, there's room for a blind date's questions and their mark
   expect_room_for(tab, ".guard, .event, .theirs p", "li .theirs")
   expect_room_for(tab, ".encore > *", ".encore")
 }
+
+test "on a small phone, there's room for the walk home to suggest a blind date" {
+  set_time_limit(120s)
+  (tab, _) = on_a_screen(phones[each(0..4)], 2, true)
+  play(tab, hand_taken)
+  say(tab, "Just say goodnight")
+  expect_room_for(tab, ".suggestion > *", ".suggestion")
+  expect are_easy_to_tap(tab, ".suggestion button")
+}
