@@ -7,9 +7,10 @@ little, and the same one in silence says a great deal. Your companion reads you,
 too. Afterward you say your piece, and the walk home shows both inner monologues side by side.
 
 Click a gesture or press 1 to 6. The right arrow moves on, and P makes the film wait for you. An
-evening takes about three minutes, and there are twelve endings. An address with `?ticket=2` always
-gives the same film and the same companion. The browser keeps the endings that you've found, your
-look, whether the sound is on, and the evening that you last played.
+evening takes about three minutes, and there are thirteen endings, one of them only on a
+[blind date](#blind-dates). An address with `?ticket=2` always gives the same film and the same
+companion. The browser keeps the endings that you've found, your count of blind dates, your look,
+whether the sound is on, and the evening that you last played.
 
 It's written in Stet, whose pages are experimental, and has only been tried in Chromium.
 
@@ -18,8 +19,8 @@ It's written in Stet, whose pages are experimental, and has only been tried in C
 
 ## The rules that it keeps
 
-These are proved, for every film, companion and order of play. A proof is about calls that return.
-Indexes and sums that the compiler can't prove safe are checked at run time.
+These are proved, for every film, companion, manner and order of play. A proof is about calls that
+return. Indexes and sums that the compiler can't prove safe are checked at run time.
 
 **Each gesture is weighed against its excuse.**
 - How your companion reacts, and how much surer of you they become, are worked out from the scene
@@ -48,7 +49,8 @@ Indexes and sums that the compiler can't prove safe are checked at run time.
   they took. If neither of you does anything, it doesn't change.
 - Each event in the record fits what happened in its shot, and only overstepping counts more than
   once. So someone who came as a friend never leaves smitten.
-- No event is missed. If one that hasn't happened before fits a shot, that shot has an event.
+- No event is missed. If one that hasn't happened before fits a shot, that shot has an event. While
+  their guard is up, the only warming event that fits is being given room.
 - The figures for the chart of their feelings begin and end at the true ones, and move only at
   events. Those for how sure they were are the ones in the record.
 
@@ -77,6 +79,30 @@ Indexes and sums that the compiler can't prove safe are checked at run time.
 - The `Sight` that the film's views and the street corner are drawn from is true to the evening. It's
   the same for any two companions who have acted alike, whatever each feels or means. How they act
   does depend on their feelings, which is the game.
+- On a blind date it's the same whatever their habit and manner, too. The corner's questions are
+  worked out from it alone.
+
+**They keep to their manner.**
+- On an ordinary date, they're straightforward.
+- Manner never changes whether a gesture makes them draw away, or what it weighs.
+- Someone affectionate returns every hint toward them that doesn't make them draw away. No other
+  friend returns anything, and an affectionate one returns only hints.
+- The guard in each shot goes by how sure they were before it, and how often they'd drawn away. While
+  it's up, they return nothing, take no hand, mean only perfectly excused gestures, and are warmed
+  only by being given room.
+- Asking gives Ask Me Again exactly when they're smitten, beside you and have their guard up.
+  Goodnight then gives Ships in the Night. No ending is a romance while their guard is up, and any
+  other admirer who's beside you says yes.
+- The figures for the rows say that their guard came down, or went back up, exactly where it did.
+
+**Your reading is marked by what was really so.**
+- The questions are their first three gestures with less than a perfect excuse, each with its shot.
+- Each answer is set beside the record: how they felt at the end, and whether they meant the gesture.
+  One that's marked as only habit really is their habit. A reading counts as free of mistakes only if
+  every answer matches.
+- An answer changes neither the evening nor your parting words, which are all that the ending goes
+  by. Once the diary has those words, nothing changes them or your answers. That the page marks those
+  same answers is only tested.
 
 **The walk home tells the truth.**
 - The monologues have one pair of thoughts for each shot. Each line of theirs comes from a list for
@@ -85,6 +111,9 @@ Indexes and sums that the compiler can't prove safe are checked at run time.
   they may give either. The lists for your own side go only by what you could see.
 - In a shot that begins hand in hand, both sides' thoughts about an excused gesture of yours come
   from lists about sharing it, and none from those about hiding behind the film.
+- Someone who likes you, and has their guard up, thinks from a list about holding back whenever they
+  notice a gesture of yours. So they do in a shot that you sit out, unless they've just come back, are
+  away, or made a gesture that meant nothing. Nobody else thinks from those lists.
 - An ending that's written for a friend, for someone curious or for an admirer goes only to such a
   person. You only walk home hand in hand if you were holding hands, and they're smitten.
 - The verdict on what they believed follows how sure they ended up. It's "had no idea" only if they
@@ -100,9 +129,14 @@ These are only tested:
 - the exact figures for how much they can take, and how much they dare
 - that every film has its scares, jokes, dull stretches and silences
 - that a ticket always gives the same evening, and that the page follows the one in its address
+- that 500 ordinary dates go just as they did before there were blind ones
+- that blind companions have the usual odds, whatever the ordinary ticket's one feels, in 3,000 tickets
+- that you can't speak with a question left, the score, and the browser's count of blind dates
+- that a walk home averages less than one repeated line, in six styles of play on each kind of date
 - that patient play does better than hiding or barging in, with simulated players
 - that the page shows the rules' scene, poses, captions, buttons, ending and monologues, and names
-  no feeling early, in 34 whole evenings, three of them reloaded after every step
+  no feeling or manner early, in 48 whole evenings. Fourteen are blind, with their questions and
+  marks, and four are reloaded after every step
 - that the pictures agree with the gap, by working out where the hands land, and by measuring the
   faces in Chromium
 - the words themselves, by samples of the captions and of each feeling's thoughts, and by searching
@@ -111,7 +145,8 @@ These are only tested:
 - that a reload or a second tab returns to the kept evening, that a damaged save opens a lobby, and
   that no other button or key writes in the diary
 - that the film fits a phone, by measuring two whole evenings at each of the four sizes in Chromium,
-  in whatever fonts it has. test/text_size.py checks the size of the text
+  in whatever fonts it has. A blind date's lobby, corner and marks are measured at those sizes too.
+  test/text_size.py checks the size of the text
 - the clock, the keys and the keepsakes
 
 The sound is tested only for playing without an error. Nobody has listened to it.
@@ -179,6 +214,13 @@ On either kind of date, varied play averages fewer than two repeated lines in a 
 - Two tabs on the same ticket share one evening. A move in one shows in the other, and pauses it.
 - If a move can't be saved, you're told once and the kept evening is dropped, since going back to an
   older save would take back a gesture. A save that nobody could have played counts as unreadable.
+- Ticking "Make it a blind date" keeps the ticket's number, and is like opening the other address. So
+  if that evening is the kept one, you return to it. "Try a blind date" draws a new ticket.
+- A blind companion has a look of their own. Their name is drawn like anyone's, so one in twelve
+  shares it with the ordinary ticket's.
+- The help explains blind dates on any evening, and every walk home has their count.
+- A save with answers that nobody could have given counts as unreadable. If nothing can be saved, two
+  tabs can't keep up with each other, and each has its own answers.
 - Leaving your hand on the armrest is a gesture, and takes nerve. If you do nothing it creeps home.
 
 ## The code
@@ -187,12 +229,12 @@ All of it is in site/src, apart from one script in test/.
 
 | Where | What |
 |-|-|
-| rules/ | The game, with no vars or views. Start at gestures.stet, and then read mind.stet, evening.stet, sight.stet and diary.stet |
+| rules/ | The game, with no vars or views. Start at gestures.stet, and then read mind.stet, evening.stet, sight.stet, reading.stet and diary.stet |
 | words/ | The captions and the monologues |
 | art/, sound/ | The SVG pictures, and the score |
 | views/ | The screens |
 | cinema.stet, keepsakes.stet, keys.stet | The page's state, clock and kept evening, what else is saved, and the shortcuts |
 
 The page uses Stet's look, icons, dialog, toasts, tooltips and shortcuts. It leaves out
-extra/data_table, since the monologues are a story to read in order, with nothing to sort, search or
-select.
+extra/data_table, since the monologues are a story to read in order and a reading has at most four
+marks, with nothing to sort, search or select.
