@@ -112,8 +112,8 @@ return. Indexes and sums that the compiler can't prove safe are checked at run t
 - In a shot that begins hand in hand, both sides' thoughts about an excused gesture of yours come
   from lists about sharing it, and none from those about hiding behind the film.
 - Someone who likes you, and has their guard up, thinks from a list about holding back whenever they
-  notice a gesture of yours. So they do in a shot that you sit out, unless they've just come back, are
-  away, or made a gesture that meant nothing. Nobody else thinks from those lists.
+  notice a gesture of yours. So they do in a shot that you sit out, unless they're away, just back or
+  holding your hand, or made a gesture that meant nothing. Nobody else thinks from those lists.
 - An ending that's written for a friend, for someone curious or for an admirer goes only to such a
   person. You only walk home hand in hand if you were holding hands, and they're smitten.
 - The verdict on what they believed follows how sure they ended up. It's "had no idea" only if they
