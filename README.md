@@ -10,7 +10,7 @@ Click a gesture or press 1 to 6. The right arrow moves on, and P makes the film 
 evening takes about three minutes, and there are thirteen endings, one of them only on a
 [blind date](#blind-dates). An address with `?ticket=2` always gives the same film and the same
 companion. The browser keeps the endings that you've found, your count of blind dates, your look,
-whether the sound is on, and the evening that you last played.
+whether the sound and the [warnings](#warnings) are on, and the evening that you last played.
 
 It's written in Stet, whose pages are experimental, and has only been tried in Chromium.
 
@@ -201,6 +201,19 @@ A blind date is a harder evening. Choose one in the lobby, or take the walk home
 
 On either kind of date, varied play averages fewer than two repeated lines in a walk home.
 
+## Warnings
+
+The lobby of either kind of date has a checkbox, "Warn me before I go too far". It's off until you
+tick it, and the browser remembers it.
+
+- **Each gesture that risks making them draw away is marked** "might be too much", as the shot
+  begins. A screen reader hears that with the button. A small screen shows just a warning triangle.
+- **A gesture without a mark never makes them draw away.**
+- **These are never marked:** a gesture that you can't make, a perfectly excused one, the one that
+  they've just made, sitting back, giving them room, and a hint before anyone would mind it.
+- **It's only advice.** A marked gesture takes one click or key, and costs what it did. The same moves
+  give the same evening and the same walk home, with the warnings on or off.
+
 ## Decisions
 
 - There are seven events, such as a shared laugh or being crowded, and the walk home names each one
@@ -221,6 +234,11 @@ On either kind of date, varied play averages fewer than two repeated lines in a 
 - The help explains blind dates on any evening, and every walk home has their count.
 - A save with answers that nobody could have given counts as unreadable. If nothing can be saved, two
   tabs can't keep up with each other, and each has its own answers.
+- A mark mustn't tell you how they feel, so it goes only by what you've seen. It means that a mere
+  friend would draw away, if they were as sure as your gestures could have made anyone. So hints are
+  marked once that's 30, and an admirer may well welcome a marked gesture.
+- Nothing is marked while you're holding hands, since nobody draws away then.
+- Each row of the monologues has its shot's number, on either kind of date.
 - Leaving your hand on the armrest is a gesture, and takes nerve. If you do nothing it creeps home.
 
 ## The code
