@@ -9,4 +9,7 @@ limits site
   only site/src/cinema may use site/src/rules/evening.for_blind_ticket
   only site/src/rules/evening may use site/src/rules/companion.generate
 
+  // The warnings are only advice, so nothing that plays or tells the evening may know they're on.
+  only site/src/views/choices, site/src/views/lobby may use site/src/keepsakes.shows_warnings
+
 ui site/

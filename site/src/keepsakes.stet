@@ -11,6 +11,7 @@ data Keepsakes {
   look: Int = 0,
   is_muted: Bool = false,
   blind_dates: Map<Int, Bool> = Map(),
+  shows_warnings: Bool = false,
 }
 
 Keepsakes is Json
@@ -19,6 +20,7 @@ live saved = storage.slot("keepsakes", Keepsakes {})
 
 pub live look_seed = @saved.value.look
 pub live is_muted = @saved.value.is_muted
+pub live shows_warnings = @saved.value.shows_warnings
 pub live endings_found = Ending.all.filter(found => @saved.value.endings.has(found.name))
 pub live blind_dates_finished = @saved.value.blind_dates.size
 pub live blind_dates_flawless = @saved.value.blind_dates.count((_, is_flawless) => is_flawless)
@@ -38,3 +40,5 @@ pub fn change_look() {
 }
 
 pub fn set_muted(is_muted: Bool) { @saved.change(it => it.is_muted = is_muted) }
+
+pub fn set_warnings(are_on: Bool) { @saved.change(it => it.shows_warnings = are_on) }

@@ -26,6 +26,19 @@ pub fn begin_blind(ticket: Int) -> BrowserTab {
   tab
 }
 
+pub const warn_me = "Warn me before I go too far"
+
+pub fn begin_warned(address: Str) -> BrowserTab {
+  tab = open_tab(address)
+  tab.click("Turn the sound off")
+  tab.click(warn_me)
+  tab.click("Dim the lights")
+  tab
+}
+
+// The labels of the buttons that carry a warning.
+pub fn marked(tab: BrowserTab) -> List<Text> { tab.texts(css(".choice:has(.caution) strong")) }
+
 pub fn watch(tab: BrowserTab, shots: Int) {
   for _ in 0..shots { tab.click(css("#next")) }
 }

@@ -25,7 +25,20 @@
 .gauge { position: absolute; bottom: 0; left: 0; height: 4px; background: var(--says); transition: width 0.4s }
 .cost { position: absolute; top: calc(50% - 1.25rem); right: 14px; font-size: 0.85rem }
 
+.caution { display: flex; align-items: center; gap: 4px; color: #ffd98a; font-weight: 600 }
+.caution :global(svg) { stroke-width: 2.75 }
+.caution small { color: inherit; font-size: inherit }
+.choice:disabled:not(.made) .caution { color: inherit }
+
 .next { min-height: 2.9rem }
+
+/* A warning has a line of its own, which the others close up for. */
+@media (min-width: 861px) and (min-height: 602px) {
+  .marked { gap: 0; padding-top: 2px; line-height: 1.2 }
+  .marked .about { flex-wrap: wrap }
+  .marked .cost { top: calc(50% - 1.6rem) }
+  .caution { flex-basis: 100% }
+}
 
 @media (max-width: 860px), (max-height: 601px) {
   .choices { grid-template: auto repeat(3, minmax(4.1rem, auto)) auto / 1fr 1fr; gap: 6px; min-height: auto }
@@ -36,6 +49,10 @@
   .about { flex-wrap: wrap; align-items: center; gap: 0 4px; font-size: 0.76rem; line-height: 1.25 }
   .alibi { flex-basis: 100% }
   .cost { position: static; font-size: 0.75rem }
+
+  /* There's only room for the sign, so its words are left to a screen reader. */
+  .caution { margin-left: auto }
+  .caution small { position: absolute; width: 1px; height: 1px; overflow: hidden; clip-path: inset(50%); white-space: nowrap }
 }
 
 /* With less room still, your nerve shares the last row. */

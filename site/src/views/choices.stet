@@ -1,9 +1,11 @@
 // The gestures that you could make in this shot, and what each would give away.
 import icons { Icon }
 import ../cinema
+import ../keepsakes
 import ../rules/evening { most_nerve }
 import ../rules/gestures { Gesture, meaning, says }
 import ../rules/sight { Sight }
+import ../rules/warnings
 import ../words/narration
 
 // One button puts your hand on the armrest, and then keeps it there.
@@ -50,10 +52,12 @@ view Choice(seen: Sight, gesture: Gesture, number: Int, made: Gesture?) {
   live scene = seen.now.scene
   live obstacle = seen.obstacle(gesture)
   live cost = seen.nerve_for(gesture)
+  live is_marked = keepsakes.shows_warnings and warnings.is_marked(seen, gesture)
 
   <button
     class="plain choice says-{says(gesture, @scene).name}"
     class.made={made == some(gesture)}
+    class.marked={@is_marked}
     aria-label={narration.label(gesture, seen)}
     aria-describedby="about-{gesture.name}"
     disabled={@obstacle is not none or made is not none}
@@ -75,6 +79,11 @@ view Choice(seen: Sight, gesture: Gesture, number: Int, made: Gesture?) {
           }
         </span>
         <span class="says">{narration.message(gesture, says(gesture, @scene))}</span>
+        if @is_marked {
+          <span class="caution">
+            <Icon name={icons.triangle_alert}/><small>"might be too much"</small>
+          </span>
+        }
         <span class="gauge" style.width="{meaning(gesture, @scene) * 4}%"></span>
         if @cost > 0 {
           <span class="cost" role="img" aria-label="Takes {@cost} nerve">

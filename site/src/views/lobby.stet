@@ -36,6 +36,14 @@ pub view Lobby(name: Str) {
         <small id="about-blind">"Someone else, who's harder to read."</small>
       </span>
     </label>
+    <label class="warn-me">
+      <input
+        type="checkbox"
+        checked={keepsakes.shows_warnings}
+        on.change={keepsakes.set_warnings(checked)}
+      />
+      <span><strong>"Warn me before I go too far"</strong></span>
+    </label>
     <button
       id="begin"
       class="primary"

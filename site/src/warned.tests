@@ -1,0 +1,134 @@
+// Page tests for the warnings, and the checkbox that turns them on.
+import test_tabs { css, open_blank_tab, open_tab }
+import ./visitor { answer, arrive, begin_warned, hand_taken, marked, play, say, warn_me }
+
+with test_tabs
+
+const all_four: List<Text> = [
+  "Steal a glance", "Reach for popcorn", "Lean closer", "Use the armrest",
+]
+
+test "nothing is marked until the silence, where all that you can do is" {
+  tab = begin_warned("/?ticket=2")
+  expect tab.texts(css(".scene")) == ["A dull stretch"] and marked(tab) == []
+  play(tab, "...")
+  expect tab.texts(css(".scene")) == ["A fright"] and marked(tab) == []
+  play(tab, ".")
+  expect tab.texts(css(".scene")) == ["Silence"] and marked(tab) == all_four
+  expect tab.texts(css(".caution")) == List<Text>.filled(4, "might be too much")
+}
+
+test "a marked gesture is made at once for its usual cost, and the marks last out the shot" {
+  tab = begin_warned("/?ticket=2")
+  play(tab, "....")
+  if each(false, true) { tab.click("Lean closer") } else { tab.press("3") }
+  expect tab.is_visible("Indy draws away.") and tab.count(css(".hearts .full")) == 2
+  expect marked(tab) == all_four
+  tab.reload()
+  expect marked(tab) == all_four
+  tab.click("Next shot")
+  expect tab.is_enabled("Give them room") and marked(tab) == []
+}
+
+test "the popcorn isn't marked when Indy has just reached for it" {
+  tab = begin_warned("/?ticket=2")
+  play(tab, "........")
+  expect tab.texts(css(".scene")) == ["Silence"] and tab.has_text(css(".opening"), "popcorn")
+  expect marked(tab) == ["Steal a glance", "Lean closer", "Use the armrest"]
+  expect tab.is_enabled("Reach for popcorn") and tab.is_enabled("Sit back")
+}
+
+test "in a joke, staying put and an open hand are marked if you have the nerve for them" {
+  tab = begin_warned("/?ticket=2")
+  play(tab, "4")
+  expect marked(tab) == ["Leave your hand there", "Turn your palm up"]
+  tab.visit("/?ticket=9&blind=1")
+  tab.click("Dim the lights")
+  play(tab, "4")
+  expect tab.texts(css(".scene")) == ["A joke"] and marked(tab) == []
+  expect tab.texts(css(".alibi"))[3..5] == ["You haven't the nerve.", "You haven't the nerve."]
+}
+
+test "a blind date is marked too, and the browser remembers that you asked" {
+  tab = begin_warned("/?ticket=9&blind=1")
+  play(tab, "....")
+  expect tab.texts(css(".scene")) == ["Silence"] and marked(tab) == all_four
+  tab.reload()
+  expect marked(tab) == all_four
+  play(tab, "................")
+  answer(tab, ["curious", "meant", "meant", "meant"][..tab.count(css("fieldset"))])
+  say(tab, "Just say goodnight")
+  tab.click("Another evening")
+  expect tab.is_checked(warn_me)
+  tab.click(warn_me)
+  tab.reload()
+  expect not tab.is_checked(warn_me)
+}
+
+test "a screen reader hears the mark with its button" {
+  tab = begin_warned("/?ticket=2")
+  play(tab, "........")
+  for (label, is_marked) in [("Lean closer", true), ("Reach for popcorn", false)] {
+    description = tab.attribute(label, "aria-describedby") else ""
+    expect tab.has_text(css("#{description}"), "might be too much") == is_marked
+  }
+}
+
+test "the warnings are off in a new browser" {
+  tab = arrive(2)
+  expect not tab.is_checked(warn_me)
+  tab.click("Dim the lights")
+  play(tab, "....")
+  expect tab.is_visible("Shot 5 of 20") and tab.count(css(".caution, .marked")) == 0
+}
+
+test "what was saved before there were warnings still opens, with them off" {
+  tab = open_blank_tab()
+  tab.store(
+    :local,
+    "keepsakes",
+    `{"endings":["kind_no"],"look":-7,"is_muted":true,"blind_dates":[[9,true]]}`,
+  )
+  tab.store(
+    :local,
+    "evening",
+    `{"ticket":2,"diary":{"shots":[null,null,null,null]},"is_blind":false}`,
+  )
+  tab.visit("/?ticket=2")
+  expect tab.is_visible("Shot 5 of 20") and marked(tab) == []
+  play(tab, "...............3")
+  say(tab, "Just say goodnight")
+  tab.click("Another evening")
+  expect not tab.is_checked(warn_me)
+  tab.click(warn_me)
+  tab.visit("/?ticket=2")
+  tab.click("Dim the lights")
+  play(tab, hand_taken)
+  say(tab, "Ask for a second date")
+  expect tab.texts(css(".found")) == ["The Long Way Home", "A Kind No", "Room to Breathe"]
+  expect tab.is_visible("1 blind date finished, 1 read without a mistake")
+}
+
+test "the same moves give the same walk home, with the warnings on or off" {
+  warned = begin_warned("/?ticket=2")
+  unwarned = open_tab("/?ticket=2", browser: "another")
+  unwarned.click("Turn the sound off")
+  unwarned.click("Dim the lights")
+  for tab in [warned, unwarned] {
+    play(tab, hand_taken)
+    say(tab, "Ask for a second date")
+    expect tab.texts(css(".ending h2")) == ["The Long Way Home"]
+  }
+
+  expect warned.count(css(".thoughts li")) == 20 and warned.screen() == unwarned.screen()
+  expect warned.stored(:local, "evening") == unwarned.stored(:local, "evening")
+}
+
+test "you're still warned if nothing can be saved" {
+  tab = arrive(2)
+  tab.set_storage_full(true)
+  tab.click(warn_me)
+  tab.click("Dim the lights")
+  play(tab, "....")
+  expect marked(tab) == all_four
+}
