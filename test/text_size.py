@@ -23,7 +23,7 @@ function measure(part, size) {
 
 for (const [width, height] of [[844, 390], [320, 568], [667, 375], [375, 667]]) {
   localStorage.clear()
-  localStorage.keepsakes = '{"is_muted":true}'
+  localStorage.keepsakes = '{"is_muted":true,"shows_warnings":true}'
   const frame = Object.assign(document.createElement("iframe"), { width, height, src: "/?ticket=2" })
   document.body.append(frame)
   while (!frame.contentDocument.querySelector("#begin")) await settle()

@@ -1,6 +1,6 @@
 // Measures the film on small screens, in a real browser.
 import test_tabs { BoundingBox, BrowserTab, css, open_blank_tab }
-import ./visitor { answer, guard_down_and_up, hand_taken, play, say }
+import ./visitor { answer, guard_down_and_up, hand_taken, marked, play, say, warn_me }
 
 with test_tabs
 
@@ -70,7 +70,7 @@ fn expect_it_fits(tab: BrowserTab, window: BoundingBox) {
   expect buttons.size == 10 and buttons.all(button => min(button.width, button.height) >= 40.0)
 
   // Each gesture shows all that it has to say, which includes its weight and its cost.
-  details = ".choice :is(strong, .alibi, .says, .cost, .gauge)"
+  details = ".choice :is(strong, .alibi, .says, .caution, .cost, .gauge)"
   shown = tab.bounding_boxes(css(details))
   expect shown.size == tab.count(css(".choice :is(strong, span:not(.about))"))
   expect outside(shown, buttons) == [] and overlapping(shown) == []
@@ -181,4 +181,64 @@ test "on a small phone, there's room for the walk home to suggest a blind date" 
   say(tab, "Just say goodnight")
   expect_room_for(tab, ".suggestion > *", ".suggestion")
   expect are_easy_to_tap(tab, ".suggestion button")
+}
+
+test "on a small phone, the keyboard can see the choice of warnings" {
+  set_time_limit(120s)
+  (tab, window) = arrive_on(phones[each(0..4)], "/?ticket=9", true)
+  tab.press_in("How to play", "tab")
+  tab.press("tab")
+  tab.press("space")
+  expect tab.is_checked(warn_me) and are_easy_to_tap(tab, ".warn-me")
+  expect is_inside(tab.bounding_box(css(".warn-me")), window)
+  expect_room_for(tab, ".blind, .warn-me, #begin", ".lobby")
+}
+
+fn warned_on(size: (Int, Int), address: Str, has_touch: Bool) -> (BrowserTab, BoundingBox) {
+  (tab, window) = arrive_on(size, address, has_touch)
+  tab.press_in(warn_me, "space")
+  tab.click("Dim the lights")
+  (tab, window)
+}
+
+fn expect_signs(tab: BrowserTab, count: Int) {
+  signs = tab.bounding_boxes(css(".caution svg"))
+  expect signs.size == count and signs.all(sign => min(sign.width, sign.height) >= 11.0)
+  expect outside(signs, tab.bounding_boxes(css(".caution"))) == []
+}
+
+test "on a small phone, each warning's sign can be seen" {
+  set_time_limit(120s)
+  (tab, window) = warned_on(phones[each(0..4)], "/?ticket=9&blind=1", each(false, true))
+  tab.press("p")
+  play(tab, "....")
+  tab.reload()
+  expect marked(tab) == ["Steal a glance", "Reach for popcorn", "Lean closer", "Use the armrest"]
+  expect_signs(tab, 4)
+  expect_it_fits(tab, window)
+}
+
+test "on a small phone, every shot fits with the warnings on" {
+  set_time_limit(120s)
+  (tab, window) = warned_on(phones[each(0..4)], "/?ticket=80", true)
+  expect_every_shot_fits(tab, window, ".66.233..14146..44..")
+}
+
+// The longest label is marked here. The last three sizes have room to spell the warning out.
+test "the warnings fit on the other sizes too" {
+  set_time_limit(120s)
+  (tab, window) = warned_on((320, 568), "/?ticket=2", each(false, true))
+  tab.press("p")
+  play(tab, "4")
+  for (width, height) in phones + other_screens {
+    tab.resize(width, height)
+    expect_signs(tab, 2)
+    expect_it_fits(tab, BoundingBox { ..window, width: F64(width), height: F64(height) })
+  }
+
+  for (width, height) in [(861, 602), (1280, 602), (1920, 1080)] {
+    tab.resize(width, height)
+    expect_room_for(tab, ".marked :is(strong, .alibi, .says, .caution, .cost, .gauge)", ".marked")
+    expect tab.bounding_boxes(css(".caution small")).count(box => box.width > 100.0) == 2
+  }
 }
