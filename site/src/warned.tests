@@ -132,3 +132,10 @@ test "you're still warned if nothing can be saved" {
   play(tab, "....")
   expect marked(tab) == all_four
 }
+
+test "the help explains the mark" {
+  tab = arrive(2)
+  tab.click("How to play")
+  expect tab.has_text(css("dialog .warnings"), "marks each gesture that might be too much")
+  expect tab.count(css("dialog .warnings svg")) == 1
+}

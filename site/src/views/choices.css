@@ -25,7 +25,7 @@
 .gauge { position: absolute; bottom: 0; left: 0; height: 4px; background: var(--says); transition: width 0.4s }
 .cost { position: absolute; top: calc(50% - 1.25rem); right: 14px; font-size: 0.85rem }
 
-.caution { display: flex; align-items: center; gap: 4px; color: #ffd98a; font-weight: 600 }
+.caution { display: flex; align-items: center; gap: 4px; color: var(--gold); font-weight: 600 }
 .caution :global(svg) { stroke-width: 2.75 }
 .caution small { color: inherit; font-size: inherit }
 .choice:disabled:not(.made) .caution { color: inherit }

@@ -1,3 +1,4 @@
+import icons { Icon }
 import widgets/dialog { Dialog }
 import widgets/shortcuts
 import ../cinema
@@ -12,6 +13,11 @@ pub view Help() {
     <h2 tabindex="-1" autofocus>"How to play"</h2>
     <p>
       "You get one gesture in each shot. The weaker your excuse, the more it says, and the more nerve it takes. Sit a shot out, and your nerve comes back while your hand creeps home."
+    </p>
+    <p class="warnings">
+      "If you ask the lobby to warn you, "
+      <span role="img" aria-label="a warning triangle"><Icon name={icons.triangle_alert}/></span>
+      " marks each gesture that might be too much, and one without it never makes them draw away. The mark doesn't know how they feel, so someone who likes you may welcome the gesture anyway."
     </p>
     <h3>"Reading them"</h3>
     <ul>
