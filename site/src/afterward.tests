@@ -76,6 +76,14 @@ test "the walk home sets both monologues side by side, shot by shot" {
   expect yours.y == theirs.y and yours.x + yours.width <= theirs.x
 }
 
+test "each row of the monologues has its shot's number" {
+  tab = begin(2)
+  play(tab, hand_taken)
+  say(tab, "Ask for a second date")
+  expect tab.texts(css(".shot b")) == List.filled_by(20, at => "Shot {at + 1}")
+  expect tab.texts(css(".shot > span"))[3..5] == ["Shot 4 · A fright", "Shot 5 · Silence"]
+}
+
 test "an admirer's side shows which gestures they meant" {
   tab = begin(2)
   play(tab, near_miss)

@@ -101,6 +101,10 @@ fn expect_the_marks(tab: BrowserTab, date: Evening) {
   expect tab.texts(css(".verdict b")).map(word => word == "Right.") == are_right
   expect tab.texts(css(".marks h3"))
     == ["You read {are_right.count(it => it)} of {are_right.size} right"]
+
+  // Each gesture that's marked can be found in the monologues by its shot's number.
+  rows = tab.texts(css(".shot > span"))
+  expect tab.texts(css(".recalled b")) == doubtful_shots(date).map(at => rows[at])
   expect names_a_manner(tab) and tab.has_text(css(".manner"), date.companion.manner.name)
   expect tab.has_text(css(".habit"), date.companion.habit.tip)
 }

@@ -12,7 +12,7 @@ li > .quiet { background: color-mix(in srgb, var(--who) 5%, var(--dark)) }
 p { margin: 0; font: italic 1.15rem/1.3 var(--font-heading); white-space: pre-line }
 
 .shot { display: grid; grid-area: 1 / 2; align-content: center; text-align: center }
-.shot strong { color: var(--tone) }
+.shot > span { color: var(--tone) }
 .shot small { color: var(--faint); font-size: 0.78rem; line-height: 1.25 }
 
 .deed { display: block; color: var(--who); font-size: 0.78rem }

@@ -17,18 +17,19 @@ pub view Thoughts(date: Evening) {
     </div>
     <ol>
       for at, exchange in monologues.of(date) key at {
-        <Row exchange={exchange} name={date.companion.name} guard={@guard_changes[at]}/>
+        <Row number={at + 1} exchange={exchange} name={date.companion.name} guard={@guard_changes[at]}/>
       }
     </ol>
   </section>
 }
 
-view Row(exchange: Exchange, name: Str, guard: GuardChange?) {
+view Row(number: Int, exchange: Exchange, name: Str, guard: GuardChange?) {
   live beat = exchange.beat
 
   <li class="tone-{@beat.scene.name}">
     <div class="shot">
-      <strong>{@beat.scene.label}</strong><small>{exchange.shot.subtitle}</small>
+      <span><b>"Shot {number}"</b>" · "<strong>{@beat.scene.label}</strong></span>
+      <small>{exchange.shot.subtitle}</small>
     </div>
     <div class="yours" class.quiet={@beat.move is none} role="group" aria-label="You">
       if @beat.your_gesture() is some(gesture) {
