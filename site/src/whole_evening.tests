@@ -8,7 +8,8 @@ import ./rules/helpers { gestures_by_key }
 import ./rules/mind { Feeling, Manner }
 import ./rules/pose { Pose }
 import ./rules/sight
-import ./visitor { answer, begin, begin_blind, hand_taken, say }
+import ./rules/warnings
+import ./visitor { answer, begin, begin_blind, begin_warned, hand_taken, marked, say }
 import ./words/monologues
 import ./words/narration
 
@@ -152,6 +153,14 @@ fn expect_the_walk_home(tab: BrowserTab, date: Evening, parting: Parting) {
     == beats.filter_map(beat => beat.event).map(event => Text(event.story))
 }
 
+// The labels of the buttons that the rules mark as this shot begins.
+fn labels_to_mark(date: Evening) -> List<Text> {
+  seen = sight.of(date)
+  gestures_by_key(date)
+    .filter(gesture => warnings.is_marked(seen, gesture))
+    .map(gesture => Text(narration.label(gesture, seen)))
+}
+
 // A key of 0 sits the shot out.
 fn play_both(
   ticket: Int,
@@ -159,18 +168,27 @@ fn play_both(
   parting: Parting,
   reloads: Bool = false,
   is_blind: Bool = false,
+  is_warned: Bool = false,
 ) {
-  tab = if is_blind { begin_blind(ticket) } else { begin(ticket) }
+  tab = match (is_warned, is_blind) {
+    (true, _) => begin_warned("/?ticket={ticket}{if is_blind { "&blind=1" } else { "" }}")
+    (false, true) => begin_blind(ticket)
+    (false, false) => begin(ticket)
+  }
+
   tab.press("p")
   var date = if is_blind { evening.for_blind_ticket(ticket) } else { evening.for_ticket(ticket) }
   for key in keys {
     if reloads { tab.reload() }
     expect_the_shot(tab, date)
+    labels: List<Text> = if is_warned { labels_to_mark(date) } else { [] }
+    expect marked(tab) == labels
     if key > 0 {
       tab.press("{key}")
       date.act(gestures_by_key(date)[key - 1])
       if reloads { tab.reload() }
       expect_the_shot(tab, date)
+      expect marked(tab) == labels
     }
 
     tab.press("right")
@@ -218,4 +236,14 @@ test "it does so on a blind date, and names no habit or manner either" {
   var rng = random.stream(ticket, 4)
   keys = List.filled_by(20, _ => rng.below(5))
   play_both(ticket, keys, Parting.all[ticket % 3], reloads: ticket == 3, is_blind: true)
+}
+
+// The rules' side of this knows nothing of the checkbox, so it also shows that nothing else
+// changes.
+test "it does so with the warnings on, and marks what the rules do" {
+  set_time_limit(120s)
+  ticket = each(1..=8)
+  var rng = random.stream(ticket, 5)
+  keys = List.filled_by(20, _ => rng.below(7))
+  play_both(ticket, keys, Parting.all[ticket % 3], is_blind: ticket % 2 == 0, is_warned: true)
 }
