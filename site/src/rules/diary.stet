@@ -108,7 +108,7 @@ spec fn replayed(start: Evening, shots: [Gesture?]) -> Evening {
   advanced(with_gesture(replayed(start, shots[..shots.size - 1]), shots[shots.size - 1]))
 }
 
-fn with_gesture(take before: Evening, gesture: Gesture?) -> Evening {
+pub fn with_gesture(take before: Evening, gesture: Gesture?) -> Evening {
   var date = before
   if gesture is some(made) { date.act(made) }
   date

@@ -63,6 +63,9 @@ pub type Evening {
   }
   claim @now.is_guard_up == is_guarded_after(@past, @companion.manner)
   claim if @now.move is none and not @is_over { @now.sureness == sureness_after(@past) }
+  // No shot leaves them surer than your gesture in it could make them.
+  claim every at, beat in @past { beat.sureness <= surest(beat, sureness_after(@past[..at])) }
+  claim @now.sureness <= surest(@now, sureness_after(@past))
   claim @past.all(beat => is_in_character(beat, @companion.manner))
     and is_in_character(@now, @companion.manner)
   // Until you move, they're sitting as the record says: it's what the caption is written from.
@@ -73,6 +76,13 @@ pub type Evening {
   claim if @theirs.hand == :open and @yours.hand != :open { @now.their_gesture() == some(:offer) }
   claim if @theirs.hand == :open and @yours.hand == :open {
     @now.feeling == :smitten and @now.shift() >= 0
+  }
+  // They only open their hand once they're at ease, and holding yours puts them more so.
+  claim if @now.their_gesture() == some(:offer) and @now.move is none and not @is_over {
+    @now.scene != :fright and @now.sureness >= 60 + 30 * tally(:crowded, @past)
+  }
+  claim if @theirs.hand == :open and @yours.hand == :open {
+    @now.sureness >= 70 + 30 * tally(:crowded, @past)
   }
   // No trick works twice. Only overstepping counts every time.
   claim every event: Event { event == :crowded or times(event, @past, @now) <= 1 }
@@ -120,8 +130,13 @@ spec fn is_readable(beat: Beat, guest: Companion) -> Bool {
     and (if signal.is_meant { beat.feeling != :friendly } else { is_explained })
 }
 
-spec fn sureness_after(beats: [Beat]) -> Int {
+pub spec fn sureness_after(beats: [Beat]) -> Sureness {
   if beats.is_empty() { 0 } else { beats[beats.size - 1].sureness }
+}
+
+spec fn surest(beat: Beat, before: Sureness) -> Sureness {
+  move = beat.move else return before
+  if move.reaction == :relieved { before } else { mind.weigh(before, move.gesture, beat.scene) }
 }
 
 pub spec fn is_guarded_after(beats: [Beat], manner: Manner) -> Bool {
@@ -474,6 +489,7 @@ fn Evening.cut_to_next_shot(edit self) {
   require @past.size + 1 < @film.shots.size
 
   closed = @closed_beat()
+  prove misses_no_event(closed, @past)
   is_holding = @is_holding_hands()
   feeling = mind.feeling_at(@warmth() - @now.shift() + closed.shift())
   presence: Presence = match @away_for {

@@ -1,3 +1,4 @@
+import ./companion { Companion }
 import ./evening { Evening }
 import ./helpers { after_keys, play_keys, random_keys, staged }
 import ./mind { Feeling, Manner }
@@ -78,6 +79,17 @@ test "in any shot, all that would make them draw away is marked" {
   for key in random_keys(ticket).chars {
     warned = marked(date)
     expect Gesture.all.all(gesture => warned.has(gesture) or not draws_away_from(date, gesture))
+    play_keys(edit date, "{key}")
+  }
+}
+
+test "beside someone who's only ever been a friend, every mark is deserved" {
+  ticket = each(1..=100)
+  usual = evening.for_ticket(ticket)
+  var date = Evening(usual.film, Companion { ..usual.companion, arrived: :friendly })
+  for key in random_keys(ticket, variation: 1).chars {
+    if date.feeling() != :friendly { return }
+    expect marked(date) == Gesture.all.filter(gesture => draws_away_from(date, gesture))
     play_keys(edit date, "{key}")
   }
 }

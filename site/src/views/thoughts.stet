@@ -17,7 +17,12 @@ pub view Thoughts(date: Evening) {
     </div>
     <ol>
       for at, exchange in monologues.of(date) key at {
-        <Row number={at + 1} exchange={exchange} name={date.companion.name} guard={@guard_changes[at]}/>
+        <Row
+          number={at + 1}
+          exchange={exchange}
+          name={date.companion.name}
+          guard={@guard_changes[at]}
+        />
       }
     </ol>
   </section>
