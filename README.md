@@ -104,6 +104,15 @@ return. Indexes and sums that the compiler can't prove safe are checked at run t
   by. Once the diary has those words, nothing changes them or your answers. That the page marks those
   same answers is only tested.
 
+**A warning never misses, and gives nothing away.**
+- A gesture that the rules leave unmarked never makes them draw away. That the page draws those marks
+  is only tested.
+- A gesture is never marked if you can't make it, it's perfectly excused, they've just made it, it's
+  sitting back or giving them room, or you're holding hands. Any other is marked exactly when it says
+  a great deal, or your earlier gestures could have made someone 30 sure.
+- The marks are worked out from the `Sight` alone, so they're the same for any two companions who have
+  acted alike.
+
 **The walk home tells the truth.**
 - The monologues have one pair of thoughts for each shot. Each line of theirs comes from a list for
   what they really felt, meant or did in that shot. They always say what they made of your
@@ -122,7 +131,8 @@ return. Indexes and sums that the compiler can't prove safe are checked at run t
 The proofs stop at values, and say nothing of what a view draws or of what a line of text means.
 The compiler keeps the evening itself private to cinema.stet, and package.stet stops a view from
 making it again from its ticket. The walk home can only be given an evening that's over, which is
-checked each time. That cinema.stet hands it over in no other way is tested.
+checked each time. That cinema.stet hands it over in no other way is tested. package.stet also lets
+only the lobby and the gestures' buttons read whether the warnings are on.
 
 These are only tested:
 - which event is named when several fit
@@ -135,8 +145,12 @@ These are only tested:
 - that a walk home averages less than one repeated line, in six styles of play on each kind of date
 - that patient play does better than hiding or barging in, with simulated players
 - that the page shows the rules' scene, poses, captions, buttons, ending and monologues, and names
-  no feeling or manner early, in 48 whole evenings. Fourteen are blind, with their questions and
+  no feeling or manner early, in 56 whole evenings. Eighteen are blind, with their questions and
   marks, and four are reloaded after every step
+- that the warnings change nothing that happens. Eight of those evenings have them on, and one more is
+  played both ways
+- that every warning is deserved beside someone who has only ever been a friend, in 100 evenings
+- that a warning is in its button's description for a screen reader, and the rows' shot numbers
 - that the pictures agree with the gap, by working out where the hands land, and by measuring the
   faces in Chromium
 - the words themselves, by samples of the captions and of each feeling's thoughts, and by searching
@@ -145,8 +159,8 @@ These are only tested:
 - that a reload or a second tab returns to the kept evening, that a damaged save opens a lobby, and
   that no other button or key writes in the diary
 - that the film fits a phone, by measuring two whole evenings at each of the four sizes in Chromium,
-  in whatever fonts it has. A blind date's lobby, corner and marks are measured at those sizes too.
-  test/text_size.py checks the size of the text
+  in whatever fonts it has. A blind date's lobby, corner and marks are measured at those sizes too,
+  as is a whole evening with the warnings on. test/text_size.py checks the size of the text
 - the clock, the keys and the keepsakes
 
 The sound is tested only for playing without an error. Nobody has listened to it.
@@ -247,7 +261,7 @@ All of it is in site/src, apart from one script in test/.
 
 | Where | What |
 |-|-|
-| rules/ | The game, with no vars or views. Start at gestures.stet, and then read mind.stet, evening.stet, sight.stet, reading.stet and diary.stet |
+| rules/ | The game, with no vars or views. Start at gestures.stet, and then read mind.stet, evening.stet, sight.stet, warnings.stet, reading.stet and diary.stet |
 | words/ | The captions and the monologues |
 | art/, sound/ | The SVG pictures, and the score |
 | views/ | The screens |
