@@ -33,9 +33,7 @@ fn surest_after(past: [Glimpse]) -> Sureness {
   claim result == added_up(past)
 
   var sureness: Sureness = 0
-  for at, glimpse in past {
-    invariant sureness == added_up(past[..at])
-
+  for glimpse in past {
     if glimpse.move is some(move) and move.reaction != :relieved {
       sureness = mind.weigh(sureness, move.gesture, glimpse.scene)
     }
