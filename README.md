@@ -19,8 +19,19 @@ It's written in Stet, whose pages are experimental, and has only been tried in C
 
 ## The rules that it keeps
 
-These are proved, for every film, companion, manner and order of play. A proof is about calls that
-return. Indexes and sums that the compiler can't prove safe are checked at run time.
+Your companion is a friend, curious, or smitten (an *admirer*), according to their *warmth*.
+Separately, they're from 0 to 100 *sure* that you like them. They take a *risk* when they mean a
+gesture that has less than a perfect excuse, and you aren't holding hands. Their *manner* and *guard*
+are explained under [blind dates](#blind-dates).
+
+The rules below are proved, for every film, companion, manner and order of play, with three limits:
+- The proofs cover what the game works out. That the page draws it, saves it and hands it the right
+  moves is only tested, as is whether a line of text suits its moment.
+- Where a rule speaks of a risk, it's proved of the risks that the game spots. It never counts an
+  unmeant or perfectly excused gesture as one, and misses none in silence. That it spots them in other
+  scenes is only tested.
+- A proof says nothing of a step that crashes or never ends. Indexes and sums that the compiler can't
+  prove safe are checked at run time.
 
 **Each gesture is weighed against its excuse.**
 - How your companion reacts, and how much surer of you they become, are worked out from the scene
@@ -33,11 +44,10 @@ return. Indexes and sums that the compiler can't prove safe are checked at run t
 - In silence, every move toward them counts for at least twice as much as any move can in a
   fright, until they're as sure as they can be. One is enough to set them wondering.
 - They put a move toward them down to the film only if its excuse is perfect.
-- If they put your gesture down to the film after a risk that said a great deal, they become 5 less
-  sure, every time. That's the shot's event too, unless you've let a risk drop before.
-- How much they can take goes by their feeling. When they're just as sure of you, a friend takes no
-  more than someone curious, who takes no more than an admirer. Once they're a little at ease, each
-  takes less than the next.
+- If they take a risk that says a great deal, and put your answer down to the film, you've dodged it.
+  They become 5 less sure, every time. That's the shot's event too, unless you've let a risk drop before.
+- Other things being equal, a friend can take no more without drawing away than someone curious, who
+  can take no more than an admirer. Once they're a little at ease, each can take less than the next.
 - They never draw away from a gesture that they made themselves in the same shot.
 - While they're beside you and it's your move, you can lean in any fright, and with two nerve you
   can glance or lean in any scene.
@@ -60,31 +70,31 @@ return. Indexes and sums that the compiler can't prove safe are checked at run t
 - They stay away for at least two changes of shot if they were smitten and three if not, and two more
   for each time that it has happened before. No function can make an evening where they're back sooner.
 - The evening is worked out from a diary of your moves. Each entry is just one gesture or one change
-  of shot, and none takes back a gesture. A diary's saved text reads back exactly. That the page
-  saves the right diary, and puts no other in its place, is only tested.
+  of shot, and none takes back a gesture. A diary's saved text reads back exactly.
 - If they're away in the last shot, they're still away outside. Whatever you say, the ending is Room
   to Breathe, and the two of you are given the widest spacing in the street.
 - If they only want a friend, nothing that you say gives a romantic ending or a close spacing.
-- In the figures that the seats are drawn from, someone who has drawn away slides and tips farther
-  than you can lean after them. Of any two pairs of postures, the one with the wider gap is given
-  the wider slant.
+- In the figures that the seats are drawn from, a wider gap between your postures always slides and
+  tips you farther apart. So leaning can't make up for their drawing away.
 
 **They can be read, but nothing tells you how they feel until the walk home.**
-- In every shot, a gesture of theirs that isn't their habit and has no perfect excuse is meant.
-  They never mean one while they're only a friend. The gesture that's recorded is the one that they
-  chose, and their pose shows it as the shot begins.
-- Someone curious sends signals. Each shot has a roll of a hundred, made before the film. If they're
-  beside you and dare any gesture, they mean one on 45 of those rolls, and an admirer does on 60.
-  Both always dare to lean in a fright.
-- The `Sight` that the film's views and the street corner are drawn from is true to the evening. It's
-  the same for any two companions who have acted alike, whatever each feels or means. How they act
-  does depend on their feelings, which is the game.
+- If they open a shot with a gesture that isn't their habit and has no perfect excuse, they mean it.
+  They never mean one while they're only a friend. This doesn't cover returning a gesture of yours,
+  which an affectionate friend does too.
+- The gesture that's recorded is the one that they chose, and their pose shows it as the shot begins.
+- Each shot has a roll of a hundred-sided die, made before the film. If they're beside you and dare any
+  gesture, someone curious means one on 45 of its sides, and an admirer on 60. Both always dare to lean
+  in a fright.
+- The film and the street corner are drawn from a `Sight`, which is what you can see from your seat.
+  It's true to the evening, and is the same for any two companions who have acted alike, whatever each
+  feels or means. How they act does depend on their feelings, which is the game.
 - On a blind date it's the same whatever their habit and manner, too. The corner's questions are
   worked out from it alone.
 
 **They keep to their manner.**
 - On an ordinary date, they're straightforward.
-- Manner never changes whether a gesture makes them draw away, or what it weighs.
+- At any one moment, manner doesn't change whether a gesture makes them draw away, or what it weighs.
+  Over an evening it can: someone guarded may miss being warmed, and so be able to take less.
 - Someone affectionate returns every hint toward them that doesn't make them draw away. No other
   friend returns anything, and an affectionate one returns only hints.
 - The guard in each shot goes by how sure they were before it, and how often they'd drawn away. While
@@ -93,20 +103,19 @@ return. Indexes and sums that the compiler can't prove safe are checked at run t
 - Asking gives Ask Me Again exactly when they're smitten, beside you and have their guard up.
   Goodnight then gives Ships in the Night. No ending is a romance while their guard is up, and any
   other admirer who's beside you says yes.
-- The figures for the rows say that their guard came down, or went back up, exactly where it did.
+- The figures for the walk home say that their guard came down, or went back up, exactly where it did.
 
 **Your reading is marked by what was really so.**
-- The questions are their first three gestures with less than a perfect excuse, each with its shot.
+- The corner asks about the first three shots that they opened with a less than perfectly excused
+  gesture.
 - Each answer is set beside the record: how they felt at the end, and whether they meant the gesture.
   One that's marked as only habit really is their habit. A reading counts as free of mistakes only if
   every answer matches.
 - An answer changes neither the evening nor your parting words, which are all that the ending goes
-  by. Once the diary has those words, nothing changes them or your answers. That the page marks those
-  same answers is only tested.
+  by. Once the diary has those words, nothing changes them or your answers.
 
 **A warning never misses, and gives nothing away.**
-- A gesture that the rules leave unmarked never makes them draw away. That the page draws those marks
-  is only tested.
+- A gesture that the rules leave unmarked never makes them draw away.
 - A gesture is never marked if you can't make it, it's perfectly excused, they've just made it, it's
   sitting back or giving them room, or you're holding hands. Any other is marked exactly when it says
   a great deal, or your earlier gestures could have made someone 30 sure.
@@ -114,27 +123,27 @@ return. Indexes and sums that the compiler can't prove safe are checked at run t
   acted alike.
 
 **The walk home tells the truth.**
-- The monologues have one pair of thoughts for each shot. Each line of theirs comes from a list for
-  what they really felt, meant or did in that shot. They always say what they made of your
-  gesture, and give a reason that fits their own. Where a habit and the film would both explain it,
-  they may give either. The lists for your own side go only by what you could see.
+- The monologues have one pair of thoughts for each shot, picked from lists of lines. Each of theirs
+  comes from a list for what they really felt, meant or did in that shot, and yours go only by what you
+  could see. A line can still be wrong for its moment, as a few in REVIEWS.md are.
+- They always say what they made of your gesture, and why they made their own. Where a habit and the
+  film would both explain it, they may give either.
 - In a shot that begins hand in hand, both sides' thoughts about an excused gesture of yours come
   from lists about sharing it, and none from those about hiding behind the film.
-- Someone who likes you, and has their guard up, thinks from a list about holding back whenever they
-  notice a gesture of yours. So they do in a shot that you sit out, unless they're away, just back or
-  holding your hand, or made a gesture that meant nothing. Nobody else thinks from those lists.
+- Only someone who likes you and has their guard up thinks of holding back. They do whenever they go
+  still at a gesture of yours. They also do in a shot that you sit out, unless they're away, just back
+  or holding your hand, or made a gesture that meant nothing.
 - An ending that's written for a friend, for someone curious or for an admirer goes only to such a
   person. You only walk home hand in hand if you were holding hands, and they're smitten.
 - The verdict on what they believed follows how sure they ended up. It's "had no idea" only if they
   never wondered, and never took a move toward them as meant.
 
-The proofs stop at values, and say nothing of what a view draws or of what a line of text means.
 The compiler keeps the evening itself private to cinema.stet, and package.stet stops a view from
 making it again from its ticket. The walk home can only be given an evening that's over, which is
 checked each time. That cinema.stet hands it over in no other way is tested. package.stet also lets
 only the lobby and the gestures' buttons read whether the warnings are on.
 
-These are only tested:
+These are only tested too:
 - which event is named when several fit
 - the exact figures for how much they can take, and how much they dare
 - that every film has its scares, jokes, dull stretches and silences
