@@ -61,3 +61,62 @@ README.md is corrected in three places.
   person made straightforward has warmed by then, and stays.
 - "A gesture of theirs that isn't their habit and has no perfect excuse is meant" covers only the one
   that opens a shot. On blind ticket 14, a mere friend returns `4` in shot 1.
+
+## 2027-01-09, a second look, at 34528e3
+
+I found one bug in play and two small ones in the walk home's words, and none in the rules. Keys are
+written as above.
+
+### What I tried
+
+All of it was on the built page, in Chromium. I used no real phone or screen reader.
+
+- 940 random whole evenings, 409 of them blind, against a second copy of the rules in Python. Given the
+  companion and the gestures that they opened with, it agreed on every reaction, cost, event, time away,
+  guard, chart, reading's truth and ending.
+- A click, a tap and Space held across a change of shot. The clock with the help open and after pauses,
+  held keys, other keyboard layouts, and the keys once the focus is lost.
+- Two whole evenings at each of 26 other sizes, from 280x653 to 2560x1300, with their lobbies, corners
+  and walks home. No text was clipped or overlapped. Also forced colors, and reduced motion.
+- The sound's level in each kind of scene, muted, after a reload and at the corner. I didn't listen to it.
+- Restarting the browser in mid-film, damaged keepsakes, a cached page with stale ones, Back and Forward
+  around the link to the monologues, and the copied link.
+
+### Bug 1: a safe gesture pressed as a shot ends is made in the next shot
+
+- **Input.** Open `?ticket=2`, turn the warnings on, and play `...` with the clock running. Shot 4 is a
+  fright, and "Lean closer" is unmarked and "proves little". Press it just before the clock runs out, and
+  let go just after. An ordinary click of a tenth of a second does it, as does a tap, or Space.
+- **Right answer.** The lean counts in the fright, or isn't made. TICKET.md says that a gesture without a
+  mark never makes them draw away, and SPEC.md that it's weighed against the excuse at that moment.
+- **What it did.** The lean is made in shot 5, which is silence, and Indy draws away. The walk home has
+  "says a great deal" and "It was too much, too soon (−3)". There's no taking it back. The moment is
+  brief, but every film has two frights that cut straight to silence.
+- "Just watch", pressed at that same moment, goes from shot 4 to shot 6, so shot 5 is lost unseen.
+
+### Bug 2: someone who has cooled denies why they came
+
+- **Input.** On `?ticket=1`, play `44..4....42......4..`, and say anything.
+- **Right answer.** Jun thinks as someone who came hoping, and has cooled. The same page says "Jun arrived
+  smitten" and "They have liked you for months", and README.md says that the walk home tells the truth.
+- **What it did.** In row 18, Jun thinks "That's not what I came for. Sorry."
+- On `?ticket=221`, after `13.4...2`, Noor "came to find out whether they liked you", yet thinks "Hang on.
+  Is this a DATE date?" in row 8. One of those two lines came up in 41 of the 130 evenings in which
+  someone cooled to a friend.
+
+### Bug 3: sitting back with a perfect excuse is told as a refusal
+
+- **Input.** On `?ticket=1138`, play `4.6`, sit out the rest, and say anything. Shot 3 is a fright, where
+  "Sit back" reads "You recoiled, that's all" and "proves little".
+- **Right answer.** Tam makes little of it. SPEC.md says that a gesture in a fright proves little, and
+  the chart of how sure they were drops by only 2.
+- **What it did.** Row 3 says "Sat back · proves little", and beside it Tam thinks "I suppose that's an
+  answer." That pair came up in 72 of the 940 evenings.
+
+### For the owner to decide
+
+1. **Sitting back from a risk can hurt less than doing nothing.** On ticket 51196, after `4314.1331.41.`,
+   Noor takes a big risk in a dull stretch. Sitting still or hiding behind the popcorn takes them from 59
+   sure to 54, but sitting back only to 57. The event is the same for all three.
+2. **The film scrolls in a window a little shorter than the four sizes,** while the clock runs: by 46
+   pixels at 320x454, 40 at 568x260 and 20 at 740x280. A small phone's own bars may leave that little.
