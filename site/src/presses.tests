@@ -1,10 +1,15 @@
 // A press belongs to the shot that was on the screen when it began.
-import test_tabs { BrowserTab, css, open_blank_tab, wait }
-import ./visitor { play, warn_me }
+import json
+import random
+import test_tabs { BrowserTab, css, open_blank_tab, open_tab, wait }
+import ./rules/diary { Diary }
+import ./rules/evening { Evening }
+import ./rules/helpers { gestures_by_key }
+import ./visitor { begin, play, warn_me }
 
 with test_tabs
 
-type Device = mouse | finger | space
+type Device = mouse | finger | space | enter | shortcut
 
 // Ticket 2's fourth shot is a fright, and its fifth is a silence. The clock is running.
 fn in_the_fright(device: Device = :mouse) -> BrowserTab {
@@ -17,25 +22,38 @@ fn in_the_fright(device: Device = :mouse) -> BrowserTab {
   tab
 }
 
-fn press_down(tab: BrowserTab, device: Device, button: Str) {
+// The gestures' buttons are 1 to 6, and this one moves on.
+const moving_on = 7
+
+fn key_for(device: Device, button: Int) -> Text {
+  if device != :shortcut { return device.name }
+  if button == moving_on { "right" } else { "{button}" }
+}
+
+fn press_down(tab: BrowserTab, device: Device, button: Int) {
+  target = css(".choices > button:nth-of-type({button})")
   match device {
     :mouse => {
-      tab.hover(button)
+      tab.hover(target)
       tab.pointer_down()
     }
-    :finger => tab.finger_down(button, 20.0, 20.0)
-    :space => {
-      tab.focus(button)
-      tab.key_down("space")
+    :finger => tab.finger_down(target, 20.0, 20.0)
+    else => {
+      if device != :shortcut { tab.focus(target) }
+      tab.key_down(key_for(device, button))
     }
   }
 }
 
-fn let_go(tab: BrowserTab, device: Device) {
+fn let_go(tab: BrowserTab, device: Device, button: Int) {
   match device {
     :mouse => tab.pointer_up()
     :finger => tab.finger_up()
-    :space => tab.key_up("space")
+    else => {
+      // A key that's held repeats.
+      tab.key_repeat(key_for(device, button))
+      tab.key_up(key_for(device, button))
+    }
   }
 }
 
@@ -48,13 +66,13 @@ fn expect_an_untouched_silence(tab: BrowserTab) {
 
 test "a button that's pressed as the fright ends does nothing in the silence" {
   set_time_limit(120s)
-  device = Device.all[each(0..3)]
+  (device, button) = (each(Device.mouse, :finger, :space), each(3, moving_on))
   tab = in_the_fright(device)
   wait(7.9s)
   expect tab.is_visible("Shot 4 of 20")
-  press_down(tab, device, each("Lean closer", "Just watch"))
+  press_down(tab, device, button)
   wait(each(200ms, 2s))
-  let_go(tab, device)
+  let_go(tab, device, button)
   expect_an_untouched_silence(tab)
 }
 
@@ -82,4 +100,62 @@ test "pausing and the help work just after the clock's cut" {
   expect tab.is_visible("Shot 5 of 20") and tab.is_visible("The film waits for you")
   tab.click("How to play")
   expect tab.count(css("dialog[open]")) == 1
+}
+
+type Cut = clock | right_arrow | another_tab
+
+// When a press begins and ends, in milliseconds from the cut.
+const timings: List<(Int, Int)> = [
+  (-400, -200), (-200, 200), (-200, 1500), (200, 400), (400, 1500), (700, 900),
+]
+
+// Any of the buttons that can be pressed in the diary's latest shot.
+fn any_button(played: Diary, start: Evening, edit rng: random.Rng) -> Int {
+  date = played.evening(start)
+  open = [1, 2, 3, 4, 5, 6].filter(key => date.obstacle(gestures_by_key(date)[key - 1]) is none)
+  if rng.chance(0.3) { moving_on } else { rng.choice(open) else moving_on }
+}
+
+fn write_down(edit played: Diary, start: Evening, button: Int) {
+  if button == moving_on { return played.next_shot() }
+  played.make(gestures_by_key(played.evening(start))[button - 1])
+}
+
+test "however a shot ends, a press counts in the shot where it began, or not at all" {
+  set_time_limit(120s)
+  (device, cut, timing) = (Device.all[each(0..5)], Cut.all[each(0..3)], each(0..6))
+  (begins, ends) = timings[timing]
+  ticket = 1 + timing + 6 * (Int(cut) + 3 * Int(device))
+  var rng = random.stream(ticket, 6)
+  var played = Diary()
+  start = evening.for_ticket(ticket)
+  tab = begin(ticket)
+  tab.set_frame_rate(20)
+  for _ in 0..=rng.below(5) {
+    tab.press("right")
+    played.next_shot()
+  }
+
+  // Enter and the shortcuts act as they go down, and the rest as they're let go.
+  acts = if device is :enter | :shortcut { begins } else { ends }
+  if begins > 0 { played.next_shot() }
+  button = any_button(played, start, edit rng)
+  is_too_soon = cut == :clock and 0 < begins < 500
+  if (acts < 0 or begins > 0) and not is_too_soon { write_down(edit played, start, button) }
+
+  // Any move that's made in time puts the clock's cut off.
+  if begins < 0 and not (cut == :clock and acts < 0) { played.next_shot() }
+
+  var now = if cut == :clock { -8000 } else { -1000 }
+  for moment in [begins, 0, ends].sorted() {
+    wait(Duration.from_ms(moment - now))
+    now = moment
+    if moment == begins { press_down(tab, device, button) }
+    if moment == ends { let_go(tab, device, button) }
+    if moment == 0 and cut == :right_arrow { tab.press("right") }
+    if moment == 0 and cut == :another_tab { open_tab("/?ticket={ticket}").press("right") }
+  }
+
+  expect tab.stored(:local, "evening")
+    == `{"ticket":` + "{ticket}" + `,"diary":` + json.encode(played) + `,"is_blind":false}`
 }
