@@ -170,6 +170,8 @@ These are only tested too:
 - that the film fits a phone, by measuring two whole evenings at each of the four sizes in Chromium,
   in whatever fonts it has. A blind date's lobby, corner and marks are measured at those sizes too,
   as is a whole evening with the warnings on. test/text_size.py checks the size of the text
+- that a press counts only in the shot where it began, by mouse, finger, Space, Enter and shortcut,
+  whether the clock, a key or another tab ends the shot
 - the clock, the keys and the keepsakes
 
 The sound is tested only for playing without an error. Nobody has listened to it.
@@ -182,6 +184,11 @@ The sound is tested only for playing without an error. Nobody has listened to it
   browser keeps one evening, the latest played. Opening its address returns to the same shot, paused
   and with any gesture already made, or to the corner or the walk home. Any other address opens a
   lobby, as does a save that can't be read. "Another evening" and "Relive this one" discard it.
+- **A press belongs to the shot in which it began.** A gesture is weighed against the shot that was on
+  the screen when you began to press, or isn't made. When the clock ends a shot, a press that began
+  before the cut does nothing, however long you hold it. Nor does one that begins in the first half
+  second after it. That covers the gestures, moving on, and their keys, while pausing and the help
+  still work. When you move on yourself, there's no such wait.
 - **Hiding behind the film doesn't answer a big risk.** If their risk says a great deal, and they put
   your gesture down to the film, you've let it drop. They become 5 less sure, as if you'd sat still,
   and think of being left unanswered. The event happens once an evening, and comes before a shared
@@ -248,6 +255,8 @@ tick it, and the browser remembers it.
   tag still name each excuse, since it still sets the weight.
 - A resumed shot has its full eight seconds again, which is no more than pausing gives you.
 - Two tabs on the same ticket share one evening. A move in one shows in the other, and pauses it.
+  A change of shot there drops a press that's under way here, but brings no half-second wait.
+- A key that's held down is one press, so Enter on a button makes one move.
 - If a move can't be saved, you're told once and the kept evening is dropped, since going back to an
   older save would take back a gesture. A save that nobody could have played counts as unreadable.
 - Ticking "Make it a blind date" keeps the ticket's number, and is like opening the other address. So

@@ -19,6 +19,9 @@ const shot_seconds = 8.0
 // After a gesture there's at least this long to see how it was taken.
 const reaction_seconds = 3.5
 
+// A press this soon after the clock's cut may have been meant for the shot before.
+const time_to_notice = 500ms
+
 pub type Finished = Evening where it.is_over
 
 // Only the walk home is given the evening itself, with all that they felt.
@@ -94,11 +97,31 @@ task run_projector {
     // A hidden tab gets no frames, so a long gap counts as a short one.
     @seconds_left -= min(now - last_frame, 250.0) / 1000.0
     last_frame = now
-    if @seconds_left <= 0.0 { next_shot() }
+    if @seconds_left <= 0.0 {
+      end_the_shot()
+      let_the_cut_sink_in()
+    }
   }
 }
 
+action let_the_cut_sink_in() {
+  restart if running
+
+  await sleep(time_to_notice)
+}
+
 live shot_number = @date.past.size
+
+// What was on the screen as a press of a button or a key began. Every move has to bring one.
+pub type Press { ticket: Ticket, shot_number: Int, is_too_soon: Bool }
+
+pub fn begin_press() -> Press {
+  Press { ticket: @ticket, shot_number: @shot_number, is_too_soon: let_the_cut_sink_in.running }
+}
+
+fn counts(press: Press) -> Bool {
+  press.ticket == @ticket and press.shot_number == @shot_number and not press.is_too_soon
+}
 
 // A browser allows no sound until a click or a key press, and a reload comes with neither.
 var may_sound = false
@@ -184,14 +207,18 @@ pub fn set_paused(is_paused: Bool) { @is_paused = is_paused }
 
 pub fn set_help(is_shown: Bool) { @shows_help = is_shown }
 
-pub fn make(gesture: Gesture) {
-  if @date.obstacle(gesture) is not none { return }
+pub fn make(gesture: Gesture, press: Press) {
+  if not counts(press) or @date.obstacle(gesture) is not none { return }
   @played.make(gesture)
   keep()
   @seconds_left = max(@seconds_left, reaction_seconds)
 }
 
-pub fn next_shot() {
+pub fn move_on(press: Press) {
+  if counts(press) { end_the_shot() }
+}
+
+fn end_the_shot() {
   if @date.is_over { return }
   @played.next_shot()
   keep()

@@ -21,9 +21,10 @@ var listener = Listener()
 
 pub fn press(key: KeyEvent) {
   if cinema.phase != :film or cinema.shows_help or key.repeat { return }
+  began = cinema.begin_press()
   match (@listener.press(key, commands) else return) {
-    :gesture(slot) => cinema.make(choices.offered(cinema.as_shot_began)[slot])
-    :next_shot => cinema.next_shot()
+    :gesture(slot) => cinema.make(choices.offered(cinema.as_shot_began)[slot], began)
+    :next_shot => cinema.move_on(began)
     :pause => cinema.set_paused(not cinema.is_paused)
   }
 }

@@ -102,6 +102,27 @@ test "pausing and the help work just after the clock's cut" {
   expect tab.count(css("dialog[open]")) == 1
 }
 
+test "a press on a button that's disabled doesn't count once the next shot enables it" {
+  set_time_limit(120s)
+  tab = in_the_fright()
+  tab.click("Lean closer")
+  wait(7.9s)
+  press_down(tab, :mouse, 3)
+  wait(2s)
+  let_go(tab, :mouse, 3)
+  expect tab.is_visible("Shot 5 of 20") and tab.is_enabled("Lean closer")
+}
+
+test "a press that does nothing leaves the focus where it was, for another try" {
+  tab = in_the_fright()
+  wait(8.2s)
+  tab.press_in("Lean closer", "space")
+  expect_an_untouched_silence(tab)
+  wait(1s)
+  tab.press("space")
+  expect tab.is_visible("Indy draws away.") and tab.is_focused("Next shot")
+}
+
 type Cut = clock | right_arrow | another_tab
 
 // When a press begins and ends, in milliseconds from the cut.

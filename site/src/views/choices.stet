@@ -1,6 +1,6 @@
 // The gestures that you could make in this shot, and what each would give away.
 import icons { Icon }
-import ../cinema
+import ../cinema { Press }
 import ../keepsakes
 import ../rules/evening { most_nerve }
 import ../rules/gestures { Gesture, meaning, says }
@@ -33,19 +33,50 @@ pub view Choices(seen: Sight) {
         made={seen.now.your_gesture()}
       />
     }
-    <button id="next" class="next" on.click={cinema.next_shot()}>
+    <MoveButton id="next" class="next" on.press={cinema.move_on(value.press)}>
       if seen.now.move is none { "Just watch" } else { "Next shot" }
-    </button>
+    </MoveButton>
   </section>
 }
 
-fn choose(gesture: Gesture, click: PointerEvent) {
+// A click comes only as a button is let go, so `press` says when it went down.
+data Click { press: Press, count: Int }
+
+view MoveButton(children: view(), on.press: Click, ...button) {
+  var by_pointer: Press? = none
+  var by_key: Press? = none
+
+  fn key_down(key: KeyEvent) {
+    if key.key is not " " | "Enter" { return }
+
+    // A key that's held is still the same press, and mustn't click again.
+    if key.repeat { key.prevent_default() } else { @by_key = cinema.begin_press() }
+  }
+
+  fn click(count: Int) {
+    // Assistive software may click with neither a pointer nor a key.
+    press = if count > 0 { @by_pointer else return } else { @by_key.take() else cinema.begin_press() }
+    on.press(Click { press, count })
+  }
+
+  <button
+    ...
+    on.pointerdown={@by_pointer = cinema.begin_press()}
+    on.keydown={key_down(event)}
+    on.blur={@by_key = none}
+    on.click={click(event.click_count)}
+  >
+    children()
+  </button>
+}
+
+fn choose(gesture: Gesture, click: Click) {
   // The second half of a double click was meant for whatever was here before.
-  if click.click_count > 1 { return }
-  cinema.make(gesture)
+  if click.count > 1 { return }
+  cinema.make(gesture, click.press)
 
   // The button is about to be disabled, so someone who pressed it by a key needs somewhere to be.
-  if click.click_count == 0 { Window.focus("next") }
+  if click.count == 0 and cinema.seen.now.move is not none { Window.focus("next") }
 }
 
 view Choice(seen: Sight, gesture: Gesture, number: Int, made: Gesture?) {
@@ -54,14 +85,14 @@ view Choice(seen: Sight, gesture: Gesture, number: Int, made: Gesture?) {
   live cost = seen.nerve_for(gesture)
   live is_marked = keepsakes.shows_warnings and warnings.is_marked(seen, gesture)
 
-  <button
+  <MoveButton
     class="plain choice says-{says(gesture, @scene).name}"
     class.made={made == some(gesture)}
     class.marked={@is_marked}
     aria-label={narration.label(gesture, seen)}
     aria-describedby="about-{gesture.name}"
     disabled={@obstacle is not none or made is not none}
-    on.click={choose(gesture, event)}
+    on.press={choose(gesture, value)}
   >
     <kbd>{number}</kbd>
     <strong>{narration.label(gesture, seen)}</strong>
@@ -92,5 +123,5 @@ view Choice(seen: Sight, gesture: Gesture, number: Int, made: Gesture?) {
         }
       }
     </span>
-  </button>
+  </MoveButton>
 }
