@@ -180,3 +180,23 @@ test "however a shot ends, a press counts in the shot where it began, or not at 
   expect tab.stored(:local, "evening")
     == `{"ticket":` + "{ticket}" + `,"diary":` + json.encode(played) + `,"is_blind":false}`
 }
+
+test "a double click moves on once" {
+  tab = begin(2)
+  play(tab, "..")
+  label = each("Just watch", "Next shot")
+  if label == "Next shot" { tab.click("Steal a glance") }
+  tab.double_click(label)
+  expect tab.texts(css(".reel small")) == ["Shot 4 of 20"]
+}
+
+test "two separate clicks, or two presses of the right arrow, move on twice" {
+  tab = begin(2)
+  play(tab, "..")
+  is_by_key = each(false, true)
+  for _ in 0..2 {
+    if is_by_key { tab.press("right") } else { tab.click("Just watch") }
+  }
+
+  expect tab.texts(css(".reel small")) == ["Shot 5 of 20"]
+}
