@@ -200,3 +200,21 @@ test "two separate clicks, or two presses of the right arrow, move on twice" {
 
   expect tab.texts(css(".reel small")) == ["Shot 5 of 20"]
 }
+
+// The buttons are found on the page, so that one which is added later gets tried too.
+test "on any button of the film, a double click does to the evening just what one click does" {
+  set_time_limit(120s)
+  ticket = each(1..=6)
+  var rng = random.stream(ticket, 7)
+  (once, twice) = (begin(ticket), open_tab("/?ticket={ticket}", browser: "another"))
+  twice.click("Turn the sound off")
+  twice.click("Dim the lights")
+  while once.count(css(".choices")) == 1 {
+    button =
+      css(".choices > button:nth-of-type({1 + rng.below(once.count(css(".choices > button")))})")
+    if once.is_disabled(button) { continue }
+    once.click(button)
+    twice.double_click(button)
+    expect twice.stored(:local, "evening") == once.stored(:local, "evening")
+  }
+}
