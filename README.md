@@ -171,7 +171,7 @@ These are only tested too:
   in whatever fonts it has. A blind date's lobby, corner and marks are measured at those sizes too,
   as is a whole evening with the warnings on. test/text_size.py checks the size of the text
 - that a press counts only in the shot where it began, by mouse, finger, Space, Enter and shortcut,
-  whether the clock, a key or another tab ends the shot
+  whether the clock, a key or another tab ends the shot, and that a double click counts once
 - the clock, the keys and the keepsakes
 
 The sound is tested only for playing without an error. Nobody has listened to it.
@@ -189,6 +189,7 @@ The sound is tested only for playing without an error. Nobody has listened to it
   before the cut does nothing, however long you hold it. Nor does one that begins in the first half
   second after it. That covers the gestures, moving on, and their keys, while pausing and the help
   still work. When you move on yourself, there's no such wait.
+- **A double click counts once,** on a gesture, "Just watch" or "Next shot".
 - **Hiding behind the film doesn't answer a big risk.** If their risk says a great deal, and they put
   your gesture down to the film, you've let it drop. They become 5 less sure, as if you'd sat still,
   and think of being left unanswered. The event happens once an evening, and comes before a shared

@@ -209,6 +209,11 @@ test "on any button of the film, a double click does to the evening just what on
   (once, twice) = (begin(ticket), open_tab("/?ticket={ticket}", browser: "another"))
   twice.click("Turn the sound off")
   twice.click("Dim the lights")
+  for tab in [once, twice] {
+    tab.set_reduced_motion(true)
+    tab.press("p")
+  }
+
   while once.count(css(".choices")) == 1 {
     button =
       css(".choices > button:nth-of-type({1 + rng.below(once.count(css(".choices > button")))})")

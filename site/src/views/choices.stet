@@ -54,6 +54,9 @@ view MoveButton(children: view(), on.press: Click, ...button) {
   }
 
   fn click(count: Int) {
+    // The second half of a double click was meant for whatever was here before.
+    if count > 1 { return }
+
     // Assistive software may click with neither a pointer nor a key.
     press = if count > 0 { @by_pointer else return } else { @by_key.take() else cinema.begin_press() }
     on.press(Click { press, count })
@@ -71,8 +74,6 @@ view MoveButton(children: view(), on.press: Click, ...button) {
 }
 
 fn choose(gesture: Gesture, click: Click) {
-  // The second half of a double click was meant for whatever was here before.
-  if click.count > 1 { return }
   cinema.make(gesture, click.press)
 
   // The button is about to be disabled, so someone who pressed it by a key needs somewhere to be.
