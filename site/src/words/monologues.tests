@@ -4,6 +4,7 @@ import ../rules/gestures { Scene }
 import ../rules/helpers { after_keys, gestures_by_key, play, played_out, shy, staged, with_manner }
 import ../rules/mind { Reaction }
 import ../rules/sight
+import ./keywords { cooled_words, has_any }
 import ./narration
 
 fn through_a_fright(arrived: Feeling) -> Exchange {
@@ -209,4 +210,91 @@ test "in each style of play, and on either kind of date, an evening averages les
   }
 
   expect total < 100
+}
+
+// A walk home shows only one line of each list, so the tests below search the whole of every list
+// that a shot could draw on.
+data Occasion { beat: Beat, arrived: Feeling, habit: Habit }
+
+fn Occasion.theirs(self) -> Choices { their_lines(@beat, @habit) }
+
+fn Occasion.all_lines(self) -> List<Text> {
+  (your_lines(@beat) + @theirs()).flat_map(lines => lines)
+}
+
+// The different shots of 600 evenings, in every style of play and on both kinds of date.
+fn occasions() -> List<Occasion> {
+  var rng = random.new(2)
+  var found = Set<Occasion>()
+  for ticket in 1..=600 {
+    var date = if rng.chance(0.5) {
+      evening.for_blind_ticket(ticket)
+    } else {
+      evening.for_ticket(ticket)
+    }
+
+    while not date.is_over {
+      play(edit date, [choose(date, Style.all[ticket % 6], edit rng)])
+    }
+
+    guest = date.companion
+    for beat in date.beats() {
+      found.add(Occasion {
+        beat: Beat { ..beat, sureness: 0, event: none },
+        arrived: guest.arrived,
+        habit: if beat.signal?.is_meant == some(false) { guest.habit } else { :hungry },
+      })
+    }
+  }
+
+  var listed = List<Occasion>()
+  for occasion in found { listed.push(occasion) }
+  listed
+}
+
+test "whatever someone who has cooled thinks because they're a friend now, looks back on a hope" {
+  set_time_limit(120s)
+  var searched = 0
+  for now in occasions().filter(it => it.beat.feeling == :friendly) {
+    // The rest are lines that anyone might think here, such as those about their habit.
+    admirer = Occasion { ..now, beat: Beat { ..now.beat, feeling: :smitten } }
+    for lines in now.theirs().filter(lines => not admirer.theirs().has(lines)) {
+      has_cooled = now.arrived != :friendly
+      expect lines.filter(line => has_any(line, cooled_words) != has_cooled) == []
+      if has_cooled { searched += 1 }
+    }
+  }
+
+  expect searched > 100
+}
+
+// Words that tell how someone felt on arriving, and who may think them.
+const words_of_arrival: List<(Text, List<Feeling>)> = [
+  ("what i came for", [:friendly]),
+  ("date date", [:friendly]),
+  ("the wrong idea", [:friendly]),
+  ("the right friend", [:friendly]),
+  ("i ironed", [:curious]),
+  ("hadn't decided", [:friendly, :curious]),
+  ("still reading the menu", [:friendly, :curious]),
+  ("trying the idea on", [:friendly, :curious]),
+  ("as if i only came for", [:curious, :smitten]),
+  ("since the trailers", [:smitten]),
+  ("i've rehearsed", [:smitten]),
+  ("changed my sweater", [:smitten]),
+]
+
+test "no thought is false to how they felt on arriving" {
+  set_time_limit(120s)
+  var thinkers = Map<Text, Set<Feeling>>()
+  for now in occasions() {
+    for line in now.all_lines() { thinkers.get_or_insert(line, Set()).add(now.arrived) }
+  }
+
+  for (words, allowed) in words_of_arrival {
+    found = Feeling.all.filter(
+      arrived => thinkers.any((line, who) => who.has(arrived) and has_any(line, [words]))
+    )
+    expect (words, found) == (words, allowed)
+  }
 }
