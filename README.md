@@ -124,8 +124,8 @@ The rules below are proved, for every film, companion, manner and order of play,
 
 **The walk home tells the truth.**
 - The monologues have one pair of thoughts for each shot, picked from lists of lines. Each of theirs
-  comes from a list for what they really felt, meant or did in that shot, and yours go only by what you
-  could see. A line can still be wrong for its moment, as a few in REVIEWS.md are.
+  comes from a list for how they arrived, and for what they really felt, meant or did in that shot.
+  Yours go only by what you could see. That the lists have the right words is only tested.
 - They always say what they made of your gesture, and why they made their own. Where a habit and the
   film would both explain it, they may give either.
 - In a shot that begins hand in hand, both sides' thoughts about an excused gesture of yours come
@@ -164,6 +164,9 @@ These are only tested too:
   faces in Chromium
 - the words themselves, by samples of the captions and of each feeling's thoughts, and by searching
   the hand-in-hand ones for words of doubt
+- that a thought is true to its moment. Every line that the shots of 3,000 evenings could draw on is
+  searched for words that tell of their arrival or of having cooled. A line that's false in other words
+  would pass
 - the charts as drawn, and the counts that you're reminded of outside
 - that a reload or a second tab returns to the kept evening, that a damaged save opens a lobby, and
   that no other button or key writes in the diary
@@ -196,6 +199,9 @@ The sound is tested only for playing without an error. Nobody has listened to it
   laugh. An excused gesture after a mere hint is free.
 - **Holding hands, nobody doubts an excused gesture.** It weighs what it always does. But in a shot
   that begins hand in hand, the caption and both monologues tell it as something shared.
+- **Every thought is true to its moment,** and to how they felt then and on arriving. Someone who
+  arrived curious or smitten, and is now only a friend, thinks as someone who hoped and has cooled. They
+  never claim to have come as a friend, or seem surprised that it's a date.
 - **It fits a small phone, either way up.** At 320x568, 375x667, 667x375 and 844x390, every shot
   shows the scene's name and subtitle, both faces and hands, the caption, your nerve and all seven
   buttons, with no scrolling or overlap. Each gesture shows how much it says and what it costs.

@@ -21,7 +21,7 @@ pub fn of(date: Evening) -> List<Exchange> {
     invariant exchanges.size == at
 
     yours = voice.say(your_lines(beat))
-    theirs = voice.say(their_lines(beat, date.companion.habit))
+    theirs = voice.say(their_lines(beat, date.companion.habit, date.companion.arrived))
     exchanges.push(Exchange { shot: date.film.shots[at], beat, yours, theirs })
   }
 
@@ -32,7 +32,10 @@ spec fn tells_of(exchange: Exchange, date: Evening, at: Int) -> Bool {
   date.beats().get(at) == some(exchange.beat)
     and date.film.shots.get(at) == some(exchange.shot)
     and is_drawn_from(exchange.yours, your_lines(exchange.beat))
-    and is_drawn_from(exchange.theirs, their_lines(exchange.beat, date.companion.habit))
+    and is_drawn_from(
+      exchange.theirs,
+      their_lines(exchange.beat, date.companion.habit, date.companion.arrived),
+    )
 }
 
 // Whether the thought has one line from each part, in order.
@@ -47,7 +50,9 @@ type Choices = List<List<Text>>
 // is hiding.
 spec fn is_about_hiding(lines: List<Text>) -> Bool {
   lines == your_thoughts.seeing(:excused)
-    or any feeling: Feeling { lines == their_thoughts.reading(:excused, feeling) }
+    or any feeling: Feeling {
+      any arrived: Feeling { lines == their_thoughts.reading(:excused, feeling, arrived) }
+    }
     or any gesture: Gesture {
       (gesture is not :offer | :sit_back and lines == their_thoughts.meaning_it(gesture, :little))
         or (gesture != :sit_back and lines == your_thoughts.doing(gesture, :little))
@@ -95,12 +100,12 @@ pub proof fn you_cant_read_their_mind(seen: Beat, other: Beat) {
   claim your_lines(other) == your_lines(seen)
 }
 
-fn their_lines(beat: Beat, habit: Habit) -> Choices {
+fn their_lines(beat: Beat, habit: Habit, arrived: Feeling) -> Choices {
   proved require if beat.signal is some(signal) and not signal.is_meant {
     signal.gesture == habit.gesture or is_reflex(signal.gesture, beat.scene)
   }
 
-  claim result.size > 0 and result.all(lines => could_think(lines, beat, habit))
+  claim result.size > 0 and result.all(lines => could_think(lines, beat, habit, arrived))
 
   // Hand in hand, they have nothing left to hide or to doubt.
   claim if beat.presence == :hand_in_hand { not result.any(is_about_hiding) }
@@ -110,7 +115,9 @@ fn their_lines(beat: Beat, habit: Habit) -> Choices {
     result.any(lines => gives_the_reason(lines, signal, beat, habit))
   }
 
-  claim if beat.move is some(move) { result.last() == some(what_they_made_of(move, beat)) }
+  claim if beat.move is some(move) {
+    result.last() == some(what_they_made_of(move, beat, arrived))
+  }
 
   // Someone who likes you with their guard up thinks of holding back, whenever they have a quiet
   // moment, a signal that went unanswered or a gesture of yours that they noticed.
@@ -134,7 +141,7 @@ fn their_lines(beat: Beat, habit: Habit) -> Choices {
   } else if beat.is_holding_back() and beat.move?.reaction == some(:noticed) {
     parts.push(their_thoughts.not_answering(beat.feeling))
   } else if beat.move is some(move) {
-    parts.push(their_thoughts.reading(move.reaction, beat.feeling))
+    parts.push(their_thoughts.reading(move.reaction, beat.feeling, arrived))
   } else if beat.presence == :hand_in_hand {
     parts.push(their_thoughts.holding_hands)
   } else if beat.signal is some(signal) and signal.is_meant {
@@ -146,25 +153,26 @@ fn their_lines(beat: Beat, habit: Habit) -> Choices {
       }
     )
   } else if beat.presence == :away {
-    parts.push(their_thoughts.keeping_away(beat.feeling))
+    parts.push(their_thoughts.keeping_away(beat.feeling, arrived))
   }
 
   if not parts.is_empty() { return parts }
   if beat.is_holding_back() { return [their_thoughts.holding_back(beat.feeling)] }
-  [their_thoughts.idling(beat.feeling, beat.scene)]
+  [their_thoughts.idling(beat.feeling, arrived, beat.scene)]
 }
 
-// Whether these lines are written for what they really felt, meant and did in this beat.
-spec fn could_think(lines: List<Text>, beat: Beat, habit: Habit) -> Bool {
+// Whether these lines are written for how they arrived, and what they really felt, meant and did in
+// this beat.
+spec fn could_think(lines: List<Text>, beat: Beat, habit: Habit, arrived: Feeling) -> Bool {
   is_quiet = beat.presence == :near and beat.signal is none and beat.move is none
-  (is_quiet and lines == their_thoughts.idling(beat.feeling, beat.scene))
+  (is_quiet and lines == their_thoughts.idling(beat.feeling, arrived, beat.scene))
     or (beat.is_guard_up
       and beat.feeling != :friendly
       and lines == their_thoughts.holding_back(beat.feeling))
-    or (beat.presence == :away and lines == their_thoughts.keeping_away(beat.feeling))
+    or (beat.presence == :away and lines == their_thoughts.keeping_away(beat.feeling, arrived))
     or (beat.presence == :just_back and lines == their_thoughts.coming_back)
     or (beat.presence == :hand_in_hand and lines == their_thoughts.holding_hands)
-    or (beat.move is some(move) and lines == what_they_made_of(move, beat))
+    or (beat.move is some(move) and lines == what_they_made_of(move, beat, arrived))
     or (beat.signal is some(signal) and gives_the_reason(lines, signal, beat, habit))
     or (beat.signal is some(risked)
       and risked.is_meant
@@ -172,7 +180,7 @@ spec fn could_think(lines: List<Text>, beat: Beat, habit: Habit) -> Bool {
       and lines == their_thoughts.unanswered(says(risked.gesture, beat.scene)))
 }
 
-spec fn what_they_made_of(move: Move, beat: Beat) -> List<Text> {
+spec fn what_they_made_of(move: Move, beat: Beat, arrived: Feeling) -> List<Text> {
   if move.reaction == :excused and beat.bears_out(:left_hanging) {
     their_thoughts.unanswered(:great_deal)
   } else if move.reaction == :excused and beat.presence == :hand_in_hand {
@@ -180,7 +188,7 @@ spec fn what_they_made_of(move: Move, beat: Beat) -> List<Text> {
   } else if move.reaction == :noticed and beat.is_guard_up and beat.feeling != :friendly {
     their_thoughts.not_answering(beat.feeling)
   } else {
-    their_thoughts.reading(move.reaction, beat.feeling)
+    their_thoughts.reading(move.reaction, beat.feeling, arrived)
   }
 }
 

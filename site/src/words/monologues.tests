@@ -98,14 +98,14 @@ test "their words follow their feelings as those change" {
     "Could that be us? Without the hat.",
   ]
   expect their_side(:curious, scenes, [none, :lean, none, none, none])[2]
-    == "I'll look at the screen until this wears off."
+    == "Maybe we can be friends. It isn't what I'd hoped."
 }
 
 // All that someone who feels like this might think when idle, or on reading a move toward them.
 fn telling_lines(feeling: Feeling) -> List<Text> {
-  Scene.all.flat_map(scene => their_thoughts.idling(feeling, scene))
+  Scene.all.flat_map(scene => their_thoughts.idling(feeling, feeling, scene))
     + [Reaction.excused, :noticed, :drew_away].flat_map(
-      reaction => their_thoughts.reading(reaction, feeling)
+      reaction => their_thoughts.reading(reaction, feeling, feeling)
     )
 }
 
@@ -132,14 +132,14 @@ test "hand in hand, no excused gesture is told with doubt or denial" {
   move = date.now.move else panic("the gesture was refused")
   expect date.now.presence == :hand_in_hand and move.reaction == :excused
 
-  parts = your_lines(date.now) + their_lines(date.now, :hungry)
+  parts = your_lines(date.now) + their_lines(date.now, :hungry, :smitten)
   for line in parts.flat_map(lines => lines) + [narration.outcome(sight.of(date), move)] {
     expect words_of_doubt.filter(word => line.lower_ascii().contains(word)) == []
   }
 
   // Each side has at least four thoughts about it.
   expect Set.of(your_lines(date.now).last() else []).size >= 4
-  expect Set.of(their_lines(date.now, :hungry).last() else []).size >= 4
+  expect Set.of(their_lines(date.now, :hungry, :smitten).last() else []).size >= 4
 }
 
 const friendly_words: List<Text> = ["friend", "pal", "buddy", "chum", "sister"]
@@ -147,11 +147,11 @@ const friendly_words: List<Text> = ["friend", "pal", "buddy", "chum", "sister"]
 test "a friend who returns a hint is only being friendly" {
   exchanges = of(with_manner(4, :affectionate, "11...1.1.1.1"))
   for shot in [1, 2, 6, 8, 10] {
-    expect their_thoughts.reading(:returned, :friendly)
+    expect their_thoughts.reading(:returned, :friendly, :friendly)
       .has(exchanges[shot - 1].theirs.last() else "")
   }
 
-  for line in their_thoughts.reading(:returned, :friendly) {
+  for line in their_thoughts.reading(:returned, :friendly, Feeling.all[each(0..3)]) {
     expect friendly_words.any(word => line.lower_ascii().contains(word))
   }
 }
@@ -168,8 +168,8 @@ test "someone who likes you is holding back while their guard is up, and only th
 test "a guarded friend has nothing to hold back" {
   var date = staged(:friendly, [:romance, :romance], manner: :guarded)
   play(edit date, [:lean, none])
-  expect their_thoughts.reading(:noticed, :friendly).has(of(date)[0].theirs[0])
-  expect their_thoughts.idling(:friendly, :romance).has(of(date)[1].theirs[0])
+  expect their_thoughts.reading(:noticed, :friendly, :friendly).has(of(date)[0].theirs[0])
+  expect their_thoughts.idling(:friendly, :friendly, :romance).has(of(date)[1].theirs[0])
 }
 
 // How many lines of a walk home have been thought already, by either of you.
@@ -216,17 +216,17 @@ test "in each style of play, and on either kind of date, an evening averages les
 // that a shot could draw on.
 data Occasion { beat: Beat, arrived: Feeling, habit: Habit }
 
-fn Occasion.theirs(self) -> Choices { their_lines(@beat, @habit) }
+fn Occasion.theirs(self) -> Choices { their_lines(@beat, @habit, @arrived) }
 
 fn Occasion.all_lines(self) -> List<Text> {
   (your_lines(@beat) + @theirs()).flat_map(lines => lines)
 }
 
-// The different shots of 600 evenings, in every style of play and on both kinds of date.
+// The different shots of 3,000 evenings, in every style of play and on both kinds of date.
 fn occasions() -> List<Occasion> {
   var rng = random.new(2)
   var found = Set<Occasion>()
-  for ticket in 1..=600 {
+  for ticket in 1..=3000 {
     var date = if rng.chance(0.5) {
       evening.for_blind_ticket(ticket)
     } else {
@@ -278,7 +278,6 @@ const words_of_arrival: List<(Text, List<Feeling>)> = [
   ("hadn't decided", [:friendly, :curious]),
   ("still reading the menu", [:friendly, :curious]),
   ("trying the idea on", [:friendly, :curious]),
-  ("as if i only came for", [:curious, :smitten]),
   ("since the trailers", [:smitten]),
   ("i've rehearsed", [:smitten]),
   ("changed my sweater", [:smitten]),

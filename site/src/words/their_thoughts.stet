@@ -1,4 +1,5 @@
-// Lines for your companion's monologue. Each function gives some to choose from.
+// Lines for your companion's monologue. Each function gives some to choose from. `feeling` is theirs
+// in the shot, and `arrived` is how they felt before the film.
 import ../rules/companion { Habit }
 import ../rules/gestures { Gesture, Says, Scene }
 import ../rules/mind { Feeling, Reaction }
@@ -158,8 +159,23 @@ pub fn by_reflex(scene: Scene) -> List<Text> {
   }
 }
 
-pub fn reading(reaction: Reaction, feeling: Feeling) -> List<Text> {
+pub fn reading(reaction: Reaction, feeling: Feeling, arrived: Feeling) -> List<Text> {
+  came_hoping = arrived != :friendly
   match (reaction, feeling) {
+    (:excused, :friendly) if came_hoping => [
+      "That was only the film, and I don't mind that anymore.",
+      "An hour ago I'd have wished that was for me.",
+      "Earlier I'd have gone over that for clues.",
+      "I'd hoped to feel more by now. It's just two people at a film.",
+      "No flutter. There was one when we sat down.",
+      "Just the film. It's restful, not hoping.",
+      "I'm not keeping count of those anymore.",
+      "You're decent company, even with the spark gone.",
+      "I came in hoping for signs. Now I'm glad that wasn't one.",
+      "That's only the picture, and I've cooled enough to see it.",
+      "Odd. Earlier, that would have made my evening.",
+      "I'd hoped for more than a film. A film will do.",
+    ]
     (:excused, :friendly) => [
       "You're really into this film.",
       "Nice that you're enjoying it.",
@@ -202,6 +218,16 @@ pub fn reading(reaction: Reaction, feeling: Feeling) -> List<Text> {
       "That meant nothing, and I'll remember it forever.",
       "If only I were the reason.",
     ]
+    (:noticed, :friendly) if came_hoping => [
+      "That was for me. An hour ago I'd have been glad.",
+      "I came hoping for that, and now I don't want it.",
+      "You meant that. I'm sorry, I've cooled.",
+      "Earlier, that would have worked on me.",
+      "I looked for the spark just then. It's gone out.",
+      "I'd hoped this date would go somewhere. I've stopped.",
+      "That's sweet, and it doesn't reach me anymore.",
+      "How do you say “not anymore” with an elbow?",
+    ]
     (:noticed, :friendly) => [
       "Hang on. Is this a DATE date?",
       "Oh dear. I think that was for me.",
@@ -236,13 +262,25 @@ pub fn reading(reaction: Reaction, feeling: Feeling) -> List<Text> {
       "I'm going to remember this bit.",
       "Oh, thank goodness.",
       "Again. Do that again.",
-      "I've been wanting to do this since the trailers.",
+      if arrived == :smitten { "I've been wanting to do this since the trailers." } else { "I didn't know that I'd want this so much." },
       "Look at us, communicating.",
       "Here's yours back, with interest.",
       "I can't stop my face.",
       "Whatever you're asking, the answer's the same.",
       "It's happening. Don't jinx it.",
       "I'd follow you anywhere, two inches at a time.",
+    ]
+    (:returned, :friendly) if came_hoping => [
+      "Back at you. Only as a friend, now that I've cooled.",
+      "Earlier I'd have meant more than friendship by this.",
+      "I'd hoped for more, but I can still be friendly.",
+      "The spark's gone. Being friendly hasn't.",
+      "Here's one back, pal. An hour ago I wouldn't have said pal.",
+      "I can answer as a friend, now that I'm not hoping.",
+      "It isn't romance anymore, so have a friendly one.",
+      "I came hoping for a sweetheart, and I'll settle for a friend.",
+      "That's the friendly kind. I don't have the other kind anymore.",
+      "Friends, then. It's not what I pictured when we sat down.",
     ]
     (:returned, :friendly) => [
       "Right back at you, pal.",
@@ -268,11 +306,22 @@ pub fn reading(reaction: Reaction, feeling: Feeling) -> List<Text> {
       "This is getting interesting.",
     ]
     (:took_hand, _) => ["There you are.", "Yes. That's where it goes."]
+    (:drew_away, :friendly) if came_hoping => [
+      "I came hoping for this, and I don't want it anymore.",
+      "No. Earlier, maybe. Not now.",
+      "I've cooled, and this is the only way I can say so.",
+      "Please stop. Whatever I'd hoped for, it's gone.",
+    ]
     (:drew_away, :friendly) => [
       "Oh. No. I like you, but not like that.",
       "I need to be clear, and this is the only way I can.",
       "Please stop. I'd like to just watch.",
       "That's not what I came for. Sorry.",
+    ]
+    (:drew_away, :curious) if arrived == :smitten => [
+      "Too fast. I was so sure of you, and now I'm not.",
+      "That's more than I'm ready for.",
+      "Whoa. I was already having second thoughts.",
     ]
     (:drew_away, :curious) => [
       "Too fast. I hadn't decided.",
@@ -283,6 +332,14 @@ pub fn reading(reaction: Reaction, feeling: Feeling) -> List<Text> {
       "Too much, too soon. I like you, and I still need room.",
       "I can't. Not that fast.",
       "I wanted that, but not all at once.",
+    ]
+    (:let_go, :friendly) if came_hoping => [
+      "An hour ago that would have stung.",
+      "Good. I don't want you closer anymore.",
+      "That's about the right distance, now that I've cooled.",
+      "I'd hoped we'd end up nearer than this. Never mind.",
+      "Two seats. I was hoping for one and a half, once.",
+      "Earlier I'd have missed you. Now it's just elbow room.",
     ]
     (:let_go, :friendly) => [
       "Good. Elbow room.",
@@ -379,7 +436,7 @@ pub fn holding_back(feeling: Feeling) -> List<Text> {
       "Hold back. See what happens without me.",
       "I'd warm to you, if I let myself near the fire.",
       "Guard up, for now. It's nothing that you did.",
-      "It's safer to seem as if I only came for the film.",
+      "It's safer to seem as if I only care about the film.",
       "I'm a little bit interested, and a lot cautious.",
       "Convince me, and I might come out from behind this.",
       "I like this more than I'm letting on.",
@@ -431,8 +488,29 @@ pub fn unanswered(says: Says) -> List<Text> {
   }
 }
 
-pub fn idling(feeling: Feeling, scene: Scene) -> List<Text> {
+pub fn idling(feeling: Feeling, arrived: Feeling, scene: Scene) -> List<Text> {
+  came_hoping = arrived != :friendly
   match (feeling, scene) {
+    (:friendly, :silence) if came_hoping => [
+      "Earlier, a silence like this would have had my heart going.",
+      "It's only quiet now. I'm not waiting for anything anymore.",
+      "I'd hoped for a moment like this. How odd, not to want it.",
+      "So quiet, and not a spark.",
+    ]
+    (:friendly, :romance) if came_hoping => [
+      "I came in hoping that would be us.",
+      "Good luck to them. I've cooled on the idea.",
+    ]
+    (:friendly, _) if came_hoping => [
+      "I had butterflies when we sat down. They've gone home.",
+      "Well, I can follow the plot, now that I've cooled.",
+      "I'd hoped this would go differently.",
+      "Friends, maybe. It isn't what I came hoping for.",
+      "I keep patting my pockets for the spark.",
+      "I'm not nervous anymore. I rather miss it.",
+      "An hour ago I was watching you more than the screen.",
+      "It was nice, hoping.",
+    ]
     (:friendly, :silence) => [
       "Lovely bit of cinematography.",
       "Did I leave the oven on?",
@@ -463,10 +541,10 @@ pub fn idling(feeling: Feeling, scene: Scene) -> List<Text> {
     ]
     (:curious, :romance) => [
       "Could that be us? Without the hat.",
-      "I'm trying the idea on. It nearly fits.",
+      if arrived != :smitten { "I'm trying the idea on. It nearly fits." } else { "I used to picture us like that. I still half can." },
     ]
     (:curious, _) => [
-      "Is this a date? I ironed something.",
+      if arrived == :curious { "Is this a date? I ironed something." } else { "This isn't the evening that I expected." },
       "You have a nice way of sitting.",
       "I can't tell if I like you or the popcorn.",
       "I'd have thought about you anyway, I think.",
@@ -481,11 +559,11 @@ pub fn idling(feeling: Feeling, scene: Scene) -> List<Text> {
     ]
     (:smitten, :romance) => [
       "Don't look. Don't look. Don't look.",
-      "I've rehearsed that speech, but to you.",
+      if arrived == :smitten { "I've rehearsed that speech, but to you." } else { "I'd quite like to borrow that speech." },
     ]
     (:smitten, _) => [
       "I have no idea what this film is about.",
-      "I changed my sweater four times.",
+      if arrived == :smitten { "I changed my sweater four times." } else { "If I'd known, I'd have worn a better sweater." },
       "Your sleeve is very near my sleeve.",
       "Act normal. What would normal do?",
       "You probably think I'm watching this.",
@@ -494,8 +572,21 @@ pub fn idling(feeling: Feeling, scene: Scene) -> List<Text> {
   }
 }
 
-pub fn keeping_away(feeling: Feeling) -> List<Text> {
+pub fn keeping_away(feeling: Feeling, arrived: Feeling) -> List<Text> {
+  came_hoping = arrived != :friendly
   match feeling {
+    :friendly if came_hoping => [
+      "I'd hoped for so much better than this.",
+      "I came in hoping, and now I'm over here.",
+      "I've cooled, and I'd like to do it in peace.",
+      "Earlier I wanted less room. Now I want all of it.",
+      "That's the spark gone, then.",
+      "I don't want to be nearer anymore.",
+      "Maybe we can be friends. It isn't what I'd hoped.",
+      "It all looked so promising when we sat down.",
+      "An hour ago I was glad that the seats were narrow.",
+      "I'll watch the film. I'm done hoping for tonight.",
+    ]
     :friendly => [
       "I'll stay over here for now.",
       "I hope we can still be friends after this.",
