@@ -1,6 +1,6 @@
 // Page tests for everything after the credits.
-import test_tabs { BrowserTab, css, role }
-import ./visitor { begin, hand_taken, last_straw, near_miss, overstep, play, say }
+import test_tabs { css, role }
+import ./visitor { begin, hand_taken, heights, last_straw, near_miss, overstep, play, say }
 import ./words/their_thoughts
 
 with test_tabs
@@ -122,12 +122,6 @@ test "holding hands, a squeeze in a fright isn't doubted" {
 
   // They're 75 sure before that shot and after it, where 100 is at 6 and 0 is at 126.
   expect heights(tab, ".reading")[10..12] == ["36.0", "36.0"]
-}
-
-// The heights of a chart's line, from before the film to its last shot.
-fn heights(tab: BrowserTab, chart: Str) -> List<Text> {
-  path = tab.attribute(css("{chart} .line"), "d") else ""
-  path.split('V').list()[1..].map(step => Text(step.cut('h').0))
 }
 
 test "the charts follow their feelings, and how sure they were" {

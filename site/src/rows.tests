@@ -1,6 +1,6 @@
 // Page tests of single rows of the walk home.
 import test_tabs { BrowserTab, css }
-import ./visitor { begin, play, say }
+import ./visitor { begin, heights, play, say }
 import ./words/keywords { cooled_words, has_any }
 
 with test_tabs
@@ -15,6 +15,13 @@ fn walk_home(ticket: Int, keys: Str) -> BrowserTab {
 
 fn in_row(tab: BrowserTab, row: Int, part: Str) -> Text {
   tab.texts(css(".thoughts li:nth-child({row}) {part}")).join(" | ")
+}
+
+// How sure they were before and after a shot, from a chart where 100 is at 6 and 0 is at 126.
+fn sureness_around(tab: BrowserTab, row: Int) -> List<Int> {
+  heights(tab, ".reading")[row - 1..row + 1].map(height => {
+    ((126.0 - (height.to_float() else panic("not a height"))) / 1.2).round().to_int_clamped(-1, 101)
+  })
 }
 
 test "someone who came hoping, and is only a friend by now, thinks of having cooled" {
@@ -33,4 +40,21 @@ test "someone who came as a friend says nothing of having cooled" {
   tab = walk_home(4, "...3")
   expect in_row(tab, 4, ".answer") == "Drew away"
   expect not has_any(in_row(tab, 4, ".theirs p"), cooled_words)
+}
+
+test "their squeeze in a silence is named and thought of as one" {
+  tab = walk_home(43608, "112.33432411353.341.")
+  expect in_row(tab, 16, ":is(strong, .deed)") == "Silence | Squeezed your hand, and meant it"
+  thought = in_row(tab, 16, ".theirs p")
+  expect has_any(thought, ["squeez"]) and has_any(thought, ["your hand"])
+  expect not has_any(thought, ["waiting"])
+}
+
+test "so is yours in a dull stretch, and it weighs what it did" {
+  tab = walk_home(2, "1144.334.312343454")
+  expect in_row(tab, 18, "strong") == "A dull stretch"
+  expect in_row(tab, 18, ".yours .deed") == "Squeezed their hand · says a great deal"
+  expect has_any(in_row(tab, 18, ".yours p"), ["squeez"])
+  expect in_row(tab, 18, ".answer") == "Returned your gesture"
+  expect sureness_around(tab, 18) == [80, 92]
 }

@@ -64,6 +64,12 @@ pub fn say(tab: BrowserTab, parting: Str) {
   tab.click(parting)
 }
 
+// The heights of a chart's line, from before the film to its last shot.
+pub fn heights(tab: BrowserTab, chart: Str) -> List<Text> {
+  path = tab.attribute(css("{chart} .line"), "d") else ""
+  path.split('V').list()[1..].map(step => Text(step.cut('h').0))
+}
+
 pub const sitting_still = "...................."
 
 // With ticket 2, these keys draw Indy out, and miss the hand that they offer in shot 17.
