@@ -1,6 +1,7 @@
 // Plays random evenings on the page and by the rules together, and compares them at every step.
 import random
 import test_tabs { BrowserTab, css }
+import ./rules/beat { Beat }
 import ./rules/ending { Parting }
 import ./rules/evening { Evening }
 import ./rules/gestures { Gesture, excuse, says }
@@ -130,6 +131,10 @@ fn verdict(date: Evening) -> Str {
   }
 }
 
+fn is_a_squeeze(gesture: Gesture, beat: Beat) -> Bool {
+  gesture == :linger and beat.presence == :hand_in_hand
+}
+
 fn expect_the_walk_home(tab: BrowserTab, date: Evening, parting: Parting) {
   outcome = ending.of(date, parting)
   expect tab.texts(css(".ending h2, .ending .story")) == [outcome.title, ending.story(outcome)]
@@ -149,6 +154,13 @@ fn expect_the_walk_home(tab: BrowserTab, date: Evening, parting: Parting) {
   beats = date.beats()
   expect tab.texts(css(".theirs .deed:not(.answer)")).map(deed => deed.ends_with("meant it"))
     == beats.filter_map(beat => beat.signal?.is_meant)
+
+  // Hand in hand, the film calls it a squeeze when a hand stays, and so must the row.
+  expect tab.texts(css(".yours .deed")).map(deed => deed.starts_with("Squeezed their hand"))
+    == beats.filter_map(beat => beat.your_gesture().map(gesture => is_a_squeeze(gesture, beat)))
+  expect tab.texts(css(".theirs .deed:not(.answer)"))
+      .map(deed => deed.starts_with("Squeezed your hand"))
+    == beats.filter_map(beat => beat.their_gesture().map(gesture => is_a_squeeze(gesture, beat)))
   expect tab.texts(css(".event")).map(event => Text(event.cut_text(" (").0))
     == beats.filter_map(beat => beat.event).map(event => Text(event.story))
 }
@@ -219,7 +231,9 @@ test "the page shows what the rules say, and names no feeling until the walk hom
 
 // Random keys are too clumsy to get this far.
 test "it does so when you end up hand in hand" {
-  play_both(2, hand_taken.bytes.map(key => Int(key.to_digit(10) else 0)), :goodnight)
+  (ticket, keys) =
+    each((2, hand_taken), (12, "322.4444354.4.41.4.6"), (43608, "112.33432411353.341."))
+  play_both(ticket, keys.bytes.map(key => Int(key.to_digit(10) else 0)), :goodnight)
 }
 
 test "it does so when the page is reloaded after every step" {

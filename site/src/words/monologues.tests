@@ -1,4 +1,5 @@
 import random
+import ../rules/companion { Whim }
 import ../rules/evening
 import ../rules/gestures { Scene }
 import ../rules/helpers { after_keys, gestures_by_key, play, played_out, shy, staged, with_manner }
@@ -120,14 +121,22 @@ const words_of_doubt: List<Text> = [
   "reason", "anyone", "nobody", "probably", "free", "got away",
 ]
 
-// With these whims they do nothing, jump, follow their habit, or mean something.
+// With these they do nothing, jump, follow their habit, or mean something.
+const whims_of_each_kind: List<Whim> = [97, 98, 95, 1]
+
+// An evening whose last shot has just begun, hand in hand.
+fn hand_in_hand(scene: Scene, whim: Whim) -> Evening {
+  whims = List.filled(9, shy) + [whim]
+  var date = staged(:smitten, List.filled(9, Scene.romance) + [scene], whims: whims)
+  play(edit date, List.filled(6, some(Gesture.lean)) + [none, :rest, :offer])
+  date
+}
+
 test "hand in hand, no excused gesture is told with doubt or denial" {
   (scene, gesture) =
     each((Scene.fright, Gesture.glance), (:fright, :lean), (:fright, :linger), (:joke, :glance))
 
-  whims = List.filled(9, shy) + [each(97, 98, 95, 1)]
-  var date = staged(:smitten, List.filled(9, Scene.romance) + [scene], whims: whims)
-  play(edit date, List.filled(6, some(Gesture.lean)) + [none, :rest, :offer])
+  var date = hand_in_hand(scene, whims_of_each_kind[each(0..4)])
   date.act(gesture)
   move = date.now.move else panic("the gesture was refused")
   expect date.now.presence == :hand_in_hand and move.reaction == :excused
@@ -222,10 +231,10 @@ fn Occasion.all_lines(self) -> List<Text> {
   (your_lines(@beat) + @theirs()).flat_map(lines => lines)
 }
 
-// The different shots of 3,000 evenings, in every style of play and on both kinds of date.
-fn occasions() -> List<Occasion> {
+// Evenings in every style of play, on both kinds of date.
+fn varied_evenings() -> List<Evening> {
   var rng = random.new(2)
-  var found = Set<Occasion>()
+  var evenings = List<Evening>()
   for ticket in 1..=3000 {
     var date = if rng.chance(0.5) {
       evening.for_blind_ticket(ticket)
@@ -237,6 +246,32 @@ fn occasions() -> List<Occasion> {
       play(edit date, [choose(date, Style.all[ticket % 6], edit rng)])
     }
 
+    evenings.push(date)
+  }
+
+  evenings
+}
+
+// Varied play seldom gets as far as holding hands, so these go on from there in every way.
+fn evenings_hand_in_hand() -> List<Evening> {
+  var evenings = List<Evening>()
+  for scene in Scene.all {
+    for whim in whims_of_each_kind {
+      for move in [none] + Gesture.all.map(gesture => some(gesture)) {
+        var date = hand_in_hand(scene, whim)
+        play(edit date, [move])
+        evenings.push(date)
+      }
+    }
+  }
+
+  evenings
+}
+
+// The different shots of all those evenings.
+fn occasions() -> List<Occasion> {
+  var found = Set<Occasion>()
+  for date in varied_evenings() + evenings_hand_in_hand() {
     guest = date.companion
     for beat in date.beats() {
       found.add(Occasion {
@@ -296,4 +331,34 @@ test "no thought is false to how they felt on arriving" {
     )
     expect (words, found) == (words, allowed)
   }
+}
+
+const words_of_a_lone_hand: List<Text> = [
+  "waiting", "lying", "alone", "left it", "leave my hand", "my hand here", "not moving",
+  "haven't moved", "staying", "stay, hand", "move my hand", "move it", "hand hasn't",
+]
+
+test "hand in hand, whoever squeezes thinks of that, and no hand is waiting or lying alone" {
+  set_time_limit(120s)
+  var (yours, theirs) = (Set<Scene>(), Set<Scene>())
+  for now in occasions() {
+    beat = now.beat
+    if beat.presence != :hand_in_hand {
+      expect now.all_lines().filter(line => has_any(line, ["squeez"])) == []
+      continue
+    }
+
+    expect now.all_lines().filter(line => has_any(line, words_of_a_lone_hand)) == []
+    if beat.your_gesture() == some(:linger) {
+      expect your_lines(beat)[0].filter(line => not has_any(line, ["squeez"])) == []
+      yours.add(beat.scene)
+    }
+
+    if beat.their_gesture() == some(:linger) {
+      expect now.theirs()[0].filter(line => not has_any(line, ["squeez"])) == []
+      theirs.add(beat.scene)
+    }
+  }
+
+  expect yours.size == Scene.all.size and theirs.size == Scene.all.size
 }
