@@ -129,7 +129,8 @@ The rules below are proved, for every film, companion, manner and order of play,
 - They always say what they made of your gesture, and why they made their own. Where a habit and the
   film would both explain it, they may give either.
 - In a shot that begins hand in hand, both sides' thoughts about an excused gesture of yours come
-  from lists about sharing it, and none from those about hiding behind the film.
+  from lists about sharing it, and none from those about hiding behind the film. Whoever squeezes
+  there draws on the list for a squeeze.
 - Only someone who likes you and has their guard up thinks of holding back. They do whenever they go
   still at a gesture of yours. They also do in a shot that you sit out, unless they're away, just back
   or holding your hand, or made a gesture that meant nothing.
@@ -154,7 +155,7 @@ These are only tested too:
 - that a walk home averages less than one repeated line, in six styles of play on each kind of date
 - that patient play does better than hiding or barging in, with simulated players
 - that the page shows the rules' scene, poses, captions, buttons, ending and monologues, and names
-  no feeling or manner early, in 56 whole evenings. Eighteen are blind, with their questions and
+  no feeling or manner early, in 58 whole evenings. Eighteen are blind, with their questions and
   marks, and four are reloaded after every step
 - that the warnings change nothing that happens. Eight of those evenings have them on, and one more is
   played both ways
@@ -165,8 +166,8 @@ These are only tested too:
 - the words themselves, by samples of the captions and of each feeling's thoughts, and by searching
   the hand-in-hand ones for words of doubt
 - that a thought is true to its moment. Every line that the shots of 3,000 evenings could draw on is
-  searched for words that tell of their arrival or of having cooled. A line that's false in other words
-  would pass
+  searched for words that tell of their arrival, of having cooled, or of a squeeze or a lone hand. A
+  line that's false in other words would pass
 - the charts as drawn, and the counts that you're reminded of outside
 - that a reload or a second tab returns to the kept evening, that a damaged save opens a lobby, and
   that no other button or key writes in the diary
@@ -202,6 +203,8 @@ The sound is tested only for playing without an error. Nobody has listened to it
 - **Every thought is true to its moment,** and to how they felt then and on arriving. Someone who
   arrived curious or smitten, and is now only a friend, thinks as someone who hoped and has cooled. They
   never claim to have come as a friend, or seem surprised that it's a date.
+- **A squeeze is told as one.** In a shot that begins hand in hand, the row names it and whoever
+  squeezed thinks of it, whatever its excuse. No thought there has a hand waiting or lying alone.
 - **It fits a small phone, either way up.** At 320x568, 375x667, 667x375 and 844x390, every shot
   shows the scene's name and subtitle, both faces and hands, the caption, your nerve and all seven
   buttons, with no scrolling or overlap. Each gesture shows how much it says and what it costs.

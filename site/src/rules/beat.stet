@@ -80,6 +80,11 @@ pub fn Beat.is_shared(self) -> Bool {
   @presence == :hand_in_hand and @move?.reaction == some(:excused)
 }
 
+// Hand in hand, leaving your hand where it is means squeezing the other's.
+pub fn Beat.is_squeeze(self, gesture: Gesture) -> Bool {
+  @presence == :hand_in_hand and gesture == :linger
+}
+
 // Whether they like you, and their guard keeps them from showing it.
 pub fn Beat.is_holding_back(self) -> Bool { @is_guard_up and @feeling != :friendly }
 

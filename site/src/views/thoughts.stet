@@ -2,7 +2,7 @@
 import ../rules/beat { Beat }
 import ../rules/evening { Evening }
 import ../rules/gestures { Gesture, says }
-import ../rules/mind { Reaction }
+import ../rules/mind { Reaction, Signal }
 import ../rules/recap { GuardChange }
 import ../words/monologues { Exchange }
 import ../words/narration
@@ -50,7 +50,7 @@ view Row(number: Int, exchange: Exchange, name: Str, guard: GuardChange?) {
     >
       if @beat.signal is some(signal) {
         <small class="deed" class.meant={signal.is_meant}>
-          "{past_tense(signal.gesture)}, and meant {if signal.is_meant { "it" } else { "nothing by it" }}"
+          {their_deed(@beat, signal)}
         </small>
       }
       if answer(@beat.move?.reaction) is some(deed) { <small class="deed answer">{deed}</small> }
@@ -67,8 +67,14 @@ view Row(number: Int, exchange: Exchange, name: Str, guard: GuardChange?) {
 
 fn your_deed(beat: Beat, gesture: Gesture) -> Text {
   if beat.presence == :away { return "Gave them room" }
-  if beat.is_shared() { return "{past_tense(gesture)} · hand in hand" }
-  "{past_tense(gesture)} · {narration.message(gesture, says(gesture, beat.scene))}"
+  deed = if beat.is_squeeze(gesture) { "Squeezed their hand" } else { past_tense(gesture) }
+  if beat.is_shared() { return "{deed} · hand in hand" }
+  "{deed} · {narration.message(gesture, says(gesture, beat.scene))}"
+}
+
+fn their_deed(beat: Beat, signal: Signal) -> Text {
+  deed = if beat.is_squeeze(signal.gesture) { "Squeezed your hand" } else { past_tense(signal.gesture) }
+  "{deed}, and meant {if signal.is_meant { "it" } else { "nothing by it" }}"
 }
 
 table answer(reaction: Reaction?) -> Str? {

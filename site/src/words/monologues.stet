@@ -71,8 +71,7 @@ fn your_lines(beat: Beat) -> Choices {
 
   claim if beat.move is some(move) and not beat.is_shared() {
     result.last() == some(your_thoughts.seeing(move.reaction))
-      and (move.reaction == :relieved
-        or result[0] == your_thoughts.doing(move.gesture, says(move.gesture, beat.scene)))
+      and (move.reaction == :relieved or result[0] == what_you_meant(move.gesture, beat))
   }
 
   if beat.move is some(move) {
@@ -82,6 +81,7 @@ fn your_lines(beat: Beat) -> Choices {
 
     result = your_thoughts.seeing(move.reaction)
     if move.reaction == :relieved { return [result] }
+    if beat.is_squeeze(move.gesture) { return [your_thoughts.doing_together(move.gesture), result] }
     return [your_thoughts.doing(move.gesture, says(move.gesture, beat.scene)), result]
   }
 
@@ -90,6 +90,14 @@ fn your_lines(beat: Beat) -> Choices {
   match beat.their_gesture() {
     some(gesture) => [your_thoughts.wondering(says(gesture, beat.scene))]
     none => [your_thoughts.idling(beat.scene)]
+  }
+}
+
+spec fn what_you_meant(gesture: Gesture, beat: Beat) -> List<Text> {
+  if gesture == :linger and beat.presence == :hand_in_hand {
+    your_thoughts.doing_together(:linger)
+  } else {
+    your_thoughts.doing(gesture, says(gesture, beat.scene))
   }
 }
 
@@ -195,7 +203,7 @@ spec fn what_they_made_of(move: Move, beat: Beat, arrived: Feeling) -> List<Text
 spec fn gives_the_reason(lines: List<Text>, signal: Signal, beat: Beat, habit: Habit) -> Bool {
   if signal.is_meant
       and beat.presence == :hand_in_hand
-      and gestures.excuse(signal.gesture, beat.scene) == :perfect {
+      and (signal.gesture == :linger or gestures.excuse(signal.gesture, beat.scene) == :perfect) {
     lines == their_thoughts.meaning_it_together(signal.gesture)
   } else if signal.is_meant {
     lines == their_thoughts.meaning_it(signal.gesture, says(signal.gesture, beat.scene))
@@ -208,7 +216,7 @@ spec fn gives_the_reason(lines: List<Text>, signal: Signal, beat: Beat, habit: H
 fn motive(signal: Signal, beat: Beat, habit: Habit) -> List<Text> {
   if signal.is_meant {
     how_much = says(signal.gesture, beat.scene)
-    if beat.presence == :hand_in_hand and how_much == :little {
+    if beat.is_squeeze(signal.gesture) or (beat.presence == :hand_in_hand and how_much == :little) {
       return their_thoughts.meaning_it_together(signal.gesture)
     }
 

@@ -73,7 +73,7 @@ pub fn meaning_it(gesture: Gesture, says: Says) -> List<Text> {
   }
 }
 
-// The film excuses their gesture, but you're holding hands and they have no use for that.
+// You're holding hands, and they either squeeze yours or have an excuse that they've no use for.
 pub fn meaning_it_together(gesture: Gesture) -> List<Text> {
   match gesture {
     :glance => [
@@ -87,9 +87,16 @@ pub fn meaning_it_together(gesture: Gesture) -> List<Text> {
       "This is my spot now.",
     ]
     else => [
-      "Squeeze. I'm right here.",
-      "I'm holding on to you, and I hope you can tell.",
-      "That one was for you.",
+      "I've got your hand, and I'm squeezing it. I'm right here.",
+      "I'm squeezing your hand, and I hope you can tell why.",
+      "That squeeze was for you. Your hand can pass it on.",
+      "Your hand is in mine, so I may as well squeeze it.",
+      "One squeeze, to check that it's really your hand.",
+      "I can't say it in here, so I'm squeezing it into your hand.",
+      "Your hand is so warm. Have a squeeze.",
+      "I'm holding your hand, and it isn't enough. Squeeze.",
+      "A squeeze for your hand, and the rest of you can share it.",
+      "I know your hand by heart now. I'll squeeze it all the same.",
     ]
   }
 }

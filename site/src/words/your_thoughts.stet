@@ -217,7 +217,7 @@ pub fn seeing(reaction: Reaction) -> List<Text> {
   }
 }
 
-// The film excuses your gesture, but you're holding hands and have no use for that.
+// You're holding hands, and you either squeeze theirs or have an excuse that you've no use for.
 pub fn doing_together(gesture: Gesture) -> List<Text> {
   match gesture {
     :glance => [
@@ -231,9 +231,16 @@ pub fn doing_together(gesture: Gesture) -> List<Text> {
       "Budge up. I'm coming in.",
     ]
     else => [
-      "Squeeze. I've got you.",
-      "Hold on tight. That's what it's for.",
-      "Two squeezes. It means what you think.",
+      "Squeeze. I've got your hand, and I've got you.",
+      "I'm squeezing your hand. That's what it's for.",
+      "Two squeezes of your hand. It means what you think.",
+      "I have your hand, and I'm allowed to squeeze it.",
+      "A small squeeze, from my hand to yours.",
+      "Everything that I can't whisper goes into squeezing your hand.",
+      "I'll squeeze your hand, gently, in case it's a dream.",
+      "Your hand is right here in mine. Squeeze.",
+      "One long squeeze. Your hand will understand.",
+      "I seem to be squeezing your hand. I stand by it.",
     ]
   }
 }
