@@ -58,3 +58,10 @@ test "so is yours in a dull stretch, and it weighs what it did" {
   expect in_row(tab, 18, ".answer") == "Returned your gesture"
   expect sureness_around(tab, 18) == [80, 92]
 }
+
+test "you don't think of the quiet during a joke" {
+  tab = walk_home(43, "141.13.14343154")
+  expect in_row(tab, 16, ":is(strong, .deed)") == "A joke | Opened a hand, and meant it"
+  expect not has_any(in_row(tab, 16, ".yours p"), ["quiet", "silen"])
+  expect in_row(tab, 16, ".event") == "They took a risk, and you let it drop (−1)"
+}
