@@ -362,3 +362,39 @@ test "hand in hand, whoever squeezes thinks of that, and no hand is waiting or l
 
   expect yours.size == Scene.all.size and theirs.size == Scene.all.size
 }
+
+// Words that describe what's on the screen, and the scenes that they're true of.
+const words_of_scene: List<(List<Text>, List<Scene>)> = [
+  (
+    ["quiet", "silen", "deafening", "loudest", "hear it turn", "no cover", "no monster"],
+    [:silence],
+  ),
+  (["scream", "scared", "frighten", "terrif", "eek,", "flinch", "jump", "with fear"], [:fright]),
+  (["noise", "panic", "white knuckles"], [:fright, :chase]),
+  (["the joke", "you laugh", "my laugh", "i laughed", "snort", "funny"], [:joke]),
+  (["that running", "faster"], [:chase]),
+  (["the door.", "that door", "about to happen"], [:suspense]),
+  (["bored. popcorn", "until something happens"], [:dull]),
+  (["that speech", "be us", "those two"], [:romance]),
+]
+
+test "a thought that describes the scene fits it" {
+  set_time_limit(120s)
+  var scenes_of = Map<Text, Set<Scene>>()
+  for now in occasions() {
+    for line in now.all_lines() { scenes_of.get_or_insert(line, Set()).add(now.beat.scene) }
+  }
+
+  var misfits = List<(Text, Scene)>()
+  for (words, fitting) in words_of_scene {
+    lines = scenes_of.keys().filter(line => has_any(line, words))
+    expect not lines.is_empty()
+    for line in lines {
+      for scene in scenes_of[line] {
+        if not fitting.has(scene) { misfits.push((line, scene)) }
+      }
+    }
+  }
+
+  expect misfits == []
+}
