@@ -166,8 +166,8 @@ These are only tested too:
 - the words themselves, by samples of the captions and of each feeling's thoughts, and by searching
   the hand-in-hand ones for words of doubt
 - that a thought is true to its moment. Every line that the shots of 3,000 evenings could draw on is
-  searched for words that tell of their arrival, of having cooled, or of a squeeze or a lone hand. A
-  line that's false in other words would pass
+  searched for words that tell of their arrival, having cooled, the scene, a squeeze or a lone hand.
+  A line that's false in other words would pass
 - the charts as drawn, and the counts that you're reminded of outside
 - that a reload or a second tab returns to the kept evening, that a damaged save opens a lobby, and
   that no other button or key writes in the diary
@@ -202,7 +202,8 @@ The sound is tested only for playing without an error. Nobody has listened to it
   that begins hand in hand, the caption and both monologues tell it as something shared.
 - **Every thought is true to its moment,** and to how they felt then and on arriving. Someone who
   arrived curious or smitten, and is now only a friend, thinks as someone who hoped and has cooled. They
-  never claim to have come as a friend, or seem surprised that it's a date.
+  never claim to have come as a friend, or seem surprised that it's a date. A thought that describes
+  the scene fits it.
 - **A squeeze is told as one.** In a shot that begins hand in hand, the row names it and whoever
   squeezed thinks of it, whatever its excuse. No thought there has a hand waiting or lying alone.
 - **It fits a small phone, either way up.** At 320x568, 375x667, 667x375 and 844x390, every shot

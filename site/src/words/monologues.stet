@@ -88,7 +88,7 @@ fn your_lines(beat: Beat) -> Choices {
   if beat.presence == :away { return [your_thoughts.waiting] }
   if beat.presence == :hand_in_hand { return [your_thoughts.holding_hands] }
   match beat.their_gesture() {
-    some(gesture) => [your_thoughts.wondering(says(gesture, beat.scene))]
+    some(gesture) => [your_thoughts.wondering(says(gesture, beat.scene), beat.scene)]
     none => [your_thoughts.idling(beat.scene)]
   }
 }

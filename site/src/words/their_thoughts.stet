@@ -612,7 +612,7 @@ pub fn keeping_away(feeling: Feeling, arrived: Feeling) -> List<Text> {
       "I'll come back if I want to.",
       "Just let me breathe.",
       "My pulse needs to come down first.",
-      "It's quieter over here.",
+      "It's easier over here.",
       "Don't follow. I'll know if you follow.",
     ]
   }

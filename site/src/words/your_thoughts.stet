@@ -106,7 +106,7 @@ pub fn doing(gesture: Gesture, says: Says) -> List<Text> {
       "Not moving is the hardest thing I've ever done.",
       "Still here. I can feel my pulse in my little finger.",
       "This hand is now a statement.",
-      "I'm staying put, and it's deafening.",
+      "I'm staying put, and it's glaring.",
     ]
     (:offer, :little) => [
       "Palm up, while nobody could possibly notice.",
@@ -255,7 +255,7 @@ pub const sharing: List<Text> = [
 ]
 
 // You saw them do something, and sat there.
-pub fn wondering(says: Says) -> List<Text> {
+pub fn wondering(says: Says, scene: Scene) -> List<Text> {
   match says {
     :little => [
       "You moved. But anyone would, at this bit.",
@@ -288,7 +288,7 @@ pub fn wondering(says: Says) -> List<Text> {
       "The film gave you no reason for that. And I'm just sitting here.",
       "Do something. Do something. I'm not doing anything.",
       "That was either everything or nothing.",
-      "In all this quiet, you did that.",
+      if scene == :silence { "In all this quiet, you did that." } else { "Out in the open, you did that." },
       "I appear to have turned to stone.",
     ]
   }
