@@ -1,7 +1,8 @@
 // Page tests of single rows of the walk home.
 import test_tabs { BrowserTab, css }
 import ./visitor { begin, heights, play, say }
-import ./words/keywords { cooled_words, has_any }
+import ./words/keywords { cooled_words, has_any, words_of_refusal }
+import ./words/their_thoughts
 
 with test_tabs
 
@@ -64,4 +65,35 @@ test "you don't think of the quiet during a joke" {
   expect in_row(tab, 16, ":is(strong, .deed)") == "A joke | Opened a hand, and meant it"
   expect not has_any(in_row(tab, 16, ".yours p"), ["quiet", "silen"])
   expect in_row(tab, 16, ".event") == "They took a risk, and you let it drop (−1)"
+}
+
+test "neither of you takes a recoil in a fright for an answer" {
+  tab = walk_home(1138, "4.6")
+  expect in_row(tab, 3, ":is(strong, .yours .deed)") == "A fright | Sat back · proves little"
+  expect sureness_around(tab, 3) == [6, 4]
+  expect not has_any(in_row(tab, 3, "p"), words_of_refusal)
+}
+
+test "sitting back with a thin excuse may still be taken for a no" {
+  tab = walk_home(15, "16")
+  expect in_row(tab, 2, ".yours .deed") == "Sat back · hints at no"
+  thought = in_row(tab, 2, ".theirs p")
+  expect their_thoughts.reading(:let_go, :curious, :curious).any(line => thought.ends_with(line))
+}
+
+test "sitting back from a big risk leaves it unanswered, however good the excuse" {
+  tab = walk_home(51196, "4314.1331.41.6")
+  expect in_row(tab, 14, ":is(strong, .yours .deed)") == "A dull stretch | Sat back · proves little"
+  thought = in_row(tab, 14, ".theirs p")
+  expect their_thoughts.unanswered(:great_deal).any(line => thought.ends_with(line))
+  expect in_row(tab, 14, ".event") == "They took a risk, and you let it drop (−1)"
+  expect sureness_around(tab, 14) == [59, 57]
+}
+
+test "letting go with a perfect excuse isn't taken for a no" {
+  tab = walk_home(2, "1144.334.312343456")
+  expect in_row(tab, 18, ".yours .deed") == "Sat back · proves little"
+  expect not has_any(in_row(tab, 18, "p"), words_of_refusal)
+  expect has_any(in_row(tab, 18, ".theirs p"), ["your hand"])
+  expect tab.texts(css(".ending h2")) == ["They Ask First"]
 }
