@@ -5,7 +5,7 @@ import ../rules/gestures { Scene }
 import ../rules/helpers { after_keys, gestures_by_key, play, played_out, shy, staged, with_manner }
 import ../rules/mind { Reaction }
 import ../rules/sight
-import ./keywords { cooled_words, has_any }
+import ./keywords { cooled_words, has_any, words_of_refusal }
 import ./narration
 
 fn through_a_fright(arrived: Feeling) -> Exchange {
@@ -397,4 +397,32 @@ test "a thought that describes the scene fits it" {
   }
 
   expect misfits == []
+}
+
+test "a perfect excuse for sitting back is never thought of as it would be with none" {
+  set_time_limit(120s)
+  var kinds = Set<(Bool, Bool)>()
+  for now in occasions().filter(it => it.beat.move?.reaction == some(:let_go)) {
+    beat = now.beat
+    if gestures.excuse(:sit_back, beat.scene) != :perfect { continue }
+    bare = Occasion { ..now, beat: Beat { ..beat, scene: :silence, presence: :near, signal: none } }
+    expect now.all_lines().filter(line => bare.all_lines().has(line)) == []
+    expect your_lines(beat).flat_map(lines => lines).filter(line => has_any(line, words_of_refusal))
+      == []
+
+    is_dropped = beat.presence != :hand_in_hand
+      and beat.signal is some(signal)
+      and signal.is_meant
+      and says(signal.gesture, beat.scene) == :great_deal
+    theirs = now.theirs().last() else []
+    if is_dropped {
+      expect theirs == their_thoughts.unanswered(:great_deal)
+    } else {
+      expect theirs.filter(line => has_any(line, words_of_refusal)) == []
+    }
+
+    kinds.add((is_dropped, beat.presence == :hand_in_hand))
+  }
+
+  expect kinds.size == 3
 }
