@@ -131,6 +131,9 @@ The rules below are proved, for every film, companion, manner and order of play,
 - In a shot that begins hand in hand, both sides' thoughts about an excused gesture of yours come
   from lists about sharing it, and none from those about hiding behind the film. Whoever squeezes
   there draws on the list for a squeeze.
+- If you sit back from someone beside you with a perfect excuse, both sides draw on lists that make
+  little of it. If that drops a risk that said a great deal, theirs is the list for being left
+  unanswered.
 - Only someone who likes you and has their guard up thinks of holding back. They do whenever they go
   still at a gesture of yours. They also do in a shot that you sit out, unless they're away, just back
   or holding your hand, or made a gesture that meant nothing.
@@ -166,8 +169,8 @@ These are only tested too:
 - the words themselves, by samples of the captions and of each feeling's thoughts, and by searching
   the hand-in-hand ones for words of doubt
 - that a thought is true to its moment. Every line that the shots of 3,000 evenings could draw on is
-  searched for words that tell of their arrival, having cooled, the scene, a squeeze or a lone hand.
-  A line that's false in other words would pass
+  searched for words that tell of their arrival, having cooled, the scene, a squeeze, a lone hand or
+  a refusal. A line that's false in other words would pass
 - the charts as drawn, and the counts that you're reminded of outside
 - that a reload or a second tab returns to the kept evening, that a damaged save opens a lobby, and
   that no other button or key writes in the diary
@@ -206,6 +209,9 @@ The sound is tested only for playing without an error. Nobody has listened to it
   the scene fits it.
 - **A squeeze is told as one.** In a shot that begins hand in hand, the row names it and whoever
   squeezed thinks of it, whatever its excuse. No thought there has a hand waiting or lying alone.
+- **Sitting back with a perfect excuse is no refusal.** Both monologues make little of it. But if it
+  drops a risk that said a great deal, they think of being left unanswered. If it lets go of their
+  hand, they miss the hand, and don't take it for a no.
 - **It fits a small phone, either way up.** At 320x568, 375x667, 667x375 and 844x390, every shot
   shows the scene's name and subtitle, both faces and hands, the caption, your nerve and all seven
   buttons, with no scrolling or overlap. Each gesture shows how much it says and what it costs.

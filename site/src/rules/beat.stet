@@ -60,7 +60,7 @@ pub fn Beat.they_took_a_risk(self) -> Bool {
   @signal is some(signal) and signal.is_meant and says(signal.gesture, @scene) != :little
 }
 
-fn Beat.they_took_a_big_risk(self) -> Bool {
+pub fn Beat.they_took_a_big_risk(self) -> Bool {
   @they_took_a_risk() and @signal is some(signal) and says(signal.gesture, @scene) == :great_deal
 }
 
@@ -78,6 +78,12 @@ pub fn Beat.you_dodged_a_risk(self) -> Bool {
 // Once you're holding hands, a gesture that the film excuses is just something that you share.
 pub fn Beat.is_shared(self) -> Bool {
   @presence == :hand_in_hand and @move?.reaction == some(:excused)
+}
+
+// Whether you sat back from someone who was beside you, with a perfect excuse.
+pub fn Beat.you_slipped_back(self) -> Bool {
+  @move == some(Move { gesture: :sit_back, reaction: :let_go })
+    and gestures.excuse(:sit_back, @scene) == :perfect
 }
 
 // Hand in hand, leaving your hand where it is means squeezing the other's.

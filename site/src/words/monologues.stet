@@ -70,8 +70,13 @@ fn your_lines(beat: Beat) -> Choices {
   }
 
   claim if beat.move is some(move) and not beat.is_shared() {
-    result.last() == some(your_thoughts.seeing(move.reaction))
-      and (move.reaction == :relieved or result[0] == what_you_meant(move.gesture, beat))
+    result.last() == some(
+      if beat.you_slipped_back() {
+        your_thoughts.making_little_of_it
+      } else {
+        your_thoughts.seeing(move.reaction)
+      }
+    ) and (move.reaction == :relieved or result[0] == what_you_meant(move.gesture, beat))
   }
 
   if beat.move is some(move) {
@@ -82,7 +87,13 @@ fn your_lines(beat: Beat) -> Choices {
     result = your_thoughts.seeing(move.reaction)
     if move.reaction == :relieved { return [result] }
     if beat.is_squeeze(move.gesture) { return [your_thoughts.doing_together(move.gesture), result] }
-    return [your_thoughts.doing(move.gesture, says(move.gesture, beat.scene)), result]
+    deed = your_thoughts.doing(move.gesture, says(move.gesture, beat.scene))
+    if not beat.you_slipped_back() { return [deed, result] }
+    is_letting_go = beat.presence == :hand_in_hand
+    return [
+      if is_letting_go { your_thoughts.letting_go } else { deed },
+      your_thoughts.making_little_of_it,
+    ]
   }
 
   if beat.presence == :away { return [your_thoughts.waiting] }
@@ -96,6 +107,8 @@ fn your_lines(beat: Beat) -> Choices {
 spec fn what_you_meant(gesture: Gesture, beat: Beat) -> List<Text> {
   if gesture == :linger and beat.presence == :hand_in_hand {
     your_thoughts.doing_together(:linger)
+  } else if beat.you_slipped_back() and beat.presence == :hand_in_hand {
+    your_thoughts.letting_go
   } else {
     your_thoughts.doing(gesture, says(gesture, beat.scene))
   }
@@ -142,8 +155,12 @@ fn their_lines(beat: Beat, habit: Habit, arrived: Feeling) -> Choices {
   var parts = Choices()
   if beat.presence == :just_back { parts.push(their_thoughts.coming_back) }
   if beat.signal is some(signal) { parts.push(motive(signal, beat, habit)) }
-  if beat.you_dodged_a_risk() {
+  if beat.you_dodged_a_risk() or (beat.you_slipped_back() and beat.they_took_a_big_risk()) {
     parts.push(their_thoughts.unanswered(:great_deal))
+  } else if beat.you_slipped_back() and beat.presence == :hand_in_hand {
+    parts.push(their_thoughts.missing_your_hand)
+  } else if beat.you_slipped_back() {
+    parts.push(their_thoughts.shrugging_it_off(beat.scene))
   } else if beat.is_shared() {
     parts.push(their_thoughts.sharing)
   } else if beat.is_holding_back() and beat.move?.reaction == some(:noticed) {
@@ -189,8 +206,12 @@ spec fn could_think(lines: List<Text>, beat: Beat, habit: Habit, arrived: Feelin
 }
 
 spec fn what_they_made_of(move: Move, beat: Beat, arrived: Feeling) -> List<Text> {
-  if move.reaction == :excused and beat.bears_out(:left_hanging) {
+  if (move.reaction == :excused or beat.you_slipped_back()) and beat.bears_out(:left_hanging) {
     their_thoughts.unanswered(:great_deal)
+  } else if beat.you_slipped_back() and beat.presence == :hand_in_hand {
+    their_thoughts.missing_your_hand
+  } else if beat.you_slipped_back() {
+    their_thoughts.shrugging_it_off(beat.scene)
   } else if move.reaction == :excused and beat.presence == :hand_in_hand {
     their_thoughts.sharing
   } else if move.reaction == :noticed and beat.is_guard_up and beat.feeling != :friendly {

@@ -463,6 +463,34 @@ pub const sharing: List<Text> = [
   "It's nicer with two.",
 ]
 
+// You sat back with a perfect excuse, so they make little of it, whatever they feel.
+pub fn shrugging_it_off(scene: Scene) -> List<Text> {
+  match scene {
+    :fright => [
+      "That one blew you right back. I can't blame you.",
+      "You recoiled. So did half the row.",
+      "That was the scare, and nothing to do with me.",
+      "Some people jump forward. You jump back.",
+      "Flattened by a fright. It happens.",
+    ]
+    else => [
+      "Having a stretch. It's that sort of scene.",
+      "You're only shifting about. These seats ask for it.",
+      "Anyone would slump, at this bit.",
+      "You're just getting comfortable.",
+      "A fidget, that's all. The film has earned it.",
+    ]
+  }
+}
+
+// The same, when it takes your hand out of theirs.
+pub const missing_your_hand: List<Text> = [
+  "I miss your hand already, but I know that it wasn't about me.",
+  "You needed your hand back for a moment. That's allowed.",
+  "I liked having your hand. I expect I'll have it again.",
+  "It's chilly without your hand. Still, people do have to move.",
+]
+
 // They meant something, and you did nothing that they could take for an answer.
 pub fn unanswered(says: Says) -> List<Text> {
   match says {

@@ -254,6 +254,26 @@ pub const sharing: List<Text> = [
   "Your thumb says that you agree.",
 ]
 
+// You take your hand out of theirs, with a perfect excuse.
+pub const letting_go: List<Text> = [
+  "I need my hand back for a second.",
+  "My fingers have slipped out of yours.",
+  "Letting go, just for this bit.",
+  "I'm only borrowing my hand. You can have it again.",
+]
+
+// After you've sat back with a perfect excuse.
+pub const making_little_of_it: List<Text> = [
+  "It's only a change of position.",
+  "I'm still in the very next seat.",
+  "The film can take the blame for that one.",
+  "Just rearranging myself.",
+  "I can always come back.",
+  "A few inches, that's all.",
+  "Hardly worth mentioning.",
+  "People move. I'm people.",
+]
+
 // You saw them do something, and sat there.
 pub fn wondering(says: Says, scene: Scene) -> List<Text> {
   match says {
