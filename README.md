@@ -290,6 +290,16 @@ tick it, and the browser remembers it.
 - Each row of the monologues has its shot's number, on either kind of date.
 - Leaving your hand on the armrest is a gesture, and takes nerve. If you do nothing it creeps home.
 
+## Limits
+
+- For half a second after the clock ends a shot, a press on a gesture or on moving on does nothing.
+  Nothing on the screen shows that wait.
+- Only the kept evening is protected from other tabs and from Back, and "Another evening" discards it,
+  whichever tab played it.
+- Windows shorter than the four sizes may scroll, and a notice of a failed save may cover a button until
+  it's dismissed.
+- Sitting back costs its own weight, even where sitting still would cost more.
+
 ## The code
 
 All of it is in site/src, apart from one script in test/.
