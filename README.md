@@ -128,7 +128,7 @@ The rules below are proved, for every film, companion, manner and order of play,
   Yours go only by what you could see. That the lists have the right words is only tested.
 - They always say what they made of your gesture, and why they made their own. Where a habit and the
   film would both explain it, they may give either.
-- In a shot that begins hand in hand, both sides' thoughts about an excused gesture of yours come
+- In a shot that begins hand in hand, both sides' thoughts about your excused move toward them come
   from lists about sharing it, and none from those about hiding behind the film. Whoever squeezes
   there draws on the list for a squeeze.
 - If you sit back from someone beside you with a perfect excuse, both sides draw on lists that make
