@@ -68,7 +68,8 @@ test "the walk home sets both monologues side by side, shot by shot" {
     "You gave them room (+1)",
   ]
   expect tab.texts(css("li .yours p"))[3].contains("lean")
-  expect their_thoughts.reading(:drew_away, :friendly, :friendly).has(tab.texts(css("li .theirs p"))[3])
+  expect their_thoughts.reading(:drew_away, :friendly, :friendly)
+    .has(tab.texts(css("li .theirs p"))[3])
 
   tab.resize(each(1280, 390), 800)
   (yours, theirs) =

@@ -58,7 +58,12 @@ view MoveButton(children: view(), on.press: Click, ...button) {
     if count > 1 { return }
 
     // Assistive software may click with neither a pointer nor a key.
-    press = if count > 0 { @by_pointer else return } else { @by_key.take() else cinema.begin_press() }
+    press = if count > 0 {
+      @by_pointer else return
+    } else {
+      @by_key.take() else cinema.begin_press()
+    }
+
     on.press(Click { press, count })
   }
 

@@ -49,9 +49,7 @@ view Row(number: Int, exchange: Exchange, name: Str, guard: GuardChange?) {
       aria-label={name}
     >
       if @beat.signal is some(signal) {
-        <small class="deed" class.meant={signal.is_meant}>
-          {their_deed(@beat, signal)}
-        </small>
+        <small class="deed" class.meant={signal.is_meant}>{their_deed(@beat, signal)}</small>
       }
       if answer(@beat.move?.reaction) is some(deed) { <small class="deed answer">{deed}</small> }
       <p>{exchange.theirs.join("\n")}</p>
@@ -73,7 +71,12 @@ fn your_deed(beat: Beat, gesture: Gesture) -> Text {
 }
 
 fn their_deed(beat: Beat, signal: Signal) -> Text {
-  deed = if beat.is_squeeze(signal.gesture) { "Squeezed your hand" } else { past_tense(signal.gesture) }
+  deed = if beat.is_squeeze(signal.gesture) {
+    "Squeezed your hand"
+  } else {
+    past_tense(signal.gesture)
+  }
+
   "{deed}, and meant {if signal.is_meant { "it" } else { "nothing by it" }}"
 }
 

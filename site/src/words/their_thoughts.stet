@@ -1,5 +1,5 @@
-// Lines for your companion's monologue. Each function gives some to choose from. `feeling` is theirs
-// in the shot, and `arrived` is how they felt before the film.
+// Lines for your companion's monologue. Each function gives some to choose from. `feeling` is
+// theirs in the shot, and `arrived` is how they felt before the film.
 import ../rules/companion { Habit }
 import ../rules/gestures { Gesture, Says, Scene }
 import ../rules/mind { Feeling, Reaction }
@@ -269,7 +269,11 @@ pub fn reading(reaction: Reaction, feeling: Feeling, arrived: Feeling) -> List<T
       "I'm going to remember this bit.",
       "Oh, thank goodness.",
       "Again. Do that again.",
-      if arrived == :smitten { "I've been wanting to do this since the trailers." } else { "I didn't know that I'd want this so much." },
+      if arrived == :smitten {
+        "I've been wanting to do this since the trailers."
+      } else {
+        "I didn't know that I'd want this so much."
+      },
       "Look at us, communicating.",
       "Here's yours back, with interest.",
       "I can't stop my face.",
@@ -576,10 +580,18 @@ pub fn idling(feeling: Feeling, arrived: Feeling, scene: Scene) -> List<Text> {
     ]
     (:curious, :romance) => [
       "Could that be us? Without the hat.",
-      if arrived != :smitten { "I'm trying the idea on. It nearly fits." } else { "I used to picture us like that. I still half can." },
+      if arrived != :smitten {
+        "I'm trying the idea on. It nearly fits."
+      } else {
+        "I used to picture us like that. I still half can."
+      },
     ]
     (:curious, _) => [
-      if arrived == :curious { "Is this a date? I ironed something." } else { "This isn't the evening that I expected." },
+      if arrived == :curious {
+        "Is this a date? I ironed something."
+      } else {
+        "This isn't the evening that I expected."
+      },
       "You have a nice way of sitting.",
       "I can't tell if I like you or the popcorn.",
       "I'd have thought about you anyway, I think.",
@@ -594,11 +606,19 @@ pub fn idling(feeling: Feeling, arrived: Feeling, scene: Scene) -> List<Text> {
     ]
     (:smitten, :romance) => [
       "Don't look. Don't look. Don't look.",
-      if arrived == :smitten { "I've rehearsed that speech, but to you." } else { "I'd quite like to borrow that speech." },
+      if arrived == :smitten {
+        "I've rehearsed that speech, but to you."
+      } else {
+        "I'd quite like to borrow that speech."
+      },
     ]
     (:smitten, _) => [
       "I have no idea what this film is about.",
-      if arrived == :smitten { "I changed my sweater four times." } else { "If I'd known, I'd have worn a better sweater." },
+      if arrived == :smitten {
+        "I changed my sweater four times."
+      } else {
+        "If I'd known, I'd have worn a better sweater."
+      },
       "Your sleeve is very near my sleeve.",
       "Act normal. What would normal do?",
       "You probably think I'm watching this.",

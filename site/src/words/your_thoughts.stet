@@ -308,7 +308,11 @@ pub fn wondering(says: Says, scene: Scene) -> List<Text> {
       "The film gave you no reason for that. And I'm just sitting here.",
       "Do something. Do something. I'm not doing anything.",
       "That was either everything or nothing.",
-      if scene == :silence { "In all this quiet, you did that." } else { "Out in the open, you did that." },
+      if scene == :silence {
+        "In all this quiet, you did that."
+      } else {
+        "Out in the open, you did that."
+      },
       "I appear to have turned to stone.",
     ]
   }
