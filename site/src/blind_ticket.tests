@@ -1,15 +1,13 @@
 // Getting to a blind date, and staying on it.
 import test_tabs { BrowserTab, css, open_blank_tab, open_tab }
 import ./rules/companion { Habit }
-import ./visitor { answer, sitting_still, arrive, begin, begin_blind, overstep, play, say }
+import ./visitor { answer, arrive, begin, overstep, play, say, shot, sitting_still }
 
 with test_tabs
 
 const choice = "Make it a blind date"
 
 fn companion_shown(tab: BrowserTab) -> Text { tab.texts(css(".name.them")).join("") }
-
-fn shot(tab: BrowserTab) -> Text { tab.texts(css(".reel small")).join("") }
 
 fn is_in_a_blind_lobby(tab: BrowserTab) -> Bool {
   tab.is_checked(choice) and tab.address().ends_with("&blind=1")
@@ -43,7 +41,7 @@ test "an address that's blind but has no ticket gets some blind date" {
 }
 
 test "no caption names their habit" {
-  tab = begin_blind(2)
+  tab = begin(2, is_blind: true)
   var leans = 0
   for _ in 0..20 {
     expect not names_a_habit(tab)
@@ -55,7 +53,7 @@ test "no caption names their habit" {
 }
 
 test "a reload and a second tab stay blind, and the ordinary ticket is a different evening" {
-  tab = begin_blind(2)
+  tab = begin(2, is_blind: true)
   play(tab, "1..")
   tab.reload()
   expect shot(tab) == "Shot 4 of 20" and companion_shown(tab) == "Noor"
@@ -73,7 +71,7 @@ test "a reload and a second tab stay blind, and the ordinary ticket is a differe
 }
 
 test "choosing the blind date that's kept returns to it, so no gesture is taken back" {
-  first = begin_blind(2)
+  first = begin(2, is_blind: true)
   play(first, "1..")
   second = open_tab("/?ticket=2")
   second.click(choice)
@@ -94,7 +92,7 @@ test "an ordinary walk home suggests a blind date, and Back leads out of it" {
 }
 
 test "a copied link, another evening and reliving this one all stay blind" {
-  tab = begin_blind(2)
+  tab = begin(2, is_blind: true)
   play(tab, sitting_still)
   answer(tab, ["smitten", "meant", "meant", "meant"])
   say(tab, "Just say goodnight")
@@ -124,7 +122,7 @@ test "an evening that was saved before blind dates reopens as an ordinary one" {
 }
 
 test "the help explains the manners and lists the habits, the same whoever you're with" {
-  tab = begin_blind(2)
+  tab = begin(2, is_blind: true)
   tab.click("How to play")
   expect tab.texts(css(".manners strong")) == ["straightforward:", "affectionate:", "guarded:"]
   expect tab.texts(css(".habits strong"))

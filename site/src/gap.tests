@@ -1,15 +1,12 @@
 // Measures the pictures in a real browser, since a transform or a style could contradict the gap.
 import test_tabs { BrowserTab, css }
-import ./visitor { begin, last_straw, overstep, play, say, watch }
+import ./visitor { Device, begin, last_straw, overstep, play, say, watch }
 
 with test_tabs
 
-// With the film waiting and nothing animated, each picture is at rest as soon as it's drawn.
 fn at_a_standstill(ticket: Int) -> BrowserTab {
-  tab = begin(ticket)
+  tab = begin(ticket, device: Device { screen: (1280, 800) })
   tab.press("p")
-  tab.resize(1280, 800)
-  tab.set_reduced_motion(true)
   tab
 }
 

@@ -1,33 +1,24 @@
 // Measures the film on small screens, in a real browser.
-import test_tabs { BoundingBox, BrowserTab, css, open_blank_tab }
-import ./visitor { answer, guard_down_and_up, hand_taken, marked, play, say, warn_me }
+import test_tabs { BoundingBox, BrowserTab, css }
+import ./visitor {
+  Device, Screen, answer, arrive, begin, guard_down_and_up, hand_taken, marked, play, say, warn_me,
+}
 
 with test_tabs
 
-const phones: List<(Int, Int)> = [(844, 390), (320, 568), (667, 375), (375, 667)]
+const phones: List<Screen> = [(844, 390), (320, 568), (667, 375), (375, 667)]
 
 // These are other phones, with and without the browser's own bars, and tablets and small windows.
-const other_screens: List<(Int, Int)> = [
+const other_screens: List<Screen> = [
   (568, 320), (740, 360), (844, 340), (932, 430), (375, 553), (360, 640), (320, 740), (390, 720),
   (412, 915), (600, 600), (768, 1024), (800, 600), (860, 861), (1024, 600),
 ]
 
-// Stet's look makes text and controls larger on a touch screen. With nothing animated, each picture
-// is at rest as soon as it's drawn.
-fn arrive_on(size: (Int, Int), address: Str, has_touch: Bool) -> (BrowserTab, BoundingBox) {
-  tab = open_blank_tab()
-  if has_touch { tab.add_touch_screen() }
-  tab.resize(size.0, size.1)
-  tab.set_reduced_motion(true)
-  tab.visit(address)
-  tab.click("Turn the sound off")
-  (tab, BoundingBox { x: 0.0, y: 0.0, width: F64(size.0), height: F64(size.1) })
-}
+// Stet's look makes text and controls larger on a touch screen.
+fn phone(screen: Screen, has_touch: Bool = true) -> Device { Device { screen, has_touch } }
 
-fn on_a_screen(size: (Int, Int), ticket: Int, has_touch: Bool) -> (BrowserTab, BoundingBox) {
-  (tab, window) = arrive_on(size, "/?ticket={ticket}", has_touch)
-  tab.click("Dim the lights")
-  (tab, window)
+fn whole(screen: Screen) -> BoundingBox {
+  BoundingBox { x: 0.0, y: 0.0, width: F64(screen.0), height: F64(screen.1) }
 }
 
 // Layout is in 64ths of a pixel, so edges that meet may differ by that much.
@@ -50,7 +41,9 @@ fn overlapping(boxes: [BoundingBox]) -> List<BoundingBox> {
 const words = ".scene, .waiting, .subtitle, .name, .caption p, .nerve > *, h1, .reel small"
 const faces_and_hands = ".seats .head > ellipse:last-of-type, .seats .hand"
 
-fn expect_it_fits(tab: BrowserTab, window: BoundingBox) {
+fn expect_it_fits(tab: BrowserTab, screen: Screen) {
+  window = whole(screen)
+
   // Nothing has to be scrolled to.
   frames = tab.bounding_boxes(css(".page, .stage, .screen, .audience, .seats"))
   expect outside(frames, [window]) == [] and not tab.overflows_horizontally(css("html, .choice"))
@@ -78,25 +71,26 @@ fn expect_it_fits(tab: BrowserTab, window: BoundingBox) {
 
 test "on a small phone, a silence fits before and after a glance" {
   set_time_limit(120s)
-  (tab, window) = on_a_screen(phones[each(0..4)], 2, each(false, true))
+  screen = phones[each(0..4)]
+  tab = begin(2, device: phone(screen, has_touch: each(false, true)))
   tab.press("p")
   play(tab, "1144")
   expect tab.texts(css(".scene, .opening")) == ["Silence", "Indy is watching the film."]
   expect tab.count(css(".hearts .full")) == 2 and tab.count(css(".hearts .spent")) == 2
-  expect_it_fits(tab, window)
+  expect_it_fits(tab, screen)
   tab.press("1")
   expect tab.is_visible("Indy smiles, and looks right back.")
-  expect_it_fits(tab, window)
+  expect_it_fits(tab, screen)
 }
 
-fn expect_every_shot_fits(tab: BrowserTab, window: BoundingBox, keys: Str) {
-  expect_it_fits(tab, window)
+fn expect_every_shot_fits(tab: BrowserTab, screen: Screen, keys: Str) {
+  expect_it_fits(tab, screen)
   tab.press("p")
   for key in keys.chars {
-    expect_it_fits(tab, window)
+    expect_it_fits(tab, screen)
     if key != '.' {
       tab.press("{key}")
-      expect_it_fits(tab, window)
+      expect_it_fits(tab, screen)
     }
 
     tab.press("right")
@@ -105,28 +99,30 @@ fn expect_every_shot_fits(tab: BrowserTab, window: BoundingBox, keys: Str) {
 
 test "on a small phone, every shot fits in an evening that ends hand in hand" {
   set_time_limit(120s)
-  (tab, window) = on_a_screen(phones[each(0..4)], 2, false)
-  expect_every_shot_fits(tab, window, hand_taken)
+  screen = phones[each(0..4)]
+  tab = begin(2, device: phone(screen, has_touch: false))
+  expect_every_shot_fits(tab, screen, hand_taken)
 }
 
 // Robin's evening has the longest subtitle, and the longest caption that a search could find.
 test "on a small phone, every shot fits in an evening where they draw away and come back" {
   set_time_limit(120s)
-  (tab, window) = on_a_screen(phones[each(0..4)], 80, true)
-  expect_every_shot_fits(tab, window, ".66.233..14146..44..")
+  screen = phones[each(0..4)]
+  tab = begin(80, device: phone(screen))
+  expect_every_shot_fits(tab, screen, ".66.233..14146..44..")
 }
 
 // These are the shots where they're drawn farthest out, and where the caption is longest.
 test "it fits on the sizes around those too" {
   set_time_limit(120s)
   (keys, has_touch) = each((".66.233..14146", false), (".66.233..14146..", true))
-  (tab, window) = on_a_screen((320, 568), 80, has_touch)
+  tab = begin(80, device: phone((320, 568), has_touch: has_touch))
   tab.press("p")
   play(tab, keys)
   tab.press("4")
   for (width, height) in other_screens {
     tab.resize(width, height)
-    expect_it_fits(tab, BoundingBox { ..window, width: F64(width), height: F64(height) })
+    expect_it_fits(tab, (width, height))
   }
 }
 
@@ -145,11 +141,12 @@ fn are_easy_to_tap(tab: BrowserTab, controls: Str) -> Bool {
 
 test "on a small phone, the keyboard can see the choice of a blind date" {
   set_time_limit(120s)
-  (tab, window) = arrive_on(phones[each(0..4)], "/?ticket=9", true)
+  screen = phones[each(0..4)]
+  tab = arrive(9, device: phone(screen))
   tab.press_in("How to play", "tab")
   tab.press("space")
   expect tab.is_checked("Make it a blind date") and are_easy_to_tap(tab, ".blind")
-  expect is_inside(tab.bounding_box(css(".blind")), window)
+  expect is_inside(tab.bounding_box(css(".blind")), whole(screen))
   expect_room_for(tab, ".blind, #begin", ".lobby")
   expect_room_for(tab, ".caption p", ".stage")
   tab.click("How to play")
@@ -159,9 +156,9 @@ test "on a small phone, the keyboard can see the choice of a blind date" {
 
 test "on a small phone, there's room for a blind date's questions and their marks" {
   set_time_limit(120s)
-  (tab, window) = arrive_on(phones[each(0..4)], "/?ticket=9&blind=1", true)
-  tab.click("Dim the lights")
-  expect_it_fits(tab, window)
+  screen = phones[each(0..4)]
+  tab = begin(9, is_blind: true, device: phone(screen))
+  expect_it_fits(tab, screen)
   play(tab, guard_down_and_up)
   expect_room_for(tab, "legend, .questions label", "fieldset")
   expect_room_for(tab, ".questions input, .questions label span", ".questions label")
@@ -176,7 +173,7 @@ test "on a small phone, there's room for a blind date's questions and their mark
 
 test "on a small phone, there's room for the walk home to suggest a blind date" {
   set_time_limit(120s)
-  (tab, _) = on_a_screen(phones[each(0..4)], 2, true)
+  tab = begin(2, device: phone(phones[each(0..4)]))
   play(tab, hand_taken)
   say(tab, "Just say goodnight")
   expect_room_for(tab, ".suggestion > *", ".suggestion")
@@ -185,20 +182,14 @@ test "on a small phone, there's room for the walk home to suggest a blind date" 
 
 test "on a small phone, the keyboard can see the choice of warnings" {
   set_time_limit(120s)
-  (tab, window) = arrive_on(phones[each(0..4)], "/?ticket=9", true)
+  screen = phones[each(0..4)]
+  tab = arrive(9, device: phone(screen))
   tab.press_in("How to play", "tab")
   tab.press("tab")
   tab.press("space")
   expect tab.is_checked(warn_me) and are_easy_to_tap(tab, ".warn-me")
-  expect is_inside(tab.bounding_box(css(".warn-me")), window)
+  expect is_inside(tab.bounding_box(css(".warn-me")), whole(screen))
   expect_room_for(tab, ".blind, .warn-me, #begin", ".lobby")
-}
-
-fn warned_on(size: (Int, Int), address: Str, has_touch: Bool) -> (BrowserTab, BoundingBox) {
-  (tab, window) = arrive_on(size, address, has_touch)
-  tab.press_in(warn_me, "space")
-  tab.click("Dim the lights")
-  (tab, window)
 }
 
 fn expect_signs(tab: BrowserTab, count: Int) {
@@ -209,31 +200,38 @@ fn expect_signs(tab: BrowserTab, count: Int) {
 
 test "on a small phone, each warning's sign can be seen" {
   set_time_limit(120s)
-  (tab, window) = warned_on(phones[each(0..4)], "/?ticket=9&blind=1", each(false, true))
+  screen = phones[each(0..4)]
+  tab = begin(
+    9,
+    is_blind: true,
+    is_warned: true,
+    device: phone(screen, has_touch: each(false, true)),
+  )
   tab.press("p")
   play(tab, "....")
   tab.reload()
   expect marked(tab) == ["Steal a glance", "Reach for popcorn", "Lean closer", "Use the armrest"]
   expect_signs(tab, 4)
-  expect_it_fits(tab, window)
+  expect_it_fits(tab, screen)
 }
 
 test "on a small phone, every shot fits with the warnings on" {
   set_time_limit(120s)
-  (tab, window) = warned_on(phones[each(0..4)], "/?ticket=80", true)
-  expect_every_shot_fits(tab, window, ".66.233..14146..44..")
+  screen = phones[each(0..4)]
+  tab = begin(80, is_warned: true, device: phone(screen))
+  expect_every_shot_fits(tab, screen, ".66.233..14146..44..")
 }
 
 // The longest label is marked here. The last three sizes have room to spell the warning out.
 test "the warnings fit on the other sizes too" {
   set_time_limit(120s)
-  (tab, window) = warned_on((320, 568), "/?ticket=2", each(false, true))
+  tab = begin(2, is_warned: true, device: phone((320, 568), has_touch: each(false, true)))
   tab.press("p")
   play(tab, "4")
   for (width, height) in phones + other_screens {
     tab.resize(width, height)
     expect_signs(tab, 2)
-    expect_it_fits(tab, BoundingBox { ..window, width: F64(width), height: F64(height) })
+    expect_it_fits(tab, (width, height))
   }
 
   for (width, height) in [(861, 602), (1280, 602), (1920, 1080)] {

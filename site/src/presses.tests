@@ -1,23 +1,20 @@
 // A press belongs to the shot that was on the screen when it began.
 import json
 import random
-import test_tabs { BrowserTab, css, open_blank_tab, open_tab, wait }
+import test_tabs { BrowserTab, css, open_tab, wait }
 import ./rules/diary { Diary }
 import ./rules/evening { Evening }
 import ./rules/helpers { gestures_by_key }
-import ./visitor { begin, play, warn_me }
+import ./visitor { Device, begin, play, shot }
 
 with test_tabs
 
-type Device = mouse | finger | space | enter | shortcut
+type Input = mouse | finger | space | enter | shortcut
 
 // Ticket 2's fourth shot is a fright, and its fifth is a silence. The clock is running.
-fn in_the_fright(device: Device = :mouse) -> BrowserTab {
-  tab = open_blank_tab()
-  if device == :finger { tab.add_touch_screen() }
-  tab.visit("/?ticket=2")
+fn in_the_fright(input: Input = :mouse) -> BrowserTab {
+  tab = begin(2, is_warned: true, device: Device { has_touch: input == :finger })
   tab.set_frame_rate(20)
-  for label in ["Turn the sound off", warn_me, "Dim the lights"] { tab.click(label) }
   play(tab, "...")
   tab
 }
@@ -25,34 +22,34 @@ fn in_the_fright(device: Device = :mouse) -> BrowserTab {
 // The gestures' buttons are 1 to 6, and this one moves on.
 const moving_on = 7
 
-fn key_for(device: Device, button: Int) -> Text {
-  if device != :shortcut { return device.name }
+fn key_for(input: Input, button: Int) -> Text {
+  if input != :shortcut { return input.name }
   if button == moving_on { "right" } else { "{button}" }
 }
 
-fn press_down(tab: BrowserTab, device: Device, button: Int) {
+fn press_down(tab: BrowserTab, input: Input, button: Int) {
   target = css(".choices > button:nth-of-type({button})")
-  match device {
+  match input {
     :mouse => {
       tab.hover(target)
       tab.pointer_down()
     }
     :finger => tab.finger_down(target, 20.0, 20.0)
     else => {
-      if device != :shortcut { tab.focus(target) }
-      tab.key_down(key_for(device, button))
+      if input != :shortcut { tab.focus(target) }
+      tab.key_down(key_for(input, button))
     }
   }
 }
 
-fn let_go(tab: BrowserTab, device: Device, button: Int) {
-  match device {
+fn let_go(tab: BrowserTab, input: Input, button: Int) {
+  match input {
     :mouse => tab.pointer_up()
     :finger => tab.finger_up()
     else => {
       // A key that's held repeats.
-      tab.key_repeat(key_for(device, button))
-      tab.key_up(key_for(device, button))
+      tab.key_repeat(key_for(input, button))
+      tab.key_up(key_for(input, button))
     }
   }
 }
@@ -66,13 +63,13 @@ fn expect_an_untouched_silence(tab: BrowserTab) {
 
 test "a button that's pressed as the fright ends does nothing in the silence" {
   set_time_limit(120s)
-  (device, button) = (each(Device.mouse, :finger, :space), each(3, moving_on))
-  tab = in_the_fright(device)
+  (input, button) = (each(Input.mouse, :finger, :space), each(3, moving_on))
+  tab = in_the_fright(input)
   wait(7.9s)
   expect tab.is_visible("Shot 4 of 20")
-  press_down(tab, device, button)
+  press_down(tab, input, button)
   wait(each(200ms, 2s))
-  let_go(tab, device, button)
+  let_go(tab, input, button)
   expect_an_untouched_silence(tab)
 }
 
@@ -144,9 +141,9 @@ fn write_down(edit played: Diary, start: Evening, button: Int) {
 
 test "however a shot ends, a press counts in the shot where it began, or not at all" {
   set_time_limit(120s)
-  (device, cut, timing) = (Device.all[each(0..5)], Cut.all[each(0..3)], each(0..6))
+  (input, cut, timing) = (Input.all[each(0..5)], Cut.all[each(0..3)], each(0..6))
   (begins, ends) = timings[timing]
-  ticket = 1 + timing + 6 * (Int(cut) + 3 * Int(device))
+  ticket = 1 + timing + 6 * (Int(cut) + 3 * Int(input))
   var rng = random.stream(ticket, 6)
   var played = Diary()
   start = evening.for_ticket(ticket)
@@ -158,7 +155,7 @@ test "however a shot ends, a press counts in the shot where it began, or not at 
   }
 
   // Enter and the shortcuts act as they go down, and the rest as they're let go.
-  acts = if device is :enter | :shortcut { begins } else { ends }
+  acts = if input is :enter | :shortcut { begins } else { ends }
   if begins > 0 { played.next_shot() }
   button = any_button(played, start, edit rng)
   is_too_soon = cut == :clock and 0 < begins < 500
@@ -171,8 +168,8 @@ test "however a shot ends, a press counts in the shot where it began, or not at 
   for moment in [begins, 0, ends].sorted() {
     wait(Duration.from_ms(moment - now))
     now = moment
-    if moment == begins { press_down(tab, device, button) }
-    if moment == ends { let_go(tab, device, button) }
+    if moment == begins { press_down(tab, input, button) }
+    if moment == ends { let_go(tab, input, button) }
     if moment == 0 and cut == :right_arrow { tab.press("right") }
     if moment == 0 and cut == :another_tab { open_tab("/?ticket={ticket}").press("right") }
   }
@@ -187,7 +184,7 @@ test "a double click moves on once" {
   label = each("Just watch", "Next shot")
   if label == "Next shot" { tab.click("Steal a glance") }
   tab.double_click(label)
-  expect tab.texts(css(".reel small")) == ["Shot 4 of 20"]
+  expect shot(tab) == "Shot 4 of 20"
 }
 
 test "two separate clicks, or two presses of the right arrow, move on twice" {
@@ -198,7 +195,7 @@ test "two separate clicks, or two presses of the right arrow, move on twice" {
     if is_by_key { tab.press("right") } else { tab.click("Just watch") }
   }
 
-  expect tab.texts(css(".reel small")) == ["Shot 5 of 20"]
+  expect shot(tab) == "Shot 5 of 20"
 }
 
 // The buttons are found on the page, so that one which is added later gets tried too.
@@ -206,9 +203,7 @@ test "on any button of the film, a double click does to the evening just what on
   set_time_limit(120s)
   ticket = each(1..=6)
   var rng = random.stream(ticket, 7)
-  (once, twice) = (begin(ticket), open_tab("/?ticket={ticket}", browser: "another"))
-  twice.click("Turn the sound off")
-  twice.click("Dim the lights")
+  (once, twice) = (begin(ticket), begin(ticket, device: Device { browser: "another" }))
   for tab in [once, twice] {
     tab.set_reduced_motion(true)
     tab.press("p")

@@ -1,12 +1,12 @@
 // Page tests for your reading of a blind date.
 import test_tabs { BrowserTab, css, open_tab, wait }
-import ./visitor { answer, begin_blind, guard_down_and_up, play, say, sitting_still }
+import ./visitor { answer, begin, guard_down_and_up, play, say, sitting_still }
 
 with test_tabs
 
 // If you sit still, Noor means the gestures in shots 2 and 3, and leans by habit in shot 6.
 fn at_the_corner(ticket: Int) -> BrowserTab {
-  tab = begin_blind(ticket)
+  tab = begin(ticket, is_blind: true)
   play(tab, sitting_still)
   wait(1.1s)
   tab
@@ -75,7 +75,7 @@ test "the walk home sets each answer beside the truth, and names the manner and 
 }
 
 test "a row says when their guard came down, and when it went back up" {
-  tab = begin_blind(9)
+  tab = begin(9, is_blind: true)
   play(tab, guard_down_and_up)
   answer(tab, ["smitten", "meant", "meant", "meant"])
   say(tab, "Ask for a second date")
@@ -89,7 +89,7 @@ fn score_and_tally(tab: BrowserTab) -> List<Text> { tab.texts(css(".marks h3, .t
 
 test "each blind ticket counts only the first time that it's finished" {
   set_time_limit(120s)
-  tab = begin_blind(2)
+  tab = begin(2, is_blind: true)
   play(tab, "...")
   tab.reload()
   tab.visit("/?ticket=2")

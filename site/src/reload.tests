@@ -1,12 +1,10 @@
 // The browser keeps the latest evening, and its address leads back to it.
 import test_tabs { BrowserTab, css, open_blank_tab, open_tab, role, wait }
-import ./visitor { begin, hand_taken, overstep, play, say }
+import ./visitor { begin, hand_taken, overstep, play, say, shot }
 
 with test_tabs
 
 fn is_in_the_lobby(tab: BrowserTab) -> Bool { tab.count(css("#begin")) == 1 }
-
-fn shot(tab: BrowserTab) -> Text { tab.texts(css(".reel small")).join("") }
 
 test "a reload returns to the same shot and gesture, to the corner, or to the walk home" {
   unbroken = begin(2)

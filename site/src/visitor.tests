@@ -1,40 +1,52 @@
 // Steps that the page tests share.
-import test_tabs { BrowserTab, css, open_tab, wait }
+import test_tabs { BrowserTab, css, open_blank_tab, wait }
 
-// Ticket 2 is Indy, who is hungry and smitten. Its film begins with a dull stretch, a joke,
-// suspense, a fright and silence. Ticket 4 is Jules, who is only a friend. Its film begins with a
-// dull stretch, suspense, a fright, silence and a joke.
-pub fn arrive(ticket: Int) -> BrowserTab {
-  tab = open_tab("/?ticket={ticket}")
+// A width and a height, in pixels.
+pub type Screen = (Int, Int)
+
+// What the page is opened on. Tabs share their storage only if they're in the same `browser`.
+pub data Device { browser: Text = "tab", screen: Screen? = none, has_touch: Bool = false }
+
+// Opens a ticket's lobby. These are the tickets that the tests use most:
+// - Ticket 2 is Indy, who is hungry and smitten. Its film begins with a dull stretch, a joke,
+//   suspense, a fright and silence.
+// - Blind ticket 2 is Noor, who is smitten and affectionate, and has to lean to see.
+// - Ticket 4 is Jules, who is only a friend. Its film begins with a dull stretch, suspense, a
+//   fright, silence and a joke.
+pub fn arrive(ticket: Int, is_blind: Bool = false, device: Device = Device {}) -> BrowserTab {
+  tab = open_blank_tab(browser: device.browser)
+  if device.has_touch { tab.add_touch_screen() }
+  if device.screen is some((width, height)) {
+    tab.resize(width, height)
+
+    // With nothing animated, each picture can be measured as soon as it's drawn.
+    tab.set_reduced_motion(true)
+  }
+
+  tab.visit(if is_blind { "/?ticket={ticket}&blind=1" } else { "/?ticket={ticket}" })
 
   // Sound needs a real browser, which is much slower than the simulated one.
   tab.click("Turn the sound off")
   tab
 }
 
-pub fn begin(ticket: Int) -> BrowserTab {
-  tab = arrive(ticket)
-  tab.click("Dim the lights")
-  tab
-}
-
-// Blind ticket 2 is Noor, who is smitten and affectionate, and has to lean to see.
-pub fn begin_blind(ticket: Int) -> BrowserTab {
-  tab = open_tab("/?ticket={ticket}&blind=1")
-  tab.click("Turn the sound off")
-  tab.click("Dim the lights")
-  tab
-}
-
 pub const warn_me = "Warn me before I go too far"
 
-pub fn begin_warned(address: Str) -> BrowserTab {
-  tab = open_tab(address)
-  tab.click("Turn the sound off")
-  tab.click(warn_me)
+// Opens a ticket's lobby, and starts its film.
+pub fn begin(
+  ticket: Int,
+  is_blind: Bool = false,
+  is_warned: Bool = false,
+  device: Device = Device {},
+) -> BrowserTab {
+  tab = arrive(ticket, is_blind: is_blind, device: device)
+  if is_warned { tab.click(warn_me) }
   tab.click("Dim the lights")
   tab
 }
+
+// Such as "Shot 4 of 20".
+pub fn shot(tab: BrowserTab) -> Text { tab.texts(css(".reel small")).join("") }
 
 // The labels of the buttons that carry a warning.
 pub fn marked(tab: BrowserTab) -> List<Text> { tab.texts(css(".choice:has(.caution) strong")) }

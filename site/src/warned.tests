@@ -1,6 +1,6 @@
 // Page tests for the warnings, and the checkbox that turns them on.
-import test_tabs { css, open_blank_tab, open_tab }
-import ./visitor { answer, arrive, begin_warned, hand_taken, marked, play, say, warn_me }
+import test_tabs { css, open_blank_tab }
+import ./visitor { Device, answer, arrive, begin, hand_taken, marked, play, say, warn_me }
 
 with test_tabs
 
@@ -9,7 +9,7 @@ const all_four: List<Text> = [
 ]
 
 test "nothing is marked until the silence, where all that you can do is" {
-  tab = begin_warned("/?ticket=2")
+  tab = begin(2, is_warned: true)
   expect tab.texts(css(".scene")) == ["A dull stretch"] and marked(tab) == []
   play(tab, "...")
   expect tab.texts(css(".scene")) == ["A fright"] and marked(tab) == []
@@ -19,7 +19,7 @@ test "nothing is marked until the silence, where all that you can do is" {
 }
 
 test "a marked gesture is made at once for its usual cost, and the marks last out the shot" {
-  tab = begin_warned("/?ticket=2")
+  tab = begin(2, is_warned: true)
   play(tab, "....")
   if each(false, true) { tab.click("Lean closer") } else { tab.press("3") }
   expect tab.is_visible("Indy draws away.") and tab.count(css(".hearts .full")) == 2
@@ -31,7 +31,7 @@ test "a marked gesture is made at once for its usual cost, and the marks last ou
 }
 
 test "the popcorn isn't marked when Indy has just reached for it" {
-  tab = begin_warned("/?ticket=2")
+  tab = begin(2, is_warned: true)
   play(tab, "........")
   expect tab.texts(css(".scene")) == ["Silence"] and tab.has_text(css(".opening"), "popcorn")
   expect marked(tab) == ["Steal a glance", "Lean closer", "Use the armrest"]
@@ -39,7 +39,7 @@ test "the popcorn isn't marked when Indy has just reached for it" {
 }
 
 test "in a joke, staying put and an open hand are marked if you have the nerve for them" {
-  tab = begin_warned("/?ticket=2")
+  tab = begin(2, is_warned: true)
   play(tab, "4")
   expect marked(tab) == ["Leave your hand there", "Turn your palm up"]
   tab.visit("/?ticket=9&blind=1")
@@ -50,7 +50,7 @@ test "in a joke, staying put and an open hand are marked if you have the nerve f
 }
 
 test "a blind date is marked too, and the browser remembers that you asked" {
-  tab = begin_warned("/?ticket=9&blind=1")
+  tab = begin(9, is_blind: true, is_warned: true)
   play(tab, "....")
   expect tab.texts(css(".scene")) == ["Silence"] and marked(tab) == all_four
   tab.reload()
@@ -66,7 +66,7 @@ test "a blind date is marked too, and the browser remembers that you asked" {
 }
 
 test "a screen reader hears the mark with its button" {
-  tab = begin_warned("/?ticket=2")
+  tab = begin(2, is_warned: true)
   play(tab, "........")
   for (label, is_marked) in [("Lean closer", true), ("Reach for popcorn", false)] {
     description = tab.attribute(label, "aria-describedby") else ""
@@ -110,10 +110,8 @@ test "what was saved before there were warnings still opens, with them off" {
 }
 
 test "the same moves give the same walk home, with the warnings on or off" {
-  warned = begin_warned("/?ticket=2")
-  unwarned = open_tab("/?ticket=2", browser: "another")
-  unwarned.click("Turn the sound off")
-  unwarned.click("Dim the lights")
+  warned = begin(2, is_warned: true)
+  unwarned = begin(2, device: Device { browser: "another" })
   for tab in [warned, unwarned] {
     play(tab, hand_taken)
     say(tab, "Ask for a second date")

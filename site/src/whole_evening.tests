@@ -1,16 +1,15 @@
 // Plays random evenings on the page and by the rules together, and compares them at every step.
-import random
 import test_tabs { BrowserTab, css }
 import ./rules/beat { Beat }
 import ./rules/ending { Parting }
 import ./rules/evening { Evening }
 import ./rules/gestures { Gesture, excuse, says }
-import ./rules/helpers { gestures_by_key }
+import ./rules/helpers { fresh_evening, gestures_by_key, random_keys }
 import ./rules/mind { Feeling, Manner }
 import ./rules/pose { Pose }
 import ./rules/sight
 import ./rules/warnings
-import ./visitor { answer, begin, begin_blind, begin_warned, hand_taken, marked, say }
+import ./visitor { answer, begin, hand_taken, marked, say }
 import ./words/monologues
 import ./words/narration
 
@@ -173,31 +172,26 @@ fn labels_to_mark(date: Evening) -> List<Text> {
     .map(gesture => Text(narration.label(gesture, seen)))
 }
 
-// A key of 0 sits the shot out.
+// `keys` has one for each shot, and a dot sits the shot out.
 fn play_both(
   ticket: Int,
-  keys: [Int],
+  keys: Str,
   parting: Parting,
   reloads: Bool = false,
   is_blind: Bool = false,
   is_warned: Bool = false,
 ) {
-  tab = match (is_warned, is_blind) {
-    (true, _) => begin_warned("/?ticket={ticket}{if is_blind { "&blind=1" } else { "" }}")
-    (false, true) => begin_blind(ticket)
-    (false, false) => begin(ticket)
-  }
-
+  tab = begin(ticket, is_blind: is_blind, is_warned: is_warned)
   tab.press("p")
-  var date = if is_blind { evening.for_blind_ticket(ticket) } else { evening.for_ticket(ticket) }
-  for key in keys {
+  var date = fresh_evening(ticket, is_blind)
+  for key in keys.chars {
     if reloads { tab.reload() }
     expect_the_shot(tab, date)
     labels: List<Text> = if is_warned { labels_to_mark(date) } else { [] }
     expect marked(tab) == labels
-    if key > 0 {
+    if key.to_digit(10) is some(digit) {
       tab.press("{key}")
-      date.act(gestures_by_key(date)[key - 1])
+      date.act(gestures_by_key(date)[digit - 1])
       if reloads { tab.reload() }
       expect_the_shot(tab, date)
       expect marked(tab) == labels
@@ -224,31 +218,27 @@ fn play_both(
 test "the page shows what the rules say, and names no feeling until the walk home" {
   set_time_limit(120s)
   ticket = each(1..=30)
-  var rng = random.stream(ticket, 2)
-  keys = List.filled_by(20, _ => rng.below(7))
-  play_both(ticket, keys, Parting.all[ticket % 3])
+  play_both(ticket, random_keys(ticket, 2), Parting.all[ticket % 3])
 }
 
 // Random keys are too clumsy to get this far.
 test "it does so when you end up hand in hand" {
   (ticket, keys) =
     each((2, hand_taken), (12, "322.4444354.4.41.4.6"), (43608, "112.33432411353.341."))
-  play_both(ticket, keys.bytes.map(key => Int(key.to_digit(10) else 0)), :goodnight)
+  play_both(ticket, keys, :goodnight)
 }
 
 test "it does so when the page is reloaded after every step" {
   set_time_limit(120s)
   ticket = each(1..=3)
-  var rng = random.stream(ticket, 3)
-  play_both(ticket, List.filled_by(20, _ => rng.below(7)), Parting.all[ticket % 3], reloads: true)
+  play_both(ticket, random_keys(ticket, 3), Parting.all[ticket % 3], reloads: true)
 }
 
 // These tickets have every feeling, habit and manner between them.
 test "it does so on a blind date, and names no habit or manner either" {
   set_time_limit(120s)
   ticket = each(1..=14)
-  var rng = random.stream(ticket, 4)
-  keys = List.filled_by(20, _ => rng.below(5))
+  keys = random_keys(ticket, 4, among: ".1234")
   play_both(ticket, keys, Parting.all[ticket % 3], reloads: ticket == 3, is_blind: true)
 }
 
@@ -257,7 +247,6 @@ test "it does so on a blind date, and names no habit or manner either" {
 test "it does so with the warnings on, and marks what the rules do" {
   set_time_limit(120s)
   ticket = each(1..=8)
-  var rng = random.stream(ticket, 5)
-  keys = List.filled_by(20, _ => rng.below(7))
+  keys = random_keys(ticket, 5)
   play_both(ticket, keys, Parting.all[ticket % 3], is_blind: ticket % 2 == 0, is_warned: true)
 }

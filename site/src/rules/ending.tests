@@ -113,7 +113,7 @@ test "patience does better than hiding or barging in, and a friend can't be won"
 
 // All that happened on a ticket's date, as one line.
 fn log_of(ticket: Int) -> Text {
-  date = after_keys(ticket, random_keys(ticket))
+  date = after_keys(ticket, random_keys(ticket, 10))
   shots = date.beats().map(beat => {
     theirs = "{beat.their_gesture()?.name else ""} {beat.signal?.is_meant else false}"
     "{theirs} {beat.move?.reaction.name else ""} {beat.event?.name else ""} {beat.sureness}"

@@ -33,6 +33,11 @@ pub fn staged(
   )
 }
 
+// A ticket's evening as it is in the lobby. The page makes this choice with code of its own.
+pub fn fresh_evening(ticket: Int, is_blind: Bool) -> Evening {
+  if is_blind { evening.for_blind_ticket(ticket) } else { evening.for_ticket(ticket) }
+}
+
 // Tries one gesture in each shot, or sits it out.
 pub fn play(edit date: Evening, moves: List<Gesture?>) {
   for move in moves {
@@ -82,9 +87,8 @@ pub fn shots_where(date: Evening, fits: fn(Beat) -> Bool) -> List<Int> {
   List.filled_by(beats.size, at => at + 1).filter(shot => fits(beats[shot - 1]))
 }
 
-// A key for each shot, where one in seven is a dot. `variation` gives other keys for the same
-// ticket.
-pub fn random_keys(ticket: Int, variation: Int = 0) -> Text {
-  var rng = random.stream(ticket, 10 + variation)
-  List.filled_by(20, _ => ".123456"[rng.below(7)]).utf8_lossy()
+// A key for each shot, where a dot sits it out. Each `stream` gives other keys for the same ticket.
+pub fn random_keys(ticket: Int, stream: Int, among: Str = ".123456") -> Text {
+  var rng = random.stream(ticket, stream)
+  List.filled_by(20, _ => among[rng.below(among.size)]).utf8_lossy()
 }

@@ -1,6 +1,6 @@
 import ./companion { Companion }
 import ./evening { Evening }
-import ./helpers { after_keys, play_keys, random_keys, staged }
+import ./helpers { after_keys, fresh_evening, play_keys, random_keys, staged }
 import ./mind { Feeling, Manner }
 
 fn marked(date: Evening) -> List<Gesture> {
@@ -70,13 +70,8 @@ test "nothing is marked while you hold hands, even in silence" {
 
 test "in any shot, all that would make them draw away is marked" {
   ticket = each(1..=150)
-  var date = if each(false, true) {
-    evening.for_blind_ticket(ticket)
-  } else {
-    after_keys(ticket, "")
-  }
-
-  for key in random_keys(ticket).chars {
+  var date = fresh_evening(ticket, each(false, true))
+  for key in random_keys(ticket, 10).chars {
     warned = marked(date)
     expect Gesture.all.all(gesture => warned.has(gesture) or not draws_away_from(date, gesture))
     play_keys(edit date, "{key}")
@@ -87,7 +82,7 @@ test "beside someone who's only ever been a friend, every mark is deserved" {
   ticket = each(1..=100)
   usual = evening.for_ticket(ticket)
   var date = Evening(usual.film, Companion { ..usual.companion, arrived: :friendly })
-  for key in random_keys(ticket, variation: 1).chars {
+  for key in random_keys(ticket, 11).chars {
     if date.feeling() != :friendly { return }
     expect marked(date) == Gesture.all.filter(gesture => draws_away_from(date, gesture))
     play_keys(edit date, "{key}")

@@ -1,8 +1,9 @@
 import random
 import ../rules/companion { Whim }
-import ../rules/evening
 import ../rules/gestures { Scene }
-import ../rules/helpers { after_keys, gestures_by_key, play, played_out, shy, staged, with_manner }
+import ../rules/helpers {
+  after_keys, fresh_evening, gestures_by_key, play, played_out, shy, staged, with_manner,
+}
 import ../rules/mind { Reaction }
 import ../rules/sight
 import ./keywords { cooled_words, has_any, words_of_refusal }
@@ -213,7 +214,7 @@ test "in each style of play, and on either kind of date, an evening averages les
   var rng = random.new(1)
   var total = 0
   for ticket in 1..=100 {
-    var date = if is_blind { evening.for_blind_ticket(ticket) } else { evening.for_ticket(ticket) }
+    var date = fresh_evening(ticket, is_blind)
     while not date.is_over { play(edit date, [choose(date, style, edit rng)]) }
     total += repeats(date)
   }
@@ -236,12 +237,7 @@ fn varied_evenings() -> List<Evening> {
   var rng = random.new(2)
   var evenings = List<Evening>()
   for ticket in 1..=3000 {
-    var date = if rng.chance(0.5) {
-      evening.for_blind_ticket(ticket)
-    } else {
-      evening.for_ticket(ticket)
-    }
-
+    var date = fresh_evening(ticket, rng.chance(0.5))
     while not date.is_over {
       play(edit date, [choose(date, Style.all[ticket % 6], edit rng)])
     }
