@@ -2,16 +2,14 @@
 import random
 import test_tabs { BrowserTab, css }
 import ./rules/evening
-import ./visitor { begin, overstep, play, say }
+import ./visitor { overstep, play, say, walk_home }
 
 with test_tabs
 
 const to_the_thoughts = "Hear what you were both thinking ↓"
 
 test "going back to a ticket's address gives that ticket's evening" {
-  tab = begin(2)
-  play(tab, overstep)
-  say(tab, "Just say goodnight")
+  tab = walk_home(2, overstep)
   tab.click(to_the_thoughts)
   tab.click("Another evening")
   tab.back()
@@ -20,15 +18,13 @@ test "going back to a ticket's address gives that ticket's evening" {
 }
 
 test "going back from the monologues keeps the walk home" {
-  tab = begin(2)
-  play(tab, overstep)
-  say(tab, "Just say goodnight")
+  tab = walk_home(2, overstep)
   tab.click(to_the_thoughts)
   tab.back()
   expect tab.count(css(".thoughts")) == 1
 }
 
-fn walk_home(tab: BrowserTab) {
+fn finish_the_evening(tab: BrowserTab) {
   if tab.count(css(".thoughts")) == 1 { return }
   tab.click("Dim the lights")
   play(tab, overstep)
@@ -48,16 +44,14 @@ fn expect_the_evening_in_the_address(tab: BrowserTab) {
 test "however you move through the history, the page has the evening that the address names" {
   set_time_limit(120s)
   var rng = random.new(each(1..=6))
-  tab = begin(2)
-  play(tab, overstep)
-  say(tab, "Just say goodnight")
+  tab = walk_home(2, overstep)
 
   // This makes a history of two steps, and the test stays within those.
   tab.click(to_the_thoughts)
   var is_at_the_latest = true
   for _ in 0..6 {
     if rng.chance(0.5) {
-      walk_home(tab)
+      finish_the_evening(tab)
       tab.click(if rng.chance(0.7) { "Another evening" } else { "Relive this one" })
     } else {
       if is_at_the_latest { tab.back() } else { tab.forward() }

@@ -1,6 +1,9 @@
 // Page tests for everything after the credits.
 import test_tabs { css, role }
-import ./visitor { begin, hand_taken, heights, last_straw, near_miss, overstep, play, say }
+import ./visitor {
+  begin, hand_taken, heights, in_row, last_straw, near_miss, overstep, play, say, sureness_around,
+  walk_home,
+}
 import ./words/their_thoughts
 
 with test_tabs
@@ -67,9 +70,8 @@ test "the walk home sets both monologues side by side, shot by shot" {
     "It was too much, too soon (−3)",
     "You gave them room (+1)",
   ]
-  expect tab.texts(css("li .yours p"))[3].contains("lean")
-  expect their_thoughts.reading(:drew_away, :friendly, :friendly)
-    .has(tab.texts(css("li .theirs p"))[3])
+  expect in_row(tab, 4, ".yours p").contains("lean")
+  expect their_thoughts.reading(:drew_away, :friendly, :friendly).has(in_row(tab, 4, ".theirs p"))
 
   tab.resize(each(1280, 390), 800)
   (yours, theirs) =
@@ -78,21 +80,16 @@ test "the walk home sets both monologues side by side, shot by shot" {
 }
 
 test "each row of the monologues has its shot's number" {
-  tab = begin(2)
-  play(tab, hand_taken)
-  say(tab, "Ask for a second date")
+  tab = walk_home(2, hand_taken, parting: "Ask for a second date")
   expect tab.texts(css(".shot b")) == List.filled_by(20, at => "Shot {at + 1}")
   expect tab.texts(css(".shot > span"))[3..5] == ["Shot 4 · A fright", "Shot 5 · Silence"]
 }
 
 test "an admirer's side shows which gestures they meant" {
-  tab = begin(2)
-  play(tab, near_miss)
-  say(tab, "Just say goodnight")
-  expect tab.texts(css("li:nth-child(17) .theirs .deed"))
-    == ["Opened a hand, and meant it", "Returned your gesture"]
-  expect tab.texts(css("li:nth-child(18) .theirs .deed"))
-    == ["Reached for popcorn, and meant nothing by it", "Returned your gesture"]
+  tab = walk_home(2, near_miss)
+  expect in_row(tab, 17, ".theirs .deed") == "Opened a hand, and meant it | Returned your gesture"
+  expect in_row(tab, 18, ".theirs .deed")
+    == "Reached for popcorn, and meant nothing by it | Returned your gesture"
 }
 
 test "popcorn is no answer to an open hand, as the help says" {
@@ -103,8 +100,8 @@ test "popcorn is no answer to an open hand, as the help says" {
   play(tab, "1144.334.31234342...")
   say(tab, "Ask for a second date")
   expect tab.texts(css(".ending h2")) == ["Out of the Blue"]
-  expect tab.texts(css("li:nth-child(17) .event")) == ["They took a risk, and you let it drop (−1)"]
-  thought = tab.texts(css("li .theirs p"))[16]
+  expect in_row(tab, 17, ".event") == "They took a risk, and you let it drop (−1)"
+  thought = in_row(tab, 17, ".theirs p")
   expect their_thoughts.unanswered(:great_deal).any(line => thought.ends_with(line))
 }
 
@@ -116,19 +113,16 @@ test "holding hands, a squeeze in a fright isn't doubted" {
   expect not tab.has_text(css(".outcome"), "film")
   play(tab, "..........")
   say(tab, "Just say goodnight")
-  row = tab.texts(css(".thoughts li"))[10]
+  row = in_row(tab, 11, "> div")
   for doubt in ["That's my story", "No harm done", "Do that again", "proves little"] {
     expect not row.contains(doubt)
   }
 
-  // They're 75 sure before that shot and after it, where 100 is at 6 and 0 is at 126.
-  expect heights(tab, ".reading")[10..12] == ["36.0", "36.0"]
+  expect sureness_around(tab, 11) == [75, 75]
 }
 
 test "the charts follow their feelings, and how sure they were" {
-  tab = begin(4)
-  play(tab, overstep)
-  say(tab, "Offer to be friends")
+  tab = walk_home(4, overstep, parting: "Offer to be friends")
   expect tab.texts(css(".reveal h3"))
     == ["Jules arrived friendly, and left that way.", "Jules half suspected that you liked them."]
 
@@ -142,39 +136,29 @@ test "the charts follow their feelings, and how sure they were" {
 }
 
 test "a glance in silence that makes them draw away doesn't leave them with no idea" {
-  tab = begin(4)
-  play(tab, "...1................")
-  say(tab, "Just say goodnight")
+  tab = walk_home(4, "...1")
   expect tab.texts(css(".yours .deed, .answer")) == ["Glanced · says a great deal", "Drew away"]
   expect tab.texts(css(".reading h3")) == ["Jules half suspected that you liked them."]
 }
 
 test "if you hide behind one fright, they have no idea" {
-  tab = begin(2)
-  play(tab, "...3................")
-  say(tab, "Just say goodnight")
+  tab = walk_home(2, "...3")
   expect tab.texts(css(".reading h3")) == ["Indy had no idea that you liked them."]
 }
 
 test "someone who knew that you meant a gesture isn't said to have had no idea" {
-  tab = begin(2)
-  play(tab, "..1.................")
-  say(tab, "Just say goodnight")
-  expect tab.texts(css("li:nth-child(3) .answer")) == ["Returned your gesture"]
+  tab = walk_home(2, "..1")
+  expect in_row(tab, 3, ".answer") == "Returned your gesture"
   expect tab.texts(css(".reading h3")) == ["Indy was left doubting that you liked them."]
 }
 
 test "the reveal says when their feelings have changed" {
-  tab = begin(2)
-  play(tab, "....3...............")
-  say(tab, "Just say goodnight")
+  tab = walk_home(2, "....3")
   expect tab.texts(css(".feelings h3")) == ["Indy arrived smitten, and left curious."]
 }
 
 test "reliving an evening starts it afresh, and it goes the same way" {
-  tab = begin(2)
-  play(tab, hand_taken)
-  say(tab, "Just say goodnight")
+  tab = walk_home(2, hand_taken)
   thoughts = tab.texts(css(".thoughts p"))
   tab.click("Relive this one")
   expect tab.count(css(".posture-upright.hand-lap")) == 2 and tab.is_focused("Dim the lights")
@@ -186,9 +170,7 @@ test "reliving an evening starts it afresh, and it goes the same way" {
 }
 
 test "another evening is a new one, and the endings that you've found are kept" {
-  tab = begin(4)
-  play(tab, overstep)
-  say(tab, "Offer to be friends")
+  tab = walk_home(4, overstep, parting: "Offer to be friends")
   tab.click("Another evening")
   title = tab.texts(css(".title-card h2"))
   expect not tab.address().ends_with("ticket=4")
@@ -205,9 +187,7 @@ test "another evening is a new one, and the endings that you've found are kept" 
 }
 
 test "the link that you copy is to this evening" {
-  tab = begin(4)
-  play(tab, overstep)
-  say(tab, "Offer to be friends")
+  tab = walk_home(4, overstep, parting: "Offer to be friends")
   tab.click("Copy a link to it")
   expect (tab.copied() else "").ends_with("/?ticket=4")
   expect tab.is_visible("Copied. See if a friend does any better.")

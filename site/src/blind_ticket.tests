@@ -1,7 +1,7 @@
 // Getting to a blind date, and staying on it.
 import test_tabs { BrowserTab, css, open_blank_tab, open_tab }
 import ./rules/companion { Habit }
-import ./visitor { answer, arrive, begin, overstep, play, say, shot, sitting_still }
+import ./visitor { answer, arrive, begin, overstep, play, say, shot, sitting_still, walk_home }
 
 with test_tabs
 
@@ -79,9 +79,7 @@ test "choosing the blind date that's kept returns to it, so no gesture is taken 
 }
 
 test "an ordinary walk home suggests a blind date, and Back leads out of it" {
-  tab = begin(4)
-  play(tab, overstep)
-  say(tab, "Offer to be friends")
+  tab = walk_home(4, overstep, parting: "Offer to be friends")
   tab.click("Hear what you were both thinking ↓")
   tab.click("Try a blind date")
   expect is_in_a_blind_lobby(tab) and tab.is_focused("Dim the lights")

@@ -1,8 +1,6 @@
 // Measures the film on small screens, in a real browser.
 import test_tabs { BoundingBox, BrowserTab, css }
-import ./visitor {
-  Device, Screen, answer, arrive, begin, guard_down_and_up, hand_taken, marked, play, say, warn_me,
-}
+import ./visitor { Device, Screen, answer, arrive, begin, guard_down_and_up, hand_taken, marked, play, say, warn_me }
 
 with test_tabs
 

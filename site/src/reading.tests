@@ -1,6 +1,6 @@
 // Page tests for your reading of a blind date.
 import test_tabs { BrowserTab, css, open_tab, wait }
-import ./visitor { answer, begin, guard_down_and_up, play, say, sitting_still }
+import ./visitor { answer, begin, guard_down_and_up, in_row, play, say, sitting_still }
 
 with test_tabs
 
@@ -80,8 +80,8 @@ test "a row says when their guard came down, and when it went back up" {
   answer(tab, ["smitten", "meant", "meant", "meant"])
   say(tab, "Ask for a second date")
   expect tab.texts(css(".ending h2, .manner b")) == ["Ask Me Again", "Their manner was guarded."]
-  expect tab.texts(css("li:nth-child(14) .guard")) == ["Their guard came down"]
-  expect tab.texts(css("li:nth-child(19) .guard")) == ["Their guard went back up"]
+  expect in_row(tab, 14, ".guard") == "Their guard came down"
+  expect in_row(tab, 19, ".guard") == "Their guard went back up"
   expect tab.count(css(".guard")) == 2 and tab.texts(css(".found")) == ["Ask Me Again"]
 }
 

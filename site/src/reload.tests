@@ -1,15 +1,13 @@
 // The browser keeps the latest evening, and its address leads back to it.
 import test_tabs { BrowserTab, css, open_blank_tab, open_tab, role, wait }
-import ./visitor { begin, hand_taken, overstep, play, say, shot }
+import ./visitor { begin, hand_taken, overstep, play, say, shot, walk_home }
 
 with test_tabs
 
 fn is_in_the_lobby(tab: BrowserTab) -> Bool { tab.count(css("#begin")) == 1 }
 
 test "a reload returns to the same shot and gesture, to the corner, or to the walk home" {
-  unbroken = begin(2)
-  play(unbroken, hand_taken)
-  say(unbroken, "Ask for a second date")
+  unbroken = walk_home(2, hand_taken, parting: "Ask for a second date")
   thoughts = unbroken.texts(css(".thoughts li"))
   unbroken.click("Relive this one")
   unbroken.close()
@@ -92,9 +90,7 @@ test "another evening discards the kept one" {
 }
 
 test "Back and Forward return to the kept evening too" {
-  tab = begin(4)
-  play(tab, overstep)
-  say(tab, "Offer to be friends")
+  tab = walk_home(4, overstep, parting: "Offer to be friends")
   tab.click("Hear what you were both thinking ↓")
   tab.click("Another evening")
   tab.click("Dim the lights")

@@ -1,29 +1,10 @@
 // Page tests of single rows of the walk home.
-import test_tabs { BrowserTab, css }
-import ./visitor { begin, heights, play, say }
+import test_tabs { css }
+import ./visitor { in_row, sureness_around, walk_home }
 import ./words/keywords { cooled_words, has_any, words_of_refusal }
 import ./words/their_thoughts
 
 with test_tabs
-
-// Sits out any shots that are left after the keys, and says goodnight.
-fn walk_home(ticket: Int, keys: Str) -> BrowserTab {
-  tab = begin(ticket)
-  play(tab, keys.pad_end(20, '.'))
-  say(tab, "Just say goodnight")
-  tab
-}
-
-fn in_row(tab: BrowserTab, row: Int, part: Str) -> Text {
-  tab.texts(css(".thoughts li:nth-child({row}) {part}")).join(" | ")
-}
-
-// How sure they were before and after a shot, from a chart where 100 is at 6 and 0 is at 126.
-fn sureness_around(tab: BrowserTab, row: Int) -> List<Int> {
-  heights(tab, ".reading")[row - 1..row + 1].map(height => {
-    ((126.0 - (height.to_float() else panic("not a height"))) / 1.2).round().to_int_clamped(-1, 101)
-  })
-}
 
 test "someone who came hoping, and is only a friend by now, thinks of having cooled" {
   (ticket, keys, row, arrival) = each(

@@ -76,10 +76,30 @@ pub fn say(tab: BrowserTab, parting: Str) {
   tab.click(parting)
 }
 
+// Plays a ticket's film, sits out any shots that are left after the keys, and says your piece.
+pub fn walk_home(ticket: Int, keys: Str, parting: Str = "Just say goodnight") -> BrowserTab {
+  tab = begin(ticket)
+  play(tab, keys.pad_end(20, '.'))
+  say(tab, parting)
+  tab
+}
+
+// The texts of these parts of a row of the monologues, with a bar between each and the next.
+pub fn in_row(tab: BrowserTab, row: Int, part: Str) -> Text {
+  tab.texts(css(".thoughts li:nth-child({row}) {part}")).join(" | ")
+}
+
 // The heights of a chart's line, from before the film to its last shot.
 pub fn heights(tab: BrowserTab, chart: Str) -> List<Text> {
   path = tab.attribute(css("{chart} .line"), "d") else ""
   path.split('V').list()[1..].map(step => Text(step.cut('h').0))
+}
+
+// How sure they were before and after a row's shot, from a chart where 100 is at 6 and 0 is at 126.
+pub fn sureness_around(tab: BrowserTab, row: Int) -> List<Int> {
+  scale = List.filled_by(101, sureness => (126.0 - 1.2 * F64(sureness)).to_fixed(1))
+  heights(tab, ".reading")[row - 1..row + 1]
+    .map(height => scale.find(height) else panic("the line is off the scale"))
 }
 
 pub const sitting_still = "...................."
