@@ -1,10 +1,38 @@
 // The address names the evening, so that it can be shared or come back to.
 import random
-import test_tabs { BrowserTab, css }
+import test_tabs { BrowserTab, css, open_tab }
 import ./rules/evening
-import ./visitor { overstep, play, say, walk_home }
+import ./visitor { arrive, companion_shown, overstep, play, say, walk_home }
 
 with test_tabs
+
+fn ticket_named(tab: BrowserTab) -> Int {
+  digits = tab.address().cut('#').0.cut('=').1 else ""
+  digits.to_int() else panic("the address has no ticket")
+}
+
+test "the highest ticket has its film, with an ordinary companion and a blind one" {
+  tab = arrive(99_999)
+  expect tab.texts(css(".title-card h2, .tip")) == [
+    "A Summer with the Midnight Yeti",
+    "Marlo skipped dinner, and will go for the popcorn whatever is on.",
+  ]
+  tab.visit("/?ticket=99999&blind=1")
+  expect tab.is_visible("A Summer with the Midnight Yeti") and companion_shown(tab) == "Remy"
+}
+
+test "a number that's out of range gets some ticket, which is named once the lights are dimmed" {
+  tab = arrive(each(0, 100_000))
+  title = tab.texts(css(".title-card h2"))
+  tab.click("Dim the lights")
+  ticket = ticket_named(tab)
+  expect 1 <= ticket <= 99_999 and title == [evening.for_ticket(ticket).film.title]
+}
+
+test "blind=0 is the ordinary date" {
+  tab = open_tab("/?ticket=2&blind=0")
+  expect companion_shown(tab) == "Indy" and not tab.is_checked("Make it a blind date")
+}
 
 const to_the_thoughts = "Hear what you were both thinking ↓"
 
@@ -32,8 +60,7 @@ fn finish_the_evening(tab: BrowserTab) {
 }
 
 fn expect_the_evening_in_the_address(tab: BrowserTab) {
-  digits = tab.address().cut('#').0.cut('=').1 else ""
-  ticket = digits.to_int() else panic("the address has no ticket")
+  ticket = ticket_named(tab)
   if tab.count(css(".thoughts")) == 1 {
     expect tab.has_text(css(".encore p"), "Ticket {ticket} always")
   } else {

@@ -1,9 +1,6 @@
 // Page tests for everything after the credits.
 import test_tabs { css, role }
-import ./visitor {
-  begin, hand_taken, heights, in_row, last_straw, near_miss, overstep, play, say, sureness_around,
-  walk_home,
-}
+import ./visitor { begin, hand_taken, heights, in_row, last_straw, near_miss, overstep, play, say, sureness_around, walk_home }
 import ./words/their_thoughts
 
 with test_tabs

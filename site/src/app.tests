@@ -1,5 +1,6 @@
 import test_tabs { BrowserTab, css, open_tab, role, wait }
-import ./visitor { arrive, begin, watch }
+import ./art/look { Dye, Hairstyle, Skin }
+import ./visitor { arrive, begin, companion_shown, watch }
 
 with test_tabs
 
@@ -163,6 +164,20 @@ test "the keyboard can find out what each picture button does" {
   tab.press("shift+tab")
   wait(1s)
   expect tab.is_focused(role(:button, label)) and tab.texts(role(:tooltip)) == [label]
+}
+
+test "a ticket's companion has a set look, and the blind ticket's one has another" {
+  (is_blind, name, skin, dye, hairstyle) = each(
+    (false, "Indy", Skin.tan, Dye.black, Hairstyle.bun),
+    (true, "Noor", Skin.brown, Dye.copper, Hairstyle.long),
+  )
+
+  tab = arrive(2, is_blind: is_blind)
+  (face, hair) = (css(".them .head > ellipse:last-of-type"), css(".them .head > path:first-child"))
+  expect companion_shown(tab) == name and tab.attribute(face, "fill") == "{skin.tone}"
+  expect tab.attribute(hair, "fill") == "{dye.color}"
+    and tab.attribute(hair, "d") == hairstyle.behind
+  expect tab.count(css(".them .glasses")) == 1
 }
 
 fn your_hair(tab: BrowserTab) -> (Text?, Text?) {

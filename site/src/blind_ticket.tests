@@ -1,13 +1,13 @@
 // Getting to a blind date, and staying on it.
 import test_tabs { BrowserTab, css, open_blank_tab, open_tab }
 import ./rules/companion { Habit }
-import ./visitor { answer, arrive, begin, overstep, play, say, shot, sitting_still, walk_home }
+import ./visitor {
+  answer, arrive, begin, companion_shown, overstep, play, say, shot, sitting_still, walk_home,
+}
 
 with test_tabs
 
 const choice = "Make it a blind date"
-
-fn companion_shown(tab: BrowserTab) -> Text { tab.texts(css(".name.them")).join("") }
 
 fn is_in_a_blind_lobby(tab: BrowserTab) -> Bool {
   tab.is_checked(choice) and tab.address().ends_with("&blind=1")

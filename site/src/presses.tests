@@ -99,6 +99,18 @@ test "pausing and the help work just after the clock's cut" {
   expect tab.count(css("dialog[open]")) == 1
 }
 
+test "pausing just after the clock's cut neither ends the wait nor draws it out" {
+  tab = in_the_fright()
+  wait(8.2s)
+  tab.press("p")
+  tab.press("3")
+  expect_an_untouched_silence(tab)
+  wait(1s)
+  expect shot(tab) == "Shot 5 of 20" and tab.is_visible("The film waits for you")
+  tab.press("3")
+  expect tab.texts(css(".made strong")) == ["Lean closer"] and tab.is_visible("Indy draws away.")
+}
+
 test "a press on a button that's disabled doesn't count once the next shot enables it" {
   set_time_limit(120s)
   tab = in_the_fright()

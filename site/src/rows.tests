@@ -1,6 +1,6 @@
 // Page tests of single rows of the walk home.
 import test_tabs { css }
-import ./visitor { in_row, sureness_around, walk_home }
+import ./visitor { answer, begin, in_row, play, say, shot, sureness_around, walk_home }
 import ./words/keywords { cooled_words, has_any, words_of_refusal }
 import ./words/their_thoughts
 
@@ -77,4 +77,55 @@ test "letting go with a perfect excuse isn't taken for a no" {
   expect not has_any(in_row(tab, 18, "p"), words_of_refusal)
   expect has_any(in_row(tab, 18, ".theirs p"), ["your hand"])
   expect tab.texts(css(".ending h2")) == ["They Ask First"]
+}
+
+test "letting go in a silence is a clear no, though it needn't cost the second date" {
+  tab = begin(2)
+  play(tab, "1144.334.31234345..")
+  expect shot(tab) == "Shot 20 of 20" and tab.texts(css(".scene")) == ["Silence"]
+  expect tab.texts(css(".choice:enabled strong"))
+    == ["Steal a glance", "Lean closer", "Squeeze their hand", "Let go"]
+  expect tab.texts(css("#about-linger .alibi")) == ["Because you can."]
+  expect tab.texts(css("#about-sit_back .says")) == ["a clear no"]
+
+  tab.click("Let go")
+  tab.click("Next shot")
+  say(tab, "Ask for a second date")
+  expect tab.texts(css(".ending h2")) == ["A Second Date"]
+  expect in_row(tab, 20, ".yours .deed") == "Sat back · a clear no"
+  expect sureness_around(tab, 20) == [80, 70]
+  expect in_row(tab, 20, ".theirs p")
+    == "My shoulder has gone on ahead without me. It's drafty all of a sudden."
+}
+
+test "they think of coming back, then of their own gesture, and then of yours" {
+  tab = begin(1)
+  play(tab, "44..4....42......4..")
+  expect tab.texts(css(".evidence")) == [
+    "Jun made 3 gestures, 1 of which neither the film nor habit explains. They returned 1 of yours, and drew away 4 times.",
+  ]
+
+  say(tab, "Just say goodnight")
+  expect in_row(tab, 18, ".theirs .deed") == "Glanced, and meant nothing by it | Drew away"
+  expect in_row(tab, 18, ".theirs p")
+    == [
+      "There. No need to mention it.",
+      "It gets better, I promise. Does it show on your face?",
+      "Please stop. Whatever I'd hoped for, it's gone.",
+    ].join(" ")
+}
+
+test "someone guarded thinks of holding back, but not when you recoil in a fright" {
+  tab = begin(9, is_blind: true)
+  play(tab, "..36".pad_end(20, '.'))
+  answer(tab, ["smitten", "habit", "habit", "habit"])
+  say(tab, "Ask for a second date")
+  expect tab.texts(css(".ending h2, .marks h3, .manner b"))
+    == ["Ask Me Again", "You read 4 of 4 right", "Their manner was guarded."]
+  expect in_row(tab, 3, ".theirs p") == "That nearly got over the wall."
+  expect in_row(tab, 4, ":is(strong, .deed)")
+    == "A fright | Sat back · proves little | Leaned in, and meant it"
+  expect in_row(tab, 4, ".theirs p")
+    == "I'm not scared. Don't tell anyone. Flattened by a fright. It happens."
+  expect in_row(tab, 5, ".theirs p") == "I'm mad about you, under strict conditions of secrecy."
 }

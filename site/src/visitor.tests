@@ -48,6 +48,8 @@ pub fn begin(
 // Such as "Shot 4 of 20".
 pub fn shot(tab: BrowserTab) -> Text { tab.texts(css(".reel small")).join("") }
 
+pub fn companion_shown(tab: BrowserTab) -> Text { tab.texts(css(".name.them")).join("") }
+
 // The labels of the buttons that carry a warning.
 pub fn marked(tab: BrowserTab) -> List<Text> { tab.texts(css(".choice:has(.caution) strong")) }
 
