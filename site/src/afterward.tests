@@ -1,6 +1,9 @@
 // Page tests for everything after the credits.
 import test_tabs { css, role }
-import ./visitor { begin, hand_taken, heights, in_row, last_straw, near_miss, overstep, play, say, sureness_around, walk_home }
+import ./visitor {
+  begin, hand_taken, heights, in_row, last_straw, near_miss, overstep, play, say, sureness_around,
+  walk_home,
+}
 import ./words/their_thoughts
 
 with test_tabs
@@ -68,7 +71,7 @@ test "the walk home sets both monologues side by side, shot by shot" {
     "You gave them room (+1)",
   ]
   expect in_row(tab, 4, ".yours p").contains("lean")
-  expect their_thoughts.reading(:drew_away, :friendly, :friendly).has(in_row(tab, 4, ".theirs p"))
+  expect their_thoughts.reacting(:drew_away, :friendly, :friendly).has(in_row(tab, 4, ".theirs p"))
 
   tab.resize(each(1280, 390), 800)
   (yours, theirs) =
@@ -128,25 +131,25 @@ test "the charts follow their feelings, and how sure they were" {
     == ["111.9", "111.9", "111.9", "104.8", "126.0"] + List<Text>.filled(16, "118.9")
 
   // A lean counts for 3 in the fright and 15 in the silence, where 100 is at 6 and 0 is at 126.
-  expect heights(tab, ".reading")
+  expect heights(tab, ".sureness")
     == ["126.0", "126.0", "126.0", "122.4"] + List<Text>.filled(17, "104.4")
 }
 
 test "a glance in silence that makes them draw away doesn't leave them with no idea" {
   tab = walk_home(4, "...1")
   expect tab.texts(css(".yours .deed, .answer")) == ["Glanced · says a great deal", "Drew away"]
-  expect tab.texts(css(".reading h3")) == ["Jules half suspected that you liked them."]
+  expect tab.texts(css(".sureness h3")) == ["Jules half suspected that you liked them."]
 }
 
 test "if you hide behind one fright, they have no idea" {
   tab = walk_home(2, "...3")
-  expect tab.texts(css(".reading h3")) == ["Indy had no idea that you liked them."]
+  expect tab.texts(css(".sureness h3")) == ["Indy had no idea that you liked them."]
 }
 
 test "someone who knew that you meant a gesture isn't said to have had no idea" {
   tab = walk_home(2, "..1")
   expect in_row(tab, 3, ".answer") == "Returned your gesture"
-  expect tab.texts(css(".reading h3")) == ["Indy was left doubting that you liked them."]
+  expect tab.texts(css(".sureness h3")) == ["Indy was left doubting that you liked them."]
 }
 
 test "the reveal says when their feelings have changed" {

@@ -1,6 +1,9 @@
 // Measures the film on small screens, in a real browser.
 import test_tabs { BoundingBox, BrowserTab, css }
-import ./visitor { Device, Screen, answer, arrive, begin, guard_down_and_up, hand_taken, marked, play, say, warn_me }
+import ./visitor {
+  Device, Screen, answer, arrive, begin, guard_down_and_up, hand_taken, play, say, warn_me,
+  warned_of,
+}
 
 with test_tabs
 
@@ -208,7 +211,7 @@ test "on a small phone, each warning's sign can be seen" {
   tab.press("p")
   play(tab, "....")
   tab.reload()
-  expect marked(tab) == ["Steal a glance", "Reach for popcorn", "Lean closer", "Use the armrest"]
+  expect warned_of(tab) == ["Steal a glance", "Reach for popcorn", "Lean closer", "Use the armrest"]
   expect_signs(tab, 4)
   expect_it_fits(tab, screen)
 }
@@ -220,7 +223,7 @@ test "on a small phone, every shot fits with the warnings on" {
   expect_every_shot_fits(tab, screen, ".66.233..14146..44..")
 }
 
-// The longest label is marked here. The last three sizes have room to spell the warning out.
+// The longest label has a warning here. The last three sizes have room to spell the warning out.
 test "the warnings fit on the other sizes too" {
   set_time_limit(120s)
   tab = begin(2, is_warned: true, device: phone((320, 568), has_touch: each(false, true)))
@@ -234,7 +237,7 @@ test "the warnings fit on the other sizes too" {
 
   for (width, height) in [(861, 602), (1280, 602), (1920, 1080)] {
     tab.resize(width, height)
-    expect_room_for(tab, ".marked :is(strong, .alibi, .says, .caution, .cost, .gauge)", ".marked")
+    expect_room_for(tab, ".warned :is(strong, .alibi, .says, .caution, .cost, .gauge)", ".warned")
     expect tab.bounding_boxes(css(".caution small")).count(box => box.width > 100.0) == 2
   }
 }

@@ -80,7 +80,7 @@ test "a key does nothing just after the clock's cut, and works a second into the
   expect_an_untouched_silence(tab)
   wait(800ms)
   tab.press("3")
-  expect tab.texts(css(".made.marked strong, .outcome")) == ["Indy draws away.", "Lean closer"]
+  expect tab.texts(css(".made.warned strong, .outcome")) == ["Indy draws away.", "Lean closer"]
 }
 
 test "there's no wait when you move on yourself" {

@@ -59,7 +59,7 @@ test "sitting back with a thin excuse may still be taken for a no" {
   tab = walk_home(15, "16")
   expect in_row(tab, 2, ".yours .deed") == "Sat back · hints at no"
   thought = in_row(tab, 2, ".theirs p")
-  expect their_thoughts.reading(:let_go, :curious, :curious).any(line => thought.ends_with(line))
+  expect their_thoughts.reacting(:let_go, :curious, :curious).any(line => thought.ends_with(line))
 }
 
 test "sitting back from a big risk leaves it unanswered, however good the excuse" {

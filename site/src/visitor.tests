@@ -51,7 +51,7 @@ pub fn shot(tab: BrowserTab) -> Text { tab.texts(css(".reel small")).join("") }
 pub fn companion_shown(tab: BrowserTab) -> Text { tab.texts(css(".name.them")).join("") }
 
 // The labels of the buttons that carry a warning.
-pub fn marked(tab: BrowserTab) -> List<Text> { tab.texts(css(".choice:has(.caution) strong")) }
+pub fn warned_of(tab: BrowserTab) -> List<Text> { tab.texts(css(".choice:has(.caution) strong")) }
 
 pub fn watch(tab: BrowserTab, shots: Int) {
   for _ in 0..shots { tab.click(css("#next")) }
@@ -100,7 +100,7 @@ pub fn heights(tab: BrowserTab, chart: Str) -> List<Text> {
 // How sure they were before and after a row's shot, from a chart where 100 is at 6 and 0 is at 126.
 pub fn sureness_around(tab: BrowserTab, row: Int) -> List<Int> {
   scale = List.filled_by(101, sureness => (126.0 - 1.2 * F64(sureness)).to_fixed(1))
-  heights(tab, ".reading")[row - 1..row + 1]
+  heights(tab, ".sureness")[row - 1..row + 1]
     .map(height => scale.find(height) else panic("the line is off the scale"))
 }
 

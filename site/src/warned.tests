@@ -1,6 +1,6 @@
 // Page tests for the warnings, and the checkbox that turns them on.
 import test_tabs { css, open_blank_tab }
-import ./visitor { Device, answer, arrive, begin, hand_taken, marked, play, say, warn_me }
+import ./visitor { Device, answer, arrive, begin, hand_taken, play, say, warn_me, warned_of }
 
 with test_tabs
 
@@ -8,53 +8,53 @@ const all_four: List<Text> = [
   "Steal a glance", "Reach for popcorn", "Lean closer", "Use the armrest",
 ]
 
-test "nothing is marked until the silence, where all that you can do is" {
+test "there's no warning until the silence, where all that you can do has one" {
   tab = begin(2, is_warned: true)
-  expect tab.texts(css(".scene")) == ["A dull stretch"] and marked(tab) == []
+  expect tab.texts(css(".scene")) == ["A dull stretch"] and warned_of(tab) == []
   play(tab, "...")
-  expect tab.texts(css(".scene")) == ["A fright"] and marked(tab) == []
+  expect tab.texts(css(".scene")) == ["A fright"] and warned_of(tab) == []
   play(tab, ".")
-  expect tab.texts(css(".scene")) == ["Silence"] and marked(tab) == all_four
+  expect tab.texts(css(".scene")) == ["Silence"] and warned_of(tab) == all_four
   expect tab.texts(css(".caution")) == List<Text>.filled(4, "might be too much")
 }
 
-test "a marked gesture is made at once for its usual cost, and the marks last out the shot" {
+test "a gesture with a warning is made at once for its usual cost, and the warnings last out the shot" {
   tab = begin(2, is_warned: true)
   play(tab, "....")
   if each(false, true) { tab.click("Lean closer") } else { tab.press("3") }
   expect tab.is_visible("Indy draws away.") and tab.count(css(".hearts .full")) == 2
-  expect marked(tab) == all_four
+  expect warned_of(tab) == all_four
   tab.reload()
-  expect marked(tab) == all_four
+  expect warned_of(tab) == all_four
   tab.click("Next shot")
-  expect tab.is_enabled("Give them room") and marked(tab) == []
+  expect tab.is_enabled("Give them room") and warned_of(tab) == []
 }
 
-test "the popcorn isn't marked when Indy has just reached for it" {
+test "the popcorn has no warning when Indy has just reached for it" {
   tab = begin(2, is_warned: true)
   play(tab, "........")
   expect tab.texts(css(".scene")) == ["Silence"] and tab.has_text(css(".opening"), "popcorn")
-  expect marked(tab) == ["Steal a glance", "Lean closer", "Use the armrest"]
+  expect warned_of(tab) == ["Steal a glance", "Lean closer", "Use the armrest"]
   expect tab.is_enabled("Reach for popcorn") and tab.is_enabled("Sit back")
 }
 
-test "in a joke, staying put and an open hand are marked if you have the nerve for them" {
+test "in a joke, staying put and an open hand have warnings if you have the nerve for them" {
   tab = begin(2, is_warned: true)
   play(tab, "4")
-  expect marked(tab) == ["Leave your hand there", "Turn your palm up"]
+  expect warned_of(tab) == ["Leave your hand there", "Turn your palm up"]
   tab.visit("/?ticket=9&blind=1")
   tab.click("Dim the lights")
   play(tab, "4")
-  expect tab.texts(css(".scene")) == ["A joke"] and marked(tab) == []
+  expect tab.texts(css(".scene")) == ["A joke"] and warned_of(tab) == []
   expect tab.texts(css(".alibi"))[3..5] == ["You haven't the nerve.", "You haven't the nerve."]
 }
 
-test "a blind date is marked too, and the browser remembers that you asked" {
+test "a blind date has warnings too, and the browser remembers that you asked" {
   tab = begin(9, is_blind: true, is_warned: true)
   play(tab, "....")
-  expect tab.texts(css(".scene")) == ["Silence"] and marked(tab) == all_four
+  expect tab.texts(css(".scene")) == ["Silence"] and warned_of(tab) == all_four
   tab.reload()
-  expect marked(tab) == all_four
+  expect warned_of(tab) == all_four
   play(tab, "................")
   answer(tab, ["curious", "meant", "meant", "meant"][..tab.count(css("fieldset"))])
   say(tab, "Just say goodnight")
@@ -65,12 +65,12 @@ test "a blind date is marked too, and the browser remembers that you asked" {
   expect not tab.is_checked(warn_me)
 }
 
-test "a screen reader hears the mark with its button" {
+test "a screen reader hears the warning with its button" {
   tab = begin(2, is_warned: true)
   play(tab, "........")
-  for (label, is_marked) in [("Lean closer", true), ("Reach for popcorn", false)] {
+  for (label, has_warning) in [("Lean closer", true), ("Reach for popcorn", false)] {
     description = tab.attribute(label, "aria-describedby") else ""
-    expect tab.has_text(css("#{description}"), "might be too much") == is_marked
+    expect tab.has_text(css("#{description}"), "might be too much") == has_warning
   }
 }
 
@@ -79,7 +79,7 @@ test "the warnings are off in a new browser" {
   expect not tab.is_checked(warn_me)
   tab.click("Dim the lights")
   play(tab, "....")
-  expect tab.is_visible("Shot 5 of 20") and tab.count(css(".caution, .marked")) == 0
+  expect tab.is_visible("Shot 5 of 20") and tab.count(css(".caution, .warned")) == 0
 }
 
 test "what was saved before there were warnings still opens, with them off" {
@@ -95,7 +95,7 @@ test "what was saved before there were warnings still opens, with them off" {
     `{"ticket":2,"diary":{"shots":[null,null,null,null]},"is_blind":false}`,
   )
   tab.visit("/?ticket=2")
-  expect tab.is_visible("Shot 5 of 20") and marked(tab) == []
+  expect tab.is_visible("Shot 5 of 20") and warned_of(tab) == []
   play(tab, "...............3")
   say(tab, "Just say goodnight")
   tab.click("Another evening")
@@ -128,10 +128,10 @@ test "you're still warned if nothing can be saved" {
   tab.click(warn_me)
   tab.click("Dim the lights")
   play(tab, "....")
-  expect marked(tab) == all_four
+  expect warned_of(tab) == all_four
 }
 
-test "the help explains the mark" {
+test "the help explains the warning's sign" {
   tab = arrive(2)
   tab.click("How to play")
   expect tab.has_text(css("dialog .warnings"), "marks each gesture that might be too much")

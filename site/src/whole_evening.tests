@@ -9,7 +9,7 @@ import ./rules/mind { Feeling, Manner }
 import ./rules/pose { Pose }
 import ./rules/sight
 import ./rules/warnings
-import ./visitor { answer, begin, hand_taken, marked, say }
+import ./visitor { answer, begin, hand_taken, say, warned_of }
 import ./words/monologues
 import ./words/narration
 
@@ -143,7 +143,7 @@ fn expect_the_walk_home(tab: BrowserTab, date: Evening, parting: Parting) {
     and tab.texts(css(".feelings h3"))
       == ["{date.companion.name} arrived {date.companion.arrived.name}, and left {left}."]
   expect tab.has_text(css(".feelings p"), backstory(date.companion.arrived, date.is_blind))
-  expect tab.texts(css(".reading h3"))
+  expect tab.texts(css(".sureness h3"))
     == ["{date.companion.name} {verdict(date)} that you liked them."]
 
   exchanges = monologues.of(date)
@@ -164,11 +164,11 @@ fn expect_the_walk_home(tab: BrowserTab, date: Evening, parting: Parting) {
     == beats.filter_map(beat => beat.event).map(event => Text(event.story))
 }
 
-// The labels of the buttons that the rules mark as this shot begins.
-fn labels_to_mark(date: Evening) -> List<Text> {
+// The labels of the buttons that the rules warn of as this shot begins.
+fn labels_to_warn_of(date: Evening) -> List<Text> {
   seen = sight.of(date)
   gestures_by_key(date)
-    .filter(gesture => warnings.is_marked(seen, gesture))
+    .filter(gesture => warnings.applies(seen, gesture))
     .map(gesture => Text(narration.label(gesture, seen)))
 }
 
@@ -187,14 +187,14 @@ fn play_both(
   for key in keys.chars {
     if reloads { tab.reload() }
     expect_the_shot(tab, date)
-    labels: List<Text> = if is_warned { labels_to_mark(date) } else { [] }
-    expect marked(tab) == labels
+    labels: List<Text> = if is_warned { labels_to_warn_of(date) } else { [] }
+    expect warned_of(tab) == labels
     if key.to_digit(10) is some(digit) {
       tab.press("{key}")
       date.act(gestures_by_key(date)[digit - 1])
       if reloads { tab.reload() }
       expect_the_shot(tab, date)
-      expect marked(tab) == labels
+      expect warned_of(tab) == labels
     }
 
     tab.press("right")
@@ -244,7 +244,7 @@ test "it does so on a blind date, and names no habit or manner either" {
 
 // The rules' side of this knows nothing of the checkbox, so it also shows that nothing else
 // changes.
-test "it does so with the warnings on, and marks what the rules do" {
+test "it does so with the warnings on, and warns of what the rules do" {
   set_time_limit(120s)
   ticket = each(1..=8)
   keys = random_keys(ticket, 5)

@@ -80,8 +80,8 @@ pub fn Beat.is_shared(self) -> Bool {
   @presence == :hand_in_hand and @move?.reaction == some(:excused)
 }
 
-// Whether you sat back from someone who was beside you, with a perfect excuse.
-pub fn Beat.you_slipped_back(self) -> Bool {
+// Giving room to someone who has drawn away doesn't count as sitting back here.
+pub fn Beat.you_sat_back_perfectly_excused(self) -> Bool {
   @move == some(Move { gesture: :sit_back, reaction: :let_go })
     and gestures.excuse(:sit_back, @scene) == :perfect
 }

@@ -73,9 +73,9 @@ pub fn of(date: Evening, parting: Parting) -> Ending {
   }
 
   // An admirer whose guard is up isn't ready to say yes, or to ask, however sure they are.
-  spec is_holding_back = date.feeling() == :smitten and not date.is_away() and date.is_guard_up()
-  claim (result == :ask_me_again) == (is_holding_back and parting == :ask)
-  claim if is_holding_back and parting == :goodnight { result == :ships_in_the_night }
+  spec is_guarded_admirer = date.feeling() == :smitten and not date.is_away() and date.is_guard_up()
+  claim (result == :ask_me_again) == (is_guarded_admirer and parting == :ask)
+  claim if is_guarded_admirer and parting == :goodnight { result == :ships_in_the_night }
   claim if date.is_guard_up() { not result.is_romance }
 
   claim if result == :one_that_got_away { date.feeling() == :smitten and parting == :friends }
@@ -85,7 +85,7 @@ pub fn of(date: Evening, parting: Parting) -> Ending {
 
   // Any other admirer who's still beside you says yes.
   claim if parting == :ask and date.feeling() == :smitten and not date.is_away() {
-    result.is_romance or is_holding_back
+    result.is_romance or is_guarded_admirer
   }
 
   outcome(standing(date), date.feeling(), parting)

@@ -6,7 +6,8 @@ import ./gestures { Gesture, excuse, says }
 import ./mind { Mind, Sureness }
 import ./sight { Glimpse, Sight }
 
-pub fn is_marked(seen: Sight, gesture: Gesture) -> Bool {
+// Whether the gesture's button carries a warning in this shot.
+pub fn applies(seen: Sight, gesture: Gesture) -> Bool {
   spec how_much = says(gesture, seen.now.scene)
   spec is_exempt = seen.obstacle(gesture) is not none
     or excuse(gesture, seen.now.scene) == :perfect
@@ -14,7 +15,7 @@ pub fn is_marked(seen: Sight, gesture: Gesture) -> Bool {
     or gesture == :sit_back
     or seen.is_holding_hands()
 
-  // A warning on everything is no use. A hint is marked only once someone could mind it.
+  // A warning on everything is no use. A hint gets one only once someone could mind it.
   claim if is_exempt { not result }
   claim if not is_exempt {
     result == (how_much == :great_deal or added_up(seen.past) >= 30)
@@ -49,10 +50,10 @@ spec fn added_up(past: [Glimpse]) -> Sureness {
   if move.reaction == :relieved { before } else { mind.weigh(before, move.gesture, last.scene) }
 }
 
-// Whoever is beside you, a gesture without a mark never makes them draw away.
-pub proof fn unmarked_is_safe(date: Evening, gesture: Gesture) {
+// Whoever is beside you, a gesture without a warning never makes them draw away.
+pub proof fn safe_without_a_warning(date: Evening, gesture: Gesture) {
   after = with_gesture(date, gesture)
-  claim if not is_marked(sight.of(date), gesture) {
+  claim if not applies(sight.of(date), gesture) {
     after.is_away() == date.is_away()
       and (date.now.move is not none or after.now.move?.reaction != some(:drew_away))
   }

@@ -34,10 +34,10 @@
 
 /* A warning has a line of its own, which the others close up for. */
 @media (min-width: 861px) and (min-height: 602px) {
-  .marked { gap: 0; padding-top: 2px; line-height: 1.2 }
-  .marked strong { justify-self: start }
-  .marked .about { flex-wrap: wrap }
-  .marked .cost { top: calc(50% - 1.6rem) }
+  .warned { gap: 0; padding-top: 2px; line-height: 1.2 }
+  .warned strong { justify-self: start }
+  .warned .about { flex-wrap: wrap }
+  .warned .cost { top: calc(50% - 1.6rem) }
   .caution { flex-basis: 100% }
 }
 

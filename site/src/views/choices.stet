@@ -89,12 +89,12 @@ view Choice(seen: Sight, gesture: Gesture, number: Int, made: Gesture?) {
   live scene = seen.now.scene
   live obstacle = seen.obstacle(gesture)
   live cost = seen.nerve_for(gesture)
-  live is_marked = keepsakes.shows_warnings and warnings.is_marked(seen, gesture)
+  live has_warning = keepsakes.shows_warnings and warnings.applies(seen, gesture)
 
   <MoveButton
     class="plain choice says-{says(gesture, @scene).name}"
     class.made={made == some(gesture)}
-    class.marked={@is_marked}
+    class.warned={@has_warning}
     aria-label={narration.label(gesture, seen)}
     aria-describedby="about-{gesture.name}"
     disabled={@obstacle is not none or made is not none}
@@ -116,7 +116,7 @@ view Choice(seen: Sight, gesture: Gesture, number: Int, made: Gesture?) {
           }
         </span>
         <span class="says">{narration.message(gesture, says(gesture, @scene))}</span>
-        if @is_marked {
+        if @has_warning {
           <span class="caution">
             <Icon name={icons.triangle_alert}/><small>"might be too much"</small>
           </span>

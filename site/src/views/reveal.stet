@@ -1,4 +1,4 @@
-// What was hidden all evening: how they felt, and how well they read you.
+// What was hidden all evening: how they felt, and how sure they were of you.
 import ../rules/evening { Evening }
 import ../rules/mind { Feeling }
 import ../rules/recap
@@ -20,7 +20,7 @@ pub view Reveal(date: Evening) {
   live name = date.companion.name
   live scenes = date.beats().map(beat => beat.scene)
   live feelings = "{@name} arrived {date.companion.arrived.name}, and left {leaving(date)}."
-  live reading = "{@name} {recap.verdict(date).words} that you liked them."
+  live belief = "{@name} {recap.verdict(date).words} that you liked them."
 
   <div class="reveal">
     <section class="feelings">
@@ -37,8 +37,8 @@ pub view Reveal(date: Evening) {
         label={@feelings}
       />
     </section>
-    <section class="reading">
-      <h3>{@reading}</h3>
+    <section class="sureness">
+      <h3>{@belief}</h3>
       <p>
         "They weighed each of your gestures against its excuse. The less you had, the bigger the step."
       </p>
@@ -47,7 +47,7 @@ pub view Reveal(date: Evening) {
         scenes={@scenes}
         bands={sureness_bands}
         top={100}
-        label={@reading}
+        label={@belief}
       />
     </section>
   </div>

@@ -51,7 +51,7 @@ type Choices = List<List<Text>>
 spec fn is_about_hiding(lines: List<Text>) -> Bool {
   lines == your_thoughts.seeing(:excused)
     or any feeling: Feeling {
-      any arrived: Feeling { lines == their_thoughts.reading(:excused, feeling, arrived) }
+      any arrived: Feeling { lines == their_thoughts.reacting(:excused, feeling, arrived) }
     }
     or any gesture: Gesture {
       (gesture is not :offer | :sit_back and lines == their_thoughts.meaning_it(gesture, :little))
@@ -71,7 +71,7 @@ fn your_lines(beat: Beat) -> Choices {
 
   claim if beat.move is some(move) and not beat.is_shared() {
     result.last() == some(
-      if beat.you_slipped_back() {
+      if beat.you_sat_back_perfectly_excused() {
         your_thoughts.making_little_of_it
       } else {
         your_thoughts.seeing(move.reaction)
@@ -88,7 +88,7 @@ fn your_lines(beat: Beat) -> Choices {
     if move.reaction == :relieved { return [result] }
     if beat.is_squeeze(move.gesture) { return [your_thoughts.doing_together(move.gesture), result] }
     deed = your_thoughts.doing(move.gesture, says(move.gesture, beat.scene))
-    if not beat.you_slipped_back() { return [deed, result] }
+    if not beat.you_sat_back_perfectly_excused() { return [deed, result] }
     is_letting_go = beat.presence == :hand_in_hand
     return [
       if is_letting_go { your_thoughts.letting_go } else { deed },
@@ -107,7 +107,7 @@ fn your_lines(beat: Beat) -> Choices {
 spec fn what_you_meant(gesture: Gesture, beat: Beat) -> List<Text> {
   if gesture == :linger and beat.presence == :hand_in_hand {
     your_thoughts.doing_together(:linger)
-  } else if beat.you_slipped_back() and beat.presence == :hand_in_hand {
+  } else if beat.you_sat_back_perfectly_excused() and beat.presence == :hand_in_hand {
     your_thoughts.letting_go
   } else {
     your_thoughts.doing(gesture, says(gesture, beat.scene))
@@ -155,18 +155,19 @@ fn their_lines(beat: Beat, habit: Habit, arrived: Feeling) -> Choices {
   var parts = Choices()
   if beat.presence == :just_back { parts.push(their_thoughts.coming_back) }
   if beat.signal is some(signal) { parts.push(motive(signal, beat, habit)) }
-  if beat.you_dodged_a_risk() or (beat.you_slipped_back() and beat.they_took_a_big_risk()) {
+  if beat.you_dodged_a_risk()
+      or (beat.you_sat_back_perfectly_excused() and beat.they_took_a_big_risk()) {
     parts.push(their_thoughts.unanswered(:great_deal))
-  } else if beat.you_slipped_back() and beat.presence == :hand_in_hand {
+  } else if beat.you_sat_back_perfectly_excused() and beat.presence == :hand_in_hand {
     parts.push(their_thoughts.missing_your_hand)
-  } else if beat.you_slipped_back() {
+  } else if beat.you_sat_back_perfectly_excused() {
     parts.push(their_thoughts.shrugging_it_off(beat.scene))
   } else if beat.is_shared() {
     parts.push(their_thoughts.sharing)
   } else if beat.is_holding_back() and beat.move?.reaction == some(:noticed) {
     parts.push(their_thoughts.not_answering(beat.feeling))
   } else if beat.move is some(move) {
-    parts.push(their_thoughts.reading(move.reaction, beat.feeling, arrived))
+    parts.push(their_thoughts.reacting(move.reaction, beat.feeling, arrived))
   } else if beat.presence == :hand_in_hand {
     parts.push(their_thoughts.holding_hands)
   } else if beat.signal is some(signal) and signal.is_meant {
@@ -206,18 +207,19 @@ spec fn could_think(lines: List<Text>, beat: Beat, habit: Habit, arrived: Feelin
 }
 
 spec fn what_they_made_of(move: Move, beat: Beat, arrived: Feeling) -> List<Text> {
-  if (move.reaction == :excused or beat.you_slipped_back()) and beat.bears_out(:left_hanging) {
+  if (move.reaction == :excused or beat.you_sat_back_perfectly_excused())
+      and beat.bears_out(:left_hanging) {
     their_thoughts.unanswered(:great_deal)
-  } else if beat.you_slipped_back() and beat.presence == :hand_in_hand {
+  } else if beat.you_sat_back_perfectly_excused() and beat.presence == :hand_in_hand {
     their_thoughts.missing_your_hand
-  } else if beat.you_slipped_back() {
+  } else if beat.you_sat_back_perfectly_excused() {
     their_thoughts.shrugging_it_off(beat.scene)
   } else if move.reaction == :excused and beat.presence == :hand_in_hand {
     their_thoughts.sharing
   } else if move.reaction == :noticed and beat.is_guard_up and beat.feeling != :friendly {
     their_thoughts.not_answering(beat.feeling)
   } else {
-    their_thoughts.reading(move.reaction, beat.feeling, arrived)
+    their_thoughts.reacting(move.reaction, beat.feeling, arrived)
   }
 }
 

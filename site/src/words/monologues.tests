@@ -103,11 +103,11 @@ test "their words follow their feelings as those change" {
     == "Maybe we can be friends. It isn't what I'd hoped."
 }
 
-// All that someone who feels like this might think when idle, or on reading a move toward them.
+// All that someone who feels like this might think when idle, or in answer to a move toward them.
 fn telling_lines(feeling: Feeling) -> List<Text> {
   Scene.all.flat_map(scene => their_thoughts.idling(feeling, feeling, scene))
     + [Reaction.excused, :noticed, :drew_away].flat_map(
-      reaction => their_thoughts.reading(reaction, feeling, feeling)
+      reaction => their_thoughts.reacting(reaction, feeling, feeling)
     )
 }
 
@@ -157,11 +157,11 @@ const friendly_words: List<Text> = ["friend", "pal", "buddy", "chum", "sister"]
 test "a friend who returns a hint is only being friendly" {
   exchanges = of(with_manner(4, :affectionate, "11...1.1.1.1"))
   for shot in [1, 2, 6, 8, 10] {
-    expect their_thoughts.reading(:returned, :friendly, :friendly)
+    expect their_thoughts.reacting(:returned, :friendly, :friendly)
       .has(exchanges[shot - 1].theirs.last() else "")
   }
 
-  for line in their_thoughts.reading(:returned, :friendly, Feeling.all[each(0..3)]) {
+  for line in their_thoughts.reacting(:returned, :friendly, Feeling.all[each(0..3)]) {
     expect friendly_words.any(word => line.lower_ascii().contains(word))
   }
 }
@@ -178,7 +178,7 @@ test "someone who likes you is holding back while their guard is up, and only th
 test "a guarded friend has nothing to hold back" {
   var date = staged(:friendly, [:romance, :romance], manner: :guarded)
   play(edit date, [:lean, none])
-  expect their_thoughts.reading(:noticed, :friendly, :friendly).has(of(date)[0].theirs[0])
+  expect their_thoughts.reacting(:noticed, :friendly, :friendly).has(of(date)[0].theirs[0])
   expect their_thoughts.idling(:friendly, :friendly, :romance).has(of(date)[1].theirs[0])
 }
 

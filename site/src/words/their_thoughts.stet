@@ -166,7 +166,8 @@ pub fn by_reflex(scene: Scene) -> List<Text> {
   }
 }
 
-pub fn reading(reaction: Reaction, feeling: Feeling, arrived: Feeling) -> List<Text> {
+// What they make of your gesture.
+pub fn reacting(reaction: Reaction, feeling: Feeling, arrived: Feeling) -> List<Text> {
   came_hoping = arrived != :friendly
   match (reaction, feeling) {
     (:excused, :friendly) if came_hoping => [
