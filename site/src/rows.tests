@@ -1,7 +1,7 @@
 // Page tests of single rows of the walk home.
 import test_tabs { css }
 import ./visitor { answer, begin, in_row, play, say, shot, sureness_around, walk_home }
-import ./words/keywords { cooled_words, has_any, words_of_refusal }
+import ./words/keywords { has_any, words_of_a_squeeze, words_of_cooling, words_of_refusal }
 import ./words/their_thoughts
 
 with test_tabs
@@ -15,20 +15,20 @@ test "someone who came hoping, and is only a friend by now, thinks of having coo
 
   tab = walk_home(ticket, keys)
   expect tab.has_text(css(".feelings h3"), arrival)
-  expect has_any(in_row(tab, row, ".theirs p"), cooled_words)
+  expect has_any(in_row(tab, row, ".theirs p"), words_of_cooling)
 }
 
 test "someone who came as a friend says nothing of having cooled" {
   tab = walk_home(4, "...3")
   expect in_row(tab, 4, ".answer") == "Drew away"
-  expect not has_any(in_row(tab, 4, ".theirs p"), cooled_words)
+  expect not has_any(in_row(tab, 4, ".theirs p"), words_of_cooling)
 }
 
 test "their squeeze in a silence is named and thought of as one" {
   tab = walk_home(43608, "112.33432411353.341.")
   expect in_row(tab, 16, ":is(strong, .deed)") == "Silence | Squeezed your hand, and meant it"
   thought = in_row(tab, 16, ".theirs p")
-  expect has_any(thought, ["squeez"]) and has_any(thought, ["your hand"])
+  expect has_any(thought, words_of_a_squeeze) and has_any(thought, ["your hand"])
   expect not has_any(thought, ["waiting"])
 }
 
@@ -36,7 +36,7 @@ test "so is yours in a dull stretch, and it weighs what it did" {
   tab = walk_home(2, "1144.334.312343454")
   expect in_row(tab, 18, "strong") == "A dull stretch"
   expect in_row(tab, 18, ".yours .deed") == "Squeezed their hand · says a great deal"
-  expect has_any(in_row(tab, 18, ".yours p"), ["squeez"])
+  expect has_any(in_row(tab, 18, ".yours p"), words_of_a_squeeze)
   expect in_row(tab, 18, ".answer") == "Returned your gesture"
   expect sureness_around(tab, 18) == [80, 92]
 }

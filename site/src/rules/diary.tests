@@ -1,5 +1,7 @@
+import codec
+import sha256
 import ./companion
-import ./helpers { played_out }
+import ./helpers { after_keys, played_out, random_keys }
 
 // Does as the page does: it leaves out a gesture that's refused, and stops at the credits.
 test "a diary that was really played is possible at every step, and gives the same evening" (
@@ -70,4 +72,23 @@ test "once you've said your piece, nothing changes it or your answers" {
   diary.answer(Reading { ..all_habit, feeling: :curious })
   diary.part_with(:goodnight)
   expect diary.reading == all_habit and diary.parting == some(:ask)
+}
+
+// All that happened on a ticket's date, as one line.
+fn log_of(ticket: Int) -> Text {
+  date = after_keys(ticket, random_keys(ticket, 10))
+  shots = date.beats().map(beat => {
+    theirs = "{beat.their_gesture()?.name else ""} {beat.signal?.is_meant else false}"
+    "{theirs} {beat.move?.reaction.name else ""} {beat.event?.name else ""} {beat.sureness}"
+  })
+
+  endings = Parting.all.map(parting => Text(ending.of(date, parting).name))
+  "{date.companion.name} {date.nerve} {shots.join(",")} {endings.join(",")}"
+}
+
+// A kept evening is replayed by today's rules, so those have to give what they gave when it was
+// saved.
+test "five hundred ordinary dates match their recorded fingerprint" {
+  logs = List.filled_by(500, at => log_of(at + 1))
+  expect codec.hex(sha256.sha256(logs.join("\n")))[..16] == "fe2b3193605cd05a"
 }

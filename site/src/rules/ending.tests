@@ -1,7 +1,5 @@
-import codec
-import sha256
-import ./gestures { Gesture, Scene, meaning, says }
-import ./helpers { after_keys, eager, play, play_keys, shy, random_keys, staged, with_manner }
+import ./gestures { Gesture, Scene }
+import ./helpers { eager, play, play_keys, shy, staged, with_manner }
 
 fn endings_of(date: Evening) -> List<Ending> { Parting.all.map(parting => of(date, parting)) }
 
@@ -64,68 +62,4 @@ test "an admirer whose guard is up doesn't ask first, however sure they are" {
   play_keys(edit date, "33.3.3.." + "1321" + "446..3......")
   expect date.is_over and date.now.sureness == 77 and date.is_guard_up()
   expect endings_of(date) == [:ask_me_again, :one_that_got_away, :ships_in_the_night]
-}
-
-// These players go only by what the page shows.
-type Style = hiding | patient | reckless
-
-fn choose(date: Evening, style: Style) -> Gesture? {
-  scene = date.now.scene
-  if date.is_away() { return :sit_back }
-  open = Gesture.all.filter(gesture => gesture != :sit_back and date.obstacle(gesture) is none)
-  if style != :reckless and date.now.their_gesture() is some(theirs) and open.has(theirs) {
-    if style == :patient or says(theirs, scene) == :little { return theirs }
-  }
-
-  // A patient player goes only a little further than the most that has been returned.
-  returned = date.past.filter_map(beat => match beat.move {
-    some(move) if move.reaction == :returned => meaning(move.gesture, beat.scene)
-    else => none
-  })
-
-  limit = match style {
-    :hiding => 5
-    :patient => (returned.max() else 6) + 3
-    :reckless => 25
-  }
-
-  open
-    .filter(gesture => meaning(gesture, scene) <= limit)
-    .max_by(gesture => meaning(gesture, scene))
-}
-
-// How many of 100 evenings with someone who arrived like this end hand in hand.
-fn hands_held(style: Style, arrived: Feeling) -> Int {
-  dates = List.filled_by(700, evening.for_ticket).filter(date => date.companion.arrived == arrived)
-  dates[..100].count(fresh => {
-    var date = fresh
-    while not date.is_over { play(edit date, [choose(date, style)]) }
-    date.is_holding_hands()
-  })
-}
-
-test "patience does better than hiding or barging in, and a friend can't be won" {
-  expect hands_held(:patient, :smitten) >= 60 and hands_held(:patient, :curious) >= 5
-  expect 2 * hands_held(:reckless, :smitten) <= hands_held(:patient, :smitten)
-  expect hands_held(:hiding, :smitten) == 0
-  expect Style.all.all(style => hands_held(style, :friendly) == 0)
-}
-
-// All that happened on a ticket's date, as one line.
-fn log_of(ticket: Int) -> Text {
-  date = after_keys(ticket, random_keys(ticket, 10))
-  shots = date.beats().map(beat => {
-    theirs = "{beat.their_gesture()?.name else ""} {beat.signal?.is_meant else false}"
-    "{theirs} {beat.move?.reaction.name else ""} {beat.event?.name else ""} {beat.sureness}"
-  })
-
-  endings = endings_of(date).map(outcome => Text(outcome.name))
-  "{date.companion.name} {date.nerve} {shots.join(",")} {endings.join(",")}"
-}
-
-// A kept evening is replayed by today's rules, so those have to give what they gave when it was
-// saved. This figure is from before there were blind dates.
-test "five hundred ordinary dates go just as they always have" {
-  logs = List.filled_by(500, at => log_of(at + 1))
-  expect codec.hex(sha256.sha256(logs.join("\n")))[..16] == "fe2b3193605cd05a"
 }

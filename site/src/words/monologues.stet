@@ -1,12 +1,8 @@
 // Turns the record of an evening into two inner monologues, one pair of thoughts for each shot.
-import ../rules/beat { Beat, Move }
-import ../rules/companion { Habit, is_reflex }
+import ../rules/beat { Beat }
 import ../rules/evening { Evening }
 import ../rules/film { Shot }
-import ../rules/gestures { Gesture, says }
-import ../rules/mind { Feeling, Signal }
-import ./their_thoughts
-import ./your_thoughts
+import ./fitting_lines { Choices, their_lines, your_lines }
 
 // Each side's thought is one or more lines.
 pub data Exchange { shot: Shot, beat: Beat, yours: List<Text>, theirs: List<Text> }
@@ -41,215 +37,6 @@ spec fn tells_of(exchange: Exchange, date: Evening, at: Int) -> Bool {
 // Whether the thought has one line from each part, in order.
 spec fn is_drawn_from(thought: [Text], parts: Choices) -> Bool {
   thought.size == parts.size and every at, line in thought { parts[at].has(line) }
-}
-
-// A thought has one or more parts, and each part has several lines that would do.
-type Choices = List<List<Text>>
-
-// Whether these lines are written for someone who hides behind the film, or suspects that the other
-// is hiding.
-spec fn is_about_hiding(lines: List<Text>) -> Bool {
-  lines == your_thoughts.seeing(:excused)
-    or any feeling: Feeling {
-      any arrived: Feeling { lines == their_thoughts.reacting(:excused, feeling, arrived) }
-    }
-    or any gesture: Gesture {
-      (gesture is not :offer | :sit_back and lines == their_thoughts.meaning_it(gesture, :little))
-        or (gesture != :sit_back and lines == your_thoughts.doing(gesture, :little))
-    }
-}
-
-// Your own thoughts go only by what you could see.
-fn your_lines(beat: Beat) -> Choices {
-  claim if beat.presence == :hand_in_hand and beat.move?.reaction == some(:excused) {
-    not result.any(is_about_hiding)
-  }
-
-  claim if beat.move is some(move) and beat.is_shared() {
-    result == [your_thoughts.doing_together(move.gesture), your_thoughts.sharing]
-  }
-
-  claim if beat.move is some(move) and not beat.is_shared() {
-    result.last() == some(
-      if beat.you_sat_back_perfectly_excused() {
-        your_thoughts.making_little_of_it
-      } else {
-        your_thoughts.seeing(move.reaction)
-      }
-    ) and (move.reaction == :relieved or result[0] == what_you_meant(move.gesture, beat))
-  }
-
-  if beat.move is some(move) {
-    if beat.is_shared() {
-      return [your_thoughts.doing_together(move.gesture), your_thoughts.sharing]
-    }
-
-    result = your_thoughts.seeing(move.reaction)
-    if move.reaction == :relieved { return [result] }
-    if beat.is_squeeze(move.gesture) { return [your_thoughts.doing_together(move.gesture), result] }
-    deed = your_thoughts.doing(move.gesture, says(move.gesture, beat.scene))
-    if not beat.you_sat_back_perfectly_excused() { return [deed, result] }
-    is_letting_go = beat.presence == :hand_in_hand
-    return [
-      if is_letting_go { your_thoughts.letting_go } else { deed },
-      your_thoughts.making_little_of_it,
-    ]
-  }
-
-  if beat.presence == :away { return [your_thoughts.waiting] }
-  if beat.presence == :hand_in_hand { return [your_thoughts.holding_hands] }
-  match beat.their_gesture() {
-    some(gesture) => [your_thoughts.wondering(says(gesture, beat.scene), beat.scene)]
-    none => [your_thoughts.idling(beat.scene)]
-  }
-}
-
-spec fn what_you_meant(gesture: Gesture, beat: Beat) -> List<Text> {
-  if gesture == :linger and beat.presence == :hand_in_hand {
-    your_thoughts.doing_together(:linger)
-  } else if beat.you_sat_back_perfectly_excused() and beat.presence == :hand_in_hand {
-    your_thoughts.letting_go
-  } else {
-    your_thoughts.doing(gesture, says(gesture, beat.scene))
-  }
-}
-
-// Whatever they felt or meant, you'd have thought the same.
-pub proof fn you_cant_read_their_mind(seen: Beat, other: Beat) {
-  require other.scene == seen.scene and other.presence == seen.presence
-  require other.move == seen.move and other.their_gesture() == seen.their_gesture()
-  claim your_lines(other) == your_lines(seen)
-}
-
-fn their_lines(beat: Beat, habit: Habit, arrived: Feeling) -> Choices {
-  proved require if beat.signal is some(signal) and not signal.is_meant {
-    signal.gesture == habit.gesture or is_reflex(signal.gesture, beat.scene)
-  }
-
-  claim result.size > 0 and result.all(lines => could_think(lines, beat, habit, arrived))
-
-  // Hand in hand, they have nothing left to hide or to doubt.
-  claim if beat.presence == :hand_in_hand { not result.any(is_about_hiding) }
-
-  // They never keep back why they made a gesture, or what they made of yours.
-  claim if beat.signal is some(signal) {
-    result.any(lines => gives_the_reason(lines, signal, beat, habit))
-  }
-
-  claim if beat.move is some(move) {
-    result.last() == some(what_they_made_of(move, beat, arrived))
-  }
-
-  // Someone who likes you with their guard up thinks of holding back, whenever they have a quiet
-  // moment, a signal that went unanswered or a gesture of yours that they noticed.
-  claim if beat.is_guard_up and beat.feeling != :friendly and beat.presence == :near {
-    if beat.move?.reaction == some(:noticed) {
-      result.last() == some(their_thoughts.not_answering(beat.feeling))
-    } else if beat.move is none and beat.signal?.is_meant != some(false) {
-      result.last() == some(their_thoughts.holding_back(beat.feeling))
-    } else {
-      true
-    }
-  }
-
-  var parts = Choices()
-  if beat.presence == :just_back { parts.push(their_thoughts.coming_back) }
-  if beat.signal is some(signal) { parts.push(motive(signal, beat, habit)) }
-  if beat.you_dodged_a_risk()
-      or (beat.you_sat_back_perfectly_excused() and beat.they_took_a_big_risk()) {
-    parts.push(their_thoughts.unanswered(:great_deal))
-  } else if beat.you_sat_back_perfectly_excused() and beat.presence == :hand_in_hand {
-    parts.push(their_thoughts.missing_your_hand)
-  } else if beat.you_sat_back_perfectly_excused() {
-    parts.push(their_thoughts.shrugging_it_off(beat.scene))
-  } else if beat.is_shared() {
-    parts.push(their_thoughts.sharing)
-  } else if beat.is_holding_back() and beat.move?.reaction == some(:noticed) {
-    parts.push(their_thoughts.not_answering(beat.feeling))
-  } else if beat.move is some(move) {
-    parts.push(their_thoughts.reacting(move.reaction, beat.feeling, arrived))
-  } else if beat.presence == :hand_in_hand {
-    parts.push(their_thoughts.holding_hands)
-  } else if beat.signal is some(signal) and signal.is_meant {
-    parts.push(
-      if beat.is_holding_back() {
-        their_thoughts.holding_back(beat.feeling)
-      } else {
-        their_thoughts.unanswered(says(signal.gesture, beat.scene))
-      }
-    )
-  } else if beat.presence == :away {
-    parts.push(their_thoughts.keeping_away(beat.feeling, arrived))
-  }
-
-  if not parts.is_empty() { return parts }
-  if beat.is_holding_back() { return [their_thoughts.holding_back(beat.feeling)] }
-  [their_thoughts.idling(beat.feeling, arrived, beat.scene)]
-}
-
-// Whether these lines are written for how they arrived, and what they really felt, meant and did in
-// this beat.
-spec fn could_think(lines: List<Text>, beat: Beat, habit: Habit, arrived: Feeling) -> Bool {
-  is_quiet = beat.presence == :near and beat.signal is none and beat.move is none
-  (is_quiet and lines == their_thoughts.idling(beat.feeling, arrived, beat.scene))
-    or (beat.is_guard_up
-      and beat.feeling != :friendly
-      and lines == their_thoughts.holding_back(beat.feeling))
-    or (beat.presence == :away and lines == their_thoughts.keeping_away(beat.feeling, arrived))
-    or (beat.presence == :just_back and lines == their_thoughts.coming_back)
-    or (beat.presence == :hand_in_hand and lines == their_thoughts.holding_hands)
-    or (beat.move is some(move) and lines == what_they_made_of(move, beat, arrived))
-    or (beat.signal is some(signal) and gives_the_reason(lines, signal, beat, habit))
-    or (beat.signal is some(risked)
-      and risked.is_meant
-      and beat.move is none
-      and lines == their_thoughts.unanswered(says(risked.gesture, beat.scene)))
-}
-
-spec fn what_they_made_of(move: Move, beat: Beat, arrived: Feeling) -> List<Text> {
-  if (move.reaction == :excused or beat.you_sat_back_perfectly_excused())
-      and beat.bears_out(:left_hanging) {
-    their_thoughts.unanswered(:great_deal)
-  } else if beat.you_sat_back_perfectly_excused() and beat.presence == :hand_in_hand {
-    their_thoughts.missing_your_hand
-  } else if beat.you_sat_back_perfectly_excused() {
-    their_thoughts.shrugging_it_off(beat.scene)
-  } else if move.reaction == :excused and beat.presence == :hand_in_hand {
-    their_thoughts.sharing
-  } else if move.reaction == :noticed and beat.is_guard_up and beat.feeling != :friendly {
-    their_thoughts.not_answering(beat.feeling)
-  } else {
-    their_thoughts.reacting(move.reaction, beat.feeling, arrived)
-  }
-}
-
-spec fn gives_the_reason(lines: List<Text>, signal: Signal, beat: Beat, habit: Habit) -> Bool {
-  if signal.is_meant
-      and beat.presence == :hand_in_hand
-      and (signal.gesture == :linger or gestures.excuse(signal.gesture, beat.scene) == :perfect) {
-    lines == their_thoughts.meaning_it_together(signal.gesture)
-  } else if signal.is_meant {
-    lines == their_thoughts.meaning_it(signal.gesture, says(signal.gesture, beat.scene))
-  } else {
-    (is_reflex(signal.gesture, beat.scene) and lines == their_thoughts.by_reflex(beat.scene))
-      or (signal.gesture == habit.gesture and lines == their_thoughts.by_habit(habit))
-  }
-}
-
-fn motive(signal: Signal, beat: Beat, habit: Habit) -> List<Text> {
-  if signal.is_meant {
-    how_much = says(signal.gesture, beat.scene)
-    if beat.is_squeeze(signal.gesture) or (beat.presence == :hand_in_hand and how_much == :little) {
-      return their_thoughts.meaning_it_together(signal.gesture)
-    }
-
-    return their_thoughts.meaning_it(signal.gesture, how_much)
-  }
-
-  // Where both would explain it, their habit comes first, unless they've just jumped.
-  has_jumped = beat.scene == :fright and is_reflex(signal.gesture, beat.scene)
-  if signal.gesture == habit.gesture and not has_jumped { return their_thoughts.by_habit(habit) }
-  their_thoughts.by_reflex(beat.scene)
 }
 
 // Chooses among lines, and repeats one only when the rest are used up. `accent` decides where it
