@@ -29,6 +29,11 @@ test "a number that's out of range gets some ticket, which is named once the lig
   expect 1 <= ticket <= 99_999 and title == [evening.for_ticket(ticket).film.title]
 }
 
+test "a ticket that makes no sense gets some other evening" {
+  tab = open_tab("/?ticket={each("", "-3", "soon", "99999999999999999999")}")
+  expect tab.is_visible("Dim the lights")
+}
+
 test "blind=0 is the ordinary date" {
   tab = open_tab("/?ticket=2&blind=0")
   expect companion_shown(tab) == "Indy" and not tab.is_checked("Make it a blind date")

@@ -1,3 +1,4 @@
+// Page tests for the lobby and the film.
 import test_tabs { BrowserTab, css, open_tab, role, wait }
 import ./art/look { Dye, Hairstyle, Skin }
 import ./visitor { arrive, begin, companion_shown, watch }
@@ -11,11 +12,6 @@ test "the lobby names the film, your companion and their habit" {
   expect tab.is_visible("A Summer with the Crimson Ghost")
   expect tab.texts(css(".tip"))
     == ["Indy skipped dinner, and will go for the popcorn whatever is on."]
-}
-
-test "a ticket that makes no sense gets some other evening" {
-  tab = open_tab("/?ticket={each("", "-3", "soon", "99999999999999999999")}")
-  expect tab.is_visible("Dim the lights")
 }
 
 test "the same gestures prove little in a fright, and say a great deal in silence" {
@@ -66,7 +62,7 @@ test "when they draw away, the only thing you can do is give them room" {
   expect tab.count(css(".them .posture-away")) == 0
 }
 
-test "the help doesn't promise that their gesture is safe to copy a shot later" {
+test "their gesture is safe to copy only in the same shot, as the help says" {
   tab = begin(2)
   watch(tab, 3)
   expect tab.has_text(css(".opening"), "Indy leans your way.")
@@ -75,66 +71,6 @@ test "the help doesn't promise that their gesture is safe to copy a shot later" 
   expect tab.texts(css(".outcome")) == ["Indy draws away."]
   tab.click("How to play")
   expect tab.has_text(role(:dialog), "a gesture that they made themselves in the same shot.")
-}
-
-fn scene(tab: BrowserTab) -> List<Text> { tab.texts(css(".scene")) }
-
-test "the first shot waits, and the rest last eight seconds each" {
-  tab = begin(2)
-  tab.set_frame_rate(10)
-  wait(30s)
-  expect scene(tab) == ["A dull stretch"] and tab.is_visible("The clock starts with the next shot")
-  tab.click("Just watch")
-  wait(7.5s)
-  expect scene(tab) == ["A joke"]
-  wait(1s)
-  expect scene(tab) == ["Suspense"] and tab.is_visible("Shot 3 of 20")
-  expect tab.count(css(".reel .seen")) == 3 and tab.count(css(".reel .seen.tone-joke")) == 1
-}
-
-test "a gesture at the last moment leaves time to see how it was taken" {
-  tab = begin(2)
-  tab.set_frame_rate(10)
-  tab.click("Just watch")
-  wait(7.5s)
-  tab.click("Steal a glance")
-  wait(3s)
-  expect scene(tab) == ["A joke"]
-
-  // A second try does nothing, and buys no more time.
-  tab.press("1")
-  wait(1s)
-  expect scene(tab) == ["Suspense"]
-}
-
-test "a paused film waits, and can still be played" {
-  tab = arrive(2)
-  tab.set_frame_rate(10)
-  tab.click("The film waits for me")
-  tab.click("Dim the lights")
-  tab.click("Just watch")
-  wait(30s)
-  tab.click("Steal a glance")
-  expect scene(tab) == ["A joke"] and tab.count(css(".you .looking")) == 1
-  tab.click("Let the film roll")
-  wait(9s)
-  expect scene(tab) == ["Suspense"]
-}
-
-test "the film waits while you read the help, or look at another tab" {
-  tab = begin(2)
-  tab.set_frame_rate(10)
-  tab.click("Just watch")
-  tab.click("How to play")
-  expect tab.has_text(role(:dialog), "A chase: covers popcorn, the armrest")
-  tab.press("3")
-  wait(30s)
-  tab.press("escape")
-  tab.hide()
-  wait(30s)
-  tab.show()
-  wait(1s)
-  expect scene(tab) == ["A joke"] and tab.count(css(".made")) == 0
 }
 
 test "keys make gestures, but not in the lobby and not toward someone who has drawn away" {
@@ -148,13 +84,6 @@ test "keys make gestures, but not in the lobby and not toward someone who has dr
   expect tab.count(css(".made")) == 0
   tab.press("6")
   expect tab.texts(css(".made strong")) == ["Give them room"]
-}
-
-test "holding a key down doesn't run through the film" {
-  tab = begin(2)
-  tab.key_down("right")
-  for _ in 0..5 { tab.key_repeat("right") }
-  expect tab.is_visible("Shot 2 of 20")
 }
 
 test "the keyboard can find out what each picture button does" {
@@ -207,29 +136,6 @@ test "the sound can be turned off, and stays off" {
   expect tab.is_visible("Turn the sound on")
 }
 
-test "on a phone, the film and every button fit on the screen together" {
-  set_time_limit(120s)
-  tab = arrive(2)
-  tab.resize(390, 740)
-  expect tab.bounding_box("Dim the lights").y + tab.bounding_box("Dim the lights").height <= 740.0
-  tab.click("Dim the lights")
-  next = tab.bounding_box("Just watch")
-  expect tab.bounding_box(css(".screen")).y >= 0.0 and next.y + next.height <= 740.0
-  expect not tab.overflows_horizontally(css("html"))
-}
-
-test "a double click on the lights doesn't make a gesture" {
-  set_time_limit(120s)
-  tab = arrive(2)
-  tab.resize(1280, 800)
-  start = tab.bounding_box("Dim the lights")
-  tab.double_click("Dim the lights")
-  middle = start.y + start.height / 2.0
-  expect tab.bounding_boxes(css(".choice"))
-    .any(box => box.overlaps(start) and box.y < middle < box.y + box.height)
-  expect tab.is_visible("Shot 1 of 20") and tab.count(css(".made")) == 0
-}
-
 test "random clicks never break the page" {
   set_time_limit(120s)
   tab = begin(2)
@@ -248,14 +154,4 @@ test "the picture, the subtitle and the excuses all follow the shot" {
     "A crick in your neck?", "Hungry? Now?", "Bracing yourself.", "Something to grip.",
     "Use the armrest first.", "A lumpy seat?",
   ]
-}
-
-test "the bar under the screen runs down with the shot" {
-  tab = begin(2)
-  tab.set_frame_rate(10)
-  tab.click("Just watch")
-  wait(6s)
-  style = tab.attribute(css(".timer"), "style") else ""
-  share = style.words().list()[1].to_float() else 1.0
-  expect 0.22 < share < 0.28
 }

@@ -105,7 +105,7 @@ test "a copied link, another evening and reliving this one all stay blind" {
 // This is ticket 2 after the keys 1144.334.3123434, as the page saved it before blind dates.
 const old_evening = `{"ticket":2,"diary":{"shots":["glance","glance","rest","linger",null,"lean","lean","rest",null,"lean","glance","popcorn","lean","rest","lean","linger"]}}`
 
-test "an evening that was saved before blind dates reopens as an ordinary one" {
+test "a save that doesn't say whether it's blind opens as an ordinary date" {
   tab = open_blank_tab()
   tab.store(:local, "keepsakes", `{"endings":["kind_no"],"look":-7,"is_muted":true}`)
   tab.store(:local, "evening", old_evening)

@@ -114,7 +114,7 @@ test "on a small phone, every shot fits in an evening where they draw away and c
 }
 
 // These are the shots where they're drawn farthest out, and where the caption is longest.
-test "it fits on the sizes around those too" {
+test "the film fits on other phones, tablets and small windows" {
   set_time_limit(120s)
   (keys, has_touch) = each((".66.233..14146", false), (".66.233..14146..", true))
   tab = begin(80, device: phone((320, 568), has_touch: has_touch))
@@ -125,6 +125,17 @@ test "it fits on the sizes around those too" {
     tab.resize(width, height)
     expect_it_fits(tab, (width, height))
   }
+}
+
+test "on a larger phone, the film and every button fit on the screen together" {
+  set_time_limit(120s)
+  tab = arrive(2)
+  tab.resize(390, 740)
+  expect tab.bounding_box("Dim the lights").y + tab.bounding_box("Dim the lights").height <= 740.0
+  tab.click("Dim the lights")
+  next = tab.bounding_box("Just watch")
+  expect tab.bounding_box(css(".screen")).y >= 0.0 and next.y + next.height <= 740.0
+  expect not tab.overflows_horizontally(css("html"))
 }
 
 // The page may scroll down, but these parts keep within their frames and off each other.

@@ -5,7 +5,7 @@ import test_tabs { BrowserTab, css, open_tab, wait }
 import ./rules/diary { Diary }
 import ./rules/evening { Evening }
 import ./rules/helpers { gestures_by_key }
-import ./visitor { Device, begin, play, shot }
+import ./visitor { Device, arrive, begin, play, shot }
 
 with test_tabs
 
@@ -229,4 +229,23 @@ test "on any button of the film, a double click does to the evening just what on
     twice.double_click(button)
     expect twice.stored(:local, "evening") == once.stored(:local, "evening")
   }
+}
+
+test "holding a key down doesn't run through the film" {
+  tab = begin(2)
+  tab.key_down("right")
+  for _ in 0..5 { tab.key_repeat("right") }
+  expect tab.is_visible("Shot 2 of 20")
+}
+
+test "a double click on the lights doesn't make a gesture" {
+  set_time_limit(120s)
+  tab = arrive(2)
+  tab.resize(1280, 800)
+  start = tab.bounding_box("Dim the lights")
+  tab.double_click("Dim the lights")
+  middle = start.y + start.height / 2.0
+  expect tab.bounding_boxes(css(".choice"))
+    .any(box => box.overlaps(start) and box.y < middle < box.y + box.height)
+  expect tab.is_visible("Shot 1 of 20") and tab.count(css(".made")) == 0
 }

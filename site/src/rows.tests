@@ -32,7 +32,7 @@ test "their squeeze in a silence is named and thought of as one" {
   expect not has_any(thought, ["waiting"])
 }
 
-test "so is yours in a dull stretch, and it weighs what it did" {
+test "your squeeze in a dull stretch is told as one, and weighs what staying put does" {
   tab = walk_home(2, "1144.334.312343454")
   expect in_row(tab, 18, "strong") == "A dull stretch"
   expect in_row(tab, 18, ".yours .deed") == "Squeezed their hand · says a great deal"

@@ -82,7 +82,7 @@ test "the warnings are off in a new browser" {
   expect tab.is_visible("Shot 5 of 20") and tab.count(css(".caution, .warned")) == 0
 }
 
-test "what was saved before there were warnings still opens, with them off" {
+test "keepsakes that don't mention the warnings open with them off" {
   tab = open_blank_tab()
   tab.store(
     :local,

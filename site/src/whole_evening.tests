@@ -222,20 +222,20 @@ test "the page shows what the rules say, and names no feeling until the walk hom
 }
 
 // Random keys are too clumsy to get this far.
-test "it does so when you end up hand in hand" {
+test "the page follows the rules when you end up hand in hand" {
   (ticket, keys) =
     each((2, hand_taken), (12, "322.4444354.4.41.4.6"), (43608, "112.33432411353.341."))
   play_both(ticket, keys, :goodnight)
 }
 
-test "it does so when the page is reloaded after every step" {
+test "the page follows the rules when the page is reloaded after every step" {
   set_time_limit(120s)
   ticket = each(1..=3)
   play_both(ticket, random_keys(ticket, 3), Parting.all[ticket % 3], reloads: true)
 }
 
 // These tickets have every feeling, habit and manner between them.
-test "it does so on a blind date, and names no habit or manner either" {
+test "the page follows the rules on a blind date, and names no habit or manner either" {
   set_time_limit(120s)
   ticket = each(1..=14)
   keys = random_keys(ticket, 4, among: ".1234")
@@ -244,7 +244,7 @@ test "it does so on a blind date, and names no habit or manner either" {
 
 // The rules' side of this knows nothing of the checkbox, so it also shows that nothing else
 // changes.
-test "it does so with the warnings on, and warns of what the rules do" {
+test "the page follows the rules with the warnings on, and warns of what the rules do" {
   set_time_limit(120s)
   ticket = each(1..=8)
   keys = random_keys(ticket, 5)

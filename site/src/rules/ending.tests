@@ -24,14 +24,14 @@ test "if they're away when the lights come up, no words change that" {
   expect endings_of(date) == List.filled(3, Ending.room_to_breathe)
 }
 
-test "someone who was won in the last shot isn't said to have been won long before" {
+test "an ending's story is true of someone who was won only in the last shot" {
   var late = staged(:curious, List.filled(12, Scene.romance) + [:joke, :fright, :dull])
   play(edit late, List.filled(12, some(Gesture.glance)) + [:glance, :lean, :popcorn])
   expect late.beats().all(beat => beat.feeling == :curious) and of(late, :ask) == :second_date
   expect not story(:second_date).contains("middle of the film")
 }
 
-test "an admirer who has cooled isn't said to have seen only a friend in you" {
+test "an ending's story is true of an admirer who has cooled to a friend" {
   var cooled = staged(:smitten, List.filled(20, Scene.silence))
   play(edit cooled, [:lean, none, none, :rest, none, none, none, none, :lean])
   play(edit cooled, List<Gesture?>.filled(11, none))
