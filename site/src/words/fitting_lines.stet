@@ -1,4 +1,5 @@
-// Which lists of lines fit a shot, for each of the two monologues.
+// Which lists of lines fit a shot, for each of the two monologues. The spec functions say the same
+// in their own way, and mustn't share code with what they check.
 import ../rules/beat { Beat, Move }
 import ../rules/companion { Habit, is_reflex }
 import ../rules/gestures { Gesture, says }
@@ -7,7 +8,7 @@ import ./their_thoughts
 import ./your_thoughts
 
 // A thought has one or more parts, and each part has several lines that would do.
-pub type Choices = List<List<Text>>
+internal type Choices = List<List<Text>>
 
 // Whether these lines are written for someone who hides behind the film, or suspects that the other
 // is hiding.
@@ -22,8 +23,8 @@ spec fn is_about_hiding(lines: List<Text>) -> Bool {
     }
 }
 
-// Your own thoughts go only by what you could see.
-pub fn your_lines(beat: Beat) -> Choices {
+// You think of your move, and then of how it went. That goes only by what you could see.
+internal fn your_lines(beat: Beat) -> Choices {
   claim if beat.presence == :hand_in_hand and beat.move?.reaction == some(:excused) {
     not result.any(is_about_hiding)
   }
@@ -42,28 +43,46 @@ pub fn your_lines(beat: Beat) -> Choices {
     ) and (move.reaction == :relieved or result[0] == what_you_meant(move.gesture, beat))
   }
 
-  if beat.move is some(move) {
-    if beat.is_shared() {
-      return [your_thoughts.doing_together(move.gesture), your_thoughts.sharing]
-    }
+  move = beat.move else return [while_you_sit_still(beat)]
+  outcome = how_it_went(move, beat)
 
-    result = your_thoughts.seeing(move.reaction)
-    if move.reaction == :relieved { return [result] }
-    if beat.is_squeeze(move.gesture) { return [your_thoughts.doing_together(move.gesture), result] }
-    deed = your_thoughts.doing(move.gesture, says(move.gesture, beat.scene))
-    if not beat.you_sat_back_perfectly_excused() { return [deed, result] }
-    is_letting_go = beat.presence == :hand_in_hand
-    return [
-      if is_letting_go { your_thoughts.letting_go } else { deed },
-      your_thoughts.making_little_of_it,
-    ]
+  // Giving them room is the one move whose outcome says it all.
+  if move.reaction == :relieved { [outcome] } else { [your_motive(move.gesture, beat), outcome] }
+}
+
+// The usual lines for a gesture take it that you aren't holding hands, so those for when you are
+// come first.
+fn your_motive(gesture: Gesture, beat: Beat) -> List<Text> {
+  if beat.is_shared() or beat.is_squeeze(gesture) {
+    your_thoughts.doing_together(gesture)
+  } else if beat.presence == :hand_in_hand and beat.you_sat_back_perfectly_excused() {
+    your_thoughts.letting_go
+  } else {
+    your_thoughts.doing(gesture, says(gesture, beat.scene))
   }
+}
 
-  if beat.presence == :away { return [your_thoughts.waiting] }
-  if beat.presence == :hand_in_hand { return [your_thoughts.holding_hands] }
-  match beat.their_gesture() {
-    some(gesture) => [your_thoughts.wondering(says(gesture, beat.scene), beat.scene)]
-    none => [your_thoughts.idling(beat.scene)]
+// The usual lines would have you hiding a gesture that's shared, or taking an excused retreat for a
+// refusal.
+fn how_it_went(move: Move, beat: Beat) -> List<Text> {
+  if beat.is_shared() {
+    your_thoughts.sharing
+  } else if beat.you_sat_back_perfectly_excused() {
+    your_thoughts.making_little_of_it
+  } else {
+    your_thoughts.seeing(move.reaction)
+  }
+}
+
+// Where they are matters more than what they do, since a hand that's held leaves nothing to wonder
+// about.
+fn while_you_sit_still(beat: Beat) -> List<Text> {
+  match (beat.presence, beat.their_gesture()) {
+    (:away, _) => your_thoughts.waiting
+    (:hand_in_hand, _) => your_thoughts.holding_hands
+    (:near | :just_back, some(gesture)) =>
+      your_thoughts.wondering(says(gesture, beat.scene), beat.scene)
+    (:near | :just_back, none) => your_thoughts.idling(beat.scene)
   }
 }
 
@@ -84,7 +103,9 @@ pub proof fn you_cant_read_their_mind(seen: Beat, other: Beat) {
   claim your_lines(other) == your_lines(seen)
 }
 
-pub fn their_lines(beat: Beat, habit: Habit, arrived: Feeling) -> Choices {
+// Their thoughts follow the shot: coming back, then their own gesture, then yours or the lack of
+// one.
+internal fn their_lines(beat: Beat, habit: Habit, arrived: Feeling) -> Choices {
   proved require if beat.signal is some(signal) and not signal.is_meant {
     signal.gesture == habit.gesture or is_reflex(signal.gesture, beat.scene)
   }
@@ -117,37 +138,70 @@ pub fn their_lines(beat: Beat, habit: Habit, arrived: Feeling) -> Choices {
 
   var parts = Choices()
   if beat.presence == :just_back { parts.push(their_thoughts.coming_back) }
-  if beat.signal is some(signal) { parts.push(motive(signal, beat, habit)) }
-  if beat.you_dodged_a_risk()
-      or (beat.you_sat_back_perfectly_excused() and beat.they_took_a_big_risk()) {
-    parts.push(their_thoughts.unanswered(:great_deal))
-  } else if beat.you_sat_back_perfectly_excused() and beat.presence == :hand_in_hand {
-    parts.push(their_thoughts.missing_your_hand)
-  } else if beat.you_sat_back_perfectly_excused() {
-    parts.push(their_thoughts.shrugging_it_off(beat.scene))
-  } else if beat.is_shared() {
-    parts.push(their_thoughts.sharing)
-  } else if beat.is_holding_back() and beat.move?.reaction == some(:noticed) {
-    parts.push(their_thoughts.not_answering(beat.feeling))
-  } else if beat.move is some(move) {
-    parts.push(their_thoughts.reacting(move.reaction, beat.feeling, arrived))
-  } else if beat.presence == :hand_in_hand {
-    parts.push(their_thoughts.holding_hands)
-  } else if beat.signal is some(signal) and signal.is_meant {
-    parts.push(
-      if beat.is_holding_back() {
-        their_thoughts.holding_back(beat.feeling)
-      } else {
-        their_thoughts.unanswered(says(signal.gesture, beat.scene))
-      }
-    )
-  } else if beat.presence == :away {
-    parts.push(their_thoughts.keeping_away(beat.feeling, arrived))
+  if beat.signal is some(signal) { parts.push(their_motive(signal, beat, habit)) }
+  if beat.move is some(move) {
+    parts.push(how_they_take(move, beat, arrived))
+  } else if while_they_wait(beat, arrived) is some(lines) {
+    parts.push(lines)
   }
 
-  if not parts.is_empty() { return parts }
-  if beat.is_holding_back() { return [their_thoughts.holding_back(beat.feeling)] }
-  [their_thoughts.idling(beat.feeling, arrived, beat.scene)]
+  parts
+}
+
+fn their_motive(signal: Signal, beat: Beat, habit: Habit) -> List<Text> {
+  gesture = signal.gesture
+  if not signal.is_meant {
+    // Where both would explain it, their habit comes first, unless they've just jumped.
+    has_jumped = beat.scene == :fright and is_reflex(gesture, beat.scene)
+    is_habit = gesture == habit.gesture and not has_jumped
+    return if is_habit {
+      their_thoughts.by_habit(habit)
+    } else {
+      their_thoughts.by_reflex(beat.scene)
+    }
+  }
+
+  // Hand in hand, the usual lines would have a hand lying alone, or an excuse to hide behind.
+  how_much = says(gesture, beat.scene)
+  if beat.is_squeeze(gesture) or (beat.presence == :hand_in_hand and how_much == :little) {
+    their_thoughts.meaning_it_together(gesture)
+  } else {
+    their_thoughts.meaning_it(gesture, how_much)
+  }
+}
+
+fn how_they_take(move: Move, beat: Beat, arrived: Feeling) -> List<Text> {
+  // A big risk that's dropped outranks the rest, since no excuse makes that hurt less.
+  is_excused = move.reaction == :excused or beat.you_sat_back_perfectly_excused()
+  if is_excused and beat.they_took_a_big_risk() { return their_thoughts.unanswered(:great_deal) }
+
+  // The usual lines for these reactions would tell of a refusal, a doubt or an open heart that
+  // isn't there.
+  match move.reaction {
+    :let_go if is_excused and beat.presence == :hand_in_hand => their_thoughts.missing_your_hand
+    :let_go if is_excused => their_thoughts.shrugging_it_off(beat.scene)
+    :excused if beat.is_shared() => their_thoughts.sharing
+    :noticed if beat.is_holding_back() => their_thoughts.not_answering(beat.feeling)
+    else => their_thoughts.reacting(move.reaction, beat.feeling, arrived)
+  }
+}
+
+// What they think in a shot that you sit out, if there's anything to add.
+fn while_they_wait(beat: Beat, arrived: Feeling) -> List<Text>? {
+  // Being apart or hand in hand matters more than anything else in the shot.
+  if beat.presence == :away { return their_thoughts.keeping_away(beat.feeling, arrived) }
+  if beat.presence == :hand_in_hand { return their_thoughts.holding_hands }
+
+  // Coming back is thought enough, and so is a gesture that asks for no answer.
+  has_a_thought = beat.presence == :just_back or beat.signal is not none
+  if has_a_thought and beat.signal?.is_meant != some(true) { return none }
+
+  // With their guard up they hide what they mean, so they aren't waiting for an answer.
+  if beat.is_holding_back() { return their_thoughts.holding_back(beat.feeling) }
+  match beat.their_gesture() {
+    some(gesture) => their_thoughts.unanswered(says(gesture, beat.scene))
+    none => their_thoughts.idling(beat.feeling, arrived, beat.scene)
+  }
 }
 
 // Whether these lines are written for how they arrived, and what they really felt, meant and did in
@@ -197,20 +251,4 @@ spec fn gives_the_reason(lines: List<Text>, signal: Signal, beat: Beat, habit: H
     (is_reflex(signal.gesture, beat.scene) and lines == their_thoughts.by_reflex(beat.scene))
       or (signal.gesture == habit.gesture and lines == their_thoughts.by_habit(habit))
   }
-}
-
-fn motive(signal: Signal, beat: Beat, habit: Habit) -> List<Text> {
-  if signal.is_meant {
-    how_much = says(signal.gesture, beat.scene)
-    if beat.is_squeeze(signal.gesture) or (beat.presence == :hand_in_hand and how_much == :little) {
-      return their_thoughts.meaning_it_together(signal.gesture)
-    }
-
-    return their_thoughts.meaning_it(signal.gesture, how_much)
-  }
-
-  // Where both would explain it, their habit comes first, unless they've just jumped.
-  has_jumped = beat.scene == :fright and is_reflex(signal.gesture, beat.scene)
-  if signal.gesture == habit.gesture and not has_jumped { return their_thoughts.by_habit(habit) }
-  their_thoughts.by_reflex(beat.scene)
 }

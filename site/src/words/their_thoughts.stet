@@ -69,7 +69,11 @@ pub fn meaning_it(gesture: Gesture, says: Says) -> List<Text> {
       "It's stopped being an accident by now.",
       "My hand is waiting for someone. It's you.",
     ]
-    else => ["Palm up. Oh help. Palm up.", "Here's my hand. I can't be any clearer without a sign."]
+    // An open hand. They never begin a shot by sitting back.
+    (:offer | :sit_back, _) => [
+      "Palm up. Oh help. Palm up.",
+      "Here's my hand. I can't be any clearer without a sign.",
+    ]
   }
 }
 
@@ -86,7 +90,8 @@ pub fn meaning_it_together(gesture: Gesture) -> List<Text> {
       "Coming over. Make room.",
       "This is my spot now.",
     ]
-    else => [
+    // A squeeze, which is `:linger`. A hand that's held can't make the others, short of letting go.
+    :linger | :popcorn | :rest | :offer | :sit_back => [
       "I've got your hand, and I'm squeezing it. I'm right here.",
       "I'm squeezing your hand, and I hope you can tell why.",
       "That squeeze was for you. Your hand can pass it on.",
@@ -157,7 +162,8 @@ pub fn by_reflex(scene: Scene) -> List<Text> {
       "I just snorted. Did you hear me snort?",
     ]
     :chase => ["Go, go, GO!", "Faster, you fools!", "Left! Go left! Hold on!"]
-    else => [
+    // A dull stretch. The other three cause no reflex.
+    :dull | :suspense | :romance | :silence => [
       "Bored. Popcorn.",
       "I'll eat until something happens.",
       "Chewing is at least an event.",
@@ -399,7 +405,8 @@ pub fn not_answering(feeling: Feeling) -> List<Text> {
       "My face is doing nothing. It's taking all my strength.",
       "I adore you, and you're getting a statue. Sorry.",
     ]
-    else => [
+    // Someone curious. A friend has nothing to hold back.
+    :curious | :friendly => [
       "I liked that. I'm holding back all the same.",
       "I could answer. I'd rather be surer first.",
       "Noted, and rather welcome. You won't see that yet.",
@@ -437,7 +444,8 @@ pub fn holding_back(feeling: Feeling) -> List<Text> {
       "Keep it in. Keep all of it in.",
       "I'm mad about you, under strict conditions of secrecy.",
     ]
-    else => [
+    // Someone curious. A friend has nothing to hold back.
+    :curious | :friendly => [
       "I might like you. I'm holding that back for now.",
       "I'm keeping my cards close. They're not bad cards.",
       "There's something here. I won't be the one to point at it.",
@@ -478,7 +486,8 @@ pub fn shrugging_it_off(scene: Scene) -> List<Text> {
       "Some people jump forward. You jump back.",
       "Flattened by a fright. It happens.",
     ]
-    else => [
+    // A dull stretch. The others are no perfect excuse for sitting back.
+    :dull | :suspense | :chase | :joke | :romance | :silence => [
       "Having a stretch. It's that sort of scene.",
       "You're only shifting about. These seats ask for it.",
       "Anyone would slump, at this bit.",
@@ -655,7 +664,7 @@ pub fn keeping_away(feeling: Feeling, arrived: Feeling) -> List<Text> {
       "We'll laugh about this. Not tonight.",
       "Was it the way I said “see you there”?",
     ]
-    else => [
+    :curious | :smitten => [
       "I need a minute. It has to be my minute.",
       "Not yet.",
       "I'll come back if I want to.",

@@ -230,7 +230,8 @@ pub fn doing_together(gesture: Gesture) -> List<Text> {
       "If I'm going to jump, it's toward you.",
       "Budge up. I'm coming in.",
     ]
-    else => [
+    // A squeeze, which is `:linger`. A hand that's held can't make the others, short of letting go.
+    :linger | :popcorn | :rest | :offer | :sit_back => [
       "Squeeze. I've got your hand, and I've got you.",
       "I'm squeezing your hand. That's what it's for.",
       "Two squeezes of your hand. It means what you think.",
