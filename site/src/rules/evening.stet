@@ -3,7 +3,7 @@ import random
 import ./beat { Beat, Event, Move, Presence }
 import ./companion { Companion, is_reflex }
 import ./film { Film, Shot }
-import ./gestures { Gesture, nerve_needed }
+import ./gestures { Gesture, Scene, nerve_needed }
 import ./mind { Feeling, Manner, Mind, Reaction, Sureness }
 import ./pose { Pose, are_holding_hands, at_rest, withdrawn }
 
@@ -79,10 +79,10 @@ pub type Evening {
   }
   // They only open their hand once they're at ease, and holding yours puts them more so.
   claim if @now.their_gesture() == some(:offer) and @now.move is none and not @is_over {
-    @now.scene != :fright and @now.sureness >= 60 + 30 * tally(:crowded, @past)
+    @now.scene != :fright and @now.sureness >= sureness_needed(to_open_a_hand, @past)
   }
   claim if @theirs.hand == :open and @yours.hand == :open {
-    @now.sureness >= 70 + 30 * tally(:crowded, @past)
+    @now.sureness >= sureness_needed(while_holding_hands, @past)
   }
   // No trick works twice. Only overstepping counts every time.
   claim every event: Event { event == :crowded or times(event, @past, @now) <= 1 }
@@ -100,6 +100,20 @@ pub type Evening {
         and (not @is_away() or @gap() >= old @gap())
     }
   }
+
+// How sure the claims say that they have to be. These figures are kept apart from mind.stet's, so
+// that a slip there breaks a proof.
+const to_drop_their_guard = 30
+const to_open_a_hand = 60
+
+// Taking a hand adds at least 10. An admirer who is this sure can take even a squeeze in silence,
+// which is why no gesture needs a warning while you're holding hands.
+const while_holding_hands = 70
+
+// Each time that they've drawn away, they have to be 30 surer.
+spec fn sureness_needed(at_first: Int, earlier: [Beat]) -> Int {
+  at_first + 30 * tally(:crowded, earlier)
+}
 
 spec fn total_shift(beats: [Beat]) -> Int { beats.sum(beat => beat.shift()) }
 
@@ -140,7 +154,7 @@ spec fn surest(beat: Beat, before: Sureness) -> Sureness {
 }
 
 pub spec fn is_guarded_after(beats: [Beat], manner: Manner) -> Bool {
-  manner == :guarded and sureness_after(beats) < 30 + 30 * tally(:crowded, beats)
+  manner == :guarded and sureness_after(beats) < sureness_needed(to_drop_their_guard, beats)
 }
 
 // Whether all that they did in this beat is true to their manner.
@@ -211,8 +225,7 @@ pub fn Evening.new(take feature: Film, take guest: Companion, is_blind: Bool = f
   claim result.feeling() == guest.arrived and result.warmth() == guest.arrived.starting_warmth
   claim result.now.sureness == 0
 
-  is_guard_up = Mind { feeling: guest.arrived, sureness: 0, manner: guest.manner }.is_guard_up()
-  now = Beat { scene: feature.shots[0].scene(), feeling: guest.arrived, sureness: 0, is_guard_up }
+  now = opening_beat(feature.shots[0].scene(), :near, mind_after([], guest))
   Evening { film: feature, companion: guest, is_blind, now }
 }
 
@@ -235,26 +248,43 @@ pub fn Evening.feeling(self) -> Feeling {
   mind.feeling_at(@warmth())
 }
 
+// Their mind once these shots have been played.
+fn mind_after(beats: [Beat], guest: Companion) -> Mind {
+  Mind {
+    feeling: mind.feeling_at(guest.arrived.starting_warmth + beats.sum(beat => beat.shift())),
+    sureness: beats.last()?.sureness else 0,
+    upsets: beats.count(beat => beat.event == some(:crowded)),
+    manner: guest.manner,
+  }
+}
+
+fn opening_beat(scene: Scene, presence: Presence, state: Mind) -> Beat {
+  Beat {
+    scene,
+    feeling: state.feeling,
+    sureness: state.sureness,
+    presence,
+    is_guard_up: state.is_guard_up(),
+  }
+}
+
+// They signal and react before your gesture counts, so this leaves out the shot on the screen.
 fn Evening.state_of_mind(self) -> Mind {
+  proved require @now.move is none and not @is_over
+
   // They react and signal by how they really feel, and how sure they really are.
   claim result.feeling == @feeling() and result.sureness == @now.sureness
   claim result.upsets == tally(:crowded, @past) and result.manner == @companion.manner
 
-  Mind {
-    feeling: @feeling(),
-    sureness: @now.sureness,
-    upsets: upsets_in(@past),
-    manner: @companion.manner,
-  }
+  mind_after(@past, @companion)
 }
 
-fn upsets_in(beats: [Beat]) -> Size { beats.count(beat => beat.event == some(:crowded)) }
-
-// Whether their guard is up, after all that has happened so far.
+// This takes in the shot on the screen, since drawing away in the last shot puts a guard back up
+// for the corner.
 pub fn Evening.is_guard_up(self) -> Bool {
   claim result == is_guarded_after(@beats(), @companion.manner)
 
-  Mind { ..@state_of_mind(), upsets: upsets_in(@beats()) }.is_guard_up()
+  mind_after(@beats(), @companion).is_guard_up()
 }
 
 pub fn Evening.gap(self) -> Int {
@@ -390,6 +420,8 @@ pub fn Evening.act(edit self, gesture: Gesture) {
 }
 
 fn Evening.reaction_to(self, gesture: Gesture) -> Reaction {
+  proved require @now.move is none and not @is_over
+
   if @is_away() { return :relieved }
   @state_of_mind().react(gesture, @now.scene, @now.their_gesture())
 }
@@ -491,7 +523,6 @@ fn Evening.cut_to_next_shot(edit self) {
   closed = @closed_beat()
   prove misses_no_event(closed, @past)
   is_holding = @is_holding_hands()
-  feeling = mind.feeling_at(@warmth() - @now.shift() + closed.shift())
   presence: Presence = match @away_for {
     0 => if is_holding { :hand_in_hand } else { :near }
     1 => :just_back
@@ -509,20 +540,7 @@ fn Evening.cut_to_next_shot(edit self) {
 
   @away_for = max(@away_for - 1, 0)
   @past.push(closed)
-  state = Mind {
-    feeling,
-    sureness: closed.sureness,
-    upsets: upsets_in(@past),
-    manner: @companion.manner,
-  }
-
-  @now = Beat {
-    scene: @film.shots[@past.size].scene(),
-    feeling,
-    sureness: closed.sureness,
-    presence,
-    is_guard_up: state.is_guard_up(),
-  }
+  @now = opening_beat(@film.shots[@past.size].scene(), presence, mind_after(@past, @companion))
 }
 
 fn Evening.let_them_signal(edit self) {

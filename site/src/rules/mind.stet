@@ -73,22 +73,28 @@ pub fn weigh(sureness: Sureness, gesture: Gesture, scene: Scene) -> Sureness {
 }
 
 // Barging in makes your feelings plain, but it doesn't put them at ease.
-fn Mind.ease(self) -> Int { max(@sureness - 30 * @upsets, 0) }
+const ease_lost_per_upset = 30
+
+fn Mind.ease(self) -> Int { max(@sureness - ease_lost_per_upset * @upsets, 0) }
 
 // Someone guarded has to be this much at ease to let their guard down.
 const unguarded_from = 30
 
 pub fn Mind.is_guard_up(self) -> Bool {
+  // The figures are written out, so that a slip in either constant breaks the proof.
   claim result == (@manner == :guarded and @sureness < 30 + 30 * @upsets)
 
   @manner == :guarded and @ease() < unguarded_from
 }
 
+// A friend who is this sure sees what you mean, and starts to mind hints.
+const friend_catches_on_from = 30
+
 // The most meaning that they can take without drawing away. Being surer of you steadies someone who
 // likes you, but a friend only gets uneasy.
 fn Mind.comfort(self) -> Int {
   match @feeling {
-    :friendly => if @sureness < 30 { 9 } else { 5 }
+    :friendly => if @sureness < friend_catches_on_from { 9 } else { 5 }
     :curious => 9 + @ease() / 9
     :smitten => 9 + @ease() / 6
   }

@@ -15,7 +15,8 @@ pub fn applies(seen: Sight, gesture: Gesture) -> Bool {
     or gesture == :sit_back
     or seen.is_holding_hands()
 
-  // A warning on everything is no use. A hint gets one only once someone could mind it.
+  // A warning on everything is no use. A hint gets one only once someone could mind it, as a friend
+  // does from 30 sure.
   claim if is_exempt { not result }
   claim if not is_exempt {
     result == (how_much == :great_deal or added_up(seen.past) >= 30)
