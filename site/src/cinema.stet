@@ -1,10 +1,8 @@
 // The page's state: tonight's evening, and how far it has got.
-import json { Json }
 import router
-import storage
-import widgets/toasts
 import ./art/look
 import ./keepsakes
+import ./kept_evening
 import ./rules/diary { Diary }
 import ./rules/ending { Parting }
 import ./rules/evening { Evening }
@@ -12,8 +10,8 @@ import ./rules/gestures { Gesture }
 import ./rules/reading { Reading }
 import ./rules/sight
 import ./sound/speakers
+import ./tickets { Ticket }
 
-const highest_ticket = 99_999
 const shot_seconds = 8.0
 
 // After a gesture there's at least this long to see how it was taken.
@@ -27,40 +25,27 @@ pub type Finished = Evening where it.is_over
 // Only the walk home is given the evening itself, with all that they felt.
 pub type Phase = lobby | film | corner | walk_home(Finished, Parting)
 
-// A blind ticket is a different evening from the ordinary one with its number.
-pub data Ticket { number: Int, is_blind: Bool }
-
-pub fn Ticket.address(self) -> Href {
-  if @is_blind { "?ticket={@number}&blind=1" } else { "?ticket={@number}" }
+fn fresh_evening(chosen: Ticket) -> Evening {
+  if chosen.is_blind {
+    evening.for_blind_ticket(chosen.number)
+  } else {
+    evening.for_ticket(chosen.number)
+  }
 }
 
-fn Ticket.evening(self) -> Evening {
-  if @is_blind { evening.for_blind_ticket(@number) } else { evening.for_ticket(@number) }
-}
+live kept = kept_evening.slot(on.outside_change: resume())
 
-// The browser keeps one evening, the latest played. It has only your moves, and none of their
-// feelings.
-data Kept { ticket: Int, diary: Diary, is_blind: Bool = false }
-Kept is Json
-
-const kept_key = "evening"
-
-// Stet's notice of a failed save would cover the buttons after every move, so `keep` says it once.
-live kept = storage.slot<Kept?>(kept_key, none, shows_notice: false, on.outside_change: resume())
-
-pub var ticket = ticket_in_address() else any_ticket(is_blind_in_address())
+pub var ticket = tickets.in_address() else tickets.any_ticket(tickets.is_blind_in_address())
 var has_begun = kept_for_the_address() is not none
 var played = kept_for_the_address() else Diary()
 
 // The evening isn't a var, so a control can change it only by what it writes in the diary.
-live start = @ticket.evening()
+live start = fresh_evening(@ticket)
 live date = @played.evening(@start)
 
 pub live seen = sight.of(@date)
 pub live your_look = look.generate(keepsakes.look_seed)
-
-pub live their_look =
-  look.generate(@ticket.number + (if @ticket.is_blind { highest_ticket } else { 0 }))
+pub live their_look = look.generate(@ticket.look_seed())
 
 // The buttons are drawn from this, so that they don't change their words under your finger.
 pub live as_shot_began = sight.of(@played.as_shot_began(@start))
@@ -137,28 +122,17 @@ task play_score {
 task follow_the_address {
   restart on router.url
 
-  if ticket_in_address() is some(named) and named != @ticket {
+  if tickets.in_address() is some(named) and named != @ticket {
     enter_the_lobby(named)
     resume()
     if not @has_begun { Window.focus("begin") }
   }
 }
 
-fn is_blind_in_address() -> Bool { router.query("blind") == "1" }
-
-fn ticket_in_address() -> Ticket? {
-  number = try (try router.query("ticket")).to_int()
-  if not (1 <= number <= highest_ticket) { return none }
-  Ticket { number, is_blind: is_blind_in_address() }
-}
-
 fn kept_for_the_address() -> Diary? {
-  // After a failed save, the slot still holds an evening that the browser doesn't.
-  if @kept.has_failed { return none }
-  named = try ticket_in_address()
-  found = try @kept.value
-  if found.ticket != named.number or found.is_blind != named.is_blind { return none }
-  if found.diary.is_possible(named.evening()) { found.diary } else { none }
+  named = try tickets.in_address()
+  found = try @kept.diary_for(named)
+  if found.is_possible(fresh_evening(named)) { found } else { none }
 }
 
 // A second tab on the same evening keeps up by this too, so that it can't undo the first one's
@@ -170,23 +144,7 @@ fn resume() {
   if @phase == :film { @is_paused = true }
 }
 
-fn keep() {
-  had_failed = @kept.has_failed
-  @kept.set(Kept { ticket: @ticket.number, diary: @played, is_blind: @ticket.is_blind })
-  if not @kept.has_failed { return }
-
-  // Going back to an older save would take back a gesture.
-  discard()
-  if not had_failed {
-    toasts.show("This browser can't keep the evening, so a reload will lose it.")
-  }
-}
-
-fn discard() { _ = Storage.set(:local, kept_key, none) }
-
-pub fn any_ticket(is_blind: Bool) -> Ticket {
-  Ticket { number: 1 + Random.below(highest_ticket), is_blind }
-}
+fn keep() { @kept.keep(@ticket, @played) }
 
 // This is like opening the other ticket's address, so if that evening is kept, you return to it.
 pub fn set_blind(is_blind: Bool) {
@@ -243,7 +201,7 @@ pub fn part_with(parting: Parting) {
 }
 
 pub fn go_again(new_ticket: Ticket) {
-  discard()
+  @kept.discard()
   enter_the_lobby(new_ticket)
   Window.focus("begin")
 }

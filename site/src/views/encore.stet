@@ -4,11 +4,12 @@ import widgets/toasts
 import ../cinema
 import ../keepsakes
 import ../rules/ending { Ending }
+import ../tickets { any_ticket }
 
 pub view Encore() {
   <section class="encore">
     <div class="buttons">
-      <button class="primary" on.click={cinema.go_again(cinema.any_ticket(cinema.ticket.is_blind))}>
+      <button class="primary" on.click={cinema.go_again(any_ticket(cinema.ticket.is_blind))}>
         "Another evening"
       </button>
       <button on.click={cinema.go_again(cinema.ticket)}>"Relive this one"</button>
@@ -23,7 +24,7 @@ pub view Encore() {
         <span>
           "Too easy to read? On a blind date you're told less, and asked what you made of them."
         </span>
-        <button on.click={cinema.go_again(cinema.any_ticket(true))}>"Try a blind date"</button>
+        <button on.click={cinema.go_again(any_ticket(true))}>"Try a blind date"</button>
       </div>
     }
     <h3>"{keepsakes.endings_found.size} of {Ending.all.size} endings found"</h3>
