@@ -3,6 +3,7 @@ import router
 import ./art/look
 import ./keepsakes
 import ./kept_evening
+import ./presses
 import ./rules/diary { Diary }
 import ./rules/ending { Parting }
 import ./rules/evening { Evening }
@@ -16,9 +17,6 @@ const shot_seconds = 8.0
 
 // After a gesture there's at least this long to see how it was taken.
 const reaction_seconds = 3.5
-
-// A press this soon after the clock's cut may have been meant for the shot before.
-const time_to_notice = 500ms
 
 pub type Finished = Evening where it.is_over
 
@@ -84,29 +82,12 @@ task run_projector {
     last_frame = now
     if @seconds_left <= 0.0 {
       end_the_shot()
-      let_the_cut_sink_in()
+      presses.let_the_cut_sink_in()
     }
   }
 }
 
-action let_the_cut_sink_in() {
-  restart if running
-
-  await sleep(time_to_notice)
-}
-
-live shot_number = @date.past.size
-
-// What was on the screen as a press of a button or a key began. Every move has to bring one.
-pub type Press { ticket: Ticket, shot_number: Int, is_too_soon: Bool }
-
-pub fn begin_press() -> Press {
-  Press { ticket: @ticket, shot_number: @shot_number, is_too_soon: let_the_cut_sink_in.running }
-}
-
-fn counts(press: Press) -> Bool {
-  press.ticket == @ticket and press.shot_number == @shot_number and not press.is_too_soon
-}
+pub live shot_number = @date.past.size
 
 // A browser allows no sound until a click or a key press, and a reload comes with neither.
 var may_sound = false
@@ -165,18 +146,15 @@ pub fn set_paused(is_paused: Bool) { @is_paused = is_paused }
 
 pub fn set_help(is_shown: Bool) { @shows_help = is_shown }
 
-pub fn make(gesture: Gesture, press: Press) {
-  if not counts(press) or @date.obstacle(gesture) is not none { return }
+// Buttons and keys reach this and `end_the_shot` only through presses.stet.
+pub fn make(gesture: Gesture) {
+  if @date.obstacle(gesture) is not none { return }
   @played.make(gesture)
   keep()
   @seconds_left = max(@seconds_left, reaction_seconds)
 }
 
-pub fn move_on(press: Press) {
-  if counts(press) { end_the_shot() }
-}
-
-fn end_the_shot() {
+pub fn end_the_shot() {
   if @date.is_over { return }
   @played.next_shot()
   keep()

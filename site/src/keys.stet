@@ -1,7 +1,7 @@
 // The keyboard shortcuts, which work while the film is on.
 import widgets/shortcuts { Command, Listener }
 import ./cinema
-import ./views/choices
+import ./presses
 
 // A gesture is named by its button's place in the list.
 pub type Shortcut = gesture(slot: Int) | next_shot | pause
@@ -20,11 +20,11 @@ pub const commands: List<Command<Shortcut>> = [
 var listener = Listener()
 
 pub fn press(key: KeyEvent) {
-  if cinema.phase != :film or cinema.shows_help or key.repeat { return }
-  began = cinema.begin_press()
+  if cinema.phase != :film or cinema.shows_help { return }
+  began = presses.begun_by(key) else return
   match (@listener.press(key, commands) else return) {
-    :gesture(slot) => cinema.make(choices.offered(cinema.as_shot_began)[slot], began)
-    :next_shot => cinema.move_on(began)
+    :gesture(slot) => presses.make(cinema.as_shot_began.offered()[slot], began)
+    :next_shot => presses.move_on(began)
     :pause => cinema.set_paused(not cinema.is_paused)
   }
 }

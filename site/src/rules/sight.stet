@@ -87,6 +87,13 @@ pub fn Sight.obstacle(self, gesture: Gesture) -> Obstacle? { @obstacles[Int(gest
 
 pub fn Sight.nerve_for(self, gesture: Gesture) -> Int { @costs[Int(gesture)] }
 
+// The gestures of the six buttons and their keys, in order. One of them puts your hand on the
+// armrest, and then keeps it there.
+pub fn Sight.offered(self) -> List<Gesture> {
+  armrest: Gesture = if @yours.is_on_armrest() { :linger } else { :rest }
+  [:glance, :popcorn, :lean, armrest, :offer, :sit_back]
+}
+
 // Two companions who have acted alike look just the same, whatever each of them feels. On a blind
 // date, that's whatever their habit and manner are, too.
 pub proof fn keeps_their_secret(one: Evening, other: Evening) {

@@ -1,18 +1,13 @@
 // The gestures that you could make in this shot, and what each would give away.
 import icons { Icon }
-import ../cinema { Press }
+import ../cinema
 import ../keepsakes
+import ../presses { MoveButton, Press }
 import ../rules/evening { most_nerve }
 import ../rules/gestures { Gesture, meaning, says }
 import ../rules/sight { Sight }
 import ../rules/warnings
 import ../words/narration
-
-// One button puts your hand on the armrest, and then keeps it there.
-pub fn offered(seen: Sight) -> List<Gesture> {
-  armrest: Gesture = if seen.yours.is_on_armrest() { :linger } else { :rest }
-  [:glance, :popcorn, :lean, armrest, :offer, :sit_back]
-}
 
 pub view Choices(seen: Sight) {
   <section class="choices" aria-label="Your move">
@@ -25,7 +20,7 @@ pub view Choices(seen: Sight) {
       </span>
       <small>"Sit out a shot to get one back."</small>
     </div>
-    for slot, gesture in offered(cinema.as_shot_began) key slot {
+    for slot, gesture in cinema.as_shot_began.offered() key slot {
       <Choice
         seen={cinema.as_shot_began}
         gesture={gesture}
@@ -33,56 +28,17 @@ pub view Choices(seen: Sight) {
         made={seen.now.your_gesture()}
       />
     }
-    <MoveButton id="next" class="next" on.press={cinema.move_on(value.press)}>
+    <MoveButton id="next" class="next" on.press={presses.move_on(value)}>
       if seen.now.move is none { "Just watch" } else { "Next shot" }
     </MoveButton>
   </section>
 }
 
-// A click comes only as a button is let go, so `press` says when it went down.
-data Click { press: Press, count: Int }
-
-view MoveButton(children: view(), on.press: Click, ...button) {
-  var by_pointer: Press? = none
-  var by_key: Press? = none
-
-  fn key_down(key: KeyEvent) {
-    if key.key is not " " | "Enter" { return }
-
-    // A key that's held is still the same press, and mustn't click again.
-    if key.repeat { key.prevent_default() } else { @by_key = cinema.begin_press() }
-  }
-
-  fn click(count: Int) {
-    // The second half of a double click was meant for whatever was here before.
-    if count > 1 { return }
-
-    // Assistive software may click with neither a pointer nor a key.
-    press = if count > 0 {
-      @by_pointer else return
-    } else {
-      @by_key.take() else cinema.begin_press()
-    }
-
-    on.press(Click { press, count })
-  }
-
-  <button
-    ...
-    on.pointerdown={@by_pointer = cinema.begin_press()}
-    on.keydown={key_down(event)}
-    on.blur={@by_key = none}
-    on.click={click(event.click_count)}
-  >
-    children()
-  </button>
-}
-
-fn choose(gesture: Gesture, click: Click) {
-  cinema.make(gesture, click.press)
+fn choose(gesture: Gesture, press: Press) {
+  presses.make(gesture, press)
 
   // The button is about to be disabled, so someone who pressed it by a key needs somewhere to be.
-  if click.count == 0 and cinema.seen.now.move is not none { Window.focus("next") }
+  if not press.is_by_pointer and cinema.seen.now.move is not none { Window.focus("next") }
 }
 
 view Choice(seen: Sight, gesture: Gesture, number: Int, made: Gesture?) {
