@@ -9,9 +9,9 @@ limits site
   only site/src/cinema may use site/src/rules/evening.for_blind_ticket
   only site/src/rules/evening may use site/src/rules/companion.generate
 
-  // A move that went round presses.stet could be made in a shot that it wasn't meant for.
+  // A button or key that went round presses.stet could act in a shot that it wasn't meant for.
   only site/src/presses may use site/src/cinema.make
-  only site/src/presses may use site/src/cinema.end_the_shot
+  only site/src/presses, site/src/projector may use site/src/cinema.end_the_shot
 
   // The warnings are only advice, so nothing that plays or tells the evening may know they're on.
   only site/src/views/choices, site/src/views/lobby may use site/src/keepsakes.shows_warnings

@@ -3,6 +3,7 @@ import widgets/toasts
 import widgets/tooltips
 import ./cinema
 import ./keys
+import ./sound/soundtrack
 import ./views/choices { Choices }
 import ./views/corner { Corner }
 import ./views/walk_home { WalkHome }
@@ -16,9 +17,9 @@ view Page() {
     class="dark page"
     class.in-film={cinema.phase == :film}
     role="presentation"
-    on.click={cinema.allow_sound()}
+    on.click={soundtrack.allow()}
     on.keydown={
-      cinema.allow_sound()
+      soundtrack.allow()
       keys.press(event)
     }
   >

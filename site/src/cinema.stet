@@ -1,28 +1,23 @@
-// The page's state: tonight's evening, and how far it has got.
+// The page's state: tonight's evening, and how far it has got. Every move is made here.
 import router
 import ./art/look
 import ./keepsakes
 import ./kept_evening
-import ./presses
+import ./projector
 import ./rules/diary { Diary }
 import ./rules/ending { Parting }
 import ./rules/evening { Evening }
 import ./rules/gestures { Gesture }
 import ./rules/reading { Reading }
 import ./rules/sight
-import ./sound/speakers
 import ./tickets { Ticket }
-
-const shot_seconds = 8.0
-
-// After a gesture there's at least this long to see how it was taken.
-const reaction_seconds = 3.5
 
 pub type Finished = Evening where it.is_over
 
 // Only the walk home is given the evening itself, with all that they felt.
 pub type Phase = lobby | film | corner | walk_home(Finished, Parting)
 
+// This stays here and private, since a view that had it could give their feelings away.
 fn fresh_evening(chosen: Ticket) -> Evening {
   if chosen.is_blind {
     evening.for_blind_ticket(chosen.number)
@@ -42,6 +37,10 @@ live start = fresh_evening(@ticket)
 live date = @played.evening(@start)
 
 pub live seen = sight.of(@date)
+
+// This counts from 0.
+pub live shot_number = @date.past.size
+
 pub live your_look = look.generate(keepsakes.look_seed)
 pub live their_look = look.generate(@ticket.look_seed())
 
@@ -50,8 +49,6 @@ pub live as_shot_began = sight.of(@played.as_shot_began(@start))
 
 pub live answers = @played.reading else Reading {}
 pub live has_questions_left = @seen.is_blind() and not @answers.is_complete(@seen)
-
-var seconds_left = shot_seconds
 
 pub live phase: Phase = match @played.parting {
   _ if not @date.is_over => if @has_begun { :film } else { :lobby }
@@ -63,41 +60,6 @@ pub live phase: Phase = match @played.parting {
 // that's resumed starts paused.
 pub var is_paused = @phase == :film
 pub var shows_help = false
-
-// The first shot always waits, so that there's time to read the buttons.
-pub live is_rolling =
-  @phase == :film and not @is_paused and not @shows_help and not @date.past.is_empty()
-
-pub live share_of_shot_left = @seconds_left / shot_seconds
-
-task run_projector {
-  run while @is_rolling
-
-  var last_frame = await Window.next_frame()
-  loop {
-    now = await Window.next_frame()
-
-    // A hidden tab gets no frames, so a long gap counts as a short one.
-    @seconds_left -= min(now - last_frame, 250.0) / 1000.0
-    last_frame = now
-    if @seconds_left <= 0.0 {
-      end_the_shot()
-      presses.let_the_cut_sink_in()
-    }
-  }
-}
-
-pub live shot_number = @date.past.size
-
-// A browser allows no sound until a click or a key press, and a reload comes with neither.
-var may_sound = false
-live is_audible = @may_sound and @phase == :film and not keepsakes.is_muted
-
-task play_score {
-  restart on @shot_number, @is_audible
-
-  if @is_audible { speakers.play(@seen.now.scene) } else { speakers.hush() }
-}
 
 // Back and Forward can change the address without loading the page again.
 task follow_the_address {
@@ -121,7 +83,7 @@ fn kept_for_the_address() -> Diary? {
 fn resume() {
   @played = kept_for_the_address() else return
   @has_begun = true
-  @seconds_left = shot_seconds
+  projector.restart_the_clock()
   if @phase == :film { @is_paused = true }
 }
 
@@ -140,8 +102,6 @@ pub fn dim_the_lights() {
   keep()
 }
 
-pub fn allow_sound() { @may_sound = true }
-
 pub fn set_paused(is_paused: Bool) { @is_paused = is_paused }
 
 pub fn set_help(is_shown: Bool) { @shows_help = is_shown }
@@ -151,14 +111,14 @@ pub fn make(gesture: Gesture) {
   if @date.obstacle(gesture) is not none { return }
   @played.make(gesture)
   keep()
-  @seconds_left = max(@seconds_left, reaction_seconds)
+  projector.leave_time_to_react()
 }
 
 pub fn end_the_shot() {
   if @date.is_over { return }
   @played.next_shot()
   keep()
-  @seconds_left = shot_seconds
+  projector.restart_the_clock()
 }
 
 pub fn answer(new_answers: Reading) {

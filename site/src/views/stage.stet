@@ -3,6 +3,7 @@ import ../art/head { Expression }
 import ../art/picture { Picture }
 import ../art/seats { Seats, Sitter }
 import ../cinema
+import ../projector
 import ../rules/film
 import ../rules/gestures { Scene, excuse }
 import ../rules/sight { Sight }
@@ -40,7 +41,7 @@ view Shot(seen: Sight) {
 view Timer() {
   <div
     class="timer tone-{cinema.seen.now.scene.name}"
-    style.scale="{cinema.share_of_shot_left} 1"
+    style.scale="{projector.share_of_shot_left} 1"
   ></div>
   if cinema.is_paused {
     <p class="waiting">"The film waits for you"</p>
