@@ -1,11 +1,28 @@
 // Page tests for the lobby and the film.
 import test_tabs { BrowserTab, css, open_tab, role, wait }
 import ./art/look { Dye, Hairstyle, Skin }
-import ./visitor { arrive, begin, companion_shown, watch }
+import ./visitor { arrive, begin, companion_shown, in_row, play, say, watch }
 
 with test_tabs
 
 fn nerve(tab: BrowserTab) -> Text? { tab.attribute(css(".hearts"), "aria-label") }
+
+test "the example in README.md goes as it says" {
+  tab = begin(2)
+  tab.press("p")
+  play(tab, "...")
+  expect tab.texts(css(".scene, .opening span")) == ["A fright", "Indy leans your way."]
+  tab.press("3")
+  expect tab.is_visible("Your shoulders almost touch. It could just be the film.")
+  tab.press("right")
+  tab.press("3")
+  expect tab.texts(css(".scene, .outcome")) == ["Silence", "Indy draws away."]
+  play(tab, ".".repeat(16))
+  say(tab, "Ask for a second date")
+  expect tab.texts(css(".ending h2, .feelings h3"))
+    == ["A Definite Maybe", "Indy arrived smitten, and left curious."]
+  expect in_row(tab, 5, ".theirs p") == "I can't. Not that fast."
+}
 
 test "the lobby names the film, your companion and their habit" {
   tab = arrive(2)

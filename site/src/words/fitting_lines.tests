@@ -163,7 +163,7 @@ fn expect_true_to_their_arrival(occasions: [Occasion]) {
   }
 }
 
-// Hand in hand, whoever squeezes thinks of that, and no hand is waiting or lying alone.
+// Hand in hand, only whoever squeezes thinks of that, and no hand is waiting or lying alone.
 fn expect_true_to_held_hands(occasions: [Occasion]) {
   var (yours, theirs) = (Set<Scene>(), Set<Scene>())
   for now in occasions {
@@ -177,11 +177,15 @@ fn expect_true_to_held_hands(occasions: [Occasion]) {
     if beat.your_gesture() == some(:linger) {
       expect your_lines(beat)[0].filter(line => not has_any(line, words_of_a_squeeze)) == []
       yours.add(beat.scene)
+    } else {
+      expect not your_lines(beat).any(lines => lines.any(line => has_any(line, words_of_a_squeeze)))
     }
 
     if beat.their_gesture() == some(:linger) {
       expect now.theirs()[0].filter(line => not has_any(line, words_of_a_squeeze)) == []
       theirs.add(beat.scene)
+    } else {
+      expect not now.theirs().any(lines => lines.any(line => has_any(line, words_of_a_squeeze)))
     }
   }
 
